@@ -1,0 +1,37 @@
+// The stored data, and the rules that every change to it has to pass.
+import server/saved_state { Tx }
+import server/store
+
+pub type MachineName = Text where 1 <= it.size <= 200
+
+// `owner` is a member's id.
+pub data Machine { owner: Text, name: MachineName }
+
+pub data MachineIndexes { owner: store.Index<Text> }
+
+pub MachineIndexes is store.Indexes<Text, Machine> {
+  fn add_keys(edit self, _id: Text, machine: Machine) { @owner.add(machine.owner) }
+}
+
+pub type State {
+  pub machines: store.Table<Text, Machine, store.InMemory, MachineIndexes> = store.Table(),
+}
+
+pub State is store.Tables
+
+pub const database = saved_state.Database<State>.new()
+
+pub State is saved_state.Stored {
+  keeps_members = true
+
+  fn rules(before: State, after: State, edit tx: Tx) {
+    // A new table won't compile until it's listed here.
+    State { machines } = after
+
+    keeps_owner = machines.all_changes(before.machines, (_, was, now) => {
+      now is some(machine) and machine.owner == (was?.owner else tx.user_id)
+    })
+
+    tx.guard_rule("a machine stays with the member who registered it", keeps_owner)
+  }
+}
