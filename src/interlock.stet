@@ -1,0 +1,113 @@
+// What the service knows of a machine's conditions, and which rights those leave.
+import json { Json }
+import server/store
+
+const max_report_age = 10s
+const max_clock_lead = 1s  // How far a machine's clock may be ahead of the service's.
+
+// Each level includes those before it.
+pub type Level = read | settings | move
+
+pub type Mode = automatic | manual | setup
+pub type Doors = open | closed  // They're closed only if all of them are.
+pub type Badge = Text where 1 <= it.size <= 80 and not it.is_blank()
+pub type Sequence = Int where it >= 0
+
+pub data Conditions { mode: Mode, doors: Doors, operator: Badge? }
+pub Conditions is Json { writes_null = true }
+
+// `sequence` goes up by one with each report, so that a lost one is noticed.
+pub data Report { sequence: Sequence, observed_at: Moment, conditions: Conditions }
+
+// What became of a report.
+pub type Receipt = accepted | stale | ahead_of_clock | out_of_order
+pub Receipt is Json
+
+// The first condition that a level needs and the machine doesn't meet.
+pub type Unmet = no_fresh_report | not_in_setup_mode | no_operator | doors_open | not_confirmed
+
+pub fn Report.stale_at(self) -> Moment { @observed_at + max_report_age }
+
+fn Report.is_fresh(self, now: Moment) -> Bool {
+  now - @observed_at < max_report_age and @observed_at - now <= max_clock_lead
+}
+
+// A report is disputed once another, which couldn't be accepted, has said something else. It then
+// satisfies nothing, and is only kept so that an older one can't take its place.
+pub type Interlock { pub readonly report: Report? = none, pub readonly is_disputed: Bool = false }
+pub Interlock is store.Row, Equal
+
+// The conditions that can be relied on at `now`.
+pub fn Interlock.conditions(self, now: Moment) -> Conditions? {
+  report = try @report
+  if report.is_fresh(now) and not @is_disputed { report.conditions } else { none }
+}
+
+// Returns none if the machine's conditions allow work at this level.
+pub fn Interlock.unmet(self, level: Level, now: Moment) -> Unmet? {
+  claim (result is none) == @allows(level, now)
+
+  conditions = @conditions(now) else return :no_fresh_report
+  if level is :read { return none }
+  if conditions.mode is not :setup { return :not_in_setup_mode }
+  if conditions.operator is none { return :no_operator }
+  if level is :settings { return none }
+  if conditions.doors is not :closed { return :doors_open }
+  :not_confirmed
+}
+
+// The rule for `unmet`, which shares no code or constant with it.
+pub spec fn Interlock.allows(self, level: Level, now: Moment) -> Bool {
+  report = @report else return false
+  age = now.micros() - report.observed_at.micros()
+  is_attended = report.conditions.mode is :setup and report.conditions.operator is not none
+  -1_000_000 <= age < 10_000_000 and not @is_disputed and match level {
+    :read => true
+    :settings => is_attended
+    :move => false
+  }
+}
+
+// Forgets the report, as when nothing vouches for it any more.
+pub fn Interlock.forget(edit self) {
+  claim @report is none
+
+  @report = none
+  @is_disputed = false
+}
+
+// Forgets a report that isn't fresh, so that setting the clock back can't revive it.
+pub fn Interlock.expire(edit self, now: Moment) {
+  if @report is some(report) and not report.is_fresh(now) { @forget() }
+}
+
+// A report that isn't accepted can take rights away, but never gives any.
+pub fn Interlock.receive(edit self, report: Report, now: Moment) -> Receipt {
+  claim if result is :accepted { @report == report and @allows(:read, now) }
+  claim every level: Level {
+    if result is not :accepted and @allows(level, now) { (old self).allows(level, now) }
+  }
+
+  // Whatever its date, no right rests on conditions that the last report to arrive denied.
+  claim if @allows(:read, now) { @report?.conditions == report.conditions }
+
+  @expire(now)
+  receipt = @receipt_for(report, now)
+  if receipt is :accepted {
+    @report = report
+    @is_disputed = false
+  } else if @report is some(held) and held.conditions != report.conditions {
+    @is_disputed = true
+  }
+
+  receipt
+}
+
+fn Interlock.receipt_for(self, report: Report, now: Moment) -> Receipt {
+  if not report.is_fresh(now) {
+    return if report.observed_at < now { :stale } else { :ahead_of_clock }
+  }
+
+  if @report is some(held) and report.observed_at <= held.observed_at { return :out_of_order }
+  :accepted
+}
