@@ -37,6 +37,8 @@ fn Report.is_fresh(self, now: Moment) -> Bool {
 pub type Interlock { pub readonly report: Report? = none, pub readonly is_disputed: Bool = false }
 pub Interlock is store.Row, Equal
 
+pub fn Interlock.new() -> Interlock { Interlock {} }
+
 // The conditions that can be relied on at `now`.
 pub fn Interlock.conditions(self, now: Moment) -> Conditions? {
   report = try @report

@@ -11,3 +11,16 @@ test "a member registers a machine" {
     expect anonymous().post("/machines", `{"name":"Mill"}`).status() == 401
   })
 }
+
+test "an owner lists their own machines, a page at a time" {
+  with_server(() => {
+    (ann, bo) = (sign_up("ann"), sign_up("bo"))
+    ids = [scene.register(ann).id, scene.register(ann).id]
+    first = ann.get("/machines?limit=1")
+    second = ann.get("/machines?limit=1&from={first.text_at("next")}")
+    expect [first.text_at("items.0.id"), second.text_at("items.0.id")] == ids
+    expect bo.get("/machines").int_at("items.size") == 0
+    expect bo.get("/machines/{ids[0]}").status() == 404
+    expect bo.post("/machines/{ids[0]}/key", "").status() == 404
+  })
+}

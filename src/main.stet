@@ -7,16 +7,29 @@ import system
 import server/auth
 import server/config
 import server/http
+import server/jobs
 import server/members
 import server/saved_state
 import ./accounts
+import ./control
+import ./device
 import ./machines
 import ./state { database }
 
 fn add_routes(edit router: http.Router<Text>) {
   accounts.add_routes(edit router)
   machines.add_routes(edit router)
+  device.add_routes(edit router)
   router.health("/healthz", () => true)
+
+  // Every decision checks the time itself. This saves a lapse even if no request comes.
+  router.background(() => {
+    jobs.when_due(
+      database,
+      state => state.machines.times(it => it.goes_stale),
+      (state, tx, id) => { control.catch_up(edit state, id, tx.now) },
+    )
+  })
 }
 
 fn sign_in(request: http.SignInRequest) -> auth.SignIn<Text> {

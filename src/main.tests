@@ -8,7 +8,12 @@ with scenarios
 
 fn set_up_customer(name: Str) -> Customer {
   (owner, spare) = (sign_up(name), log_in(name))
-  Customer { people: [owner], leavers: [(spare, spare.new_request("POST", "/logout", ""))] }
+  var mill = scene.register(owner)
+  _ = mill.report(scene.safe)
+  Customer {
+    people: [owner, mill.device],
+    leavers: [(spare, spare.new_request("POST", "/logout", ""))],
+  }
 }
 
 test "each route keeps customers apart" {

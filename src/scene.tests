@@ -1,5 +1,7 @@
 // Helpers for the tests that run the real server on a simulated network, disk and clock.
-import server/scenarios { TestClient, anonymous, as_user }
+import json
+import time
+import server/scenarios { Reply, TestClient, anonymous, as_user, checkpoint, wait }
 import ./main
 
 pub fn with_server(scene: fn()) { scenarios.run(main.main, scene) }
@@ -11,4 +13,33 @@ pub fn sign_up(name: Str) -> TestClient {
 pub fn log_in(name: Str) -> TestClient {
   as_user(name)
     .with_login(anonymous().post("/login", "name={name}&password={name}+password", :form))
+}
+
+pub const safe = `"mode":"setup","doors":"closed","operator":"olga"`
+pub const doors_open = `"mode":"setup","doors":"open","operator":"olga"`
+
+// A registered machine, with the clients of its owner and of its own controller.
+pub data Mill { id: Text, owner: TestClient, device: TestClient, sequence: Int = 0 }
+
+pub fn register(owner: TestClient) -> Mill {
+  reply = owner.post("/machines", json.object().put("name", "{owner.name} mill").finish())
+  Mill { id: reply.text_at("id"), owner, device: device_with(reply) }
+}
+
+pub fn device_with(reply: Reply) -> TestClient {
+  as_user("device").with_header("authorization", "Bearer {reply.text_at("key")}")
+}
+
+pub fn Mill.shown(self) -> Reply { @owner.get("/machines/{@id}") }
+
+pub fn Mill.report_body(self, fields: Str, age: Duration = 0s) -> Text {
+  observed_at = time.format(Moment.from_ms(checkpoint().at) - age)
+  "\{\"sequence\":{@sequence},\"observed_at\":\"{observed_at}\",{fields}}"
+}
+
+// Sends the next report, a moment after the last.
+pub fn Mill.report(edit self, fields: Str, age: Duration = 0s) -> Reply {
+  wait(10ms)
+  @sequence += 1
+  @device.post("/device/reports", @report_body(fields, age))
 }

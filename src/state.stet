@@ -1,16 +1,20 @@
 // The stored data, and the rules that every change to it has to pass.
 import server/saved_state { Tx }
 import server/store
+import ./interlock { Interlock }
 
 pub type MachineName = Text where 1 <= it.size <= 200
 
 // `owner` is a member's id.
-pub data Machine { owner: Text, name: MachineName }
+pub data Machine { owner: Text, name: MachineName, interlock: Interlock = Interlock.new() }
 
-pub data MachineIndexes { owner: store.Index<Text> }
+pub data MachineIndexes { owner: store.Index<Text>, goes_stale: store.Due }
 
 pub MachineIndexes is store.Indexes<Text, Machine> {
-  fn add_keys(edit self, _id: Text, machine: Machine) { @owner.add(machine.owner) }
+  fn add_keys(edit self, _id: Text, machine: Machine) {
+    @owner.add(machine.owner)
+    @goes_stale.add(machine.interlock.report?.stale_at())
+  }
 }
 
 pub type State {
@@ -20,6 +24,11 @@ pub type State {
 pub State is store.Tables
 
 pub const database = saved_state.Database<State>.new()
+
+// For an id that came from another row or from a key.
+pub fn State.machine(self, id: Str) -> Machine {
+  @machines.get(id) else panic("a machine is never removed")
+}
 
 pub State is saved_state.Stored {
   keeps_members = true
