@@ -11,14 +11,16 @@ fn set_up_customer(name: Str) -> Customer {
   var mill = scene.register(owner)
   _ = mill.report(scene.safe)
   Customer {
-    people: [owner, mill.device],
+    people: [owner, mill.device, scene.appoint("{name}_technician")],
+    staff: [log_in("admin")],
+    staff_only: ["PUT DELETE /technicians/:name"],
     leavers: [(spare, spare.new_request("POST", "/logout", ""))],
   }
 }
 
 test "each route keeps customers apart" {
   set_time_limit(5m)
-  access_test.run(with_server, set_up_customer)
+  access_test.run(with_server, set_up_customer, [:shared_reply("GET /technicians")])
 }
 
 // This fails if a generated request breaks a rule in state.stet, panics or gets a 500.

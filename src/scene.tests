@@ -4,7 +4,9 @@ import time
 import server/scenarios { Reply, TestClient, anonymous, as_user, checkpoint, wait }
 import ./main
 
-pub fn with_server(scene: fn()) { scenarios.run(main.main, scene) }
+pub fn with_server(scene: fn()) {
+  scenarios.run(main.main, settings: ["ADMIN_NAME=admin", "ADMIN_PASSWORD=admin password"], scene)
+}
 
 pub fn sign_up(name: Str) -> TestClient {
   as_user(name).with_login(anonymous().post("/join", "name={name}&password={name}+password", :form))
@@ -42,4 +44,10 @@ pub fn Mill.report(edit self, fields: Str, age: Duration = 0s) -> Reply {
   wait(10ms)
   @sequence += 1
   @device.post("/device/reports", @report_body(fields, age))
+}
+
+pub fn appoint(name: Str) -> TestClient {
+  technician = sign_up(name)
+  expect log_in("admin").put("/technicians/{name}", "").status() == 204
+  technician
 }

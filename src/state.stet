@@ -3,6 +3,11 @@ import server/saved_state { Tx }
 import server/store
 import ./interlock { Interlock }
 
+pub const admin_role = 1
+
+// One of the builder's technicians, under their member id.
+pub data Technician { name: Text }
+
 pub type MachineName = Text where 1 <= it.size <= 200
 
 // `owner` is a member's id.
@@ -18,6 +23,7 @@ pub MachineIndexes is store.Indexes<Text, Machine> {
 }
 
 pub type State {
+  pub technicians: store.Table<Text, Technician> = store.Table(),
   pub machines: store.Table<Text, Machine, store.InMemory, MachineIndexes> = store.Table(),
 }
 
@@ -35,7 +41,10 @@ pub State is saved_state.Stored {
 
   fn rules(before: State, after: State, edit tx: Tx) {
     // A new table won't compile until it's listed here.
-    State { machines } = after
+    State { technicians, machines } = after
+
+    by_admin = technicians.all_changes(before.technicians, (_, _, _) => tx.role >= admin_role)
+    tx.guard_rule("only an admin says who is a technician", by_admin)
 
     keeps_owner = machines.all_changes(before.machines, (_, was, now) => {
       now is some(machine) and machine.owner == (was?.owner else tx.user_id)

@@ -1,0 +1,20 @@
+import server/scenarios
+import ./scene { log_in, sign_up, with_server }
+
+with scenarios
+
+test "only the builder's admin appoints and dismisses technicians" {
+  with_server(() => {
+    (admin, tom) = (log_in("admin"), sign_up("tom"))
+    expect tom.put("/technicians/tom", "").status() == 403
+    expect admin.put("/technicians/nobody", "").status() == 404
+    expect tom.get("/technicians").int_at("items.size") == 0
+
+    expect admin.put("/technicians/tom", "").status() == 204
+    expect tom.get("/technicians").text_at("items.0.name") == "tom"
+
+    expect tom.delete("/technicians/tom").status() == 403
+    expect admin.delete("/technicians/tom").status() == 204
+    expect tom.get("/technicians").int_at("items.size") == 0
+  })
+}
