@@ -18,3 +18,22 @@ pub fn own_machine(state: State, member: Str, id: Str) -> Machine {
 pub fn calling_machine(tx: Tx, caller: SignedIn<Text>) -> Text {
   api_keys.team_of(tx.members, caller) else fail error.forbidden()
 }
+
+pub fn require_technician(state: State, member: Str) {
+  if not state.technicians.has(member) {
+    fail error.forbidden("you aren't one of the builder's technicians", code: "not_a_technician")
+  }
+}
+
+// What a member is to a window. They may be both.
+pub data Party { is_owner: Bool, is_technician: Bool }
+
+// Fails unless the member owns the window's machine, or is its technician and hasn't been
+// dismissed.
+pub fn party_to(state: State, member: Str, window_id: Str) -> Party {
+  terms = error.found(state.windows.get(window_id)).terms
+  is_owner = state.machine(terms.machine).owner == member
+  is_technician = terms.technician == member and state.technicians.has(member)
+  if not is_owner and not is_technician { fail error.not_found() }
+  Party { is_owner, is_technician }
+}

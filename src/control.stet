@@ -1,20 +1,56 @@
 // What happens to a machine as reports arrive and time passes. These functions use no port, and
 // their callers have already checked who is asking.
+import error
 import ./interlock { Interlock, Receipt, Report }
 import ./state { State }
+import ./window { Closing, Ending, Terms, Window }
 
 // Applies whatever has lapsed by `now`.
 pub fn catch_up(edit state: State, machine_id: Str, now: Moment) {
   change_interlock(edit state, machine_id, interlock => interlock.expire(now))
+  if state.current_window(machine_id) is some((id, window)) and not window.is_open(now) {
+    close_window(edit state, id, :expired, now)
+  }
 }
 
 pub fn receive_report(edit state: State, machine_id: Str, report: Report, now: Moment) -> Receipt {
+  catch_up(edit state, machine_id, now)
   change_interlock(edit state, machine_id, interlock => interlock.receive(report, now))
 }
 
 // What was reported under a key that has been replaced can't be trusted.
 pub fn forget_report(edit state: State, machine_id: Str) {
   change_interlock(edit state, machine_id, interlock => interlock.forget())
+}
+
+pub fn open_window(edit state: State, id: Str, terms: Terms, now: Moment) {
+  catch_up(edit state, terms.machine, now)
+  if state.current_window(terms.machine) is not none {
+    fail error.conflict("the machine already has an open window", code: "window_open")
+  }
+
+  state.windows.insert(id, Window { terms })
+}
+
+// A window whose time had already run out is recorded as having expired then.
+pub fn close_window(edit state: State, id: Str, reason: Ending, now: Moment) {
+  var window = state.window(id)
+  if window.closing is not none { return }
+  ends_at = window.terms.ends_at
+  window.closing = if now < ends_at {
+    Closing { at: now, reason }
+  } else {
+    Closing { at: ends_at, reason: :expired }
+  }
+
+  state.windows.put(id, window)
+}
+
+pub fn dismiss_technician(edit state: State, member: Str, now: Moment) {
+  state.technicians.remove(member)
+  for id in state.windows.all_with_key(it => it.technician, member).keys() {
+    close_window(edit state, id, :technician_dismissed, now)
+  }
 }
 
 fn change_interlock<R: Owned>(

@@ -6,6 +6,7 @@ import ./access
 import ./control
 import ./interlock { Badge, Conditions, Doors, Mode, Receipt, Report, Sequence }
 import ./state { database }
+import ./views { WindowView }
 
 pub fn add_routes(edit router: http.Router<Text>) {
   router.with(http.Options { caller_kinds: ["team_key"] }, group => {
@@ -26,7 +27,7 @@ fn NewReport.to_report(self) -> Report {
   Report { sequence: @sequence, observed_at: @observed_at, conditions }
 }
 
-data ReportAnswer { receipt: Receipt }
+data ReportAnswer { receipt: Receipt, window: WindowView? }
 ReportAnswer is Json { writes_null = true }
 
 // A report that isn't accepted still gets 200, since it may have taken rights away, and a 4xx would
@@ -35,6 +36,7 @@ fn report(caller: SignedIn<Text>, request: Request, new: NewReport) -> Response 
   database.write(request, caller, (state, tx) => {
     machine_id = access.calling_machine(tx, caller)
     receipt = control.receive_report(edit state, machine_id, new.to_report(), tx.now)
-    http.json_of(200, ReportAnswer { receipt })
+    window = state.current_window(machine_id).map(((id, _)) => views.window(state, id, tx.now))
+    http.json_of(200, ReportAnswer { receipt, window })
   })
 }

@@ -1,12 +1,10 @@
 // What the service knows of a machine's conditions, and which rights those leave.
 import json { Json }
 import server/store
+import ./rights { Level, Refusal }
 
 const max_report_age = 10s
 const max_clock_lead = 1s  // How far a machine's clock may be ahead of the service's.
-
-// Each level includes those before it.
-pub type Level = read | settings | move
 
 pub type Mode = automatic | manual | setup
 pub type Doors = open | closed  // They're closed only if all of them are.
@@ -22,9 +20,6 @@ pub data Report { sequence: Sequence, observed_at: Moment, conditions: Condition
 // What became of a report.
 pub type Receipt = accepted | stale | ahead_of_clock | out_of_order
 pub Receipt is Json
-
-// The first condition that a level needs and the machine doesn't meet.
-pub type Unmet = no_fresh_report | not_in_setup_mode | no_operator | doors_open | not_confirmed
 
 pub fn Report.stale_at(self) -> Moment { @observed_at + max_report_age }
 
@@ -46,7 +41,7 @@ pub fn Interlock.conditions(self, now: Moment) -> Conditions? {
 }
 
 // Returns none if the machine's conditions allow work at this level.
-pub fn Interlock.unmet(self, level: Level, now: Moment) -> Unmet? {
+pub fn Interlock.refusal(self, level: Level, now: Moment) -> Refusal? {
   claim (result is none) == @allows(level, now)
 
   conditions = @conditions(now) else return :no_fresh_report
@@ -58,7 +53,7 @@ pub fn Interlock.unmet(self, level: Level, now: Moment) -> Unmet? {
   :not_confirmed
 }
 
-// The rule for `unmet`, which shares no code or constant with it.
+// The rule for `refusal`, which shares no code or constant with it.
 pub spec fn Interlock.allows(self, level: Level, now: Moment) -> Bool {
   report = @report else return false
   age = now.micros() - report.observed_at.micros()

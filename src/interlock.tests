@@ -14,41 +14,42 @@ fn reporting(conditions: Conditions = safe) -> Interlock {
 }
 
 test "a machine that has never reported allows nothing" {
-  expect Interlock {}.unmet(each(Level.all), noon) == :no_fresh_report
+  expect Interlock {}.refusal(each(Level.all), noon) == :no_fresh_report
 }
 
 test "rights shrink with the conditions" {
-  expect reporting().unmet(:move, noon) == :not_confirmed
-  expect reporting(doors_open).unmet(:move, noon) == :doors_open
-  expect reporting(doors_open).unmet(:settings, noon) is none
+  expect reporting().refusal(:move, noon) == :not_confirmed
+  expect reporting(doors_open).refusal(:move, noon) == :doors_open
+  expect reporting(doors_open).refusal(:settings, noon) is none
 
   alone = reporting(Conditions { ..safe, operator: none })
-  expect alone.unmet(:settings, noon) == :no_operator and alone.unmet(:read, noon) is none
+  expect alone.refusal(:settings, noon) == :no_operator and alone.refusal(:read, noon) is none
 
   running = reporting(Conditions { ..safe, mode: each(Mode.automatic, :manual) })
-  expect running.unmet(:settings, noon) == :not_in_setup_mode and running.unmet(:read, noon) is none
+  expect running.refusal(:settings, noon) == :not_in_setup_mode
+    and running.refusal(:read, noon) is none
 }
 
 test "a report lasts ten seconds from when it was observed, and not from when it arrived" {
   var interlock = Interlock {}
   expect interlock.receive(report(1, noon), noon + 9s) == :accepted
-  expect interlock.unmet(:settings, noon + 9999ms) is none
-  expect interlock.unmet(each(Level.all), noon + 10s) == :no_fresh_report
+  expect interlock.refusal(:settings, noon + 9999ms) is none
+  expect interlock.refusal(each(Level.all), noon + 10s) == :no_fresh_report
 }
 
 test "a report that's stale or ahead of the clock never counts" {
   var interlock = Interlock {}
   expect interlock.receive(report(1, noon), noon + 10s) == :stale
   expect interlock.receive(report(2, noon + 1001ms), noon) == :ahead_of_clock
-  expect interlock.unmet(:read, noon + 2s) == :no_fresh_report
+  expect interlock.refusal(:read, noon + 2s) == :no_fresh_report
   expect interlock.receive(report(3, noon + 1s), noon) == :accepted
 }
 
 test "a repeated report doesn't make itself fresher" {
   var interlock = reporting()
   expect interlock.receive(report(1, noon), noon + 9s) == :out_of_order
-  expect interlock.unmet(:read, noon + 9s) is none
-  expect interlock.unmet(:read, noon + 10s) == :no_fresh_report
+  expect interlock.refusal(:read, noon + 9s) is none
+  expect interlock.refusal(:read, noon + 10s) == :no_fresh_report
 }
 
 test "a report that disagrees takes every right away, whatever its date, until a newer one" {
@@ -56,14 +57,14 @@ test "a report that disagrees takes every right away, whatever its date, until a
   observed_at = noon + each(-1h, -1s, 0s, 1h)
   expect interlock.receive(report(2, observed_at, doors_open), noon) != :accepted
   expect interlock.receive(report(1, noon), noon) == :out_of_order
-  expect interlock.unmet(:read, noon) == :no_fresh_report
+  expect interlock.refusal(:read, noon) == :no_fresh_report
   expect interlock.receive(report(3, noon + 1s), noon + 1s) == :accepted
-  expect interlock.unmet(:settings, noon + 1s) is none
+  expect interlock.refusal(:settings, noon + 1s) is none
 }
 
 test "setting the clock back doesn't revive a report" {
   var interlock = reporting()
-  expect interlock.unmet(:read, noon - 1h) == :no_fresh_report
+  expect interlock.refusal(:read, noon - 1h) == :no_fresh_report
   interlock.expire(noon + 10s)
-  expect interlock.unmet(:read, noon) == :no_fresh_report
+  expect interlock.refusal(:read, noon) == :no_fresh_report
 }

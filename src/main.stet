@@ -16,20 +16,33 @@ import ./device
 import ./machines
 import ./state { admin_role, database }
 import ./technicians
+import ./windows
 
 fn add_routes(edit router: http.Router<Text>) {
   accounts.add_routes(edit router)
   technicians.add_routes(edit router)
   machines.add_routes(edit router)
+  windows.add_routes(edit router)
   device.add_routes(edit router)
   router.health("/healthz", () => true)
+  add_timers(edit router)
+}
 
-  // Every decision checks the time itself. This saves a lapse even if no request comes.
+// Every decision checks the time itself. These save a lapse even if no request comes.
+fn add_timers(edit router: http.Router<Text>) {
   router.background(() => {
     jobs.when_due(
       database,
-      state => state.machines.times(it => it.goes_stale),
+      s => s.machines.times(it => it.goes_stale),
       (state, tx, id) => { control.catch_up(edit state, id, tx.now) },
+    )
+  })
+
+  router.background(() => {
+    jobs.when_due(
+      database,
+      s => s.windows.times(it => it.ends),
+      (state, tx, id) => { control.close_window(edit state, id, :expired, tx.now) },
     )
   })
 }

@@ -2,28 +2,37 @@
 import server/access_test { Customer }
 import server/request_search
 import server/scenarios
-import ./scene { log_in, sign_up, with_server }
+import ./scene { log_in, with_server }
 
 with scenarios
 
+// Tom serves both customers, so he's appointed before either is set up.
+fn with_builder(play: fn()) {
+  with_server(() => {
+    _ = scene.appoint("tom")
+    play()
+  })
+}
+
 fn set_up_customer(name: Str) -> Customer {
-  (owner, spare) = (sign_up(name), log_in(name))
-  var mill = scene.register(owner)
-  _ = mill.report(scene.safe)
+  var visit = scene.visit_by(log_in("tom"), "move", owner: name)
+  spare = log_in(name)
   Customer {
-    people: [owner, mill.device, scene.appoint("{name}_technician")],
-    staff: [log_in("admin")],
-    staff_only: ["PUT DELETE /technicians/:name"],
+    people: [visit.mill.owner, visit.mill.device],
+    // Technicians serve every customer. windows.tests checks that they only reach their own
+    // windows.
+    staff: [log_in("admin"), visit.technician],
+    staff_only: ["PUT DELETE /technicians/:name", "GET /windows"],
     leavers: [(spare, spare.new_request("POST", "/logout", ""))],
   }
 }
 
 test "each route keeps customers apart" {
   set_time_limit(5m)
-  access_test.run(with_server, set_up_customer, [:shared_reply("GET /technicians")])
+  access_test.run(with_builder, set_up_customer, [:shared_reply("GET /technicians")])
 }
 
 // This fails if a generated request breaks a rule in state.stet, panics or gets a 500.
 test "no sequence of requests breaks a rule" (seed: request_search.Seed) {
-  request_search.run(with_server, seed, set_up_customer)
+  request_search.run(with_builder, seed, set_up_customer)
 }

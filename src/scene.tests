@@ -51,3 +51,27 @@ pub fn appoint(name: Str) -> TestClient {
   expect log_in("admin").put("/technicians/{name}", "").status() == 204
   technician
 }
+
+pub fn window_body(technician: Str, level: Str, minutes: Int = 60) -> Text {
+  json.object().put("technician", technician).put("level", level).put("minutes", minutes).finish()
+}
+
+pub fn Mill.open(self, technician: Str, level: Str) -> Reply {
+  @owner.post("/machines/{@id}/windows", window_body(technician, level))
+}
+
+pub data Visit { mill: Mill, technician: TestClient, window: Text }
+
+// The owner has opened a window for an hour, and the machine has reported safe conditions.
+pub fn visit_by(technician: TestClient, level: Str, owner: Str) -> Visit {
+  var mill = register(sign_up(owner))
+  window = mill.open(technician.name, level).text_at("id")
+  _ = mill.report(safe)
+  Visit { mill, technician, window }
+}
+
+pub fn visit(level: Str) -> Visit { visit_by(appoint("tom"), level, "ann") }
+
+pub fn Visit.shown(self) -> Reply { @mill.owner.get("/windows/{@window}") }
+pub fn Visit.limited_by(self) -> Text { @shown().text_at("limited_by") }
+pub fn Visit.close(self) -> Reply { @mill.owner.post("/windows/{@window}/close", "") }

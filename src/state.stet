@@ -2,6 +2,7 @@
 import server/saved_state { Tx }
 import server/store
 import ./interlock { Interlock }
+import ./window { Window }
 
 pub const admin_role = 1
 
@@ -22,9 +23,28 @@ pub MachineIndexes is store.Indexes<Text, Machine> {
   }
 }
 
+pub data WindowIndexes {
+  machine: store.Index<Text>,
+  technician: store.Index<Text>,
+  current: store.Index<Text>,  // By machine, which has at most one.
+  ends: store.Due,
+}
+
+pub WindowIndexes is store.Indexes<Text, Window> {
+  fn add_keys(edit self, _id: Text, window: Window) {
+    @machine.add(window.terms.machine)
+    @technician.add(window.terms.technician)
+    if window.closing is none {
+      @current.add_unique(window.terms.machine)
+      @ends.add(window.terms.ends_at)
+    }
+  }
+}
+
 pub type State {
   pub technicians: store.Table<Text, Technician> = store.Table(),
   pub machines: store.Table<Text, Machine, store.InMemory, MachineIndexes> = store.Table(),
+  pub windows: store.Table<Text, Window, store.InMemory, WindowIndexes> = store.Table(),
 }
 
 pub State is store.Tables
@@ -36,12 +56,21 @@ pub fn State.machine(self, id: Str) -> Machine {
   @machines.get(id) else panic("a machine is never removed")
 }
 
+pub fn State.window(self, id: Str) -> Window {
+  @windows.get(id) else panic("a window is never removed")
+}
+
+// The machine's open window, and its id.
+pub fn State.current_window(self, machine_id: Str) -> (Text, Window)? {
+  @windows.find(it => it.current, machine_id)
+}
+
 pub State is saved_state.Stored {
   keeps_members = true
 
   fn rules(before: State, after: State, edit tx: Tx) {
     // A new table won't compile until it's listed here.
-    State { technicians, machines } = after
+    State { technicians, machines, windows } = after
 
     by_admin = technicians.all_changes(before.technicians, (_, _, _) => tx.role >= admin_role)
     tx.guard_rule("only an admin says who is a technician", by_admin)
@@ -51,5 +80,20 @@ pub State is saved_state.Stored {
     })
 
     tx.guard_rule("a machine stays with the member who registered it", keeps_owner)
+
+    by_owner = windows.all_changes(before.windows, (_, was, now) => {
+      now is some(window) and match was {
+        some(earlier) => window.terms == earlier.terms
+        none => machines.get(window.terms.machine)?.owner == tx.user_id
+      }
+    })
+
+    tx.guard_rule("a window has the terms that the machine's owner gave it", by_owner)
+
+    stays_closed = windows.all_changes(before.windows, (_, was, now) => {
+      was?.closing is none or now?.closing == was?.closing
+    })
+
+    tx.guard_rule("a closed window stays closed", stays_closed)
   }
 }

@@ -1,13 +1,27 @@
 // These tests break each rule in `State.rules` on purpose. The routes never do, so nothing else
 // would notice if a rule were weakened or removed.
 
+import ./window { Closing, Terms }
+
 const noon = Moment.from_seconds(1_800_014_400)
 
-// Ann has a mill, and Tom is a technician.
+const terms = Terms {
+  machine: "mill",
+  technician: "tom",
+  technician_name: "Tom",
+  level: :settings,
+  opened_at: noon,
+  ends_at: noon + 1h,
+}
+
+const closing = Closing { at: noon, reason: :closed_by_owner }
+
+// Ann has a mill, and has opened a window on it for Tom.
 fn factory() -> State {
   var state = State {}
   state.technicians.insert("tom", Technician { name: "Tom" })
   state.machines.insert("mill", Machine { owner: "ann", name: "Mill" })
+  state.windows.insert("window", Window { terms })
   state
 }
 
@@ -34,4 +48,21 @@ test "only an admin says who is a technician" {
   expect not is_allowed(factory(), "bo", state => state.technicians.put("bo", Technician {
     name: "Bo",
   }))
+}
+
+test "a window has the terms that the machine's owner gave it" {
+  another = Window { terms, closing }
+  expect is_allowed(factory(), "ann", state => state.windows.put("another", another))
+  expect not is_allowed(factory(), "tom", state => state.windows.put("another", another))
+
+  wider = Window { terms: Terms { ..terms, level: :move } }
+  expect not is_allowed(factory(), "ann", state => state.windows.put("window", wider))
+  expect not is_allowed(factory(), "ann", state => state.windows.remove("window"))
+}
+
+test "a closed window stays closed" {
+  var closed = factory()
+  closed.windows.put("window", Window { terms, closing })
+  expect is_allowed(factory(), "ann", state => state = copy closed)
+  expect not is_allowed(closed, "ann", state => state.windows.put("window", Window { terms }))
 }

@@ -4,6 +4,7 @@ import error
 import json { Json }
 import server/http { Request, Response, SignedIn, Staff }
 import server/verbs { Verbs }
+import ./control
 import ./paging { Listing, Wanted }
 import ./state { database, Technician }
 
@@ -35,7 +36,7 @@ fn appoint(admin: Staff<Text>, request: Request, name: Str) -> Response {
 fn dismiss(admin: Staff<Text>, request: Request, name: Str) -> Response {
   database.write(request, admin, (state, tx) => {
     member = error.found(tx.members.by_name(name))
-    state.technicians.remove(member.id)
+    control.dismiss_technician(edit state, member.id, tx.now)
     http.empty(204)
   })
 }

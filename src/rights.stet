@@ -1,0 +1,19 @@
+// How far a technician may go, and the reasons why they may not.
+import json { Json }
+
+// Each level includes those before it.
+pub type Level = read | settings | move
+pub Level is Json
+
+pub fn Level.includes(self, other: Level) -> Bool { Int(other) <= Int(self) }
+
+pub type Refusal =
+  | window_closed
+  | beyond_window
+  | no_fresh_report
+  | not_in_setup_mode
+  | no_operator
+  | doors_open
+  | not_confirmed
+
+pub Refusal is Json

@@ -1,0 +1,39 @@
+// What several routes send. Stored rows aren't Json, so that a new field isn't sent by accident.
+import json { Json }
+import ./rights { Level, Refusal }
+import ./state { State }
+import ./window { Closing }
+
+// `rights` is what the technician may do now, and `limited_by` says why that's less than `level`.
+pub data WindowView {
+  id: Text,
+  machine: Text,
+  machine_name: Text,
+  technician: Text,
+  level: Level,
+  opened_at: Moment,
+  ends_at: Moment,
+  closed: Closing?,
+  rights: List<Level>,
+  limited_by: Refusal?,
+}
+
+pub WindowView is Json { writes_null = true }
+
+pub fn window(state: State, id: Str, now: Moment) -> WindowView {
+  shown = state.window(id)
+  terms = shown.terms
+  machine = state.machine(terms.machine)
+  WindowView {
+    id,
+    machine: terms.machine,
+    machine_name: machine.name,
+    technician: terms.technician_name,
+    level: terms.level,
+    opened_at: terms.opened_at,
+    ends_at: terms.ends_at,
+    closed: shown.closing,
+    rights: Level.all.filter(level => shown.refusal(machine.interlock, level, now) is none),
+    limited_by: shown.refusal(machine.interlock, terms.level, now),
+  }
+}

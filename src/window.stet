@@ -1,0 +1,40 @@
+// A window, and the one decision about what its technician may do.
+import json { Json }
+import ./interlock { Interlock }
+import ./rights { Level, Refusal }
+
+// What the owner agreed to, which never changes. `technician` is a member's id.
+pub data Terms {
+  machine: Text,
+  technician: Text,
+  technician_name: Text,
+  level: Level,
+  opened_at: Moment,
+  ends_at: Moment,
+}
+
+pub type Ending = expired | closed_by_owner | closed_by_technician | technician_dismissed
+pub data Closing { at: Moment, reason: Ending }
+pub Closing is Json
+
+pub data Window { terms: Terms, closing: Closing? = none }
+
+pub fn Window.is_open(self, now: Moment) -> Bool { @closing is none and now < @terms.ends_at }
+
+// Returns none if the technician may work at this level now.
+pub fn Window.refusal(self, interlock: Interlock, level: Level, now: Moment) -> Refusal? {
+  claim (result is none) == (@grants(level, now) and interlock.allows(level, now))
+
+  if not @is_open(now) { return :window_closed }
+  if not @terms.level.includes(level) { return :beyond_window }
+  interlock.refusal(level, now)
+}
+
+// The owner's half of the rule for `refusal`.
+pub spec fn Window.grants(self, level: Level, now: Moment) -> Bool {
+  @closing is none and now < @terms.ends_at and match level {
+    :read => true
+    :settings => @terms.level is :settings | :move
+    :move => @terms.level is :move
+  }
+}

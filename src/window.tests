@@ -1,0 +1,36 @@
+import ./interlock { Conditions, Report }
+
+const noon = Moment.from_seconds(1_800_014_400)
+
+fn window_until(ends_at: Moment, level: Level) -> Window {
+  terms = Terms {
+    machine: "mill",
+    technician: "tom",
+    technician_name: "Tom",
+    level,
+    opened_at: noon,
+    ends_at,
+  }
+
+  Window { terms }
+}
+
+fn attended() -> Interlock {
+  var interlock = Interlock.new()
+  conditions = Conditions { mode: :setup, doors: :closed, operator: "olga" }
+  _ = interlock.receive(Report { sequence: 1, observed_at: noon, conditions }, noon)
+  interlock
+}
+
+test "a window allows its level and those below" {
+  window = window_until(noon + 1h, :settings)
+  expect window.refusal(attended(), each(Level.read, :settings), noon) is none
+  expect window.refusal(attended(), :move, noon) == :beyond_window
+  expect window_until(noon + 1h, :read).refusal(attended(), :settings, noon) == :beyond_window
+}
+
+test "a window allows nothing from its end, even before it's saved as closed" {
+  window = window_until(noon + 1s, :move)
+  expect window.refusal(attended(), :read, noon + 999ms) is none
+  expect window.refusal(attended(), each(Level.all), noon + 1s) == :window_closed
+}

@@ -1,0 +1,106 @@
+// The routes that open, show and close windows.
+import error
+import json { Json }
+import server/http { Created, Reply, Request, Response, SignedIn }
+import server/verbs { Verbs }
+import ./access
+import ./control
+import ./paging { Listing, Wanted }
+import ./rights { Level }
+import ./state { database }
+import ./views { WindowView }
+import ./window { Terms }
+
+const max_windows_per_machine = 10_000
+
+pub fn add_routes(edit router: http.Router<Text>) {
+  router.write("POST /machines/:id/windows", open)
+  router.read("GET /machines/:id/windows", list_for_machine)
+  router.read("GET /windows", list_for_technician)
+  router.read("GET /windows/:id", show)
+  router.write("POST /windows/:id/close", close)
+}
+
+type Minutes = Int where 1 <= it <= 24 * 60
+data NewWindow is Json { technician: Text, level: Level, minutes: Minutes }
+
+fn open(caller: SignedIn<Text>, request: Request, id: Str, new: NewWindow) -> Response {
+  database.write(request, caller, (state, tx) => {
+    _ = access.own_machine(state, tx.user_id, id)
+    member = tx.members.by_name(new.technician) else fail not_a_technician()
+    technician = state.technicians.get(member.id) else fail not_a_technician()
+    if state.windows.count_by(it => it.machine, id) >= max_windows_per_machine {
+      fail error.conflict("the machine has had too many windows", code: "too_many_windows")
+    }
+
+    terms = Terms {
+      machine: id,
+      technician: member.id,
+      technician_name: technician.name,
+      level: new.level,
+      opened_at: tx.now,
+      ends_at: tx.now + 1m * new.minutes,
+    }
+
+    window_id = tx.new_id()
+    control.open_window(edit state, window_id, terms, tx.now)
+    Created(views.window(state, window_id, tx.now)).respond()
+  })
+}
+
+fn not_a_technician() -> error.Error {
+  error.bad_request("none of the builder's technicians has that name", code: "not_a_technician")
+}
+
+fn list_for_machine(
+  caller: SignedIn<Text>,
+  request: Request,
+  id: Str,
+  wanted: Wanted,
+) -> Listing<WindowView> {
+  now = Clock.now()
+  database.read(request, state => {
+    _ = access.own_machine(state, caller.id, id)
+    rows = state.windows.all_with_key(it => it.machine, id).reversed()
+    page =
+      rows.page(wanted.from, wanted.limit, (window_id, _) => views.window(state, window_id, now))
+    paging.listing(page)
+  })
+}
+
+fn list_for_technician(
+  caller: SignedIn<Text>,
+  request: Request,
+  wanted: Wanted,
+) -> Listing<WindowView> {
+  now = Clock.now()
+  database.read(request, state => {
+    access.require_technician(state, caller.id)
+    rows = state.windows.all_with_key(it => it.technician, caller.id).reversed()
+    page = rows.page(wanted.from, wanted.limit, (id, _) => views.window(state, id, now))
+    paging.listing(page)
+  })
+}
+
+fn show(caller: SignedIn<Text>, request: Request, id: Str) -> WindowView {
+  now = Clock.now()
+  database.read(request, state => {
+    _ = access.party_to(state, caller.id, id)
+    views.window(state, id, now)
+  })
+}
+
+// Closing a window that's already closed changes nothing.
+fn close(caller: SignedIn<Text>, request: Request, id: Str) -> Response {
+  database.write(request, caller, (state, tx) => {
+    party = access.party_to(state, tx.user_id, id)
+    tx.allow_when_full()
+    control.close_window(
+      edit state,
+      id,
+      if party.is_owner { :closed_by_owner } else { :closed_by_technician },
+      tx.now,
+    )
+    http.json_of(200, views.window(state, id, tx.now))
+  })
+}

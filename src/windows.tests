@@ -1,0 +1,83 @@
+import tasks
+import server/scenarios { kill, move_clock, start, wait }
+import ./scene { appoint, doors_open, register, sign_up, window_body, with_server }
+
+with scenarios
+
+test "a window's rights follow the machine's reports" {
+  with_server(() => {
+    var visit = scene.visit("move")
+    expect visit.limited_by() == "not_confirmed"
+    expect visit.mill.report(doors_open).json_at("window.rights") == `["read","settings"]`
+    expect visit.limited_by() == "doors_open"
+
+    _ = visit.mill.report(`"mode":"automatic","doors":"closed"`)
+    expect visit.shown().json_at("rights") == `["read"]`
+    wait(10s)
+    expect visit.shown().json_at("rights") == "[]" and visit.limited_by() == "no_fresh_report"
+  })
+}
+
+test "only the owner opens a window, for a technician, for up to a day" {
+  with_server(() => {
+    (mill, tom) = (register(sign_up("ann")), appoint("tom"))
+    path = "/machines/{mill.id}/windows"
+    expect tom.post(path, window_body("tom", "read")).status() == 404
+    expect mill.owner.post(path, window_body("ann", "read")).text_at("error") == "not_a_technician"
+    expect mill.owner.post(path, window_body("tom", "read", minutes: 0)).status() == 400
+    expect mill.owner.post(path, window_body("tom", "read", minutes: 1441)).status() == 400
+    expect mill.owner.post(path, window_body("tom", "read", minutes: 1440)).status() == 201
+
+    expect mill.owner.get(path).int_at("items.size") == 1
+    id = tom.get("/windows").text_at("items.0.id")
+    tia = appoint("tia")
+    expect tia.get("/windows/{id}").status() == 404
+      and tia.get("/windows").int_at("items.size") == 0
+  })
+}
+
+test "of two windows that are opened together, one is refused" {
+  with_server(() => {
+    (mill, _) = (register(sign_up("ann")), appoint("tom"))
+    statuses = simulate(only: [], () => tasks.map_index(2, _ => mill.open("tom", "read").status()))
+    expect statuses.has(201) and statuses.has(409)
+  })
+}
+
+test "either party closes a window, and the first reason stays" {
+  with_server(() => {
+    var visit = scene.visit("read")
+    close = "/windows/{visit.window}/close"
+    expect visit.technician.post(close, "").text_at("closed.reason") == "closed_by_technician"
+    expect visit.mill.owner.post(close, "").text_at("closed.reason") == "closed_by_technician"
+    expect visit.limited_by() == "window_closed"
+    expect visit.mill.report(doors_open).json_at("window") == "null"
+
+    visit.window = visit.mill.open("tom", "read").text_at("id")
+    expect visit.close().text_at("closed.reason") == "closed_by_owner"
+  })
+}
+
+test "a window ends on time though the server was down, and stays closed if the clock is set back" {
+  with_server(() => {
+    visit = scene.visit("read")
+    kill()
+    move_clock(2h)
+    start([])
+    wait(5s)
+    move_clock(-2h)
+    shown = visit.shown()
+    expect shown.text_at("closed.reason") == "expired"
+    expect shown.text_at("closed.at") == shown.text_at("ends_at")
+  })
+}
+
+test "a dismissed technician's windows close, and they can no longer see them" {
+  with_server(() => {
+    visit = scene.visit("read")
+    expect scene.log_in("admin").delete("/technicians/tom").status() == 204
+    expect visit.shown().text_at("closed.reason") == "technician_dismissed"
+    expect visit.technician.get("/windows/{visit.window}").status() == 404
+    expect visit.technician.get("/windows").status() == 403
+  })
+}
