@@ -1,7 +1,7 @@
 // What happens to a machine as reports arrive and time passes. These functions use no port, and
 // their callers have already checked who is asking.
 import error
-import ./interlock { Interlock, Receipt, Report }
+import ./interlock { BadConfirmation, Interlock, Receipt, Report }
 import ./state { State }
 import ./window { Closing, Ending, Terms, Window }
 
@@ -18,6 +18,23 @@ pub fn receive_report(edit state: State, machine_id: Str, report: Report, now: M
   change_interlock(edit state, machine_id, interlock => interlock.receive(report, now))
 }
 
+// Movement rights are only ever confirmed for an open window that grants them.
+pub fn confirm_movement(
+  edit state: State,
+  machine_id: Str,
+  operator: Str,
+  prompt: Int,
+  now: Moment,
+) {
+  (_, window) = state.current_window(machine_id) else fail BadConfirmation.refused(:window_closed)
+  if window.refusal_by_terms(:move, now) is some(reason) { fail BadConfirmation.refused(reason) }
+  change_interlock(edit state, machine_id, interlock => interlock.confirm(operator, prompt, now))
+}
+
+pub fn drop_movement(edit state: State, machine_id: Str) {
+  change_interlock(edit state, machine_id, interlock => interlock.drop_movement())
+}
+
 // What was reported under a key that has been replaced can't be trusted.
 pub fn forget_report(edit state: State, machine_id: Str) {
   change_interlock(edit state, machine_id, interlock => interlock.forget())
@@ -29,6 +46,7 @@ pub fn open_window(edit state: State, id: Str, terms: Terms, now: Moment) {
     fail error.conflict("the machine already has an open window", code: "window_open")
   }
 
+  drop_movement(edit state, terms.machine)  // A confirmation was for the last window.
   state.windows.insert(id, Window { terms })
 }
 
@@ -53,10 +71,10 @@ pub fn dismiss_technician(edit state: State, member: Str, now: Moment) {
   }
 }
 
-fn change_interlock<R: Owned>(
+fn change_interlock<R: Owned, E>(
   edit state: State,
   machine_id: Str,
-  change: fn(edit Interlock) -> R,
+  change: fn(edit Interlock) -> R fails E,
 ) -> R {
   var machine = state.machine(machine_id)
   outcome = change(edit machine.interlock)

@@ -1,16 +1,20 @@
 // The routes that a machine calls, with its own key.
+import error
 import json { Json }
 import server/http { Request, Response, SignedIn }
 import server/verbs { Verbs }
 import ./access
 import ./control
-import ./interlock { Badge, Conditions, Doors, Mode, Receipt, Report, Sequence }
+import ./interlock { BadConfirmation, Badge, Conditions, Doors, Mode, Receipt, Report, Sequence }
+import ./rights { Refusal }
 import ./state { database }
 import ./views { WindowView }
 
 pub fn add_routes(edit router: http.Router<Text>) {
   router.with(http.Options { caller_kinds: ["team_key"] }, group => {
     group.write("POST /device/reports", report)
+    group.write("POST /device/confirmation", confirm)
+    group.write("DELETE /device/confirmation", withdraw)
   })
 }
 
@@ -27,7 +31,8 @@ fn NewReport.to_report(self) -> Report {
   Report { sequence: @sequence, observed_at: @observed_at, conditions }
 }
 
-data ReportAnswer { receipt: Receipt, window: WindowView? }
+// `prompt` is there while the operator's confirmation is all that movement lacks.
+data ReportAnswer { receipt: Receipt, window: WindowView?, prompt: Int? }
 ReportAnswer is Json { writes_null = true }
 
 // A report that isn't accepted still gets 200, since it may have taken rights away, and a 4xx would
@@ -37,6 +42,48 @@ fn report(caller: SignedIn<Text>, request: Request, new: NewReport) -> Response 
     machine_id = access.calling_machine(tx, caller)
     receipt = control.receive_report(edit state, machine_id, new.to_report(), tx.now)
     window = state.current_window(machine_id).map(((id, _)) => views.window(state, id, tx.now))
-    http.json_of(200, ReportAnswer { receipt, window })
+    needs_confirmation = window?.limited_by == Refusal.not_confirmed
+    prompt = if needs_confirmation {
+      some(state.machine(machine_id).interlock.prompt)
+    } else {
+      none
+    }
+
+    http.json_of(200, ReportAnswer { receipt, window, prompt })
+  })
+}
+
+data Confirmation is Json { operator: Badge, prompt: Int }
+
+fn confirm(caller: SignedIn<Text>, request: Request, answer: Confirmation) -> Response {
+  database.write(request, caller, (state, tx) => {
+    machine_id = access.calling_machine(tx, caller)
+    control.confirm_movement(
+      edit state,
+      machine_id,
+      answer.operator,
+      answer.prompt,
+      tx.now,
+    ) catch e {
+      fail error.conflict("the confirmation doesn't count", code: code_for(e))
+    }
+
+    http.empty(204)
+  })
+}
+
+fn code_for(bad: BadConfirmation) -> error.Sentence {
+  match bad {
+    :refused(reason) => "{reason}"
+    :another_operator => "another_operator"
+    :old_prompt => "old_prompt"
+  }
+}
+
+fn withdraw(caller: SignedIn<Text>, request: Request) -> Response {
+  database.write(request, caller, (state, tx) => {
+    tx.allow_when_full()
+    control.drop_movement(edit state, access.calling_machine(tx, caller))
+    http.empty(204)
   })
 }

@@ -58,3 +58,47 @@ test "a new key ends the old one, and what it reported" {
     expect mill.report(safe).text_at("receipt") == "accepted"
   })
 }
+
+test "after movement drops, the old confirmation is void and a new one restores it" {
+  with_server(() => {
+    var visit = scene.visit("move")
+    answered = visit.mill.confirm()
+    expect visit.mill.report(safe).json_at("window.rights") == `["read","settings","move"]`
+
+    match each("door", "silence", "lost report", "withdrawn", "new window") {
+      "door" => {
+        expect visit.mill.report(doors_open).json_at("prompt") == "null"
+      }
+      "silence" => wait(10s)
+      "lost report" => visit.mill.sequence += 1
+      "withdrawn" => {
+        expect visit.mill.device.delete("/device/confirmation").status() == 204
+      }
+      else => {
+        _ = visit.close()
+        visit.window = visit.mill.open("tom", "move").text_at("id")
+      }
+    }
+
+    prompt = visit.mill.report(safe).int_at("prompt")
+    expect visit.mill.answer(answered).text_at("error") == "old_prompt"
+    expect visit.mill.answer(prompt, "otto").text_at("error") == "another_operator"
+    expect visit.limited_by() == "not_confirmed"
+    expect visit.mill.answer(prompt).status() == 204
+    expect visit.shown().json_at("limited_by") == "null"
+  })
+}
+
+test "a confirmation has to come from the machine, for a window that allows movement" {
+  with_server(() => {
+    var visit = scene.visit("settings")
+    expect visit.mill.report(safe).json_at("prompt") == "null"
+    expect visit.mill.answer(0).text_at("error") == "beyond_window"
+    for person in [visit.mill.owner, visit.technician] {
+      expect person.post("/device/confirmation", `{"operator":"olga","prompt":0}`).status() == 401
+    }
+
+    _ = visit.close()
+    expect visit.mill.answer(0).text_at("error") == "window_closed"
+  })
+}

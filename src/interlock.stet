@@ -29,7 +29,26 @@ fn Report.is_fresh(self, now: Moment) -> Bool {
 
 // A report is disputed once another, which couldn't be accepted, has said something else. It then
 // satisfies nothing, and is only kept so that an older one can't take its place.
-pub type Interlock { pub readonly report: Report? = none, pub readonly is_disputed: Bool = false }
+//
+// A confirmation answers a numbered prompt. Anything that would drop movement rights starts a new
+// one, so an answer that was given earlier is void, however late it arrives.
+pub type Interlock {
+  pub readonly report: Report? = none,
+  pub readonly is_disputed: Bool = false,
+  pub readonly prompt: Int = 0,
+  pub readonly is_confirmed: Bool = false,
+}
+  // Nothing but a confirmation gives movement rights back.
+  claim every method except [confirm] {
+    if @is_confirmed { old @is_confirmed }
+  }
+
+  // Once they drop, the prompt that was answered is never the current one again.
+  claim every method { @prompt >= old @prompt }
+  claim every method {
+    if old @is_confirmed and not @is_confirmed { @prompt > old @prompt }
+  }
+
 pub Interlock is store.Row, Equal
 
 pub fn Interlock.new() -> Interlock { Interlock {} }
@@ -50,7 +69,7 @@ pub fn Interlock.refusal(self, level: Level, now: Moment) -> Refusal? {
   if conditions.operator is none { return :no_operator }
   if level is :settings { return none }
   if conditions.doors is not :closed { return :doors_open }
-  :not_confirmed
+  if @is_confirmed { none } else { :not_confirmed }
 }
 
 // The rule for `refusal`, which shares no code or constant with it.
@@ -61,20 +80,30 @@ pub spec fn Interlock.allows(self, level: Level, now: Moment) -> Bool {
   -1_000_000 <= age < 10_000_000 and not @is_disputed and match level {
     :read => true
     :settings => is_attended
-    :move => false
+    :move => is_attended and report.conditions.doors is :closed and @is_confirmed
   }
+}
+
+pub fn Interlock.drop_movement(edit self) {
+  claim not @is_confirmed and @prompt > old @prompt
+
+  @is_confirmed = false
+  @prompt += 1
 }
 
 // Forgets the report, as when nothing vouches for it any more.
 pub fn Interlock.forget(edit self) {
-  claim @report is none
+  claim @report is none and not @is_confirmed
 
+  @drop_movement()
   @report = none
   @is_disputed = false
 }
 
 // Forgets a report that isn't fresh, so that setting the clock back can't revive it.
 pub fn Interlock.expire(edit self, now: Moment) {
+  claim every level: Level { @allows(level, now) == (old self).allows(level, now) }
+
   if @report is some(report) and not report.is_fresh(now) { @forget() }
 }
 
@@ -88,16 +117,41 @@ pub fn Interlock.receive(edit self, report: Report, now: Moment) -> Receipt {
   // Whatever its date, no right rests on conditions that the last report to arrive denied.
   claim if @allows(:read, now) { @report?.conditions == report.conditions }
 
+  // No report, and so no series of them, brings movement rights back.
+  claim if @allows(:move, now) { (old self).allows(:move, now) }
+
+  // A prompt only outlasts a report that follows a fresh one, with none lost and nothing changed.
+  claim if result is :accepted {
+    is_unbroken = (old self).allows(:read, now)
+      and old @report is some(held)
+      and held.conditions == report.conditions
+      and report.sequence == held.sequence + 1
+
+    if is_unbroken {
+      @prompt == old @prompt and @is_confirmed == old @is_confirmed
+    } else {
+      @prompt > old @prompt and not @is_confirmed
+    }
+  }
+
   @expire(now)
   receipt = @receipt_for(report, now)
   if receipt is :accepted {
+    if not @is_continued_by(report) { @drop_movement() }
     @report = report
     @is_disputed = false
   } else if @report is some(held) and held.conditions != report.conditions {
+    @drop_movement()
     @is_disputed = true
   }
 
   receipt
+}
+
+// A report that was lost may have said that a door was open.
+fn Interlock.is_continued_by(self, next: Report) -> Bool {
+  held = @report else return false
+  not @is_disputed and next.sequence - 1 == held.sequence and next.conditions == held.conditions
 }
 
 fn Interlock.receipt_for(self, report: Report, now: Moment) -> Receipt {
@@ -107,4 +161,26 @@ fn Interlock.receipt_for(self, report: Report, now: Moment) -> Receipt {
 
   if @report is some(held) and report.observed_at <= held.observed_at { return :out_of_order }
   :accepted
+}
+
+pub type BadConfirmation = refused(Refusal) | another_operator | old_prompt
+
+// Takes the attending operator's answer to the current prompt.
+pub fn Interlock.confirm(edit self, operator: Str, prompt: Int, now: Moment) {
+  claim succeeds
+    == (prompt == old @prompt
+      and (old self).allows(:settings, now)
+      and old @report is some(report)
+      and report.conditions.doors is :closed
+      and report.conditions.operator == operator)
+
+  claim if succeeds { @allows(:move, now) } else { self == old self }
+
+  if @refusal(:move, now) is some(reason) and reason is not :not_confirmed {
+    fail BadConfirmation.refused(reason)
+  }
+
+  if @report?.conditions.operator != operator { fail BadConfirmation.another_operator }
+  if prompt != @prompt { fail BadConfirmation.old_prompt }
+  @is_confirmed = true
 }

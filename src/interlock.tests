@@ -68,3 +68,56 @@ test "setting the clock back doesn't revive a report" {
   interlock.expire(noon + 10s)
   expect interlock.refusal(:read, noon) == :no_fresh_report
 }
+
+fn confirmed() -> Interlock {
+  var interlock = reporting()
+  interlock.confirm("olga", interlock.prompt, noon)
+  expect interlock.refusal(:move, noon) is none
+  interlock
+}
+
+test "a confirmation lasts while the reports go on unchanged" {
+  var interlock = confirmed()
+  for n in 1..100 {
+    now = noon + 9s * n
+    expect interlock.receive(report(n + 1, now), now) == :accepted
+    expect interlock.refusal(:move, now) is none
+  }
+}
+
+test "when the conditions come back, movement takes a new confirmation" {
+  var interlock = confirmed()
+  answered = interlock.prompt
+  broken = each(
+    doors_open,
+    Conditions { ..safe, mode: :automatic },
+    Conditions { ..safe, operator: none },
+    Conditions { ..safe, operator: "otto" },
+  )
+
+  _ = interlock.receive(report(2, noon + 1s, broken), noon + 1s)
+  expect interlock.refusal(:move, noon + 1s) is not none
+  guessed = interlock.prompt
+
+  now = noon + 2s
+  _ = interlock.receive(report(3, now), now)
+  expect interlock.refusal(:move, now) == :not_confirmed
+  expect interlock.confirm("olga", each(answered, guessed), now) fails :old_prompt
+  interlock.confirm("olga", interlock.prompt, now)
+  expect interlock.refusal(:move, now) is none
+}
+
+test "a silence, a lost report or a restart of the count drops movement" {
+  var interlock = confirmed()
+  (sequence, silence) = each((2, 10s), (3, 1s), (1, 1s), (0, 1s))
+  now = noon + silence
+  expect interlock.receive(report(sequence, now), now) == :accepted
+  expect interlock.refusal(:move, now) == :not_confirmed
+}
+
+test "only the attending operator confirms, and only while the conditions hold" {
+  var interlock = reporting(), open = reporting(doors_open)
+  expect interlock.confirm("otto", interlock.prompt, noon) fails :another_operator
+  expect interlock.confirm("olga", interlock.prompt, noon + 10s) fails :refused(:no_fresh_report)
+  expect open.confirm("olga", open.prompt, noon) fails :refused(:doors_open)
+}

@@ -16,6 +16,8 @@ fn with_builder(play: fn()) {
 
 fn set_up_customer(name: Str) -> Customer {
   var visit = scene.visit_by(log_in("tom"), "move", owner: name)
+  _ = visit.mill.confirm()
+  _ = scene.register(visit.mill.owner)  // This one has no window yet.
   spare = log_in(name)
   Customer {
     people: [visit.mill.owner, visit.mill.device],
@@ -29,7 +31,11 @@ fn set_up_customer(name: Str) -> Customer {
 
 test "each route keeps customers apart" {
   set_time_limit(5m)
-  access_test.run(with_builder, set_up_customer, [:shared_reply("GET /technicians")])
+  access_test.run(with_builder, set_up_customer, [
+    :shared_reply("GET /technicians"),
+    // This only works just after a report, and names no record. device.tests covers it.
+    :untested("POST /device/confirmation"),
+  ])
 }
 
 // This fails if a generated request breaks a rule in state.stet, panics or gets a 500.

@@ -75,3 +75,17 @@ pub fn visit(level: Str) -> Visit { visit_by(appoint("tom"), level, "ann") }
 pub fn Visit.shown(self) -> Reply { @mill.owner.get("/windows/{@window}") }
 pub fn Visit.limited_by(self) -> Text { @shown().text_at("limited_by") }
 pub fn Visit.close(self) -> Reply { @mill.owner.post("/windows/{@window}/close", "") }
+
+pub fn Mill.answer(self, prompt: Int, operator: Str = "olga") -> Reply {
+  @device.post(
+    "/device/confirmation",
+    json.object().put("operator", operator).put("prompt", prompt).finish(),
+  )
+}
+
+// The machine reports safe conditions, and its operator answers the prompt, which this returns.
+pub fn Mill.confirm(edit self) -> Int {
+  prompt = @report(safe).int_at("prompt")
+  expect @answer(prompt).status() == 204
+  prompt
+}

@@ -25,9 +25,12 @@ pub fn Window.is_open(self, now: Moment) -> Bool { @closing is none and now < @t
 pub fn Window.refusal(self, interlock: Interlock, level: Level, now: Moment) -> Refusal? {
   claim (result is none) == (@grants(level, now) and interlock.allows(level, now))
 
+  @refusal_by_terms(level, now) else interlock.refusal(level, now)
+}
+
+pub fn Window.refusal_by_terms(self, level: Level, now: Moment) -> Refusal? {
   if not @is_open(now) { return :window_closed }
-  if not @terms.level.includes(level) { return :beyond_window }
-  interlock.refusal(level, now)
+  if @terms.level.includes(level) { none } else { :beyond_window }
 }
 
 // The owner's half of the rule for `refusal`.
