@@ -1,13 +1,14 @@
-// What happens to a machine as reports arrive and time passes. These functions use no port, and
-// their callers have already checked who is asking.
+// What happens to a machine as reports arrive, people act and time passes. These functions use no
+// port, and their callers have already checked who is asking.
 import error
+import ./command { Action, Command, Status }
 import ./interlock { BadConfirmation, Interlock, Receipt, Report }
 import ./state { State }
 import ./window { Closing, Ending, Terms, Window }
 
 // Applies whatever has lapsed by `now`.
 pub fn catch_up(edit state: State, machine_id: Str, now: Moment) {
-  change_interlock(edit state, machine_id, interlock => interlock.expire(now))
+  change_interlock(edit state, machine_id, now, interlock => interlock.expire(now))
   if state.current_window(machine_id) is some((id, window)) and not window.is_open(now) {
     close_window(edit state, id, :expired, now)
   }
@@ -15,7 +16,7 @@ pub fn catch_up(edit state: State, machine_id: Str, now: Moment) {
 
 pub fn receive_report(edit state: State, machine_id: Str, report: Report, now: Moment) -> Receipt {
   catch_up(edit state, machine_id, now)
-  change_interlock(edit state, machine_id, interlock => interlock.receive(report, now))
+  change_interlock(edit state, machine_id, now, interlock => interlock.receive(report, now))
 }
 
 // Movement rights are only ever confirmed for an open window that grants them.
@@ -28,16 +29,21 @@ pub fn confirm_movement(
 ) {
   (_, window) = state.current_window(machine_id) else fail BadConfirmation.refused(:window_closed)
   if window.refusal_by_terms(:move, now) is some(reason) { fail BadConfirmation.refused(reason) }
-  change_interlock(edit state, machine_id, interlock => interlock.confirm(operator, prompt, now))
+  change_interlock(
+    edit state,
+    machine_id,
+    now,
+    interlock => interlock.confirm(operator, prompt, now),
+  )
 }
 
-pub fn drop_movement(edit state: State, machine_id: Str) {
-  change_interlock(edit state, machine_id, interlock => interlock.drop_movement())
+pub fn drop_movement(edit state: State, machine_id: Str, now: Moment) {
+  change_interlock(edit state, machine_id, now, interlock => interlock.drop_movement())
 }
 
 // What was reported under a key that has been replaced can't be trusted.
-pub fn forget_report(edit state: State, machine_id: Str) {
-  change_interlock(edit state, machine_id, interlock => interlock.forget())
+pub fn forget_report(edit state: State, machine_id: Str, now: Moment) {
+  change_interlock(edit state, machine_id, now, interlock => interlock.forget())
 }
 
 pub fn open_window(edit state: State, id: Str, terms: Terms, now: Moment) {
@@ -46,7 +52,7 @@ pub fn open_window(edit state: State, id: Str, terms: Terms, now: Moment) {
     fail error.conflict("the machine already has an open window", code: "window_open")
   }
 
-  drop_movement(edit state, terms.machine)  // A confirmation was for the last window.
+  drop_movement(edit state, terms.machine, now)  // A confirmation was for the last window.
   state.windows.insert(id, Window { terms })
 }
 
@@ -62,6 +68,7 @@ pub fn close_window(edit state: State, id: Str, reason: Ending, now: Moment) {
   }
 
   state.windows.put(id, window)
+  cancel_if_refused(edit state, id, now)
 }
 
 pub fn dismiss_technician(edit state: State, member: Str, now: Moment) {
@@ -71,13 +78,45 @@ pub fn dismiss_technician(edit state: State, member: Str, now: Moment) {
   }
 }
 
+// Saves the command, as waiting for the machine's next report or as refused.
+pub fn request_command(
+  edit state: State,
+  window_id: Str,
+  id: Str,
+  action: Action,
+  now: Moment,
+) -> Command {
+  catch_up(edit state, state.window(window_id).terms.machine, now)
+  status: Status = if state.refusal(window_id, action.level(), now) is some(reason) {
+    :refused(reason)
+  } else if state.waiting_command(window_id) is not none {
+    :refused(:another_command_waiting)
+  } else {
+    :waiting
+  }
+
+  command = Command { window: window_id, action, requested_at: now, status }
+  state.commands.insert(id, command)
+  command
+}
+
 fn change_interlock<R: Owned, E>(
   edit state: State,
   machine_id: Str,
+  now: Moment,
   change: fn(edit Interlock) -> R fails E,
 ) -> R {
   var machine = state.machine(machine_id)
   outcome = change(edit machine.interlock)
   state.machines.put(machine_id, machine)
+  if state.current_window(machine_id) is some((id, _)) { cancel_if_refused(edit state, id, now) }
   outcome
+}
+
+// This runs whenever rights may have shrunk, so that a later confirmation can't release a move
+// that was asked for before the drop.
+fn cancel_if_refused(edit state: State, window_id: Str, now: Moment) {
+  (id, command) = state.waiting_command(window_id) else return
+  reason = state.refusal(window_id, command.action.level(), now) else return
+  state.commands.put(id, Command { ..command, status: :canceled(reason) })
 }

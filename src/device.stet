@@ -83,7 +83,7 @@ fn code_for(bad: BadConfirmation) -> error.Sentence {
 fn withdraw(caller: SignedIn<Text>, request: Request) -> Response {
   database.write(request, caller, (state, tx) => {
     tx.allow_when_full()
-    control.drop_movement(edit state, access.calling_machine(tx, caller))
+    control.drop_movement(edit state, access.calling_machine(tx, caller), tx.now)
     http.empty(204)
   })
 }

@@ -74,7 +74,7 @@ fn replace_key(caller: SignedIn<Text>, request: Request, id: Str) -> Response {
   database.write(request, caller, (state, tx) => {
     machine = access.own_machine(state, tx.user_id, id)
     tx.allow_when_full()
-    control.forget_report(edit state, id)
+    control.forget_report(edit state, id, tx.now)
     Created(MachineSummary { id, name: machine.name })
       .respond()
       .with_token("key", issue_key(edit tx, caller, id))

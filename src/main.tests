@@ -17,6 +17,7 @@ fn with_builder(play: fn()) {
 fn set_up_customer(name: Str) -> Customer {
   var visit = scene.visit_by(log_in("tom"), "move", owner: name)
   _ = visit.mill.confirm()
+  _ = visit.ask(scene.jog)
   _ = scene.register(visit.mill.owner)  // This one has no window yet.
   spare = log_in(name)
   Customer {
@@ -24,7 +25,7 @@ fn set_up_customer(name: Str) -> Customer {
     // Technicians serve every customer. windows.tests checks that they only reach their own
     // windows.
     staff: [log_in("admin"), visit.technician],
-    staff_only: ["PUT DELETE /technicians/:name", "GET /windows"],
+    staff_only: ["PUT DELETE /technicians/:name", "GET /windows", "POST /windows/:id/commands"],
     leavers: [(spare, spare.new_request("POST", "/logout", ""))],
   }
 }

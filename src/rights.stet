@@ -15,5 +15,6 @@ pub type Refusal =
   | no_operator
   | doors_open
   | not_confirmed
+  | another_command_waiting
 
 pub Refusal is Json

@@ -89,3 +89,15 @@ pub fn Mill.confirm(edit self) -> Int {
   expect @answer(prompt).status() == 204
   prompt
 }
+
+pub const read_alarms = `{"type":"read","item":"alarms"}`
+pub const jog = `{"type":"move","axis":"X","micrometers":-500}`
+
+pub fn Visit.ask(self, action: Str) -> Reply {
+  @technician.post("/windows/{@window}/commands", action)
+}
+
+// What has become of the command that `ask` returned.
+pub fn Visit.fate(self, asked: Reply) -> Reply {
+  @mill.owner.get("/commands/{asked.text_at("id")}")
+}

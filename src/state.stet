@@ -1,7 +1,9 @@
 // The stored data, and the rules that every change to it has to pass.
 import server/saved_state { Tx }
 import server/store
+import ./command { Command }
 import ./interlock { Interlock }
+import ./rights { Level, Refusal }
 import ./window { Window }
 
 pub const admin_role = 1
@@ -41,10 +43,21 @@ pub WindowIndexes is store.Indexes<Text, Window> {
   }
 }
 
+// Both are by window. Only one command waits at a time, so that moves can't pile up.
+pub data CommandIndexes { window: store.Index<Text>, waiting: store.Index<Text> }
+
+pub CommandIndexes is store.Indexes<Text, Command> {
+  fn add_keys(edit self, _id: Text, command: Command) {
+    @window.add(command.window)
+    if command.status is :waiting { @waiting.add_unique(command.window) }
+  }
+}
+
 pub type State {
   pub technicians: store.Table<Text, Technician> = store.Table(),
   pub machines: store.Table<Text, Machine, store.InMemory, MachineIndexes> = store.Table(),
   pub windows: store.Table<Text, Window, store.InMemory, WindowIndexes> = store.Table(),
+  pub commands: store.Table<Text, Command, store.InMemory, CommandIndexes> = store.Table(),
 }
 
 pub State is store.Tables
@@ -65,12 +78,23 @@ pub fn State.current_window(self, machine_id: Str) -> (Text, Window)? {
   @windows.find(it => it.current, machine_id)
 }
 
+// The command that waits for the machine's next report, and its id.
+pub fn State.waiting_command(self, window_id: Str) -> (Text, Command)? {
+  @commands.find(it => it.waiting, window_id)
+}
+
+// Returns none if the window's technician may work at this level now.
+pub fn State.refusal(self, window_id: Str, level: Level, now: Moment) -> Refusal? {
+  window = @window(window_id)
+  window.refusal(@machine(window.terms.machine).interlock, level, now)
+}
+
 pub State is saved_state.Stored {
   keeps_members = true
 
   fn rules(before: State, after: State, edit tx: Tx) {
     // A new table won't compile until it's listed here.
-    State { technicians, machines, windows } = after
+    State { technicians, machines, windows, commands } = after
 
     by_admin = technicians.all_changes(before.technicians, (_, _, _) => tx.role >= admin_role)
     tx.guard_rule("only an admin says who is a technician", by_admin)
@@ -95,5 +119,20 @@ pub State is saved_state.Stored {
     })
 
     tx.guard_rule("a closed window stays closed", stays_closed)
+
+    by_technician = commands.all_changes(before.commands, (_, was, now) => {
+      now is some(command) and match was {
+        some(earlier) => command.window == earlier.window and command.action == earlier.action
+        none => windows.get(command.window)?.terms.technician == tx.user_id
+      }
+    })
+
+    tx.guard_rule("a command is what the window's technician asked for", by_technician)
+
+    is_final = commands.all_changes(before.commands, (_, was, now) => {
+      was?.status is none | some(:waiting) or now?.status == was?.status
+    })
+
+    tx.guard_rule("a command that has stopped waiting never waits again", is_final)
   }
 }

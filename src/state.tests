@@ -1,6 +1,7 @@
 // These tests break each rule in `State.rules` on purpose. The routes never do, so nothing else
 // would notice if a rule were weakened or removed.
 
+import ./command { Read }
 import ./window { Closing, Terms }
 
 const noon = Moment.from_seconds(1_800_014_400)
@@ -65,4 +66,36 @@ test "a closed window stays closed" {
   closed.windows.put("window", Window { terms, closing })
   expect is_allowed(factory(), "ann", state => state = copy closed)
   expect not is_allowed(closed, "ann", state => state.windows.put("window", Window { terms }))
+}
+
+const waiting = Command {
+  window: "window",
+  action: :read(Read { item: "alarms" }),
+  requested_at: noon,
+  status: :waiting,
+}
+
+fn factory_with(command: Command) -> State {
+  var state = factory()
+  state.commands.insert("command", command)
+  state
+}
+
+test "a command is what the window's technician asked for" {
+  expect is_allowed(factory(), "tom", state => state.commands.put("command", waiting))
+  expect not is_allowed(factory(), "ann", state => state.commands.put("command", waiting))
+
+  other = Command { ..waiting, action: :read(Read { item: "programs" }) }
+  expect not is_allowed(factory_with(waiting), "tom", state => state.commands.put("command", other))
+  expect not is_allowed(factory_with(waiting), "tom", state => state.commands.remove("command"))
+}
+
+test "a command that has stopped waiting never waits again" {
+  canceled = Command { ..waiting, status: :canceled(:doors_open) }
+  expect is_allowed(factory_with(waiting), "tom", state => state.commands.put("command", canceled))
+  expect not is_allowed(
+    factory_with(canceled),
+    "tom",
+    state => state.commands.put("command", waiting),
+  )
 }

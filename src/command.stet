@@ -1,0 +1,25 @@
+// A command that a technician asked for, and what became of it.
+import json { Json }
+import ./rights { Level, Refusal }
+
+// These mean whatever the machine's controller takes them to mean.
+pub type Name = Text where 1 <= it.size <= 80
+
+pub data Read { item: Name }
+pub data Move { axis: Name, micrometers: i32 }  // The distance is from where the axis is.
+
+pub type Action = read(Read) | move(Move)
+pub Action is Json { tag = :member("type") }
+
+// The level that the action needs.
+pub fn Action.level(self) -> Level {
+  match self {
+    :read(_) => :read
+    :move(_) => :move
+  }
+}
+
+// Only a waiting command's status ever changes.
+pub type Status = refused(Refusal) | waiting | canceled(Refusal)
+
+pub data Command { window: Text, action: Action, requested_at: Moment, status: Status }

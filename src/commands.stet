@@ -1,0 +1,73 @@
+// The routes by which a technician asks for commands, and both parties see what became of them.
+import error
+import json { Json }
+import server/http { Created, Reply, Request, Response, SignedIn }
+import server/verbs { Verbs }
+import ./access
+import ./command { Action, Command }
+import ./control
+import ./paging { Listing, Wanted }
+import ./rights { Refusal }
+import ./state { database }
+
+const max_commands_per_window = 10_000
+
+pub fn add_routes(edit router: http.Router<Text>) {
+  router.write("POST /windows/:id/commands", request_command)
+  router.read("GET /windows/:id/commands", list)
+  router.read("GET /commands/:id", show)
+}
+
+data CommandView { id: Text, action: Action, requested_at: Moment, status: Text, reason: Refusal? }
+CommandView is Json { writes_null = true }
+
+fn view(id: Str, command: Command) -> CommandView {
+  plain = CommandView {
+    id,
+    action: command.action,
+    requested_at: command.requested_at,
+    status: "waiting",
+    reason: none,
+  }
+
+  match command.status {
+    :waiting => plain
+    :refused(reason) => CommandView { ..plain, status: "refused", reason }
+    :canceled(reason) => CommandView { ..plain, status: "canceled", reason }
+  }
+}
+
+// A refused command gets 201 too, since it's saved for the owner to see.
+fn request_command(caller: SignedIn<Text>, request: Request, id: Str, action: Action) -> Response {
+  database.write(request, caller, (state, tx) => {
+    if not access.party_to(state, tx.user_id, id).is_technician {
+      fail error.forbidden("only the window's technician can send commands")
+    }
+
+    if state.commands.count_by(it => it.window, id) >= max_commands_per_window {
+      fail error.conflict("the window has had too many commands", code: "too_many_commands")
+    }
+
+    command_id = tx.new_id()
+    command = control.request_command(edit state, id, command_id, action, tx.now)
+    Created(view(command_id, command)).respond()
+  })
+}
+
+fn list(caller: SignedIn<Text>, request: Request, id: Str, wanted: Wanted) -> Listing<CommandView> {
+  database.read(request, state => {
+    _ = access.party_to(state, caller.id, id)
+    rows = state.commands.all_with_key(it => it.window, id)
+    paging.listing(
+      rows.page(wanted.from, wanted.limit, (command_id, command) => view(command_id, command))
+    )
+  })
+}
+
+fn show(caller: SignedIn<Text>, request: Request, id: Str) -> CommandView {
+  database.read(request, state => {
+    command = error.found(state.commands.get(id))
+    _ = access.party_to(state, caller.id, command.window)
+    view(id, command)
+  })
+}
