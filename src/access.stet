@@ -37,3 +37,8 @@ pub fn party_to(state: State, member: Str, window_id: Str) -> Party {
   if not is_owner and not is_technician { fail error.not_found() }
   Party { is_owner, is_technician }
 }
+
+// Fails unless the window was opened on this machine.
+pub fn require_window_on(state: State, machine_id: Str, window_id: Str) {
+  if state.windows.get(window_id)?.terms.machine != machine_id { fail error.not_found() }
+}

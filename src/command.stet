@@ -20,6 +20,18 @@ pub fn Action.level(self) -> Level {
 }
 
 // Only a waiting command's status ever changes.
-pub type Status = refused(Refusal) | waiting | canceled(Refusal)
+pub type Status = refused(Refusal) | waiting | canceled(Refusal) | sent(Moment)
 
-pub data Command { window: Text, action: Action, requested_at: Moment, status: Status }
+pub type Output = Text where it.size <= 4_000
+
+// What the machine says of a command that it was sent.
+pub data Outcome { succeeded: Bool, output: Output = "" }
+pub Outcome is Json
+
+pub data Command {
+  window: Text,
+  action: Action,
+  requested_at: Moment,
+  status: Status,
+  outcome: Outcome? = none,
+}

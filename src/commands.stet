@@ -4,7 +4,7 @@ import json { Json }
 import server/http { Created, Reply, Request, Response, SignedIn }
 import server/verbs { Verbs }
 import ./access
-import ./command { Action, Command }
+import ./command { Action, Command, Outcome }
 import ./control
 import ./paging { Listing, Wanted }
 import ./rights { Refusal }
@@ -18,7 +18,16 @@ pub fn add_routes(edit router: http.Router<Text>) {
   router.read("GET /commands/:id", show)
 }
 
-data CommandView { id: Text, action: Action, requested_at: Moment, status: Text, reason: Refusal? }
+data CommandView {
+  id: Text,
+  action: Action,
+  requested_at: Moment,
+  status: Text,
+  reason: Refusal? = none,
+  sent_at: Moment? = none,
+  outcome: Outcome?,
+}
+
 CommandView is Json { writes_null = true }
 
 fn view(id: Str, command: Command) -> CommandView {
@@ -27,13 +36,14 @@ fn view(id: Str, command: Command) -> CommandView {
     action: command.action,
     requested_at: command.requested_at,
     status: "waiting",
-    reason: none,
+    outcome: command.outcome,
   }
 
   match command.status {
     :waiting => plain
     :refused(reason) => CommandView { ..plain, status: "refused", reason }
     :canceled(reason) => CommandView { ..plain, status: "canceled", reason }
+    :sent(at) => CommandView { ..plain, status: "sent", sent_at: at }
   }
 }
 

@@ -62,3 +62,86 @@ test "of two commands that are asked for together, only one waits" {
     expect statuses.has("waiting") and statuses.has("refused")
   })
 }
+
+test "a command leaves once, with the next accepted report, and the machine gives its outcome" {
+  with_server(() => {
+    var visit = scene.visit("read")
+    asked = visit.ask(read_alarms)
+    outcome = "/device/commands/{asked.text_at("id")}/outcome"
+    alarms = `{"succeeded":true,"output":"700 low oil"}`
+    expect visit.mill.device.put(outcome, alarms).text_at("error") == "not_sent"
+    expect visit.mill.report(safe, age: 5s).json_at("command") == "null"
+
+    answer = visit.mill.report(safe)
+    expect answer.json_at("command.action") == read_alarms
+    expect answer.is_time_near("command.start_by", 10s)
+    expect visit.mill.report(safe).json_at("command") == "null"
+
+    expect scene.register(visit.mill.owner).device.put(outcome, alarms).status() == 404
+    for _ in 0..2 {
+      expect visit.mill.device.put(outcome, alarms).status() == 204
+    }
+
+    expect visit.mill.device.put(outcome, `{"succeeded":false}`).status() == 409
+    expect visit.fate(asked).text_at("status") == "sent"
+    expect visit.fate(asked).json_at("outcome") == alarms
+  })
+}
+
+test "a move isn't sent in answer to the report that says a door is open" {
+  with_server(() => {
+    var visit = scene.visit("move")
+    _ = visit.mill.confirm()
+    _ = visit.ask(jog)
+    expect visit.mill.report(safe).json_at("command.action") == jog
+    _ = visit.ask(jog)
+    expect visit.mill.report(doors_open).json_at("command") == "null"
+  })
+}
+
+test "a report that's repeated under its idempotency key doesn't get the command again" {
+  with_server(() => {
+    visit = scene.visit("read")
+    _ = visit.ask(read_alarms)
+    wait(10ms)
+    (device, body) =
+      (visit.mill.device.with_header("idempotency-key", "k"), visit.mill.report_body(safe))
+    expect device.post("/device/reports", body).contains("alarms")
+    expect device.post("/device/reports", body).text_at("error") == "already_done"
+  })
+}
+
+test "whatever fails, a move reaches the machine at most once, and is on record if it does" {
+  with_server(() => {
+    var visit = scene.visit("move")
+    _ = visit.mill.confirm()
+    asked = visit.ask(jog)
+    answers = simulate(() => [visit.mill.report(safe), visit.mill.report(safe)])
+    deliveries = answers.count(answer => answer.body.contains("micrometers"))
+      + [visit.mill.report(safe)].count(answer => answer.body.contains("micrometers"))
+
+    expect deliveries <= 1
+    if deliveries == 1 { expect visit.fate(asked).text_at("status") == "sent" }
+  })
+}
+
+test "a move that races with a withdrawal is either sent or canceled" {
+  with_server(() => {
+    var visit = scene.visit("move")
+    _ = visit.mill.confirm()
+    (asked, device) = (visit.ask(jog), copy visit.mill.device)
+    wait(10ms)
+    visit.mill.sequence += 1
+    body = visit.mill.report_body(safe)
+    (answer, _) = simulate(only: [], () => {
+      tasks.all(
+        () => device.post("/device/reports", body),
+        () => device.delete("/device/confirmation"),
+      )
+    })
+
+    expected = if answer.body.contains("micrometers") { "sent" } else { "canceled" }
+    expect visit.fate(asked).text_at("status") == expected
+    expect visit.limited_by() == "not_confirmed"
+  })
+}

@@ -1,7 +1,7 @@
 // What happens to a machine as reports arrive, people act and time passes. These functions use no
 // port, and their callers have already checked who is asking.
 import error
-import ./command { Action, Command, Status }
+import ./command { Action, Command, Outcome, Status }
 import ./interlock { BadConfirmation, Interlock, Receipt, Report }
 import ./state { State }
 import ./window { Closing, Ending, Terms, Window }
@@ -14,9 +14,39 @@ pub fn catch_up(edit state: State, machine_id: Str, now: Moment) {
   }
 }
 
-pub fn receive_report(edit state: State, machine_id: Str, report: Report, now: Moment) -> Receipt {
+// `sent` is the id of the command that the machine is to carry out.
+pub data Answer { receipt: Receipt, sent: Text? }
+
+// A command only leaves in the answer to an accepted report, so it's judged by the newest
+// conditions that there are.
+pub fn receive_report(edit state: State, machine_id: Str, report: Report, now: Moment) -> Answer {
   catch_up(edit state, machine_id, now)
-  change_interlock(edit state, machine_id, now, interlock => interlock.receive(report, now))
+  receipt =
+    change_interlock(edit state, machine_id, now, interlock => interlock.receive(report, now))
+  sent = if receipt is :accepted { send_waiting_command(edit state, machine_id, now) } else { none }
+  Answer { receipt, sent }
+}
+
+// `change_interlock` has just canceled any command that the report doesn't allow.
+fn send_waiting_command(edit state: State, machine_id: Str, now: Moment) -> Text? {
+  (window_id, _) = try state.current_window(machine_id)
+  (id, command) = try state.waiting_command(window_id)
+  state.commands.put(id, Command { ..command, status: :sent(now) })
+  id
+}
+
+// Repeating an outcome changes nothing.
+pub fn record_outcome(edit state: State, id: Str, outcome: Outcome) {
+  command = state.command(id)
+  if command.status is not :sent(_) {
+    fail error.conflict("the command wasn't sent", code: "not_sent")
+  }
+
+  if command.outcome is some(earlier) and earlier != outcome {
+    fail error.conflict("the command has another outcome", code: "outcome_differs")
+  }
+
+  state.commands.put(id, Command { ..command, outcome })
 }
 
 // Movement rights are only ever confirmed for an open window that grants them.

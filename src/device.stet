@@ -4,10 +4,11 @@ import json { Json }
 import server/http { Request, Response, SignedIn }
 import server/verbs { Verbs }
 import ./access
+import ./command { Action, Outcome }
 import ./control
 import ./interlock { BadConfirmation, Badge, Conditions, Doors, Mode, Receipt, Report, Sequence }
 import ./rights { Refusal }
-import ./state { database }
+import ./state { database, State }
 import ./views { WindowView }
 
 pub fn add_routes(edit router: http.Router<Text>) {
@@ -15,6 +16,7 @@ pub fn add_routes(edit router: http.Router<Text>) {
     group.write("POST /device/reports", report)
     group.write("POST /device/confirmation", confirm)
     group.write("DELETE /device/confirmation", withdraw)
+    group.write("PUT /device/commands/:id/outcome", record_outcome)
   })
 }
 
@@ -31,8 +33,17 @@ fn NewReport.to_report(self) -> Report {
   Report { sequence: @sequence, observed_at: @observed_at, conditions }
 }
 
+// The machine mustn't start the action from `start_by` on, since the answer may have been delayed.
+data Order { id: Text, action: Action, start_by: Moment }
+
+fn order(state: State, id: Str, judged_by: Report) -> Order {
+  command = state.command(id)
+  ends_at = state.window(command.window).terms.ends_at
+  Order { id, action: command.action, start_by: min(judged_by.stale_at(), ends_at) }
+}
+
 // `prompt` is there while the operator's confirmation is all that movement lacks.
-data ReportAnswer { receipt: Receipt, window: WindowView?, prompt: Int? }
+data ReportAnswer { receipt: Receipt, window: WindowView?, prompt: Int?, command: Order? }
 ReportAnswer is Json { writes_null = true }
 
 // A report that isn't accepted still gets 200, since it may have taken rights away, and a 4xx would
@@ -40,7 +51,11 @@ ReportAnswer is Json { writes_null = true }
 fn report(caller: SignedIn<Text>, request: Request, new: NewReport) -> Response {
   database.write(request, caller, (state, tx) => {
     machine_id = access.calling_machine(tx, caller)
-    receipt = control.receive_report(edit state, machine_id, new.to_report(), tx.now)
+    answer = control.receive_report(edit state, machine_id, new.to_report(), tx.now)
+
+    // Otherwise a repeat under the same idempotency key would be sent the command again.
+    if answer.sent is not none { tx.mark_response_secret() }
+
     window = state.current_window(machine_id).map(((id, _)) => views.window(state, id, tx.now))
     needs_confirmation = window?.limited_by == Refusal.not_confirmed
     prompt = if needs_confirmation {
@@ -49,7 +64,8 @@ fn report(caller: SignedIn<Text>, request: Request, new: NewReport) -> Response 
       none
     }
 
-    http.json_of(200, ReportAnswer { receipt, window, prompt })
+    command = answer.sent.map(id => order(state, id, new.to_report()))
+    http.json_of(200, ReportAnswer { receipt: answer.receipt, window, prompt, command })
   })
 }
 
@@ -84,6 +100,15 @@ fn withdraw(caller: SignedIn<Text>, request: Request) -> Response {
   database.write(request, caller, (state, tx) => {
     tx.allow_when_full()
     control.drop_movement(edit state, access.calling_machine(tx, caller), tx.now)
+    http.empty(204)
+  })
+}
+
+fn record_outcome(caller: SignedIn<Text>, request: Request, id: Str, outcome: Outcome) -> Response {
+  database.write(request, caller, (state, tx) => {
+    window_id = error.found(state.commands.get(id)).window
+    access.require_window_on(state, access.calling_machine(tx, caller), window_id)
+    control.record_outcome(edit state, id, outcome)
     http.empty(204)
   })
 }

@@ -18,6 +18,8 @@ fn set_up_customer(name: Str) -> Customer {
   var visit = scene.visit_by(log_in("tom"), "move", owner: name)
   _ = visit.mill.confirm()
   _ = visit.ask(scene.jog)
+  sent = visit.mill.report(scene.safe).text_at("command.id")
+  _ = visit.mill.device.put("/device/commands/{sent}/outcome", `{"succeeded":true}`)
   _ = scene.register(visit.mill.owner)  // This one has no window yet.
   spare = log_in(name)
   Customer {

@@ -73,6 +73,10 @@ pub fn State.window(self, id: Str) -> Window {
   @windows.get(id) else panic("a window is never removed")
 }
 
+pub fn State.command(self, id: Str) -> Command {
+  @commands.get(id) else panic("a command is never removed")
+}
+
 // The machine's open window, and its id.
 pub fn State.current_window(self, machine_id: Str) -> (Text, Window)? {
   @windows.find(it => it.current, machine_id)
@@ -134,5 +138,15 @@ pub State is saved_state.Stored {
     })
 
     tx.guard_rule("a command that has stopped waiting never waits again", is_final)
+
+    sent_if_allowed = commands.all_changes(before.commands, (_, was, now) => {
+      command = now else return true
+      if command.status is not :sent(_) or was?.status == command.status { return true }
+      window = windows.get(command.window) else return false
+      machine = machines.get(window.terms.machine) else return false
+      window.refusal(machine.interlock, command.action.level(), tx.now) is none
+    })
+
+    tx.guard_rule("a command is only sent while it's allowed", sent_if_allowed)
   }
 }

@@ -1,7 +1,8 @@
 // These tests break each rule in `State.rules` on purpose. The routes never do, so nothing else
 // would notice if a rule were weakened or removed.
 
-import ./command { Read }
+import ./command { Move, Read }
+import ./interlock { Conditions, Report }
 import ./window { Closing, Terms }
 
 const noon = Moment.from_seconds(1_800_014_400)
@@ -98,4 +99,25 @@ test "a command that has stopped waiting never waits again" {
     "tom",
     state => state.commands.put("command", waiting),
   )
+}
+
+// The mill reported at noon that it's in setup mode, with an operator.
+fn attended_with(command: Command) -> State {
+  var state = factory_with(command), mill = state.machine("mill")
+  conditions = Conditions { mode: :setup, doors: :closed, operator: "olga" }
+  _ = mill.interlock.receive(Report { sequence: 1, observed_at: noon, conditions }, noon)
+  state.machines.put("mill", mill)
+  state
+}
+
+fn mark_sent(edit state: State) {
+  state.commands.put("command", Command { ..state.command("command"), status: :sent(noon) })
+}
+
+test "a command is only sent while it's allowed" {
+  expect is_allowed(attended_with(waiting), "key", mark_sent)
+  expect not is_allowed(factory_with(waiting), "key", mark_sent)
+
+  jog = Command { ..waiting, action: :move(Move { axis: "X", micrometers: 1 }) }
+  expect not is_allowed(attended_with(jog), "key", mark_sent)
 }
