@@ -1,0 +1,90 @@
+// The settings that were changed during a window, and what they were before.
+import server/store
+import ./command { Name }
+
+// A setting's value, as the machine's controller writes it.
+pub type Value = Text where it.size <= 200
+
+// `original` is what the machine held before the first edit since any approval, and `value` is what
+// it was last told to hold. `is_applied` is whether its reports show that it does.
+pub data Change {
+  original: Value,
+  value: Value,
+  is_applied: Bool = false,
+  is_approved: Bool = false,
+}
+
+pub type Ledger { pub readonly changes: Map<Name, Change> = Map() }
+  // However often a setting is edited, only an approval ends the duty to restore its original.
+  claim every method except [approve] {
+    every name: Name {
+      if (old self).owed(name) is some(original) { @owed(name) == original }
+    }
+  }
+
+pub Ledger is store.Row, Equal
+
+pub fn Ledger.new() -> Ledger {
+  claim every name: Name { result.owed(name) is none }
+
+  Ledger {}
+}
+
+// The value that the setting has to be restored to, if any.
+pub spec fn Ledger.owed(self, name: Name) -> Value? {
+  change = try @changes.get(name)
+  if change.is_approved { none } else { change.original }
+}
+
+// Notes that the machine, which holds `held`, is being told to hold `value`. The change is owed
+// from now on, since a machine that never answers may still have made it.
+pub fn Ledger.record(edit self, setting: Name, held: Value, value: Value) {
+  claim @owed(setting) == ((old self).owed(setting) else held)
+  claim every other: Name { other == setting or @owed(other) == (old self).owed(other) }
+  claim @changes.get(setting) is some(change) and change.value == value and not change.is_applied
+
+  original = if @changes.get(setting) is some(earlier) and not earlier.is_approved {
+    copy earlier.original
+  } else {
+    held
+  }
+
+  @changes[setting] = Change { original, value }
+}
+
+// Notes which changes a report of the machine's settings shows to be in place.
+pub fn Ledger.observe(edit self, settings: Map<Name, Value>) {
+  claim every name: Name { @owed(name) == (old self).owed(name) }
+
+  for name, held in settings {
+    if edit @changes.get(name) is some(change) { change.is_applied = held == change.value }
+  }
+}
+
+pub type BadApproval = not_changed | another_value | not_applied
+
+// The owner names the value, so that they can't approve an edit that they haven't seen. It has to
+// be in place, or an earlier edit that they didn't approve could be left on the machine.
+pub fn Ledger.approve(edit self, setting: Name, value: Value) {
+  claim succeeds
+    == ((old @changes).get(setting) is some(seen) and seen.value == value and seen.is_applied)
+  claim if succeeds { @owed(setting) is none } else { identical(self, old self) }
+  claim every other: Name { other == setting or @owed(other) == (old self).owed(other) }
+
+  edit change = @changes.get(setting) else fail BadApproval.not_changed
+  if change.value != value { fail BadApproval.another_value }
+  if not change.is_applied { fail BadApproval.not_applied }
+  change.is_approved = true
+}
+
+// The restoration list: each setting with an unapproved change, and its original value.
+pub fn Ledger.originals(self) -> Map<Name, Value> {
+  claim every name: Name { result.get(name) == @owed(name) }
+
+  var originals = Map<Name, Value>()
+  for name, change in @changes {
+    if not change.is_approved { originals[name] = change.original }
+  }
+
+  originals
+}
