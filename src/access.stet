@@ -42,3 +42,9 @@ pub fn party_to(state: State, member: Str, window_id: Str) -> Party {
 pub fn require_window_on(state: State, machine_id: Str, window_id: Str) {
   if state.windows.get(window_id)?.terms.machine != machine_id { fail error.not_found() }
 }
+
+pub fn require_owner_of(state: State, member: Str, window_id: Str) {
+  if not party_to(state, member, window_id).is_owner {
+    fail error.forbidden("only the machine's owner can do that")
+  }
+}

@@ -4,17 +4,20 @@ import ./rights { Level, Refusal }
 
 // These mean whatever the machine's controller takes them to mean.
 pub type Name = Text where 1 <= it.size <= 80
+pub type Value = Text where it.size <= 200
 
 pub data Read { item: Name }
+pub data SetSetting { setting: Name, value: Value }
 pub data Move { axis: Name, micrometers: i32 }  // The distance is from where the axis is.
 
-pub type Action = read(Read) | move(Move)
+pub type Action = read(Read) | set(SetSetting) | move(Move)
 pub Action is Json { tag = :member("type") }
 
 // The level that the action needs.
 pub fn Action.level(self) -> Level {
   match self {
     :read(_) => :read
+    :set(_) => :settings
     :move(_) => :move
   }
 }

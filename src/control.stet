@@ -1,8 +1,9 @@
 // What happens to a machine as reports arrive, people act and time passes. These functions use no
 // port, and their callers have already checked who is asking.
 import error
-import ./command { Action, Command, Outcome, Status }
+import ./command { Action, Command, Name, Outcome, Status, Value }
 import ./interlock { BadConfirmation, Interlock, Receipt, Report }
+import ./ledger { Ledger }
 import ./state { State }
 import ./window { Closing, Ending, Terms, Window }
 
@@ -19,20 +20,64 @@ pub data Answer { receipt: Receipt, sent: Text? }
 
 // A command only leaves in the answer to an accepted report, so it's judged by the newest
 // conditions that there are.
-pub fn receive_report(edit state: State, machine_id: Str, report: Report, now: Moment) -> Answer {
+pub fn receive_report(
+  edit state: State,
+  machine_id: Str,
+  report: Report,
+  settings: Map<Name, Value>,
+  now: Moment,
+) -> Answer {
   catch_up(edit state, machine_id, now)
   receipt =
     change_interlock(edit state, machine_id, now, interlock => interlock.receive(report, now))
-  sent = if receipt is :accepted { send_waiting_command(edit state, machine_id, now) } else { none }
-  Answer { receipt, sent }
+  if receipt is not :accepted { return Answer { receipt, sent: none } }
+  (window_id, _) = state.current_window(machine_id) else return Answer { receipt, sent: none }
+  change_ledger(edit state, window_id, ledger => ledger.observe(settings))
+  Answer { receipt, sent: send_waiting_command(edit state, window_id, settings, now) }
 }
 
-// `change_interlock` has just canceled any command that the report doesn't allow.
-fn send_waiting_command(edit state: State, machine_id: Str, now: Moment) -> Text? {
-  (window_id, _) = try state.current_window(machine_id)
+// `change_interlock` has just canceled any command that the report doesn't allow. A setting's
+// original is saved in the same change that sends its new value.
+fn send_waiting_command(
+  edit state: State,
+  window_id: Str,
+  settings: Map<Name, Value>,
+  now: Moment,
+) -> Text? {
   (id, command) = try state.waiting_command(window_id)
+  if command.action is :set(wanted) {
+    held = settings.get(wanted.setting) else {
+      state.commands.put(id, Command { ..command, status: :canceled(:setting_not_reported) })
+      return none
+    }
+
+    change_ledger(
+      edit state,
+      window_id,
+      ledger => ledger.record(wanted.setting, held, wanted.value),
+    )
+  }
+
   state.commands.put(id, Command { ..command, status: :sent(now) })
   id
+}
+
+pub fn approve_change(edit state: State, window_id: Str, setting: Name, value: Value, now: Moment) {
+  if not state.window(window_id).is_open(now) {
+    fail error.conflict("the window has closed", code: "window_closed")
+  }
+
+  change_ledger(edit state, window_id, ledger => ledger.approve(setting, value)) catch e {
+    fail error.conflict("the change can't be approved", code: "{e}")
+  }
+}
+
+// Most reports change nothing here, and then the row isn't written again.
+fn change_ledger<E>(edit state: State, window_id: Str, change: fn(edit Ledger) fails E) {
+  before = state.window(window_id)
+  var window = copy before
+  change(edit window.ledger)
+  if window != before { state.windows.put(window_id, window) }
 }
 
 // Repeating an outcome changes nothing.
@@ -121,6 +166,9 @@ pub fn request_command(
     :refused(reason)
   } else if state.waiting_command(window_id) is not none {
     :refused(:another_command_waiting)
+  } else if action is :set(wanted)
+      and not state.window(window_id).ledger.has_room_for(wanted.setting) {
+    :refused(:too_many_settings)
   } else {
     :waiting
   }

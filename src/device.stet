@@ -4,7 +4,7 @@ import json { Json }
 import server/http { Request, Response, SignedIn }
 import server/verbs { Verbs }
 import ./access
-import ./command { Action, Outcome }
+import ./command { Action, Name, Outcome, Value }
 import ./control
 import ./interlock { BadConfirmation, Badge, Conditions, Doors, Mode, Receipt, Report, Sequence }
 import ./rights { Refusal }
@@ -13,7 +13,10 @@ import ./views { WindowView }
 
 pub fn add_routes(edit router: http.Router<Text>) {
   router.with(http.Options { caller_kinds: ["team_key"] }, group => {
-    group.write("POST /device/reports", report)
+    group.with(
+      http.Options { max_body: 1 << 20 },
+      large => large.write("POST /device/reports", report),
+    )
     group.write("POST /device/confirmation", confirm)
     group.write("DELETE /device/confirmation", withdraw)
     group.write("PUT /device/commands/:id/outcome", record_outcome)
@@ -26,6 +29,7 @@ data NewReport is Json {
   mode: Mode,
   doors: Doors,
   operator: Badge?,
+  settings: Map<Name, Value> = Map(),  // Those that a technician may change, as they are now.
 }
 
 fn NewReport.to_report(self) -> Report {
@@ -51,7 +55,7 @@ ReportAnswer is Json { writes_null = true }
 fn report(caller: SignedIn<Text>, request: Request, new: NewReport) -> Response {
   database.write(request, caller, (state, tx) => {
     machine_id = access.calling_machine(tx, caller)
-    answer = control.receive_report(edit state, machine_id, new.to_report(), tx.now)
+    answer = control.receive_report(edit state, machine_id, new.to_report(), new.settings, tx.now)
 
     // Otherwise a repeat under the same idempotency key would be sent the command again.
     if answer.sent is not none { tx.mark_response_secret() }

@@ -1,9 +1,8 @@
 // The settings that were changed during a window, and what they were before.
 import server/store
-import ./command { Name }
+import ./command { Name, Value }
 
-// A setting's value, as the machine's controller writes it.
-pub type Value = Text where it.size <= 200
+const max_settings = 500
 
 // `original` is what the machine held before the first edit since any approval, and `value` is what
 // it was last told to hold. `is_applied` is whether its reports show that it does.
@@ -34,6 +33,10 @@ pub fn Ledger.new() -> Ledger {
 pub spec fn Ledger.owed(self, name: Name) -> Value? {
   change = try @changes.get(name)
   if change.is_approved { none } else { change.original }
+}
+
+pub fn Ledger.has_room_for(self, setting: Name) -> Bool {
+  @changes.size < max_settings or @changes.has(setting)
 }
 
 // Notes that the machine, which holds `held`, is being told to hold `value`. The change is owed

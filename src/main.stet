@@ -11,6 +11,7 @@ import server/jobs
 import server/members
 import server/saved_state
 import ./accounts
+import ./changes
 import ./commands
 import ./control
 import ./device
@@ -25,6 +26,7 @@ fn add_routes(edit router: http.Router<Text>) {
   machines.add_routes(edit router)
   windows.add_routes(edit router)
   commands.add_routes(edit router)
+  changes.add_routes(edit router)
   device.add_routes(edit router)
   router.health("/healthz", () => true)
   add_timers(edit router)

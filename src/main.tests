@@ -19,7 +19,13 @@ fn set_up_customer(name: Str) -> Customer {
   _ = visit.mill.confirm()
   _ = visit.ask(scene.jog)
   sent = visit.mill.report(scene.safe).text_at("command.id")
-  _ = visit.mill.device.put("/device/commands/{sent}/outcome", `{"succeeded":true}`)
+  _ = visit.mill.device.put(
+    "/device/commands/{sent}/outcome",
+    `{"succeeded":false,"output":"jammed"}`,
+  )
+  visit.edit_feed("10", "20")
+  _ = visit.approve("20")
+  visit.edit_feed("20", "30")
   _ = scene.register(visit.mill.owner)  // This one has no window yet.
   spare = log_in(name)
   Customer {

@@ -16,5 +16,7 @@ pub type Refusal =
   | doors_open
   | not_confirmed
   | another_command_waiting
+  | too_many_settings
+  | setting_not_reported
 
 pub Refusal is Json

@@ -101,3 +101,24 @@ pub fn Visit.ask(self, action: Str) -> Reply {
 pub fn Visit.fate(self, asked: Reply) -> Reply {
   @mill.owner.get("/commands/{asked.text_at("id")}")
 }
+
+pub fn set_feed(value: Str) -> Text {
+  json.object().put("type", "set").put("setting", "feed").put("value", value).finish()
+}
+
+// A report of safe conditions and this feed rate.
+pub fn holding(feed: Str) -> Text {
+  "{safe},\"settings\":{json.object().put("feed", feed).finish()}"
+}
+
+// The technician changes the feed rate, and the machine does as it's told.
+pub fn Visit.edit_feed(edit self, held: Str, value: Str) {
+  _ = @ask(set_feed(value))
+  expect @mill.report(holding(held)).json_at("command.action") == set_feed(value)
+  _ = @mill.report(holding(value))
+}
+
+pub fn Visit.approve(self, feed: Str) -> Reply {
+  body = json.object().put("setting", "feed").put("value", feed).finish()
+  @mill.owner.post("/windows/{@window}/approvals", body)
+}

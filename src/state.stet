@@ -148,5 +148,28 @@ pub State is saved_state.Stored {
     })
 
     tx.guard_rule("a command is only sent while it's allowed", sent_if_allowed)
+
+    is_recorded = commands.all_changes(before.commands, (_, was, now) => {
+      command = now else return true
+      if command.status is not :sent(_) or was?.status == command.status { return true }
+      :set(wanted) = command.action else return true
+      window = windows.get(command.window) else return false
+      window.ledger.changes.get(wanted.setting) is some(change) and not change.is_approved
+    })
+
+    tx.guard_rule("no setting is changed without its original on record", is_recorded)
+
+    keeps_originals = windows.all_changes(before.windows, (_, was, now) => {
+      earlier = was else return true
+      window = now else return false
+      by_its_owner = machines.get(window.terms.machine)?.owner == tx.user_id
+      earlier.ledger.changes.all((setting, change) => {
+        later = window.ledger.changes.get(setting) else return false
+        change.is_approved
+          or (later.original == change.original and (by_its_owner or not later.is_approved))
+      })
+    })
+
+    tx.guard_rule("an original is kept until the owner approves the change", keeps_originals)
   }
 }

@@ -1,7 +1,7 @@
 // These tests break each rule in `State.rules` on purpose. The routes never do, so nothing else
 // would notice if a rule were weakened or removed.
 
-import ./command { Move, Read }
+import ./command { Move, Read, SetSetting }
 import ./interlock { Conditions, Report }
 import ./window { Closing, Terms }
 
@@ -120,4 +120,37 @@ test "a command is only sent while it's allowed" {
 
   jog = Command { ..waiting, action: :move(Move { axis: "X", micrometers: 1 }) }
   expect not is_allowed(attended_with(jog), "key", mark_sent)
+}
+
+// The mill's feed rate has been changed from `original`, and it holds the new one.
+fn change_feed(edit state: State, original: Str) {
+  var window = Window { terms }
+  window.ledger.record("feed", original, "20")
+  window.ledger.observe(Map.of_pairs([("feed", "20")]))
+  state.windows.put("window", window)
+}
+
+fn approve_feed(edit state: State) {
+  var window = state.window("window")
+  window.ledger.approve("feed", "20") catch _ { panic("the change is in place") }
+  state.windows.put("window", window)
+}
+
+test "no setting is changed without its original on record" {
+  before =
+    attended_with(Command { ..waiting, action: :set(SetSetting { setting: "feed", value: "20" }) })
+  expect not is_allowed(before, "key", mark_sent)
+  expect is_allowed(before, "key", state => {
+    change_feed(edit state, "10")
+    mark_sent(edit state)
+  })
+}
+
+test "an original is kept until the owner approves the change" {
+  var before = factory()
+  change_feed(edit before, "10")
+  expect is_allowed(before, "ann", approve_feed)
+  expect not is_allowed(before, "tom", approve_feed)
+  expect not is_allowed(before, "ann", state => change_feed(edit state, "15"))
+  expect not is_allowed(before, "ann", state => state.windows.put("window", Window { terms }))
 }

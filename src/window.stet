@@ -1,6 +1,7 @@
 // A window, and the one decision about what its technician may do.
 import json { Json }
 import ./interlock { Interlock }
+import ./ledger { Ledger }
 import ./rights { Level, Refusal }
 
 // What the owner agreed to, which never changes. `technician` is a member's id.
@@ -17,7 +18,7 @@ pub type Ending = expired | closed_by_owner | closed_by_technician | technician_
 pub data Closing { at: Moment, reason: Ending }
 pub Closing is Json
 
-pub data Window { terms: Terms, closing: Closing? = none }
+pub data Window { terms: Terms, closing: Closing? = none, ledger: Ledger = Ledger.new() }
 
 pub fn Window.is_open(self, now: Moment) -> Bool { @closing is none and now < @terms.ends_at }
 

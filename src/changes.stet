@@ -1,0 +1,41 @@
+// The routes about a window's changes to settings.
+import json { Json }
+import server/http { Request, Response, SignedIn }
+import server/verbs { Verbs }
+import ./access
+import ./command { Name, Value }
+import ./control
+import ./state { database }
+
+pub fn add_routes(edit router: http.Router<Text>) {
+  router.read("GET /windows/:id/changes", list)
+  router.write("POST /windows/:id/approvals", approve)
+}
+
+data ChangeView { setting: Text, original: Text, value: Text, applied: Bool, approved: Bool }
+data Changes is Json { items: List<ChangeView> }
+
+fn list(caller: SignedIn<Text>, request: Request, id: Str) -> Changes {
+  database.read(request, state => {
+    _ = access.party_to(state, caller.id, id)
+    items = state.window(id).ledger.changes.map((setting, change) => ChangeView {
+      setting,
+      original: change.original,
+      value: change.value,
+      applied: change.is_applied,
+      approved: change.is_approved,
+    })
+
+    Changes { items }
+  })
+}
+
+data Approval is Json { setting: Name, value: Value }
+
+fn approve(caller: SignedIn<Text>, request: Request, id: Str, approval: Approval) -> Response {
+  database.write(request, caller, (state, tx) => {
+    access.require_owner_of(state, tx.user_id, id)
+    control.approve_change(edit state, id, approval.setting, approval.value, tx.now)
+    http.empty(204)
+  })
+}
