@@ -1,4 +1,4 @@
-// The routes about a window's changes to settings.
+// The routes about a window's changes to settings, and their restoration.
 import json { Json }
 import server/http { Request, Response, SignedIn }
 import server/verbs { Verbs }
@@ -6,10 +6,13 @@ import ./access
 import ./command { Name, Value }
 import ./control
 import ./state { database }
+import ./views { RestorationList }
 
 pub fn add_routes(edit router: http.Router<Text>) {
   router.read("GET /windows/:id/changes", list)
   router.write("POST /windows/:id/approvals", approve)
+  router.read("GET /windows/:id/restoration", show_restoration)
+  router.write("POST /windows/:id/restored", mark_restored)
 }
 
 data ChangeView { setting: Text, original: Text, value: Text, applied: Bool, approved: Bool }
@@ -36,6 +39,21 @@ fn approve(caller: SignedIn<Text>, request: Request, id: Str, approval: Approval
   database.write(request, caller, (state, tx) => {
     access.require_owner_of(state, tx.user_id, id)
     control.approve_change(edit state, id, approval.setting, approval.value, tx.now)
+    http.empty(204)
+  })
+}
+
+fn show_restoration(caller: SignedIn<Text>, request: Request, id: Str) -> RestorationList {
+  database.read(request, state => {
+    _ = access.party_to(state, caller.id, id)
+    views.restoration_list(state, id) else fail control.still_open()
+  })
+}
+
+fn mark_restored(caller: SignedIn<Text>, request: Request, id: Str) -> Response {
+  database.write(request, caller, (state, tx) => {
+    access.require_owner_of(state, tx.user_id, id)
+    control.mark_restored(edit state, id, tx.now)
     http.empty(204)
   })
 }

@@ -1,3 +1,4 @@
+import tasks
 import server/scenarios
 import ./scene { holding, safe, set_feed, with_server }
 
@@ -48,5 +49,76 @@ test "a report that isn't accepted doesn't show that a change is in place" {
     _ = visit.mill.report(holding("10"))
     _ = visit.mill.report(holding("20"), age: 5s)
     expect visit.approve("20").text_at("error") == "not_applied"
+  })
+}
+
+test "however a window ends, the owner and the machine get its restoration list" {
+  with_server(() => {
+    var visit = scene.visit("settings")
+    visit.edit_feed("10", "20")
+    visit.edit_feed("20", "30")
+    expect visit.restoration().text_at("error") == "window_open"
+
+    match each("closed", "expired", "dismissed") {
+      "closed" => _ = visit.close()
+      "expired" => {
+        scenarios.move_clock(1h)
+        scenarios.wait(3s)
+      }
+      else => _ = scene.log_in("admin").delete("/technicians/tom")
+    }
+
+    scenarios.power_loss()
+    scenarios.start([])
+    expect visit.restoration().json_at("settings") == `{"feed":"10"}`
+    expect visit.mill.report(holding("30")).json_at("restoration.settings") == `{"feed":"10"}`
+  })
+}
+
+test "no window opens until the machine or its owner has dealt with the list" {
+  with_server(() => {
+    var visit = scene.visit("settings")
+    visit.edit_feed("10", "20")
+    restored = "/windows/{visit.window}/restored"
+    expect visit.mill.owner.post(restored, "").text_at("error") == "window_open"
+    _ = visit.close()
+    expect visit.technician.post(restored, "").status() == 403
+    expect scene.register(visit.mill.owner).device.post("/device{restored}", "").status() == 404
+    expect visit.mill.open("tom", "settings").text_at("error") == "not_restored"
+
+    (client, path) = each((visit.mill.owner, restored), (visit.mill.device, "/device{restored}"))
+    expect client.post(path, "").status() == 204
+    expect visit.mill.report(holding("10")).json_at("restoration") == "null"
+    expect visit.restoration().json_at("settings") == `{"feed":"10"}`
+    expect visit.mill.open("tom", "settings").status() == 201
+  })
+}
+
+test "a window whose changes were all approved leaves nothing to restore" {
+  with_server(() => {
+    var visit = scene.visit("settings")
+    visit.edit_feed("10", "20")
+    _ = visit.approve("20")
+    _ = visit.close()
+    expect visit.restoration().json_at("settings") == `{}`
+    expect visit.mill.open("tom", "settings").status() == 201
+  })
+}
+
+test "whatever fails while a window closes, a change that reached the machine is on the list" {
+  with_server(() => {
+    var visit = scene.visit("settings")
+    _ = visit.ask(set_feed("20"))
+    scenarios.wait(10ms)
+    visit.mill.sequence += 1
+    body = visit.mill.report_body(holding("10"))
+    (answer, _) = simulate(() => {
+      tasks.all(() => visit.mill.device.post("/device/reports", body), () => visit.close())
+    })
+
+    expect visit.close().status() == 200
+    if answer.body.contains(set_feed("20")) {
+      expect visit.restoration().json_at("settings") == `{"feed":"10"}`
+    }
   })
 }

@@ -127,6 +127,11 @@ pub fn open_window(edit state: State, id: Str, terms: Terms, now: Moment) {
     fail error.conflict("the machine already has an open window", code: "window_open")
   }
 
+  // A new window would take the last one's leftover values for originals.
+  if state.unrestored_window(terms.machine) is not none {
+    fail error.conflict("the last window's settings aren't restored yet", code: "not_restored")
+  }
+
   drop_movement(edit state, terms.machine, now)  // A confirmation was for the last window.
   state.windows.insert(id, Window { terms })
 }
@@ -144,6 +149,17 @@ pub fn close_window(edit state: State, id: Str, reason: Ending, now: Moment) {
 
   state.windows.put(id, window)
   cancel_if_refused(edit state, id, now)
+}
+
+// Saying so again changes nothing.
+pub fn mark_restored(edit state: State, id: Str, now: Moment) {
+  window = state.window(id)
+  if window.closing is none { fail still_open() }
+  if window.restored_at is none { state.windows.put(id, Window { ..window, restored_at: now }) }
+}
+
+pub fn still_open() -> error.Error {
+  error.conflict("the window hasn't closed", code: "window_open")
 }
 
 pub fn dismiss_technician(edit state: State, member: Str, now: Moment) {

@@ -9,7 +9,7 @@ import ./control
 import ./interlock { BadConfirmation, Badge, Conditions, Doors, Mode, Receipt, Report, Sequence }
 import ./rights { Refusal }
 import ./state { database, State }
-import ./views { WindowView }
+import ./views { RestorationList, WindowView }
 
 pub fn add_routes(edit router: http.Router<Text>) {
   router.with(http.Options { caller_kinds: ["team_key"] }, group => {
@@ -20,6 +20,7 @@ pub fn add_routes(edit router: http.Router<Text>) {
     group.write("POST /device/confirmation", confirm)
     group.write("DELETE /device/confirmation", withdraw)
     group.write("PUT /device/commands/:id/outcome", record_outcome)
+    group.write("POST /device/windows/:id/restored", mark_restored)
   })
 }
 
@@ -47,7 +48,14 @@ fn order(state: State, id: Str, judged_by: Report) -> Order {
 }
 
 // `prompt` is there while the operator's confirmation is all that movement lacks.
-data ReportAnswer { receipt: Receipt, window: WindowView?, prompt: Int?, command: Order? }
+data ReportAnswer {
+  receipt: Receipt,
+  window: WindowView?,
+  prompt: Int?,
+  command: Order?,
+  restoration: RestorationList?,
+}
+
 ReportAnswer is Json { writes_null = true }
 
 // A report that isn't accepted still gets 200, since it may have taken rights away, and a 4xx would
@@ -69,7 +77,19 @@ fn report(caller: SignedIn<Text>, request: Request, new: NewReport) -> Response 
     }
 
     command = answer.sent.map(id => order(state, id, new.to_report()))
-    http.json_of(200, ReportAnswer { receipt: answer.receipt, window, prompt, command })
+    restoration = if state.unrestored_window(machine_id) is some(id) {
+      views.restoration_list(state, id)
+    } else {
+      none
+    }
+
+    http.json_of(200, ReportAnswer {
+      receipt: answer.receipt,
+      window,
+      prompt,
+      command,
+      restoration,
+    })
   })
 }
 
@@ -113,6 +133,14 @@ fn record_outcome(caller: SignedIn<Text>, request: Request, id: Str, outcome: Ou
     window_id = error.found(state.commands.get(id)).window
     access.require_window_on(state, access.calling_machine(tx, caller), window_id)
     control.record_outcome(edit state, id, outcome)
+    http.empty(204)
+  })
+}
+
+fn mark_restored(caller: SignedIn<Text>, request: Request, id: Str) -> Response {
+  database.write(request, caller, (state, tx) => {
+    access.require_window_on(state, access.calling_machine(tx, caller), id)
+    control.mark_restored(edit state, id, tx.now)
     http.empty(204)
   })
 }

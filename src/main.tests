@@ -26,10 +26,17 @@ fn set_up_customer(name: Str) -> Customer {
   visit.edit_feed("10", "20")
   _ = visit.approve("20")
   visit.edit_feed("20", "30")
-  _ = scene.register(visit.mill.owner)  // This one has no window yet.
+
+  // This second machine's window has closed.
+  lathe = scene.register(visit.mill.owner)
+  closed = lathe.open("tom", "read").text_at("id")
+  _ = lathe.owner.post("/windows/{closed}/close", "")
+  _ = lathe.owner.get("/windows/{closed}/restoration")
+  _ = lathe.owner.post("/windows/{closed}/restored", "")
+  _ = lathe.device.post("/device/windows/{closed}/restored", "")
   spare = log_in(name)
   Customer {
-    people: [visit.mill.owner, visit.mill.device],
+    people: [visit.mill.owner, visit.mill.device, lathe.device],
     // Technicians serve every customer. windows.tests checks that they only reach their own
     // windows.
     staff: [log_in("admin"), visit.technician],

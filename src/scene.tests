@@ -122,3 +122,5 @@ pub fn Visit.approve(self, feed: Str) -> Reply {
   body = json.object().put("setting", "feed").put("value", feed).finish()
   @mill.owner.post("/windows/{@window}/approvals", body)
 }
+
+pub fn Visit.restoration(self) -> Reply { @mill.owner.get("/windows/{@window}/restoration") }

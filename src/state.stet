@@ -28,7 +28,8 @@ pub MachineIndexes is store.Indexes<Text, Machine> {
 pub data WindowIndexes {
   machine: store.Index<Text>,
   technician: store.Index<Text>,
-  current: store.Index<Text>,  // By machine, which has at most one.
+  current: store.Index<Text>,     // By machine, which has at most one.
+  unrestored: store.Index<Text>,  // The same.
   ends: store.Due,
 }
 
@@ -36,6 +37,7 @@ pub WindowIndexes is store.Indexes<Text, Window> {
   fn add_keys(edit self, _id: Text, window: Window) {
     @machine.add(window.terms.machine)
     @technician.add(window.terms.technician)
+    if window.awaits_restoration() { @unrestored.add_unique(window.terms.machine) }
     if window.closing is none {
       @current.add_unique(window.terms.machine)
       @ends.add(window.terms.ends_at)
@@ -82,6 +84,11 @@ pub fn State.current_window(self, machine_id: Str) -> (Text, Window)? {
   @windows.find(it => it.current, machine_id)
 }
 
+// The id of the closed window whose restoration list the machine hasn't dealt with.
+pub fn State.unrestored_window(self, machine_id: Str) -> Text? {
+  @windows.find(it => it.unrestored, machine_id)?.0
+}
+
 // The command that waits for the machine's next report, and its id.
 pub fn State.waiting_command(self, window_id: Str) -> (Text, Command)? {
   @commands.find(it => it.waiting, window_id)
@@ -119,10 +126,10 @@ pub State is saved_state.Stored {
     tx.guard_rule("a window has the terms that the machine's owner gave it", by_owner)
 
     stays_closed = windows.all_changes(before.windows, (_, was, now) => {
-      was?.closing is none or now?.closing == was?.closing
+      was?.closing is none or (now?.closing == was?.closing and now?.ledger == was?.ledger)
     })
 
-    tx.guard_rule("a closed window stays closed", stays_closed)
+    tx.guard_rule("a closed window stays closed, with the same restoration list", stays_closed)
 
     by_technician = commands.all_changes(before.commands, (_, was, now) => {
       now is some(command) and match was {

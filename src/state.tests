@@ -62,11 +62,15 @@ test "a window has the terms that the machine's owner gave it" {
   expect not is_allowed(factory(), "ann", state => state.windows.remove("window"))
 }
 
-test "a closed window stays closed" {
+test "a closed window stays closed, with the same restoration list" {
   var closed = factory()
   closed.windows.put("window", Window { terms, closing })
   expect is_allowed(factory(), "ann", state => state = copy closed)
   expect not is_allowed(closed, "ann", state => state.windows.put("window", Window { terms }))
+
+  var longer = Window { terms, closing }
+  longer.ledger.record("feed", "10", "20")
+  expect not is_allowed(closed, "ann", state => state.windows.put("window", longer))
 }
 
 const waiting = Command {

@@ -1,5 +1,6 @@
 // What several routes send. Stored rows aren't Json, so that a new field isn't sent by accident.
 import json { Json }
+import ./command { Name, Value }
 import ./rights { Level, Refusal }
 import ./state { State }
 import ./window { Closing }
@@ -35,5 +36,27 @@ pub fn window(state: State, id: Str, now: Moment) -> WindowView {
     closed: shown.closing,
     rights: Level.all.filter(level => shown.refusal(machine.interlock, level, now) is none),
     limited_by: shown.refusal(machine.interlock, terms.level, now),
+  }
+}
+
+// `settings` has the value to put back, for each setting.
+pub data RestorationList { window: Text, settings: Map<Name, Value>, restored_at: Moment? }
+pub RestorationList is Json { writes_null = true }
+
+// Returns none until the window has closed.
+pub fn restoration_list(state: State, id: Str) -> RestorationList? {
+  claim if state.windows.row(id) is some(stored) {
+    (result is none) == (stored.closing is none)
+      and if result is some(list) {
+        every name: Name { list.settings.get(name) == stored.ledger.owed(name) }
+      }
+  }
+
+  closed = state.window(id)
+  if closed.closing is none { return none }
+  RestorationList {
+    window: id,
+    settings: closed.ledger.originals(),
+    restored_at: closed.restored_at,
   }
 }

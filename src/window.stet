@@ -18,7 +18,17 @@ pub type Ending = expired | closed_by_owner | closed_by_technician | technician_
 pub data Closing { at: Moment, reason: Ending }
 pub Closing is Json
 
-pub data Window { terms: Terms, closing: Closing? = none, ledger: Ledger = Ledger.new() }
+// `restored_at` is when the owner or the machine said that the restoration list was dealt with.
+pub data Window {
+  terms: Terms,
+  closing: Closing? = none,
+  ledger: Ledger = Ledger.new(),
+  restored_at: Moment? = none,
+}
+
+pub fn Window.awaits_restoration(self) -> Bool {
+  @closing is not none and @restored_at is none and not @ledger.originals().is_empty()
+}
 
 pub fn Window.is_open(self, now: Moment) -> Bool { @closing is none and now < @terms.ends_at }
 
