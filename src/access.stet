@@ -31,6 +31,14 @@ pub data Party { is_owner: Bool, is_technician: Bool }
 // Fails unless the member owns the window's machine, or is its technician and hasn't been
 // dismissed.
 pub fn party_to(state: State, member: Str, window_id: Str) -> Party {
+  claim if succeeds {
+    (result.is_owner or result.is_technician)
+      and state.windows.row(window_id) is some(window)
+      and result.is_owner == (state.machines.row(window.terms.machine)?.owner == member)
+      and result.is_technician
+        == (window.terms.technician == member and state.technicians.row(member) is not none)
+  }
+
   terms = error.found(state.windows.get(window_id)).terms
   is_owner = state.machine(terms.machine).owner == member
   is_technician = terms.technician == member and state.technicians.has(member)

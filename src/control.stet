@@ -7,8 +7,29 @@ import ./ledger { Ledger }
 import ./state { State }
 import ./window { Closing, Ending, Terms, Window }
 
+// No command has changed, except by being canceled while it waited.
+pub spec fn only_cancels(before: State, after: State) -> Bool {
+  every id: Text {
+    after.commands.row(id) == before.commands.row(id)
+      or (before.commands.row(id) is some(was)
+        and was.status is :waiting
+        and after.commands.row(id)?.status is some(:canceled(_)))
+  }
+}
+
+// Each window's ledger still has every setting that it had, and owes what it owed.
+pub spec fn keeps_ledgers(before: State, after: State) -> Bool {
+  every id: Text {
+    if before.windows.row(id) is some(was) {
+      after.windows.row(id) is some(now) and now.ledger.extends(was.ledger)
+    }
+  }
+}
+
 // Applies whatever has lapsed by `now`.
 pub fn catch_up(edit state: State, machine_id: Str, now: Moment) {
+  claim only_cancels(old state, state), keeps_ledgers(old state, state)
+
   change_interlock(edit state, machine_id, now, interlock => interlock.expire(now))
   if state.current_window(machine_id) is some((id, window)) and not window.is_open(now) {
     close_window(edit state, id, :expired, now)
@@ -27,6 +48,14 @@ pub fn receive_report(
   settings: Map<Name, Value>,
   now: Moment,
 ) -> Answer {
+  claim keeps_ledgers(old state, state)
+
+  // The rules in state.stet are about a command's status, and this ties the answer to that.
+  claim if result.sent is some(id) {
+    (old state).commands.row(id)?.status is some(:waiting)
+      and state.commands.row(id)?.status is some(:sent(_))
+  }
+
   catch_up(edit state, machine_id, now)
   receipt =
     change_interlock(edit state, machine_id, now, interlock => interlock.receive(report, now))
@@ -36,15 +65,37 @@ pub fn receive_report(
   Answer { receipt, sent: send_waiting_command(edit state, window_id, settings, now) }
 }
 
-// `change_interlock` has just canceled any command that the report doesn't allow. A setting's
-// original is saved in the same change that sends its new value.
+// A setting's original is saved in the same change that sends its new value.
 fn send_waiting_command(
   edit state: State,
   window_id: Str,
   settings: Map<Name, Value>,
   now: Moment,
 ) -> Text? {
+  claim keeps_ledgers(old state, state)
+
+  // A setting that had nothing owed now owes the value that the report gave.
+  claim if result is some(sent) and state.commands.row(sent)?.action is some(:set(set)) {
+    (old state).windows.row(window_id) is some(before)
+      and state.windows.row(window_id) is some(after)
+      and settings.has(set.setting)
+      and after.ledger.owed(set.setting)
+        == (before.ledger.owed(set.setting) else settings.get(set.setting))
+  }
+
+  claim if result is some(sent) { state.commands.row(sent)?.window == window_id }
+  claim every other: Text {
+    result == other
+      or state.commands.row(other) == (old state).commands.row(other)
+      or state.commands.row(other)?.status is some(:canceled(_))
+  }
+
   (id, command) = try state.waiting_command(window_id)
+  if state.refusal(window_id, command.action.level(), now) is some(reason) {
+    state.commands.put(id, Command { ..command, status: :canceled(reason) })
+    return none
+  }
+
   if command.action is :set(wanted) {
     held = settings.get(wanted.setting) else {
       state.commands.put(id, Command { ..command, status: :canceled(:setting_not_reported) })
@@ -165,6 +216,8 @@ pub fn still_open() -> error.Error {
 pub fn dismiss_technician(edit state: State, member: Str, now: Moment) {
   state.technicians.remove(member)
   for id in state.windows.all_with_key(it => it.technician, member).keys() {
+    invariant only_cancels(old state, state)
+
     close_window(edit state, id, :technician_dismissed, now)
   }
 }

@@ -15,11 +15,7 @@ pub data Change {
 
 pub type Ledger { pub readonly changes: Map<Name, Change> = Map() }
   // However often a setting is edited, only an approval ends the duty to restore its original.
-  claim every method except [approve] {
-    every name: Name {
-      if (old self).owed(name) is some(original) { @owed(name) == original }
-    }
-  }
+  claim every method except [approve] { @extends(old self) }
 
 pub Ledger is store.Row, Equal
 
@@ -35,6 +31,15 @@ pub spec fn Ledger.owed(self, name: Name) -> Value? {
   if change.is_approved { none } else { change.original }
 }
 
+// It has every setting that `earlier` has, and owes all that `earlier` owes.
+pub spec fn Ledger.extends(self, earlier: Ledger) -> Bool {
+  every name: Name {
+    if earlier.changes.has(name) {
+      @changes.has(name) and (earlier.owed(name) is none or @owed(name) == earlier.owed(name))
+    }
+  }
+}
+
 pub fn Ledger.has_room_for(self, setting: Name) -> Bool {
   @changes.size < max_settings or @changes.has(setting)
 }
@@ -44,7 +49,10 @@ pub fn Ledger.has_room_for(self, setting: Name) -> Bool {
 pub fn Ledger.record(edit self, setting: Name, held: Value, value: Value) {
   claim @owed(setting) == ((old self).owed(setting) else held)
   claim every other: Name { other == setting or @owed(other) == (old self).owed(other) }
-  claim @changes.get(setting) is some(change) and change.value == value and not change.is_applied
+  claim @changes.get(setting) is some(change)
+    and change.value == value
+    and not change.is_applied
+    and not change.is_approved
 
   original = if @changes.get(setting) is some(earlier) and not earlier.is_approved {
     copy earlier.original

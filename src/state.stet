@@ -81,6 +81,13 @@ pub fn State.command(self, id: Str) -> Command {
 
 // The machine's open window, and its id.
 pub fn State.current_window(self, machine_id: Str) -> (Text, Window)? {
+  claim if result is some((id, window)) {
+    @windows.row(id) is some(stored)
+      and identical(stored, window)
+      and window.terms.machine == machine_id
+      and window.closing is none
+  }
+
   @windows.find(it => it.current, machine_id)
 }
 
@@ -91,6 +98,10 @@ pub fn State.unrestored_window(self, machine_id: Str) -> Text? {
 
 // The command that waits for the machine's next report, and its id.
 pub fn State.waiting_command(self, window_id: Str) -> (Text, Command)? {
+  claim if result is some((id, command)) {
+    @commands.row(id) == command and command.window == window_id and command.status is :waiting
+  }
+
   @commands.find(it => it.waiting, window_id)
 }
 
@@ -108,13 +119,15 @@ pub State is saved_state.Stored {
     State { technicians, machines, windows, commands } = after
 
     by_admin = technicians.all_changes(before.technicians, (_, _, _) => tx.role >= admin_role)
-    tx.guard_rule("only an admin says who is a technician", by_admin)
+    kept_by_admin = tx.keeps_rule("only an admin says who is a technician", by_admin)
+    proved require kept_by_admin
 
-    keeps_owner = machines.all_changes(before.machines, (_, was, now) => {
+    same_owner = machines.all_changes(before.machines, (_, was, now) => {
       now is some(machine) and machine.owner == (was?.owner else tx.user_id)
     })
 
-    tx.guard_rule("a machine stays with the member who registered it", keeps_owner)
+    kept_same_owner = tx.keeps_rule("a machine stays with the member who registered it", same_owner)
+    proved require kept_same_owner
 
     by_owner = windows.all_changes(before.windows, (_, was, now) => {
       now is some(window) and match was {
@@ -123,13 +136,17 @@ pub State is saved_state.Stored {
       }
     })
 
-    tx.guard_rule("a window has the terms that the machine's owner gave it", by_owner)
+    kept_by_owner =
+      tx.keeps_rule("a window has the terms that the machine's owner gave it", by_owner)
+    proved require kept_by_owner
 
     stays_closed = windows.all_changes(before.windows, (_, was, now) => {
       was?.closing is none or (now?.closing == was?.closing and now?.ledger == was?.ledger)
     })
 
-    tx.guard_rule("a closed window stays closed, with the same restoration list", stays_closed)
+    kept_stays_closed =
+      tx.keeps_rule("a closed window stays closed, with the same restoration list", stays_closed)
+    proved require kept_stays_closed
 
     by_technician = commands.all_changes(before.commands, (_, was, now) => {
       now is some(command) and match was {
@@ -138,13 +155,16 @@ pub State is saved_state.Stored {
       }
     })
 
-    tx.guard_rule("a command is what the window's technician asked for", by_technician)
+    kept_by_technician =
+      tx.keeps_rule("a command is what the window's technician asked for", by_technician)
+    proved require kept_by_technician
 
     is_final = commands.all_changes(before.commands, (_, was, now) => {
       was?.status is none | some(:waiting) or now?.status == was?.status
     })
 
-    tx.guard_rule("a command that has stopped waiting never waits again", is_final)
+    kept_is_final = tx.keeps_rule("a command that has stopped waiting never waits again", is_final)
+    proved require kept_is_final
 
     sent_if_allowed = commands.all_changes(before.commands, (_, was, now) => {
       command = now else return true
@@ -154,7 +174,9 @@ pub State is saved_state.Stored {
       window.refusal(machine.interlock, command.action.level(), tx.now) is none
     })
 
-    tx.guard_rule("a command is only sent while it's allowed", sent_if_allowed)
+    kept_sent_if_allowed =
+      tx.keeps_rule("a command is only sent while it's allowed", sent_if_allowed)
+    proved require kept_sent_if_allowed
 
     is_recorded = commands.all_changes(before.commands, (_, was, now) => {
       command = now else return true
@@ -164,9 +186,11 @@ pub State is saved_state.Stored {
       window.ledger.changes.get(wanted.setting) is some(change) and not change.is_approved
     })
 
-    tx.guard_rule("no setting is changed without its original on record", is_recorded)
+    kept_is_recorded =
+      tx.keeps_rule("no setting is changed without its original on record", is_recorded)
+    proved require kept_is_recorded
 
-    keeps_originals = windows.all_changes(before.windows, (_, was, now) => {
+    same_originals = windows.all_changes(before.windows, (_, was, now) => {
       earlier = was else return true
       window = now else return false
       by_its_owner = machines.get(window.terms.machine)?.owner == tx.user_id
@@ -177,6 +201,8 @@ pub State is saved_state.Stored {
       })
     })
 
-    tx.guard_rule("an original is kept until the owner approves the change", keeps_originals)
+    kept_same_originals =
+      tx.keeps_rule("an original is kept until the owner approves the change", same_originals)
+    proved require kept_same_originals
   }
 }
