@@ -102,3 +102,14 @@ test "a confirmation has to come from the machine, for a window that allows move
     expect visit.mill.answer(0).text_at("error") == "window_closed"
   })
 }
+
+test "a report whose time has microseconds goes stale without an error in the log" {
+  with_server(() => {
+    var mill = register(sign_up("ann"))
+    since = scenarios.checkpoint()
+    _ = mill.report(safe, age: 1us)
+    wait(30s)
+    expect mill.shown().json_at("conditions") == "null"
+    expect since.log_lines().all(line => line.contains("audit:"))
+  })
+}
