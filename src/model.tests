@@ -160,7 +160,7 @@ fn Run.take_step(edit self, step: Step) {
   }
 }
 
-test "the server agrees with a plain model" (steps: Steps) {
+fn compare_with_model(steps: [Step]) {
   with_server(() => {
     var visit = scene.visit("move")
     prompt = visit.mill.confirm()
@@ -172,4 +172,22 @@ test "the server agrees with a plain model" (steps: Steps) {
 
     run.close_and_reopen()
   })
+}
+
+test "the server agrees with a plain model" (steps: Steps) { compare_with_model(steps) }
+
+// Generated steps seldom keep a confirmation for long, so this tries each thing that could end one.
+test "the server agrees with the model on any two steps between a move and the next report" {
+  set_time_limit(120s)
+  others: List<Step> = [
+    :lose_report,
+    :wait_seven_seconds,
+    :confirm,
+    :repeat_confirmation,
+    :withdraw,
+    :close_and_reopen,
+    :crash,
+  ]
+  steps = Floor.all.map(floor => Step.report(floor)) + others
+  compare_with_model([:ask(:move), each(steps), each(steps), :report(:safe), :repeat_confirmation])
 }
