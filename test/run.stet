@@ -9,27 +9,104 @@ import settings
 import unix
 import web
 
+const most_settings = 500
+
 data Login is Json { name: Text, password: Text }
 data Joined is Json { token: Text }
-data NewMachine is Json { name: Text }
-data Registered is Json { id: Text }
+data Registered is Json { id: Text, key: Text }
+data Created is Json { id: Text }
+data Asked is Json { status: Text }
+data Answer is Json { receipt: Text, command: Created?, prompt: Int? }
+data Restoration is Json { settings: Map<Text, Text> }
+
+data Report is Json {
+  sequence: Int,
+  observed_at: Moment,
+  mode: Text = "setup",
+  doors: Text = "closed",
+  operator: Text = "olga",
+  settings: Map<Text, Text>,
+}
 
 // Starts the server, and waits until it says that it's ready.
 fn start() -> exec.Child {
   program = settings.program("PROGRAM") else panic("PROGRAM isn't set")
-  options = exec.Start { output: :pipe, error: :inherit, overrides: exec.any_environment() }
+  env: List<exec.Variable> = [
+    exec.Variable { name: "ADMIN_NAME", value: "admin" },
+    exec.Variable { name: "ADMIN_PASSWORD", value: "a long password" },
+  ]
+  options = exec.Start { output: :pipe, env, overrides: exec.any_environment() }
   :started(server) = exec.start(program, options) else panic("the server didn't start")
   if Exec.stream(server, :output)?.next() is none { panic("the server didn't start") }
   server
 }
 
-fn main() {
+fn client(take token: Text?) -> web.Client {
   url = settings.url("URL") else panic("URL isn't set")
-  var api = web.Client { site: web.site(url) }, server = start()
-  login = Login { name: "ann", password: "a long password" }
-  token = api.post_json<Joined>("/join", json.encode(login)).token
-  api.auth = web.bearer_from_secret(copy token, url)
-  _ = api.post_json<Registered>("/machines", json.encode(NewMachine { name: "Mill" }))
+  auth = if take token is some(secret) { some(web.bearer_from_secret(secret, url)) } else { none }
+  web.Client { site: web.site(url), auth }
+}
+
+fn signed_in(path: Url, name: Str) -> web.Client {
+  client(
+    client(none).post_json<Joined>(path, json.encode(Login {
+      name,
+      password: "a long password",
+    })).token
+  )
+}
+
+// A machine that holds as many settings as a window may change, with the longest names and values.
+type Mill { device: web.Client, sequence: Int = 0, held: Map<Text, Text> }
+
+fn longest_settings(fill: Str) -> Map<Text, Text> {
+  Map.of_pairs(List.filled_by(most_settings, n => (n.zero_pad(80), fill.repeat(200))))
+}
+
+fn Mill.report(edit self) -> Answer {
+  @sequence += 1
+  report = Report { sequence: @sequence, observed_at: Clock.now(), settings: @held }
+  @device.post_json<Answer>("/device/reports", json.encode(report))
+}
+
+fn set_each(edit mill: Mill, technician: web.Client, window: Str, wanted: Map<Text, Text>) {
+  for setting, value in wanted {
+    action = json.object().put("type", "set").put("setting", setting).put("value", value)
+    _ = technician.post_json<Asked>("/windows/{window}/commands", action.finish())
+    if mill.report().command is none { panic("a command wasn't sent") }
+    mill.held[setting] = value
+  }
+}
+
+fn main() {
+  var server = start()
+  (ann, tom) = (signed_in("/join", "ann"), signed_in("/join", "tom"))
+  _ = signed_in("/login", "admin").request("/technicians/tom", web.Request { method: "PUT" })
+  machine = ann.post_json<Registered>("/machines", `{"name":"Mill"}`)
+  terms = `{"technician":"tom","level":"move","minutes":60}`
+  window = ann.post_json<Created>("/machines/{machine.id}/windows", terms).id
+
+  var mill = Mill { device: client(machine.key), held: longest_settings("a") }
+  prompt = mill.report().prompt else panic("there's no prompt")
+  _ = mill.device.post(
+    "/device/confirmation",
+    :json(json.object().put("operator", "olga").put("prompt", prompt).finish()),
+  )
+  _ = tom.post_json<Asked>(
+    "/windows/{window}/commands",
+    `{"type":"move","axis":"X","micrometers":5}`,
+  )
+  if mill.report().command is none { panic("the move wasn't sent") }
+
+  set_each(edit mill, tom, window, longest_settings("b"))
+  set_each(edit mill, tom, window, longest_settings("c"))
+
+  // The originals are really on the disk.
+  _ = exec.stop(server, :kill, 0s)
+  server = start()
+  _ = ann.post("/windows/{window}/close", :json(`{}`))
+  restoration = ann.get_json<Restoration>("/windows/{window}/restoration")
+  if restoration.settings != longest_settings("a") { panic("an original is lost") }
 
   // On Windows, :term is a kill.
   stopped = exec.stop(server, :term, 10s)
