@@ -215,7 +215,7 @@ pub fn still_open() -> error.Error {
 
 pub fn dismiss_technician(edit state: State, member: Str, now: Moment) {
   state.technicians.remove(member)
-  for id in state.windows.all_with_key(it => it.technician, member).keys() {
+  for id in state.windows.all_with_key(it => it.open_for, member).keys() {
     invariant only_cancels(old state, state)
 
     close_window(edit state, id, :technician_dismissed, now)

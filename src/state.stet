@@ -28,8 +28,10 @@ pub MachineIndexes is store.Indexes<Text, Machine> {
 pub data WindowIndexes {
   machine: store.Index<Text>,
   technician: store.Index<Text>,
-  current: store.Index<Text>,     // By machine, which has at most one.
-  unrestored: store.Index<Text>,  // The same.
+  open_for: store.Index<Text>,  // Open windows, by technician.
+  current: store.Index<Text>,   // Open windows, by machine, which has at most one.
+  // Those that await restoration, by machine, which has at most one.
+  unrestored: store.Index<Text>,
   ends: store.Due,
 }
 
@@ -39,6 +41,7 @@ pub WindowIndexes is store.Indexes<Text, Window> {
     @technician.add(window.terms.technician)
     if window.awaits_restoration() { @unrestored.add_unique(window.terms.machine) }
     if window.closing is none {
+      @open_for.add(window.terms.technician)
       @current.add_unique(window.terms.machine)
       @ends.add(window.terms.ends_at)
     }
