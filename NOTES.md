@@ -16,3 +16,17 @@ SPEC.md is a brief, so these are my decisions. Each takes the cautious reading.
 5. The restoration list gives each unapproved change's original value, however often it was edited.
 6. A command reaches my machine at most once, and only if it's still allowed at that moment.
 7. No other customer can see or change my machines and windows.
+
+## Other rules
+- A machine has one open window at a time, and a window has one technician. To change its level or length, close it and open another.
+- A factory is one account. Accounts, machines, windows and commands are never deleted, and a password can't be changed or reset.
+- A dismissed technician can no longer see their windows. The admin can see nobody's.
+- One command waits at a time, and another is refused as `another_command_waiting`. A waiting command is canceled for good as soon as its right drops.
+- A command is never sent again. If the answer that had it is lost, it stays `sent` with no outcome.
+- A report that's stale, ahead of the clock or no newer than the last gets 200 with that `receipt`, and gives no rights and no command. If its conditions differ from the last one's, it disputes that report, and every right is gone until a newer one is accepted.
+- Replacing a machine's key forgets its last report.
+- A change to a setting that the next report doesn't list is canceled as `setting_not_reported`.
+- A setting stays on the restoration list even if the machine says that the edit failed, or it was edited back to its original.
+- The owner can approve a change only while the window is open, by its latest value, and once a report has shown that exact text. To keep a change after that, they leave it in place and mark the list as dealt with.
+- An owner may have 1,000 machines, and a machine 10,000 windows. A window may have 10,000 commands, counting refused ones, and change 500 settings.
+- A badge, or the name of a setting, an item or an axis, may take 80 bytes, a machine's name or a setting's value 200, and an output 4,000. A report may take 1 MiB, and any other body 64 KiB.
