@@ -3,6 +3,7 @@ import server/saved_state { Tx }
 import server/store
 import ./command { Command }
 import ./interlock { Interlock }
+import ./ledger { Ledger }
 import ./rights { Level, Refusal }
 import ./window { Window }
 
@@ -197,15 +198,21 @@ pub State is saved_state.Stored {
       earlier = was else return true
       window = now else return false
       by_its_owner = machines.get(window.terms.machine)?.owner == tx.user_id
-      earlier.ledger.changes.all((setting, change) => {
-        later = window.ledger.changes.get(setting) else return false
-        change.is_approved
-          or (later.original == change.original and (by_its_owner or not later.is_approved))
-      })
+      keeps_originals(earlier.ledger, window.ledger, may_approve: by_its_owner)
     })
 
     kept_same_originals =
       tx.keeps_rule("an original is kept until the owner approves the change", same_originals)
     proved require kept_same_originals
   }
+}
+
+fn keeps_originals(before: Ledger, after: Ledger, may_approve: Bool) -> Bool {
+  claim if after.extends(before) { result }
+
+  before.changes.all((setting, change) => {
+    later = after.changes.get(setting) else return false
+    change.is_approved
+      or (later.original == change.original and (may_approve or not later.is_approved))
+  })
 }
