@@ -15,6 +15,9 @@ pub Action is Json { tag = :member("type") }
 
 // The level that the action needs.
 pub fn Action.level(self) -> Level {
+  // The store's rule calls this too, so it wouldn't notice a move that passed for something less.
+  claim (result is :move) == (self is :move(_)), (result is :read) == (self is :read(_))
+
   match self {
     :read(_) => :read
     :set(_) => :settings

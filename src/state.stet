@@ -133,6 +133,16 @@ pub State is saved_state.Stored {
     kept_same_owner = tx.keeps_rule("a machine stays with the member who registered it", same_owner)
     proved require kept_same_owner
 
+    fresh_prompt = machines.all_changes(before.machines, (_, was, now) => {
+      earlier = was?.interlock else return true
+      later = now?.interlock else return false
+      has_dropped = earlier.is_confirmed and not later.is_confirmed
+      later.prompt > earlier.prompt or (later.prompt == earlier.prompt and not has_dropped)
+    })
+
+    kept_fresh_prompt = tx.keeps_rule("a prompt is never used again after a drop", fresh_prompt)
+    proved require kept_fresh_prompt
+
     by_owner = windows.all_changes(before.windows, (_, was, now) => {
       now is some(window) and match was {
         some(earlier) => window.terms == earlier.terms

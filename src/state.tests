@@ -158,3 +158,23 @@ test "an original is kept until the owner approves the change" {
   expect not is_allowed(before, "ann", state => change_feed(edit state, "15"))
   expect not is_allowed(before, "ann", state => state.windows.put("window", Window { terms }))
 }
+
+test "a prompt is never used again after a drop" {
+  unconfirmed = attended_with(waiting)
+  var confirmed = copy unconfirmed, mill = unconfirmed.machine("mill")
+  mill.interlock.confirm("olga", mill.interlock.prompt, noon)
+  confirmed.machines.put("mill", mill)
+  expect not is_allowed(
+    confirmed,
+    "key",
+    state => state.machines.put("mill", unconfirmed.machine("mill")),
+  )
+  expect not is_allowed(
+    confirmed,
+    "key",
+    state => state.machines.put("mill", factory().machine("mill")),
+  )
+
+  mill.interlock.drop_movement()
+  expect is_allowed(confirmed, "key", state => state.machines.put("mill", mill))
+}
