@@ -28,6 +28,10 @@ pub fn Action.level(self) -> Level {
 // Only a waiting command's status ever changes.
 pub type Status = refused(Refusal) | waiting | canceled(Refusal) | sent(Moment)
 
+// A command as the machine is given it. The machine mustn't start the action from `start_by` on,
+// since the answer may have been delayed.
+pub data Order { id: Text, action: Action, start_by: Moment }
+
 pub type Output = Text where it.size <= 4_000
 
 // What the machine says of a command that it was sent.

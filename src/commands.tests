@@ -1,3 +1,4 @@
+import json
 import tasks
 import server/scenarios { wait }
 import ./scene { doors_open, jog, read_alarms, safe, with_server }
@@ -85,6 +86,35 @@ test "a command leaves once, with the next accepted report, and the machine give
     expect visit.mill.device.put(outcome, `{"succeeded":false}`).status() == 409
     expect visit.fate(asked).text_at("status") == "sent"
     expect visit.fate(asked).json_at("outcome") == alarms
+  })
+}
+
+test "a command has to start before its report is ten seconds old, by the machine's clock" {
+  with_server(() => {
+    var visit = scene.visit("read")
+    wait(9500ms)
+    _ = visit.ask(read_alarms)
+    visit.mill.sequence += 1
+    body = visit.mill.report_body(safe, age: each(9s, 0s, -900ms))
+    observed_at = json.parse(body).at("observed_at").decode<Moment>()
+    answer = visit.mill.device.post("/device/reports", body)
+    expect answer.text_at("command.start_by") == "{observed_at + 10s}"
+  })
+}
+
+test "a command has to start before its window ends, and stays behind once it has" {
+  with_server(() => {
+    var visit = scene.visit("read")
+    scenarios.move_clock(1h - 5s)
+    _ = visit.mill.report(safe)
+    _ = visit.ask(read_alarms)
+    expect visit.mill.report(safe).text_at("command.start_by") == visit.shown().text_at("ends_at")
+
+    late = visit.ask(read_alarms)
+    expect late.text_at("status") == "waiting"
+    scenarios.move_clock(5s)
+    expect visit.mill.report(safe).json_at("command") == "null"
+    expect visit.fate(late).text_at("reason") == "window_closed"
   })
 }
 

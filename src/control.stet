@@ -1,7 +1,7 @@
 // What happens to a machine as reports arrive, people act and time passes. These functions use no
 // port, and their callers have already checked who is asking.
 import error
-import ./command { Action, Command, Name, Outcome, Status, Value }
+import ./command { Action, Command, Name, Order, Outcome, Status, Value }
 import ./interlock { BadConfirmation, Interlock, Receipt, Report }
 import ./ledger { Ledger }
 import ./state { State }
@@ -26,6 +26,19 @@ pub spec fn keeps_ledgers(before: State, after: State) -> Bool {
   }
 }
 
+// The window in which the command was asked for.
+spec fn window_of(state: State, command_id: Str) -> Window? {
+  state.windows.row((try state.commands.row(command_id)).window)
+}
+
+// The command's window and that window's machine both allow it.
+spec fn is_allowed(state: State, command_id: Str, at: Moment) -> Bool {
+  command = state.commands.row(command_id) else return false
+  window = state.windows.row(command.window) else return false
+  machine = state.machines.row(window.terms.machine) else return false
+  window.grants(command.action.level(), at) and machine.interlock.allows(command.action.level(), at)
+}
+
 // Applies whatever has lapsed by `now`.
 pub fn catch_up(edit state: State, machine_id: Str, now: Moment) {
   claim only_cancels(old state, state), keeps_ledgers(old state, state)
@@ -36,8 +49,8 @@ pub fn catch_up(edit state: State, machine_id: Str, now: Moment) {
   }
 }
 
-// `sent` is the id of the command that the machine is to carry out.
-pub data Answer { receipt: Receipt, sent: Text? }
+// `order` is the command that the machine is to carry out.
+pub data Answer { receipt: Receipt, order: Order? = none }
 
 // A command only leaves in the answer to an accepted report, so it's judged by the newest
 // conditions that there are.
@@ -51,18 +64,37 @@ pub fn receive_report(
   claim keeps_ledgers(old state, state)
 
   // The rules in state.stet are about a command's status, and this ties the answer to that.
-  claim if result.sent is some(id) {
-    (old state).commands.row(id)?.status is some(:waiting)
-      and state.commands.row(id)?.status is some(:sent(_))
+  claim if result.order is some(order) {
+    (old state).commands.row(order.id) is some(asked)
+      and asked.status is :waiting
+      and asked.action == order.action
+      and state.commands.row(order.id)?.status is some(:sent(_))
+  }
+
+  // It may be started until this report is ten seconds old or the window ends, whichever is first.
+  claim if result.order is some(order) {
+    window_of(state, order.id) is some(window)
+      and order.start_by.micros()
+        == min(report.observed_at.micros() + 10_000_000, window.terms.ends_at.micros())
+  }
+
+  // However late the answer arrives, a machine that heeds `start_by` never starts on a lapsed
+  // right.
+  claim if result.order is some(order) {
+    now < order.start_by and every start: Moment {
+      if now <= start < order.start_by { is_allowed(state, order.id, start) }
+    }
   }
 
   catch_up(edit state, machine_id, now)
   receipt =
     change_interlock(edit state, machine_id, now, interlock => interlock.receive(report, now))
-  if receipt is not :accepted { return Answer { receipt, sent: none } }
-  (window_id, _) = state.current_window(machine_id) else return Answer { receipt, sent: none }
+  if receipt is not :accepted { return Answer { receipt } }
+  (window_id, window) = state.current_window(machine_id) else return Answer { receipt }
   change_ledger(edit state, window_id, ledger => ledger.observe(settings))
-  Answer { receipt, sent: send_waiting_command(edit state, window_id, settings, now) }
+  id = send_waiting_command(edit state, window_id, settings, now) else return Answer { receipt }
+  start_by = min(report.stale_at(), window.terms.ends_at)
+  Answer { receipt, order: Order { id, action: state.command(id).action, start_by } }
 }
 
 // A setting's original is saved in the same change that sends its new value.

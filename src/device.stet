@@ -4,11 +4,11 @@ import json { Json }
 import server/http { Request, Response, SignedIn }
 import server/verbs { Verbs }
 import ./access
-import ./command { Action, Name, Outcome, Value }
+import ./command { Name, Order, Outcome, Value }
 import ./control
 import ./interlock { BadConfirmation, Badge, Conditions, Doors, Mode, Receipt, Report, Sequence }
 import ./rights { Refusal }
-import ./state { database, State }
+import ./state { database }
 import ./views { RestorationList, WindowView }
 
 pub fn add_routes(edit router: http.Router<Text>) {
@@ -38,15 +38,6 @@ fn NewReport.to_report(self) -> Report {
   Report { sequence: @sequence, observed_at: @observed_at, conditions }
 }
 
-// The machine mustn't start the action from `start_by` on, since the answer may have been delayed.
-data Order { id: Text, action: Action, start_by: Moment }
-
-fn order(state: State, id: Str, judged_by: Report) -> Order {
-  command = state.command(id)
-  ends_at = state.window(command.window).terms.ends_at
-  Order { id, action: command.action, start_by: min(judged_by.stale_at(), ends_at) }
-}
-
 // `prompt` is there while the operator's confirmation is all that movement lacks.
 data ReportAnswer {
   receipt: Receipt,
@@ -66,7 +57,7 @@ fn report(caller: SignedIn<Text>, request: Request, new: NewReport) -> Response 
     answer = control.receive_report(edit state, machine_id, new.to_report(), new.settings, tx.now)
 
     // Otherwise a repeat under the same idempotency key would be sent the command again.
-    if answer.sent is not none { tx.mark_response_secret() }
+    if answer.order is not none { tx.mark_response_secret() }
 
     window = state.current_window(machine_id).map(((id, _)) => views.window(state, id, tx.now))
     needs_confirmation = window?.limited_by == Refusal.not_confirmed
@@ -76,7 +67,6 @@ fn report(caller: SignedIn<Text>, request: Request, new: NewReport) -> Response 
       none
     }
 
-    command = answer.sent.map(id => order(state, id, new.to_report()))
     restoration = if state.unrestored_window(machine_id) is some(id) {
       views.restoration_list(state, id)
     } else {
@@ -87,7 +77,7 @@ fn report(caller: SignedIn<Text>, request: Request, new: NewReport) -> Response 
       receipt: answer.receipt,
       window,
       prompt,
-      command,
+      command: answer.order,
       restoration,
     })
   })
