@@ -26,6 +26,14 @@ pub spec fn keeps_ledgers(before: State, after: State) -> Bool {
   }
 }
 
+// No window has been opened or closed, or given other terms.
+spec fn same_windows(before: State, after: State) -> Bool {
+  every id: Text {
+    after.windows.row(id)?.terms == before.windows.row(id)?.terms
+      and after.windows.row(id)?.closing == before.windows.row(id)?.closing
+  }
+}
+
 // The window in which the command was asked for.
 spec fn window_of(state: State, command_id: Str) -> Window? {
   state.windows.row((try state.commands.row(command_id)).window)
@@ -37,6 +45,13 @@ spec fn is_allowed(state: State, command_id: Str, at: Moment) -> Bool {
   window = state.windows.row(command.window) else return false
   machine = state.machines.row(window.terms.machine) else return false
   window.grants(command.action.level(), at) and machine.interlock.allows(command.action.level(), at)
+}
+
+// The command waits and is allowed, and if it changes a setting, that's one of `settings`.
+spec fn is_ready(state: State, command_id: Str, settings: Map<Name, Value>, now: Moment) -> Bool {
+  command = state.commands.row(command_id) else return false
+  is_reported = if command.action is :set(set) { settings.has(set.setting) } else { true }
+  command.status is :waiting and is_reported and is_allowed(state, command_id, now)
 }
 
 // Applies whatever has lapsed by `now`.
@@ -71,6 +86,39 @@ pub fn receive_report(
       and state.commands.row(order.id)?.status is some(:sent(_))
   }
 
+  // It only goes to its own window's machine, and only if this report became that machine's newest.
+  claim if result.order is some(order) {
+    result.receipt is :accepted
+      and window_of(state, order.id)?.terms.machine == machine_id
+      and state.machines.row(machine_id)?.interlock.report == report
+  }
+
+  // A waiting command does leave, if it's allowed both before the report and after it.
+  claim every id: Text {
+    if result.receipt is :accepted
+        and window_of(old state, id)?.terms.machine == machine_id
+        and is_ready(old state, id, settings, now)
+        and is_allowed(state, id, now) {
+      result.order?.id == id
+    }
+  }
+
+  // No command is marked as sent but the one in the answer.
+  claim every id: Text {
+    if state.commands.row(id)?.status is some(:sent(_)) and result.order?.id != id {
+      state.commands.row(id) == (old state).commands.row(id)
+    }
+  }
+
+  // A setting that had nothing owed now owes the value that this report gave.
+  claim if result.order is some(order) and order.action is :set(set) {
+    window_of(old state, order.id) is some(before)
+      and window_of(state, order.id) is some(after)
+      and settings.has(set.setting)
+      and after.ledger.owed(set.setting)
+        == (before.ledger.owed(set.setting) else settings.get(set.setting))
+  }
+
   // It may be started until this report is ten seconds old or the window ends, whichever is first.
   claim if result.order is some(order) {
     window_of(state, order.id) is some(window)
@@ -86,15 +134,41 @@ pub fn receive_report(
     }
   }
 
-  catch_up(edit state, machine_id, now)
-  receipt =
-    change_interlock(edit state, machine_id, now, interlock => interlock.receive(report, now))
+  receipt = save_report(edit state, machine_id, report, now)
   if receipt is not :accepted { return Answer { receipt } }
   (window_id, window) = state.current_window(machine_id) else return Answer { receipt }
-  change_ledger(edit state, window_id, ledger => ledger.observe(settings))
+  observe_settings(edit state, window_id, settings)
   id = send_waiting_command(edit state, window_id, settings, now) else return Answer { receipt }
   start_by = min(report.stale_at(), window.terms.ends_at)
   Answer { receipt, order: Order { id, action: state.command(id).action, start_by } }
+}
+
+fn save_report(edit state: State, machine_id: Str, report: Report, now: Moment) -> Receipt {
+  claim only_cancels(old state, state)
+  claim if result is :accepted { state.machines.row(machine_id)?.interlock.report == report }
+  claim every id: Text {
+    state.windows.row(id)?.terms == (old state).windows.row(id)?.terms
+      and identical(state.windows.row(id)?.ledger, (old state).windows.row(id)?.ledger)
+  }
+
+  // It cancels nothing that's allowed throughout.
+  claim every id: Text {
+    if is_allowed(old state, id, now) and is_allowed(state, id, now) {
+      state.commands.row(id) == (old state).commands.row(id)
+    }
+  }
+
+  catch_up(edit state, machine_id, now)
+  change_interlock(edit state, machine_id, now, interlock => interlock.receive(report, now))
+}
+
+fn observe_settings(edit state: State, window_id: Str, settings: Map<Name, Value>) {
+  claim keeps_ledgers(old state, state), same_windows(old state, state)
+  claim (old state).windows.row(window_id) is some(before)
+    and state.windows.row(window_id) is some(after)
+    and every name: Name { after.ledger.owed(name) == before.ledger.owed(name) }
+
+  change_ledger(edit state, window_id, ledger => ledger.observe(settings))
 }
 
 // A setting's original is saved in the same change that sends its new value.
@@ -104,7 +178,7 @@ fn send_waiting_command(
   settings: Map<Name, Value>,
   now: Moment,
 ) -> Text? {
-  claim keeps_ledgers(old state, state)
+  claim keeps_ledgers(old state, state), same_windows(old state, state)
 
   // A setting that had nothing owed now owes the value that the report gave.
   claim if result is some(sent) and state.commands.row(sent)?.action is some(:set(set)) {
@@ -113,6 +187,12 @@ fn send_waiting_command(
       and settings.has(set.setting)
       and after.ledger.owed(set.setting)
         == (before.ledger.owed(set.setting) else settings.get(set.setting))
+  }
+
+  claim every id: Text {
+    (result == id)
+      == ((old state).commands.row(id)?.window == window_id
+        and is_ready(old state, id, settings, now))
   }
 
   claim if result is some(sent) { state.commands.row(sent)?.window == window_id }

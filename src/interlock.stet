@@ -75,13 +75,17 @@ pub fn Interlock.refusal(self, level: Level, now: Moment) -> Refusal? {
 // The rule for `refusal`, which shares no code or constant with it.
 pub spec fn Interlock.allows(self, level: Level, now: Moment) -> Bool {
   report = @report else return false
-  age = now.micros() - report.observed_at.micros()
   is_attended = report.conditions.mode is :setup and report.conditions.operator is not none
-  -1_000_000 <= age < 10_000_000 and not @is_disputed and match level {
+  report.counts_at(now) and not @is_disputed and match level {
     :read => true
     :settings => is_attended
     :move => is_attended and report.conditions.doors is :closed and @is_confirmed
   }
+}
+
+// The rule for `is_fresh`.
+pub spec fn Report.counts_at(self, now: Moment) -> Bool {
+  -1_000_000 <= now.micros() - @observed_at.micros() < 10_000_000
 }
 
 pub fn Interlock.drop_movement(edit self) {
@@ -110,6 +114,14 @@ pub fn Interlock.expire(edit self, now: Moment) {
 // A report that isn't accepted can take rights away, but never gives any.
 pub fn Interlock.receive(edit self, report: Report, now: Moment) -> Receipt {
   claim if result is :accepted { @report == report and @allows(:read, now) }
+
+  // It's accepted exactly when it's fresh, and newer than any fresh report that's held.
+  claim (result is :accepted)
+    == (report.counts_at(now)
+      and not (old @report is some(held)
+        and held.counts_at(now)
+        and held.observed_at >= report.observed_at))
+
   claim every level: Level {
     if result is not :accepted and @allows(level, now) { (old self).allows(level, now) }
   }
