@@ -6,6 +6,8 @@ limits src/main.stet
   may read $BACKUP_SENT
   // `including` lets an operator link a subfolder to another disk, which they name in MORE_DATA.
   may edit ($DATA or data) including $MORE_DATA
+  // A change that skipped the proof could leave a move waiting without a confirmation.
+  nobody may use saved_state.Tx.skip_proof
   // Only a route that takes the machine's own key can confirm movement.
   only src/control may use src/interlock.Interlock.confirm
   only src/device may use src/control.confirm_movement

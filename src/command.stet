@@ -45,3 +45,5 @@ pub data Command {
   status: Status,
   outcome: Outcome? = none,
 }
+
+pub spec fn Command.is_waiting_move(self) -> Bool { @status is :waiting and @action is :move(_) }

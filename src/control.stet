@@ -26,6 +26,25 @@ pub spec fn keeps_ledgers(before: State, after: State) -> Bool {
   }
 }
 
+// A move that still waits in an open window was waiting before, and since then the machine has
+// neither lost its confirmation nor started a new prompt. No move waits in a window that has closed
+// meanwhile.
+spec fn cancels_dropped_moves(before: State, after: State) -> Bool {
+  every id: Text {
+    if after.commands.row(id) is some(command) and command.is_waiting_move() {
+      before.commands.row(id) == command
+        and after.windows.row(command.window)?.terms == before.windows.row(command.window)?.terms
+        and after.windows.row(command.window)?.closing
+          == before.windows.row(command.window)?.closing
+        and if after.windows.row(command.window) is some(window) and window.closing is none {
+          was = before.machines.row(window.terms.machine)?.interlock
+          now = after.machines.row(window.terms.machine)?.interlock
+          now?.prompt == was?.prompt and now?.is_confirmed == was?.is_confirmed
+        }
+    }
+  }
+}
+
 // No window has been opened or closed, or given other terms.
 spec fn same_windows(before: State, after: State) -> Bool {
   every id: Text {
@@ -57,6 +76,7 @@ spec fn is_ready(state: State, command_id: Str, settings: Map<Name, Value>, now:
 // Applies whatever has lapsed by `now`.
 pub fn catch_up(edit state: State, machine_id: Str, now: Moment) {
   claim only_cancels(old state, state), keeps_ledgers(old state, state)
+  claim cancels_dropped_moves(old state, state)
 
   change_interlock(edit state, machine_id, now, interlock => interlock.expire(now))
   if state.current_window(machine_id) is some((id, window)) and not window.is_open(now) {
@@ -76,7 +96,7 @@ pub fn receive_report(
   settings: Map<Name, Value>,
   now: Moment,
 ) -> Answer {
-  claim keeps_ledgers(old state, state)
+  claim keeps_ledgers(old state, state), cancels_dropped_moves(old state, state)
 
   // The rules in state.stet are about a command's status, and this ties the answer to that.
   claim if result.order is some(order) {
@@ -144,7 +164,7 @@ pub fn receive_report(
 }
 
 fn save_report(edit state: State, machine_id: Str, report: Report, now: Moment) -> Receipt {
-  claim only_cancels(old state, state)
+  claim only_cancels(old state, state), cancels_dropped_moves(old state, state)
   claim if result is :accepted { state.machines.row(machine_id)?.interlock.report == report }
   claim every id: Text {
     state.windows.row(id)?.terms == (old state).windows.row(id)?.terms
@@ -295,8 +315,8 @@ pub fn open_window(edit state: State, id: Str, terms: Terms, now: Moment) {
     fail error.conflict("the last window's settings aren't restored yet", code: "not_restored")
   }
 
-  drop_movement(edit state, terms.machine, now)  // A confirmation was for the last window.
   state.windows.insert(id, Window { terms })
+  drop_movement(edit state, terms.machine, now)  // A confirmation was for the last window.
 }
 
 // A window whose time had already run out is recorded as having expired then.

@@ -80,6 +80,8 @@ const waiting = Command {
   status: :waiting,
 }
 
+const jog = Command { ..waiting, action: :move(Move { axis: "X", micrometers: 1 }) }
+
 fn factory_with(command: Command) -> State {
   var state = factory()
   state.commands.insert("command", command)
@@ -121,8 +123,6 @@ fn mark_sent(edit state: State) {
 test "a command is only sent while it's allowed" {
   expect is_allowed(attended_with(waiting), "key", mark_sent)
   expect not is_allowed(factory_with(waiting), "key", mark_sent)
-
-  jog = Command { ..waiting, action: :move(Move { axis: "X", micrometers: 1 }) }
   expect not is_allowed(attended_with(jog), "key", mark_sent)
 }
 
@@ -177,4 +177,56 @@ test "a prompt is never used again after a drop" {
 
   mill.interlock.drop_movement()
   expect is_allowed(confirmed, "key", state => state.machines.put("mill", mill))
+}
+
+fn confirm(edit state: State) {
+  var mill = state.machine("mill")
+  mill.interlock.confirm("olga", mill.interlock.prompt, noon) catch _ { panic("olga is attending") }
+  state.machines.put("mill", mill)
+}
+
+fn drop_movement(edit state: State) {
+  var mill = state.machine("mill")
+  mill.interlock.drop_movement()
+  state.machines.put("mill", mill)
+}
+
+// The operator may have answered the old prompt, with the answer still on its way.
+test "a new window needs a new confirmation, to a new prompt" {
+  var before = attended_with(waiting)
+  before.windows.put("window", Window { terms, closing })
+  if each(true, false) { confirm(edit before) }
+
+  expect not is_allowed(before, "ann", state => state.windows.put("next", Window { terms }))
+  expect not is_allowed(before, "ann", state => {
+    state.windows.put("next", Window { terms })
+    drop_movement(edit state)
+    confirm(edit state)
+  })
+
+  expect is_allowed(before, "ann", state => {
+    state.windows.put("next", Window { terms })
+    drop_movement(edit state)
+  })
+}
+
+test "no move waits through a drop" {
+  var before = attended_with(jog)
+  confirm(edit before)
+  expect not is_allowed(before, "key", drop_movement)
+  expect not is_allowed(before, "key", state => {
+    drop_movement(edit state)
+    confirm(edit state)
+  })
+
+  expect is_allowed(attended_with(waiting), "key", drop_movement)
+  expect is_allowed(before, "key", state => {
+    drop_movement(edit state)
+    state.commands.put("command", Command { ..jog, status: :canceled(:not_confirmed) })
+  })
+}
+
+test "a confirmation releases no move that was already waiting" {
+  expect is_allowed(attended_with(waiting), "key", confirm)
+  expect not is_allowed(attended_with(jog), "key", confirm)
 }
