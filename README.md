@@ -8,7 +8,7 @@ An HTTP service that lets a machine builder's technicians into a customer's mach
 | Change a setting | `settings` or `move` | is also in `setup` mode, with an operator attending |
 | Move an axis | `move` | also has its doors `closed`, and that operator's confirmation |
 
-Movement rights drop when the mode, doors or operator change, a report is lost or goes stale, or the operator withdraws. They come back only with a new confirmation, and each window needs its own.
+Movement rights drop when the mode, doors or operator change, a report is lost, unreadable or stale, or the operator withdraws. They come back only with a new confirmation, and each window needs its own.
 
 ## Running it
 
@@ -75,7 +75,7 @@ People send their token, and a machine its key, as a bearer token. An error is `
 A refused command is saved and gets 201 too, so look at its `status`.
 
 ## What a machine has to do
-Keep its clock right, and report every second or so and at each change, one report at a time, adding one to `sequence`. `settings` has the present value, as text, of each setting that a technician may change. Besides its `receipt` and the open `window`, an answer may have:
+Keep its clock right, and report every second or so and at each change, one report at a time, adding one to `sequence` even if the last one was refused. `settings` has the present value, as text, of each setting that a technician may change. Besides its `receipt` and the open `window`, an answer may have:
 - A `prompt`. Show the window to the operator, and send their confirmation with the number that was current when they gave it.
 - A `command`. Start it before its `start_by` or not at all, and apply a setting before the next report. Stop a move that's under way if `window.rights` loses `move`, or the answers stop.
 - A `restoration`. Put those values back when it's safe to, and say so.

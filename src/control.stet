@@ -4,6 +4,7 @@ import error
 import ./command { Action, Command, Name, Order, Outcome, Status, Value }
 import ./interlock { BadConfirmation, Interlock, Receipt, Report }
 import ./ledger { Ledger }
+import ./rights { Level }
 import ./state { State }
 import ./window { Closing, Ending, Terms, Window }
 
@@ -297,6 +298,14 @@ pub fn confirm_movement(
 
 pub fn drop_movement(edit state: State, machine_id: Str, now: Moment) {
   change_interlock(edit state, machine_id, now, interlock => interlock.drop_movement())
+}
+
+// A report that couldn't be read may have said anything.
+pub fn dispute_report(edit state: State, machine_id: Str, now: Moment) {
+  claim state.machines.row(machine_id) is some(machine)
+    and every level: Level, at: Moment { not machine.interlock.allows(level, at) }
+
+  change_interlock(edit state, machine_id, now, interlock => interlock.dispute())
 }
 
 // What was reported under a key that has been replaced can't be trusted.

@@ -51,7 +51,17 @@ ReportAnswer is Json { writes_null = true }
 
 // A report that isn't accepted still gets 200, since it may have taken rights away, and a 4xx would
 // undo that.
-fn report(caller: SignedIn<Text>, request: Request, new: NewReport) -> Response {
+fn report(caller: SignedIn<Text>, request: Request, body: http.Later<NewReport>) -> Response {
+  new = body.read() catch unreadable {
+    // This is a change of its own, so that the 400 doesn't undo it.
+    database.change(caller, (state, tx) => {
+      tx.allow_when_full()
+      control.dispute_report(edit state, access.calling_machine(tx, caller), tx.now)
+    })
+
+    fail unreadable
+  }
+
   database.write(request, caller, (state, tx) => {
     machine_id = access.calling_machine(tx, caller)
     answer = control.receive_report(edit state, machine_id, new.to_report(), new.settings, tx.now)

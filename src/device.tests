@@ -1,5 +1,5 @@
-import server/scenarios { anonymous, kill, move_clock, start, wait }
-import ./scene { doors_open, register, safe, sign_up, with_server }
+import server/scenarios { anonymous, kill, move_clock, power_loss, set_disk_fault, start, wait }
+import ./scene { doors_open, jog, register, safe, sign_up, with_server }
 
 with scenarios
 
@@ -34,6 +34,66 @@ test "a report with the wrong date is answered with the reason, and disputes the
     (age, receipt) = each((1m, "stale"), (5s, "out_of_order"), (-1m, "ahead_of_clock"))
     expect mill.report(doors_open, age: age).text_at("receipt") == receipt
     expect mill.shown().json_at("conditions") == "null"
+  })
+}
+
+const unreadable: List<Text> = [
+  `"mode":"setup","doors":"ajar","operator":"olga"`,
+  `"mode":"setup","operator":"olga"`,
+  `"mode":"setup","doors":"closed","operator":" "`,
+  `"mode":"setup","doors":"closed","operator":"olga","emergency_stop":true`,
+  `"mode":"setup","doors":"op`,
+]
+
+// A machine may well use a refused report's number again, so the next one needn't show a gap.
+test "a report that can't be read takes every right away, and a waiting move with them" {
+  with_server(() => {
+    var visit = scene.visit("move")
+    answered = visit.mill.confirm()
+    asked = visit.ask(jog)
+    expect visit.mill.report(each(unreadable)).status() == 400
+    expect visit.shown().json_at("rights") == "[]"
+      and visit.mill.shown().json_at("conditions") == "null"
+
+    power_loss()
+    start([])
+    visit.mill.sequence -= each(0, 1)
+    answer = visit.mill.report(safe)
+    expect answer.json_at("command") == "null"
+    expect answer.json_at("window.rights") == `["read","settings"]`
+    expect visit.fate(asked).text_at("reason") == "no_fresh_report"
+    expect visit.mill.answer(answered).text_at("error") == "old_prompt"
+    expect visit.mill.answer(answer.int_at("prompt")).status() == 204
+  })
+}
+
+test "nobody else's unreadable report takes a machine's rights away" {
+  with_server(() => {
+    var visit = scene.visit("move")
+    _ = visit.mill.confirm()
+    body = visit.mill.report_body(unreadable[0])
+    expect register(visit.mill.owner).device.post("/device/reports", body).status() == 400
+    expect visit.technician.post("/device/reports", body).status() == 401
+    expect anonymous().post("/device/reports", body).status() == 401
+    expect visit.shown().json_at("limited_by") == "null"
+  })
+}
+
+test "a report that's too large or can't be saved counts as lost, so no move follows it" {
+  with_server(() => {
+    var visit = scene.visit("move")
+    _ = visit.mill.confirm()
+    asked = visit.ask(jog)
+    if each(true, false) {
+      expect visit.mill.report("{doors_open}{" ".repeat(1 << 20)}").status() == 413
+    } else {
+      set_disk_fault(:full)
+      expect visit.mill.report(doors_open).status() == 507
+      set_disk_fault(:ok)
+    }
+
+    expect visit.mill.report(safe).json_at("command") == "null"
+    expect visit.fate(asked).text_at("reason") == "not_confirmed"
   })
 }
 

@@ -27,8 +27,9 @@ fn Report.is_fresh(self, now: Moment) -> Bool {
   now - @observed_at < max_report_age and @observed_at - now <= max_clock_lead
 }
 
-// A report is disputed once another, which couldn't be accepted, has said something else. It then
-// satisfies nothing, and is only kept so that an older one can't take its place.
+// A report is disputed once another, which couldn't be accepted, has said something else or
+// couldn't be read. It then satisfies nothing, and is only kept so that an older one can't take its
+// place.
 //
 // A confirmation answers a numbered prompt. Anything that would drop movement rights starts a new
 // one, so an answer that was given earlier is void, however late it arrives.
@@ -104,6 +105,15 @@ pub fn Interlock.forget(edit self) {
   @is_disputed = false
 }
 
+// Stops relying on the report, since the machine may have said something else.
+pub fn Interlock.dispute(edit self) {
+  claim every level: Level, now: Moment { not @allows(level, now) }
+  claim not @is_confirmed and @prompt > old @prompt and @report == old @report
+
+  @drop_movement()
+  @is_disputed = true
+}
+
 // Forgets a report that isn't fresh, so that setting the clock back can't revive it.
 pub fn Interlock.expire(edit self, now: Moment) {
   claim every level: Level { @allows(level, now) == (old self).allows(level, now) }
@@ -153,8 +163,7 @@ pub fn Interlock.receive(edit self, report: Report, now: Moment) -> Receipt {
     @report = report
     @is_disputed = false
   } else if @report is some(held) and held.conditions != report.conditions {
-    @drop_movement()
-    @is_disputed = true
+    @dispute()
   }
 
   receipt
