@@ -54,6 +54,11 @@ spec fn same_windows(before: State, after: State) -> Bool {
   }
 }
 
+spec fn has_new_report(before: State, after: State, machine_id: Str, report: Report) -> Bool {
+  before.machines.row(machine_id)?.interlock.report != report
+    and after.machines.row(machine_id)?.interlock.report == report
+}
+
 // The window in which the command was asked for.
 spec fn window_of(state: State, command_id: Str) -> Window? {
   state.windows.row((try state.commands.row(command_id)).window)
@@ -111,7 +116,7 @@ pub fn receive_report(
   claim if result.order is some(order) {
     result.receipt is :accepted
       and window_of(state, order.id)?.terms.machine == machine_id
-      and state.machines.row(machine_id)?.interlock.report == report
+      and has_new_report(old state, state, machine_id, report)
   }
 
   // A waiting command does leave, if it's allowed both before the report and after it.
@@ -166,7 +171,7 @@ pub fn receive_report(
 
 fn save_report(edit state: State, machine_id: Str, report: Report, now: Moment) -> Receipt {
   claim only_cancels(old state, state), cancels_dropped_moves(old state, state)
-  claim if result is :accepted { state.machines.row(machine_id)?.interlock.report == report }
+  claim if result is :accepted { has_new_report(old state, state, machine_id, report) }
   claim every id: Text {
     state.windows.row(id)?.terms == (old state).windows.row(id)?.terms
       and identical(state.windows.row(id)?.ledger, (old state).windows.row(id)?.ledger)

@@ -97,6 +97,13 @@ pub fn State.current_window(self, machine_id: Str) -> (Text, Window)? {
 
 // The id of the closed window whose restoration list the machine hasn't dealt with.
 pub fn State.unrestored_window(self, machine_id: Str) -> Text? {
+  claim every id: Text {
+    (result == id)
+      == (@windows.row(id) is some(window)
+        and window.terms.machine == machine_id
+        and window.awaits_restoration())
+  }
+
   @windows.find(it => it.unrestored, machine_id)?.0
 }
 
@@ -214,6 +221,17 @@ pub State is saved_state.Stored {
       tx.keeps_rule("a window has the terms that the machine's owner gave it", by_owner)
     proved require kept_by_owner
 
+    after_restoration = windows.all_changes(before.windows, (_, was, now) => {
+      window = now else return true
+      was is not none
+        or window.closing is not none
+        or after.unrestored_window(window.terms.machine) is none
+    })
+
+    kept_after_restoration =
+      tx.keeps_rule("no window opens while a restoration list is outstanding", after_restoration)
+    proved require kept_after_restoration
+
     stays_closed = windows.all_changes(before.windows, (_, was, now) => {
       was?.closing is none or (now?.closing == was?.closing and now?.ledger == was?.ledger)
     })
@@ -251,6 +269,18 @@ pub State is saved_state.Stored {
     kept_sent_if_allowed =
       tx.keeps_rule("a command is only sent while it's allowed", sent_if_allowed)
     proved require kept_sent_if_allowed
+
+    with_new_report = commands.all_changes(before.commands, (_, was, now) => {
+      command = now else return true
+      if command.status is not :sent(_) or was?.status == command.status { return true }
+      machine_id = windows.get(command.window)?.terms.machine else return false
+      report = machines.get(machine_id)?.interlock.report else return false
+      before.machines.get(machine_id)?.interlock.report != report
+    })
+
+    kept_with_new_report =
+      tx.keeps_rule("a command is only sent as its machine's new report is saved", with_new_report)
+    proved require kept_with_new_report
 
     is_recorded = commands.all_changes(before.commands, (_, was, now) => {
       command = now else return true

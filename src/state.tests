@@ -27,13 +27,17 @@ fn factory() -> State {
   state
 }
 
-// Returns whether the rules let `user_id` make this edit at noon.
-fn is_allowed(before: State, user_id: Str, make_edit: fn(edit State)) -> Bool {
+// Returns the first rule that `user_id` would break by making this edit at noon.
+fn broken_rule(before: State, user_id: Str, make_edit: fn(edit State)) -> Text? {
   role = if user_id == "admin" { admin_role } else { 0 }
   var after = copy before, tx = saved_state.fake_tx(user_id, noon, role)
   make_edit(edit after)
   saved_state.run_rules(before, after, edit tx)
-  tx.broken_rule is none
+  tx.broken_rule.map(rule => "{rule.text()}")
+}
+
+fn is_allowed(before: State, user_id: Str, make_edit: fn(edit State)) -> Bool {
+  broken_rule(before, user_id, make_edit) is none
 }
 
 test "a machine stays with the member who registered it" {
@@ -120,10 +124,38 @@ fn mark_sent(edit state: State) {
   state.commands.put("command", Command { ..state.command("command"), status: :sent(noon) })
 }
 
+// The machine's next report, if it has had one, says the same as its last.
+fn report_again(edit state: State, machine_id: Str) {
+  var machine = state.machine(machine_id)
+  last = copy machine.interlock.report else return
+  _ = machine.interlock.receive(
+    Report { ..last, sequence: last.sequence + 1, observed_at: noon + 1ms },
+    noon,
+  )
+  state.machines.put(machine_id, machine)
+}
+
+fn send(edit state: State) {
+  report_again(edit state, "mill")
+  mark_sent(edit state)
+}
+
+test "a command is only sent as its machine's new report is saved" {
+  var before = attended_with(waiting)
+  before.machines.insert("lathe", before.machine("mill"))
+  expect is_allowed(before, "key", send)
+  expect not is_allowed(before, "key", mark_sent)
+  expect not is_allowed(before, "key", state => {
+    report_again(edit state, "lathe")
+    mark_sent(edit state)
+  })
+}
+
 test "a command is only sent while it's allowed" {
-  expect is_allowed(attended_with(waiting), "key", mark_sent)
-  expect not is_allowed(factory_with(waiting), "key", mark_sent)
-  expect not is_allowed(attended_with(jog), "key", mark_sent)
+  expect is_allowed(attended_with(waiting), "key", send)
+  expect broken_rule(factory_with(waiting), "key", send)
+    == "a command is only sent while it's allowed"
+  expect broken_rule(attended_with(jog), "key", send) == "a command is only sent while it's allowed"
 }
 
 // The mill's feed rate has been changed from `original`, and it holds the new one.
@@ -143,10 +175,10 @@ fn approve_feed(edit state: State) {
 test "no setting is changed without its original on record" {
   before =
     attended_with(Command { ..waiting, action: :set(SetSetting { setting: "feed", value: "20" }) })
-  expect not is_allowed(before, "key", mark_sent)
+  expect not is_allowed(before, "key", send)
   expect is_allowed(before, "key", state => {
     change_feed(edit state, "10")
-    mark_sent(edit state)
+    send(edit state)
   })
 }
 
@@ -229,4 +261,17 @@ test "no move waits through a drop" {
 test "a confirmation releases no move that was already waiting" {
   expect is_allowed(attended_with(waiting), "key", confirm)
   expect not is_allowed(attended_with(jog), "key", confirm)
+}
+
+test "no window opens while a restoration list is outstanding" {
+  var before = factory()
+  change_feed(edit before, "10")
+  restored_at = each(none, some(noon))
+  before.windows.put("window", Window { ..before.window("window"), closing, restored_at })
+  opens = is_allowed(before, "ann", state => {
+    state.windows.put("next", Window { terms })
+    drop_movement(edit state)
+  })
+
+  expect opens == (restored_at is not none)
 }

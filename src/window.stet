@@ -1,5 +1,6 @@
 // A window, and the one decision about what its technician may do.
 import json { Json }
+import ./command { Name }
 import ./interlock { Interlock }
 import ./ledger { Ledger }
 import ./rights { Level, Refusal }
@@ -27,6 +28,11 @@ pub data Window {
 }
 
 pub fn Window.awaits_restoration(self) -> Bool {
+  claim result
+    == (@closing is not none
+      and @restored_at is none
+      and any name: Name { @ledger.owed(name) is not none })
+
   @closing is not none and @restored_at is none and not @ledger.originals().is_empty()
 }
 
