@@ -11,6 +11,9 @@ limits src/main.stet
   // Only a route that takes the machine's own key can confirm movement.
   only src/control may use src/interlock.Interlock.confirm
   only src/device may use src/control.confirm_movement
+  // The same goes for saving a report, which is when a command leaves.
+  only src/control may use src/interlock.Interlock.receive
+  only src/device may use src/control.receive_report
   // Only the owner's route can approve a change.
   only src/control may use src/ledger.Ledger.approve
   only src/changes may use src/control.approve_change

@@ -291,6 +291,19 @@ pub fn confirm_movement(
   prompt: Int,
   now: Moment,
 ) {
+  claim if succeeds {
+    state.machines.differs_only_at(old state.machines, machine_id)
+  }
+
+  claim succeeds
+    == ((old state).machines.row(machine_id) is some(machine)
+      and machine.interlock.takes(operator, prompt, now)
+      and any id: Text {
+        (old state).windows.row(id) is some(window)
+          and window.terms.machine == machine_id
+          and window.grants(:move, now)
+      })
+
   (_, window) = state.current_window(machine_id) else fail BadConfirmation.refused(:window_closed)
   if window.refusal_by_terms(:move, now) is some(reason) { fail BadConfirmation.refused(reason) }
   change_interlock(
@@ -360,9 +373,23 @@ pub fn still_open() -> error.Error {
 }
 
 pub fn dismiss_technician(edit state: State, member: Str, now: Moment) {
+  claim every id: Text {
+    if state.windows.row(id) is some(window) and window.terms.technician == member {
+      window.closing is not none
+    }
+  }
+
   state.technicians.remove(member)
-  for id in state.windows.all_with_key(it => it.open_for, member).keys() {
+  open = state.windows.all_with_key(it => it.open_for, member).keys()
+  for done, id in open {
     invariant only_cancels(old state, state)
+    invariant every other: Text {
+      if state.windows.row(other) is some(window)
+          and window.terms.technician == member
+          and window.closing is none {
+        open[done..].has(other)
+      }
+    }
 
     close_window(edit state, id, :technician_dismissed, now)
   }
@@ -376,6 +403,14 @@ pub fn request_command(
   action: Action,
   now: Moment,
 ) -> Command {
+  claim state.commands.row(id) == result and result.window == window_id and result.action == action
+  claim if result.status is :waiting { is_allowed(state, id, now) }
+
+  // An allowed command is only refused for one that's ahead of it, or for the ledger's limit.
+  claim if is_allowed(state, id, now) {
+    result.status is :waiting | :refused(:another_command_waiting | :too_many_settings)
+  }
+
   catch_up(edit state, state.window(window_id).terms.machine, now)
   status: Status = if state.refusal(window_id, action.level(), now) is some(reason) {
     :refused(reason)

@@ -188,13 +188,7 @@ pub type BadConfirmation = refused(Refusal) | another_operator | old_prompt
 
 // Takes the attending operator's answer to the current prompt.
 pub fn Interlock.confirm(edit self, operator: Str, prompt: Int, now: Moment) {
-  claim succeeds
-    == (prompt == old @prompt
-      and (old self).allows(:settings, now)
-      and old @report is some(report)
-      and report.conditions.doors is :closed
-      and report.conditions.operator == operator)
-
+  claim succeeds == (old self).takes(operator, prompt, now)
   claim if succeeds { @allows(:move, now) } else { self == old self }
 
   if @refusal(:move, now) is some(reason) and reason is not :not_confirmed {
@@ -204,4 +198,13 @@ pub fn Interlock.confirm(edit self, operator: Str, prompt: Int, now: Moment) {
   if @report?.conditions.operator != operator { fail BadConfirmation.another_operator }
   if prompt != @prompt { fail BadConfirmation.old_prompt }
   @is_confirmed = true
+}
+
+// The rule for `confirm`.
+pub spec fn Interlock.takes(self, operator: Str, prompt: Int, now: Moment) -> Bool {
+  prompt == @prompt
+    and @allows(:settings, now)
+    and @report is some(report)
+    and report.conditions.doors is :closed
+    and report.conditions.operator == operator
 }
