@@ -163,6 +163,22 @@ test "a confirmation has to come from the machine, for a window that allows move
   })
 }
 
+test "a confirmation only counts for the machine whose key sent it" {
+  with_server(() => {
+    var visit = scene.visit("move")
+    var other = register(if each(true, false) { visit.mill.owner } else { sign_up("bo") })
+    _ = other.open("tom", "move")
+
+    // Both machines have the same operator, and are at the same prompt.
+    expect other.confirm() == visit.mill.report(safe).int_at("prompt")
+    expect visit.limited_by() == "not_confirmed"
+
+    _ = visit.mill.confirm()
+    expect other.device.delete("/device/confirmation").status() == 204
+    expect visit.shown().json_at("limited_by") == "null"
+  })
+}
+
 test "a report whose time has microseconds goes stale without an error in the log" {
   with_server(() => {
     var mill = register(sign_up("ann"))
