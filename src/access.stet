@@ -25,12 +25,20 @@ pub fn require_technician(state: State, member: Str) {
   }
 }
 
+// The rule about who sees a window, its commands and its changes.
+pub spec fn may_see_window(state: State, member: Str, window_id: Str) -> Bool {
+  terms = state.windows.row(window_id)?.terms else return false
+  state.machines.row(terms.machine)?.owner == member
+    or (terms.technician == member and state.technicians.row(member) is not none)
+}
+
 // What a member is to a window. They may be both.
 pub data Party { is_owner: Bool, is_technician: Bool }
 
 // Fails unless the member owns the window's machine, or is its technician and hasn't been
 // dismissed.
 pub fn party_to(state: State, member: Str, window_id: Str) -> Party {
+  claim succeeds == may_see_window(state, member, window_id)
   claim if succeeds {
     (result.is_owner or result.is_technician)
       and state.windows.row(window_id) is some(window)

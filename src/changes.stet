@@ -5,7 +5,7 @@ import server/verbs { Verbs }
 import ./access
 import ./command { Name, Value }
 import ./control
-import ./state { database }
+import ./state { database, State }
 import ./views { RestorationList }
 
 pub fn add_routes(edit router: http.Router<Text>) {
@@ -15,22 +15,24 @@ pub fn add_routes(edit router: http.Router<Text>) {
   router.write("POST /windows/:id/restored", mark_restored)
 }
 
-data ChangeView { setting: Text, original: Text, value: Text, applied: Bool, approved: Bool }
-data Changes is Json { items: List<ChangeView> }
+pub data ChangeView { setting: Text, original: Text, value: Text, applied: Bool, approved: Bool }
+pub data Changes is Json { items: List<ChangeView> }
 
 fn list(caller: SignedIn<Text>, request: Request, id: Str) -> Changes {
-  database.read(request, state => {
-    _ = access.party_to(state, caller.id, id)
-    items = state.window(id).ledger.changes.map((setting, change) => ChangeView {
-      setting,
-      original: change.original,
-      value: change.value,
-      applied: change.is_applied,
-      approved: change.is_approved,
-    })
+  database.read(request, state => shown_to(state, caller.id, id))
+}
 
-    Changes { items }
+pub fn shown_to(state: State, viewer: Str, window_id: Str) -> Changes {
+  _ = access.party_to(state, viewer, window_id)
+  items = state.window(window_id).ledger.changes.map((setting, change) => ChangeView {
+    setting,
+    original: change.original,
+    value: change.value,
+    applied: change.is_applied,
+    approved: change.is_approved,
   })
+
+  Changes { items }
 }
 
 data Approval is Json { setting: Name, value: Value }
@@ -44,10 +46,12 @@ fn approve(caller: SignedIn<Text>, request: Request, id: Str, approval: Approval
 }
 
 fn show_restoration(caller: SignedIn<Text>, request: Request, id: Str) -> RestorationList {
-  database.read(request, state => {
-    _ = access.party_to(state, caller.id, id)
-    views.restoration_list(state, id) else fail control.still_open()
-  })
+  database.read(request, state => restoration_shown_to(state, caller.id, id))
+}
+
+pub fn restoration_shown_to(state: State, viewer: Str, window_id: Str) -> RestorationList {
+  _ = access.party_to(state, viewer, window_id)
+  views.restoration_list(state, window_id) else fail control.still_open()
 }
 
 fn mark_restored(caller: SignedIn<Text>, request: Request, id: Str) -> Response {

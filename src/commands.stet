@@ -8,7 +8,7 @@ import ./command { Action, Command, Outcome }
 import ./control
 import ./paging { Listing, Wanted }
 import ./rights { Refusal }
-import ./state { database }
+import ./state { database, State }
 
 const max_commands_per_window = 10_000
 
@@ -18,7 +18,7 @@ pub fn add_routes(edit router: http.Router<Text>) {
   router.read("GET /commands/:id", show)
 }
 
-data CommandView {
+pub data CommandView {
   id: Text,
   action: Action,
   requested_at: Moment,
@@ -65,19 +65,26 @@ fn request_command(caller: SignedIn<Text>, request: Request, id: Str, action: Ac
 }
 
 fn list(caller: SignedIn<Text>, request: Request, id: Str, wanted: Wanted) -> Listing<CommandView> {
-  database.read(request, state => {
-    _ = access.party_to(state, caller.id, id)
-    rows = state.commands.all_with_key(it => it.window, id)
-    paging.listing(
-      rows.page(wanted.from, wanted.limit, (command_id, command) => view(command_id, command))
-    )
-  })
+  database.read(request, state => in_window(state, caller.id, id, wanted))
+}
+
+fn in_window(state: State, viewer: Str, window_id: Str, wanted: Wanted) -> Listing<CommandView> {
+  claim if succeeds {
+    access.may_see_window(state, viewer, window_id)
+      and every item in result.items { state.commands.row(item.id)?.window == window_id }
+  }
+
+  _ = access.party_to(state, viewer, window_id)
+  rows = state.commands.all_with_key(it => it.window, window_id)
+  paging.listing(rows.page(wanted.from, wanted.limit, (id, command) => view(id, command)))
 }
 
 fn show(caller: SignedIn<Text>, request: Request, id: Str) -> CommandView {
-  database.read(request, state => {
-    command = error.found(state.commands.get(id))
-    _ = access.party_to(state, caller.id, command.window)
-    view(id, command)
-  })
+  database.read(request, state => shown_to(state, caller.id, id))
+}
+
+pub fn shown_to(state: State, viewer: Str, id: Str) -> CommandView {
+  command = error.found(state.commands.get(id))
+  _ = access.party_to(state, viewer, command.window)
+  view(id, command)
 }

@@ -11,7 +11,7 @@ import ./access
 import ./control
 import ./interlock { Conditions }
 import ./paging { Listing, Wanted }
-import ./state { database, Machine, MachineName }
+import ./state { database, Machine, MachineName, State }
 
 const max_machines_per_owner = 1_000
 
@@ -48,26 +48,34 @@ fn issue_key(edit tx: Tx, caller: SignedIn<Text>, machine_id: Str) -> NewToken {
 }
 
 fn list(caller: SignedIn<Text>, request: Request, wanted: Wanted) -> Listing<MachineSummary> {
-  database.read(request, state => {
-    rows = state.machines.all_with_key(it => it.owner, caller.id)
-    page = rows.page(wanted.from, wanted.limit, (id, machine) => MachineSummary {
-      id,
-      name: machine.name,
-    })
-
-    paging.listing(page)
-  })
+  database.read(request, state => owned_by(state, caller.id, wanted))
 }
 
-data MachineView { id: Text, name: Text, conditions: Conditions? }
+fn owned_by(state: State, viewer: Str, wanted: Wanted) -> Listing<MachineSummary> {
+  claim every item in result.items {
+    state.machines.row(item.id) is some(machine)
+      and machine.owner == viewer
+      and machine.name == item.name
+  }
+
+  rows = state.machines.all_with_key(it => it.owner, viewer)
+  page =
+    rows.page(wanted.from, wanted.limit, (id, machine) => MachineSummary { id, name: machine.name })
+
+  paging.listing(page)
+}
+
+pub data MachineView { id: Text, name: Text, conditions: Conditions? }
 MachineView is Json { writes_null = true }
 
 fn show(caller: SignedIn<Text>, request: Request, id: Str) -> MachineView {
   now = Clock.now()
-  database.read(request, state => {
-    machine = access.own_machine(state, caller.id, id)
-    MachineView { id, name: machine.name, conditions: machine.interlock.conditions(now) }
-  })
+  database.read(request, state => shown_to(state, caller.id, id, now))
+}
+
+pub fn shown_to(state: State, viewer: Str, id: Str, now: Moment) -> MachineView {
+  machine = access.own_machine(state, viewer, id)
+  MachineView { id, name: machine.name, conditions: machine.interlock.conditions(now) }
 }
 
 fn replace_key(caller: SignedIn<Text>, request: Request, id: Str) -> Response {

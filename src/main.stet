@@ -16,6 +16,7 @@ import ./commands
 import ./control
 import ./device
 import ./machines
+import ./privacy
 import ./state { admin_role, database }
 import ./technicians
 import ./windows

@@ -22,6 +22,16 @@ pub data WindowView {
 pub WindowView is Json { writes_null = true }
 
 pub fn window(state: State, id: Str, now: Moment) -> WindowView {
+  claim result.id == id
+
+  // A machine stops a move that's under way when `rights` loses it.
+  claim state.windows.row(id) is some(stored)
+    and state.machines.row(stored.terms.machine) is some(its_machine)
+    and every level: Level {
+      result.rights.has(level)
+        == (stored.grants(level, now) and its_machine.interlock.allows(level, now))
+    }
+
   shown = state.window(id)
   terms = shown.terms
   machine = state.machine(terms.machine)

@@ -2,12 +2,13 @@
 import error
 import json { Json }
 import server/http { Created, Reply, Request, Response, SignedIn }
+import server/store
 import server/verbs { Verbs }
 import ./access
 import ./control
 import ./paging { Listing, Wanted }
 import ./rights { Level }
-import ./state { database }
+import ./state { database, State }
 import ./views { WindowView }
 import ./window { Terms }
 
@@ -59,13 +60,23 @@ fn list_for_machine(
   wanted: Wanted,
 ) -> Listing<WindowView> {
   now = Clock.now()
-  database.read(request, state => {
-    _ = access.own_machine(state, caller.id, id)
-    rows = state.windows.all_with_key(it => it.machine, id).reversed()
-    page =
-      rows.page(wanted.from, wanted.limit, (window_id, _) => views.window(state, window_id, now))
-    paging.listing(page)
-  })
+  database.read(request, state => on_machine(state, caller.id, id, wanted, now))
+}
+
+fn on_machine(
+  state: State,
+  viewer: Str,
+  machine_id: Str,
+  wanted: Wanted,
+  now: Moment,
+) -> Listing<WindowView> {
+  claim if succeeds {
+    every item in result.items { access.may_see_window(state, viewer, item.id) }
+  }
+
+  _ = access.own_machine(state, viewer, machine_id)
+  rows = state.windows.all_with_key(it => it.machine, machine_id).reversed()
+  listing(state, rows.page(wanted.from, wanted.limit, (id, _) => id), now)
 }
 
 fn list_for_technician(
@@ -74,20 +85,31 @@ fn list_for_technician(
   wanted: Wanted,
 ) -> Listing<WindowView> {
   now = Clock.now()
-  database.read(request, state => {
-    access.require_technician(state, caller.id)
-    rows = state.windows.all_with_key(it => it.technician, caller.id).reversed()
-    page = rows.page(wanted.from, wanted.limit, (id, _) => views.window(state, id, now))
-    paging.listing(page)
-  })
+  database.read(request, state => opened_for(state, caller.id, wanted, now))
+}
+
+fn opened_for(state: State, viewer: Str, wanted: Wanted, now: Moment) -> Listing<WindowView> {
+  claim if succeeds {
+    every item in result.items { access.may_see_window(state, viewer, item.id) }
+  }
+
+  access.require_technician(state, viewer)
+  rows = state.windows.all_with_key(it => it.technician, viewer).reversed()
+  listing(state, rows.page(wanted.from, wanted.limit, (id, _) => id), now)
+}
+
+fn listing(state: State, ids: store.Page<Text>, now: Moment) -> Listing<WindowView> {
+  Listing { items: ids.items.map(id => views.window(state, id, now)), next: ids.next }
 }
 
 fn show(caller: SignedIn<Text>, request: Request, id: Str) -> WindowView {
   now = Clock.now()
-  database.read(request, state => {
-    _ = access.party_to(state, caller.id, id)
-    views.window(state, id, now)
-  })
+  database.read(request, state => shown_to(state, caller.id, id, now))
+}
+
+pub fn shown_to(state: State, viewer: Str, id: Str, now: Moment) -> WindowView {
+  _ = access.party_to(state, viewer, id)
+  views.window(state, id, now)
 }
 
 // Closing a window that's already closed changes nothing.
