@@ -1,58 +1,101 @@
 // Runs generated steps on the server and on a plain model, which is written from README.md and
-// calls none of the server's code.
+// NOTES.md and calls none of the server's code.
 import json
-import server/scenarios { kill, start, wait }
-import ./scene { Visit, jog, read_alarms, set_feed, with_server }
+import server/scenarios { checkpoint, kill, start, wait }
+import ./scene { Visit, jog, read_alarms, window_body, with_server }
 
 with scenarios
 
 type Floor = safe | doors_open | automatic | unattended | other_operator
-type Ask = read | set | move
+type Setting = feed | speed
+type Level = read | settings | move
+type Ask = read | set(Setting) | move
+type Flaw = stale | ahead_of_clock | out_of_order
 
 type Step =
   | report(Floor)
   | report_again
+  | report_no_settings
+  | report_badly(Flaw, Floor)
+  | report_unreadably
   | lose_report
   | wait_seven_seconds
+  | wait_until_nearly_over
   | confirm
   | repeat_confirmation
   | withdraw
   | ask(Ask)
   | ask_and_report(Ask)
-  | approve
-  | close_and_reopen
+  | ignore_next_edit
+  | change_by_hand(Setting)
+  | approve(Setting)
+  | close
+  | reopen(Level)
+  | replace_key
   | crash
+  | turn_to_other_machine
 
 type Steps = List<Step> where it.size <= 30
 
+// The machine was told to change a setting from `held` to `value`.
+data Edit { setting: Setting, held: Int, value: Int, is_approved: Bool = false }
+
+// One machine and its latest window. Time passes seven seconds at a time and a window lasts a
+// minute, so the milliseconds that requests take never decide anything.
 data Model {
   floor: Floor = :safe,
   silent_seconds: Int = 0,
+  is_disputed: Bool = false,
   has_lost_report: Bool = false,
   is_confirmed: Bool = true,
+  level: Level = :move,
+  seconds_left: Int = 60,
   waiting: Ask? = none,
-  feed: Int = 10,  // What the machine holds. Each edit adds one.
-  reported_feed: Int = 10,
-  agreed_feed: Int = 10,  // What it held when the window opened, or the owner last approved.
+  wanted: Int = 0,  // The value in the waiting command, if it's an edit.
+  obeys: Bool = true,
+  held: [Int; 2] = [10, 20],
+  reported: [Int; 2] = [10, 20],
+  edits: List<Edit> = [],
 }
 
-fn Model.allows(self, ask: Ask) -> Bool {
-  @silent_seconds < 10 and match ask {
-    :read => true
-    :set => @floor is not :automatic | :unattended
-    :move => @floor is :safe | :other_operator and @is_confirmed
-  }
+fn Model.is_open(self) -> Bool { @seconds_left > 0 }
+
+fn Model.rights(self) -> List<Level> {
+  if not @is_open() or @silent_seconds >= 10 or @is_disputed { return [] }
+  if @level is :read or @floor is :automatic | :unattended { return [:read] }
+  if @level is :settings or @floor is :doors_open or not @is_confirmed { return [:read, :settings] }
+  [:read, :settings, :move]
+}
+
+table needs(ask: Ask) -> Level {
+  :read   => :read
+  :set(_) => :settings
+  :move   => :move
 }
 
 fn Model.drop_movement(edit self) {
   @is_confirmed = false
-  if @waiting is some(ask) and not @allows(ask) { @waiting = none }
+  if @waiting is some(ask) and not @rights().has(needs(ask)) { @waiting = none }
 }
 
-fn Model.action(self, ask: Ask) -> Text {
+// For each setting, what the machine held before the first edit that follows any approved one.
+fn Model.originals(self) -> Map<Text, Text> {
+  var originals = Map<Text, Text>()
+  for setting in Setting.all {
+    for done in reverse @edits.filter(done => done.setting == setting) {
+      if done.is_approved { break }
+      originals[setting.name] = "{done.held}"
+    }
+  }
+
+  originals
+}
+
+fn action(ask: Ask, value: Int) -> Text {
   match ask {
     :read => read_alarms
-    :set => set_feed("{@feed + 1}")
+    :set(setting) =>
+      json.object().put("type", "set").put("setting", setting.name).put("value", "{value}").finish()
     :move => jog
   }
 }
@@ -66,34 +109,98 @@ table fields(floor: Floor) -> Str {
 }
 
 // `prompt` is the last that the panel showed, and `answered` the last that an operator confirmed.
-data Run { visit: Visit, model: Model = Model {}, prompt: Int, answered: Int }
+// `reported_at` is just before the last accepted report, in milliseconds.
+data Run {
+  visit: Visit,
+  model: Model = Model {},
+  prompt: Int,
+  answered: Int,
+  reported_at: Int,
+  last_value: Int,
+}
 
-fn Run.report(edit self, floor: Floor) {
+// No two values are alike, even on different machines.
+fn Run.new_value(edit self) -> Int {
+  @last_value += 1
+  @last_value
+}
+
+fn Run.settings(self) -> Text {
+  held = Map.of(Setting.all, setting => (Text(setting.name), "{@model.held[Int(setting)]}"))
+  "\"settings\":{json.encode(held)}"
+}
+
+fn Run.report(edit self, floor: Floor, has_settings: Bool = true) {
+  settings = if has_settings { ",{@settings()}" } else { "" }
   edit model = @model
   is_broken = floor != model.floor or model.has_lost_report
   model.floor = floor
   model.silent_seconds = 0
+  model.is_disputed = false
   model.has_lost_report = false
-  model.reported_feed = model.feed
+  if has_settings { model.reported = model.held }
   if is_broken { model.drop_movement() }
+  if not has_settings and model.waiting is some(:set(_)) { model.waiting = none }
 
-  settings = json.object().put("feed", "{model.feed}").finish()
-  answer = @visit.mill.report("{fields(floor)},\"settings\":{settings}")
+  @reported_at = checkpoint().at
+  answer = @visit.mill.report("{fields(floor)}{settings}")
+  expect answer.text_at("receipt") == "accepted"
   if answer.json_at("prompt") != "null" { @prompt = answer.int_at("prompt") }
+  if model.is_open() or model.originals().is_empty() {
+    expect answer.json_at("restoration") == "null"
+  } else {
+    expect json.try_decode<Map<Text, Text>>(answer.json_at("restoration.settings"))
+      == model.originals()
+  }
+
   ask = model.waiting.take() else {
     expect answer.json_at("command") == "null"
     return
   }
 
-  expect answer.json_at("command.action") == model.action(ask)
-  if ask is :set { model.feed += 1 }
+  expect answer.json_at("command.action") == action(ask, model.wanted)
+  if ask is :set(setting) {
+    model.edits.push(Edit { setting, held: model.held[Int(setting)], value: model.wanted })
+    if model.obeys { model.held[Int(setting)] = model.wanted }
+    model.obeys = true
+  }
+}
+
+// This and the next use no new sequence number, so no gap drops movement in their place.
+fn Run.report_badly(edit self, flaw: Flaw, floor: Floor) {
+  if flaw is :out_of_order and @model.silent_seconds >= 10 { return }
+  age = match flaw {
+    :stale => 1m
+    :ahead_of_clock => -1m
+    :out_of_order => Duration.from_ms(checkpoint().at - @reported_at)
+  }
+
+  body = @visit.mill.report_body("{fields(floor)},{@settings()}", age)
+  answer = @visit.mill.device.post("/device/reports", body)
+  expect answer.text_at("receipt") == flaw.name and answer.json_at("command") == "null"
+  if floor != @model.floor { @dispute() }
+}
+
+fn Run.report_unreadably(edit self) {
+  body = @visit.mill.report_body(`"mode":"setup","doors":"ajar","operator":"olga"`)
+  expect @visit.mill.device.post("/device/reports", body).status() == 400
+  @dispute()
+}
+
+fn Run.dispute(edit self) {
+  @model.is_disputed = true
+  @model.drop_movement()
 }
 
 fn Run.ask(edit self, ask: Ask) {
-  waits = @model.allows(ask) and @model.waiting is none
-  expect @visit.ask(@model.action(ask)).text_at("status")
+  waits = @model.rights().has(needs(ask)) and @model.waiting is none
+  value = @new_value()
+  expect @visit.ask(action(ask, value)).text_at("status")
     == if waits { "waiting" } else { "refused" }
-  if waits { @model.waiting = ask }
+  if waits {
+    @model.waiting = ask
+    @model.wanted = value
+  }
 }
 
 fn Run.answer(self, prompt: Int) -> Bool {
@@ -101,93 +208,219 @@ fn Run.answer(self, prompt: Int) -> Bool {
     == 204
 }
 
-fn Run.close_and_reopen(edit self) {
-  _ = @visit.close()
-  owed = if @model.feed == @model.agreed_feed {
-    json.object()
-  } else {
-    json.object().put("feed", "{@model.agreed_feed}")
-  }
-
-  expect @visit.restoration().json_at("settings") == owed.finish()
-
-  @model.feed = @model.agreed_feed
-  @model.waiting = none
-  @model.drop_movement()
-  _ = @visit.mill.device.post("/device/windows/{@visit.window}/restored", "")
-  @visit.window = @visit.mill.open("tom", "move").text_at("id")
+fn Run.confirm(edit self) {
+  @report(@model.floor)
+  @model.is_confirmed =
+    @model.is_open() and @model.level is :move and @model.floor is :safe | :other_operator
+  expect @answer(@prompt) == @model.is_confirmed
+  if @model.is_confirmed { @answered = @prompt }
 }
 
-fn Run.take_step(edit self, step: Step) {
+fn Run.approve(edit self, setting: Setting) {
+  latest = @model.edits.find_last_where(done => done.setting == setting) else return
+  value = @model.edits[latest].value
+  counts = @model.is_open() and @model.reported[Int(setting)] == value
+  body = json.object().put("setting", setting.name).put("value", "{value}").finish()
+  expect @visit.mill.owner.post("/windows/{@visit.window}/approvals", body).status()
+    == if counts { 204 } else { 409 }
+  if counts { @model.edits[latest].is_approved = true }
+}
+
+fn Run.close(edit self) {
+  expect @visit.close().text_at("limited_by") == "window_closed"
+  @model.seconds_left = 0
+  @model.drop_movement()
+  expect json.try_decode<Map<Text, Text>>(@visit.restoration().json_at("settings"))
+    == @model.originals()
+}
+
+fn Run.open(self, level: Level) -> scenarios.Reply {
+  @visit.mill.owner.post("/machines/{@visit.mill.id}/windows", window_body("tom", level.name, 1))
+}
+
+fn Run.reopen(edit self, level: Level) {
+  @close()
+  originals = @model.originals()
+  if not originals.is_empty() {
+    expect @open(level).text_at("error") == "not_restored"
+    for setting in Setting.all {
+      if originals.get(setting.name)?.to_int() is some(value) { @model.held[Int(setting)] = value }
+    }
+
+    _ = @visit.mill.device.post("/device/windows/{@visit.window}/restored", "")
+  }
+
+  @visit.window = @open(level).text_at("id")
+  @model = Model { ..@model, level, seconds_left: 60, edits: [] }
+}
+
+fn Run.replace_key(edit self) {
+  replaced = @visit.mill.owner.post("/machines/{@visit.mill.id}/key", "")
+  body = @visit.mill.report_body(fields(:safe))
+  expect @visit.mill.device.post("/device/reports", body).status() == 401
+  @visit.mill.device = scene.device_with(replaced)
+  @model.silent_seconds = 10
+  @model.drop_movement()
+}
+
+// Ann has two machines, and Tom has a window on each. The steps are about `here`.
+data Factory { here: Run, other: Run }
+
+fn Factory.wait_seven_seconds(edit self) {
+  wait(7s)
+  @here.model.pass_seven_seconds()
+  @other.model.pass_seven_seconds()
+}
+
+fn Model.pass_seven_seconds(edit self) {
+  @silent_seconds += 7
+  @seconds_left -= 7
+  if @silent_seconds >= 10 or not @is_open() { @drop_movement() }
+}
+
+fn Factory.take_step(edit self, step: Step) {
   match step {
-    :report(floor) => @report(floor)
-    :report_again => @report(@model.floor)
+    :report(floor) => @here.report(floor)
+    :report_again => @here.report(@here.model.floor)
+    :report_no_settings => @here.report(@here.model.floor, has_settings: false)
+    :report_badly(flaw, floor) => @here.report_badly(flaw, floor)
+    :report_unreadably => @here.report_unreadably()
     :lose_report => {
-      @visit.mill.sequence += 1
-      @model.has_lost_report = true
+      @here.visit.mill.sequence += 1
+      @here.model.has_lost_report = true
     }
-    :wait_seven_seconds => {
-      wait(7s)
-      @model.silent_seconds += 7
-      if @model.silent_seconds >= 10 { @model.drop_movement() }
+    :wait_seven_seconds => @wait_seven_seconds()
+    :wait_until_nearly_over => while @here.model.seconds_left > 7 { @wait_seven_seconds() }
+    :confirm => @here.confirm()
+    :repeat_confirmation => {
+      expect @here.answer(@here.answered) == @here.model.is_confirmed
     }
-    :confirm => {
-      @report(@model.floor)
-      @model.is_confirmed = @model.floor is :safe | :other_operator
-      expect @answer(@prompt) == @model.is_confirmed
-      if @model.is_confirmed { @answered = @prompt }
-    }
-    :repeat_confirmation => { expect @answer(@answered) == @model.is_confirmed }
     :withdraw => {
-      _ = @visit.mill.device.delete("/device/confirmation")
-      @model.drop_movement()
+      _ = @here.visit.mill.device.delete("/device/confirmation")
+      @here.model.drop_movement()
     }
-    :ask(ask) => @ask(ask)
+    :ask(ask) => @here.ask(ask)
     :ask_and_report(ask) => {
-      @ask(ask)
-      @report(@model.floor)
+      @here.ask(ask)
+      @here.report(@here.model.floor)
     }
-    :approve => if @model.feed != @model.agreed_feed {
-      is_in_place = @model.reported_feed == @model.feed
-      expect (@visit.approve("{@model.feed}").status() == 204) == is_in_place
-      if is_in_place { @model.agreed_feed = @model.feed }
+    :ignore_next_edit => @here.model.obeys = false
+    :change_by_hand(setting) => {
+      value = @here.new_value()
+      @here.model.held[Int(setting)] = value
     }
-    :close_and_reopen => @close_and_reopen()
+    :approve(setting) => @here.approve(setting)
+    :close => @here.close()
+    :reopen(level) => @here.reopen(level)
+    :replace_key => @here.replace_key()
     :crash => {
       kill()
       start([])
     }
+    :turn_to_other_machine => swap(edit @here, edit @other)
   }
+}
+
+// The machine has a window for moving, and its operator has confirmed.
+fn start_run(
+  owner: scenarios.TestClient,
+  technician: scenarios.TestClient,
+  last_value: Int,
+) -> Run {
+  var mill = scene.register(owner)
+  window = owner.post("/machines/{mill.id}/windows", window_body("tom", "move", 1)).text_at("id")
+  reported_at = checkpoint().at
+  prompt = mill.confirm()
+  Run {
+    visit: Visit { mill, technician, window },
+    prompt,
+    answered: prompt,
+    reported_at,
+    last_value,
+  }
+}
+
+fn Run.compare_rights(self) {
+  expect @visit.shown().json_at("rights") == json.encode(@model.rights().map(level => level.name))
 }
 
 fn compare_with_model(steps: [Step]) {
   with_server(() => {
-    var visit = scene.visit("move")
-    prompt = visit.mill.confirm()
-    var run = Run { visit, prompt, answered: prompt }
+    (ann, tom) = (scene.sign_up("ann"), scene.appoint("tom"))
+    var factory = Factory { here: start_run(ann, tom, 1_000), other: start_run(ann, tom, 2_000) }
     for step in steps {
-      run.take_step(step)
-      expect run.visit.shown().int_at("rights.size") == Ask.all.count(ask => run.model.allows(ask))
+      factory.take_step(step)
+      factory.here.compare_rights()
+      factory.other.compare_rights()
     }
 
-    run.close_and_reopen()
+    factory.here.reopen(:move)
+    factory.other.reopen(:move)
   })
 }
 
 test "the server agrees with a plain model" (steps: Steps) { compare_with_model(steps) }
 
+const interruptions: List<Step> = Floor.all.map(floor => Step.report(floor)) + [
+  :report_badly(:out_of_order, :safe),
+  :report_badly(:stale, :doors_open),
+  :report_unreadably,
+  :lose_report,
+  :wait_seven_seconds,
+  :confirm,
+  :repeat_confirmation,
+  :withdraw,
+  :reopen(:move),
+  :replace_key,
+  :crash,
+  :turn_to_other_machine,
+]
+
 // Generated steps seldom keep a confirmation for long, so this tries each thing that could end one.
 test "the server agrees with the model on any two steps between a move and the next report" {
   set_time_limit(120s)
-  others: List<Step> = [
-    :lose_report,
-    :wait_seven_seconds,
-    :confirm,
+  compare_with_model([
+    :ask(:move),
+    each(interruptions),
+    each(interruptions),
+    :report(:safe),
     :repeat_confirmation,
-    :withdraw,
-    :close_and_reopen,
-    :crash,
+  ])
+}
+
+test "the server agrees with the model when a window runs out under a waiting command" {
+  compare_with_model([
+    :ask_and_report(:set(:speed)),
+    :wait_until_nearly_over,
+    :confirm,
+    :ask(each(Ask.read, :set(:feed), :move)),
+    :wait_seven_seconds,
+    each(Step.report_again, :approve(:speed), :repeat_confirmation, :crash, :reopen(:move)),
+    :report_again,
+  ])
+}
+
+// Nor do they often edit one setting several times, with an approval in between.
+test "the server agrees with the model on any two steps around the approval of an edit" {
+  set_time_limit(120s)
+  steps: List<Step> = [
+    :ask_and_report(:set(:feed)),
+    :ask_and_report(:set(:speed)),
+    :ask(:set(:feed)),
+    :report_again,
+    :report_no_settings,
+    :report_badly(:out_of_order, :safe),
+    :change_by_hand(:feed),
+    :approve(:feed),
+    :turn_to_other_machine,
   ]
-  steps = Floor.all.map(floor => Step.report(floor)) + others
-  compare_with_model([:ask(:move), each(steps), each(steps), :report(:safe), :repeat_confirmation])
+
+  compare_with_model([
+    each(Step.report_again, :ignore_next_edit),
+    :ask_and_report(:set(:feed)),
+    each(steps),
+    each(steps),
+    :approve(:feed),
+    :ask_and_report(:set(:feed)),
+  ])
 }
