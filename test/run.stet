@@ -5,16 +5,12 @@
 // its address in URL.
 import exec
 import json { Json }
-import settings
 import unix
 import web
+import ./built { client, Created, Registered, signed_in, start }
 
 const most_settings = 500
 
-data Login is Json { name: Text, password: Text }
-data Joined is Json { token: Text }
-data Registered is Json { id: Text, key: Text }
-data Created is Json { id: Text }
 data Asked is Json { status: Text }
 data Answer is Json { receipt: Text, command: Created?, prompt: Int? }
 data Restoration is Json { settings: Map<Text, Text> }
@@ -26,34 +22,6 @@ data Report is Json {
   doors: Text = "closed",
   operator: Text = "olga",
   settings: Map<Text, Text>,
-}
-
-// Starts the server, and waits until it says that it's ready.
-fn start() -> exec.Child {
-  program = settings.program("PROGRAM") else panic("PROGRAM isn't set")
-  env: List<exec.Variable> = [
-    exec.Variable { name: "ADMIN_NAME", value: "admin" },
-    exec.Variable { name: "ADMIN_PASSWORD", value: "a long password" },
-  ]
-  options = exec.Start { output: :pipe, env, overrides: exec.any_environment() }
-  :started(server) = exec.start(program, options) else panic("the server didn't start")
-  if Exec.stream(server, :output)?.next() is none { panic("the server didn't start") }
-  server
-}
-
-fn client(take token: Text?) -> web.Client {
-  url = settings.url("URL") else panic("URL isn't set")
-  auth = if take token is some(secret) { some(web.bearer_from_secret(secret, url)) } else { none }
-  web.Client { site: web.site(url), auth }
-}
-
-fn signed_in(path: Url, name: Str) -> web.Client {
-  client(
-    client(none).post_json<Joined>(path, json.encode(Login {
-      name,
-      password: "a long password",
-    })).token
-  )
 }
 
 // A machine that holds as many settings as a window may change, with the longest names and values.
