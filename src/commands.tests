@@ -175,3 +175,66 @@ test "a move that races with a withdrawal is either sent or canceled" {
     expect visit.limited_by() == "not_confirmed"
   })
 }
+
+test "whatever fails, no move leaves once an unreadable report has been refused" {
+  with_server(() => {
+    var visit = scene.visit("move")
+    _ = visit.mill.confirm()
+    _ = visit.ask(jog)
+    body = visit.mill.report_body(`"mode":"setup","doors":"ajar","operator":"olga"`)
+    refusal = simulate(() => visit.mill.device.post("/device/reports", body))
+    if refusal.end is :status(400) { expect visit.mill.report(safe).json_at("command") == "null" }
+  })
+}
+
+test "a confirmation that races with a drop doesn't outlast it, and nor does a move" {
+  with_server(() => {
+    var visit = scene.visit("move")
+    prompt = visit.mill.report(safe).int_at("prompt")
+    wait(10ms)
+    visit.mill.sequence += 1
+    body = visit.mill.report_body(each(doors_open, `"mode":"setup","doors":"ajar"`))
+    (_, asked, _) = simulate(only: [], () => {
+      tasks.all(
+        () => visit.mill.answer(prompt),
+        () => visit.ask(jog),
+        () => visit.mill.device.post("/device/reports", body),
+      )
+    })
+
+    expect visit.mill.report(safe).text_at("window.limited_by") == "not_confirmed"
+    _ = visit.mill.confirm()
+    expect visit.mill.report(safe).json_at("command") == "null"
+    expect visit.fate(asked).text_at("status") is "refused" | "canceled"
+  })
+}
+
+test "each text may be as long as NOTES.md says, and no longer" {
+  with_server(() => {
+    var visit = scene.visit("settings")
+    _ = visit.ask(read_alarms)
+    outcome = "/device/commands/{visit.mill.report(safe).text_at("command.id")}/outcome"
+    (mill, commands) = (visit.mill, "/windows/{visit.window}/commands")
+    (client, method, path, body, most, accepted) = each(
+      (mill.owner, "POST", "/machines", `{"name":"#"}`, 200, 201),
+      (visit.technician, "POST", commands, `{"type":"read","item":"#"}`, 80, 201),
+      (visit.technician, "POST", commands, `{"type":"move","axis":"#","micrometers":1}`, 80, 201),
+      (visit.technician, "POST", commands, `{"type":"set","setting":"#","value":""}`, 80, 201),
+      (visit.technician, "POST", commands, `{"type":"set","setting":"f","value":"#"}`, 200, 201),
+      (mill.device, "PUT", outcome, `{"succeeded":true,"output":"#"}`, 4_000, 204),
+      (
+        mill.device,
+        "POST",
+        "/device/reports",
+        mill.report_body(safe.replace("olga", "#")),
+        80,
+        200,
+      ),
+    )
+
+    // The limits are in bytes, and this letter takes two.
+    longest = "ä".repeat(most / 2)
+    expect client.call(method, path, body.replace("#", longest + "a")).status() == 400
+    expect client.call(method, path, body.replace("#", longest)).status() == accepted
+  })
+}
