@@ -59,6 +59,22 @@ spec fn has_new_report(before: State, after: State, machine_id: Str, report: Rep
     and after.machines.row(machine_id)?.interlock.report == report
 }
 
+// The machine's saved rights take the report into account, whether or not it was accepted.
+spec fn heeds(
+  before: State,
+  after: State,
+  machine_id: Str,
+  report: Report,
+  receipt: Receipt,
+  now: Moment,
+) -> Bool {
+  was = before.machines.row(machine_id)?.interlock else return false
+  interlock = after.machines.row(machine_id)?.interlock else return false
+  (receipt is :accepted) == was.accepts(report, now)
+    and (not interlock.allows(:read, now) or interlock.report?.conditions == report.conditions)
+    and (not interlock.allows(:move, now) or was.allows(:move, now))
+}
+
 // The window in which the command was asked for.
 spec fn window_of(state: State, command_id: Str) -> Window? {
   state.windows.row((try state.commands.row(command_id)).window)
@@ -103,6 +119,7 @@ pub fn receive_report(
   now: Moment,
 ) -> Answer {
   claim keeps_ledgers(old state, state), cancels_dropped_moves(old state, state)
+  claim heeds(old state, state, machine_id, report, result.receipt, now)
 
   // The rules in state.stet are about a command's status, and this ties the answer to that.
   claim if result.order is some(order) {
@@ -171,6 +188,7 @@ pub fn receive_report(
 
 fn save_report(edit state: State, machine_id: Str, report: Report, now: Moment) -> Receipt {
   claim only_cancels(old state, state), cancels_dropped_moves(old state, state)
+  claim heeds(old state, state, machine_id, report, result, now)
   claim if result is :accepted { has_new_report(old state, state, machine_id, report) }
   claim every id: Text {
     state.windows.row(id)?.terms == (old state).windows.row(id)?.terms

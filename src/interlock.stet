@@ -124,14 +124,7 @@ pub fn Interlock.expire(edit self, now: Moment) {
 // A report that isn't accepted can take rights away, but never gives any.
 pub fn Interlock.receive(edit self, report: Report, now: Moment) -> Receipt {
   claim if result is :accepted { @report == report and @allows(:read, now) }
-
-  // It's accepted exactly when it's fresh, and newer than any fresh report that's held.
-  claim (result is :accepted)
-    == (report.counts_at(now)
-      and not (old @report is some(held)
-        and held.counts_at(now)
-        and held.observed_at >= report.observed_at))
-
+  claim (result is :accepted) == (old self).accepts(report, now)
   claim every level: Level {
     if result is not :accepted and @allows(level, now) { (old self).allows(level, now) }
   }
@@ -167,6 +160,14 @@ pub fn Interlock.receive(edit self, report: Report, now: Moment) -> Receipt {
   }
 
   receipt
+}
+
+// The report is fresh, and newer than any fresh one that's held.
+pub spec fn Interlock.accepts(self, report: Report, now: Moment) -> Bool {
+  report.counts_at(now)
+    and not (@report is some(held)
+      and held.counts_at(now)
+      and held.observed_at >= report.observed_at)
 }
 
 // A report that was lost may have said that a door was open.
