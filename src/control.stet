@@ -1,5 +1,7 @@
 // What happens to a machine as reports arrive, people act and time passes. These functions use no
 // port, and their callers have already checked who is asking.
+part control_spec
+
 import error
 import ./command { Action, Command, Name, Order, Outcome, Status, Value }
 import ./interlock { BadConfirmation, Interlock, Receipt, Report }
@@ -7,93 +9,6 @@ import ./ledger { Ledger }
 import ./rights { Level }
 import ./state { State }
 import ./window { Closing, Ending, Terms, Window }
-
-// No command has changed, except by being canceled while it waited.
-pub spec fn only_cancels(before: State, after: State) -> Bool {
-  every id: Text {
-    after.commands.row(id) == before.commands.row(id)
-      or (before.commands.row(id) is some(was)
-        and was.status is :waiting
-        and after.commands.row(id)?.status is some(:canceled(_)))
-  }
-}
-
-// Each window's ledger still has every setting that it had, and owes what it owed.
-pub spec fn keeps_ledgers(before: State, after: State) -> Bool {
-  every id: Text {
-    if before.windows.row(id) is some(was) {
-      after.windows.row(id) is some(now) and now.ledger.extends(was.ledger)
-    }
-  }
-}
-
-// A move that still waits in an open window was waiting before, and since then the machine has
-// neither lost its confirmation nor started a new prompt. No move waits in a window that has closed
-// meanwhile.
-spec fn cancels_dropped_moves(before: State, after: State) -> Bool {
-  every id: Text {
-    if after.commands.row(id) is some(command) and command.is_waiting_move() {
-      before.commands.row(id) == command
-        and after.windows.row(command.window)?.terms == before.windows.row(command.window)?.terms
-        and after.windows.row(command.window)?.closing
-          == before.windows.row(command.window)?.closing
-        and if after.windows.row(command.window) is some(window) and window.closing is none {
-          was = before.machines.row(window.terms.machine)?.interlock
-          now = after.machines.row(window.terms.machine)?.interlock
-          now?.prompt == was?.prompt and now?.is_confirmed == was?.is_confirmed
-        }
-    }
-  }
-}
-
-// No window has been opened or closed, or given other terms.
-spec fn same_windows(before: State, after: State) -> Bool {
-  every id: Text {
-    after.windows.row(id)?.terms == before.windows.row(id)?.terms
-      and after.windows.row(id)?.closing == before.windows.row(id)?.closing
-  }
-}
-
-spec fn has_new_report(before: State, after: State, machine_id: Str, report: Report) -> Bool {
-  before.machines.row(machine_id)?.interlock.report != report
-    and after.machines.row(machine_id)?.interlock.report == report
-}
-
-// The machine's saved rights take the report into account, whether or not it was accepted.
-spec fn heeds(
-  before: State,
-  after: State,
-  machine_id: Str,
-  report: Report,
-  receipt: Receipt,
-  now: Moment,
-) -> Bool {
-  was = before.machines.row(machine_id)?.interlock else return false
-  interlock = after.machines.row(machine_id)?.interlock else return false
-  (receipt is :accepted) == was.accepts(report, now)
-    and (not interlock.allows(:read, now) or interlock.report?.conditions == report.conditions)
-    and (not interlock.allows(:move, now) or was.allows(:move, now))
-}
-
-// The window in which the command was asked for.
-spec fn window_of(state: State, command_id: Str) -> Window? {
-  state.windows.row((try state.commands.row(command_id)).window)
-}
-
-// The command's window and that window's machine both allow it.
-spec fn is_allowed(state: State, command_id: Str, at: Moment) -> Bool {
-  command = state.commands.row(command_id) else return false
-  window = state.windows.row(command.window) else return false
-  machine = state.machines.row(window.terms.machine) else return false
-  window.grants(command.action.level(), at) and machine.interlock.allows(command.action.level(), at)
-}
-
-// The command waits and is allowed, and if it changes a setting, that's one of `settings`.
-spec fn is_ready(state: State, command_id: Str, settings: Map<Name, Value>, now: Moment) -> Bool {
-  command = state.commands.row(command_id) else return false
-  is_reported = if command.action is :set(set) { settings.has(set.setting) } else { true }
-  command.status is :waiting and is_reported and is_allowed(state, command_id, now)
-}
 
 // Applies whatever has lapsed by `now`.
 pub fn catch_up(edit state: State, machine_id: Str, now: Moment) {
@@ -169,8 +84,7 @@ pub fn receive_report(
         == min(report.observed_at.micros() + 10_000_000, window.terms.ends_at.micros())
   }
 
-  // However late the answer arrives, a machine that heeds `start_by` never starts on a lapsed
-  // right.
+  // However late the answer arrives, nothing starts on a right that time has ended.
   claim if result.order is some(order) {
     now < order.start_by and every start: Moment {
       if now <= start < order.start_by { is_allowed(state, order.id, start) }
