@@ -4,6 +4,7 @@
 SPEC.md is a brief, so these are my decisions. Each takes the cautious reading.
 - **What does each right need?** Reading needs a fresh report. Changing a setting also needs setup mode and an attending operator. Moving an axis also needs closed doors and that operator's confirmation. Should reading work without a fresh report, to diagnose a machine whose reports have stopped?
 - **How fresh is fresh?** Under 10 seconds old, by the time at which the machine observed it. The machine's clock may be up to 1 second ahead. Do the builder's safety engineers want less?
+- **What does an unreadable report mean?** That the conditions are unknown, so every right is gone until a newer report is accepted, and movement needs a new confirmation. A machine that sends an unknown field or value therefore allows nothing.
 - **Who is the local operator?** Whoever the machine's report names. Confirmations come from the machine's own panel, under the machine's key, so neither the owner nor a technician can give one from afar.
 - **What's the original value of a setting that was approved and then edited again?** The value that the machine held before that later edit, which is normally the approved one. After 10, 20 (approved), 30 and 40, the list says 20.
 - **May a window open while a restoration list is outstanding?** No, since it would take the leftover values for originals. The owner or the machine first says that the list has been dealt with.
@@ -12,10 +13,10 @@ SPEC.md is a brief, so these are my decisions. Each takes the cautious reading.
 1. A technician gets no further into my machine than the window that I opened for them, and not after it has ended.
 2. A stale or missing report never satisfies a condition.
 3. No axis is told to move unless the machine is in setup mode, with its doors closed and an operator attending.
-4. Once movement rights drop, only a new confirmation from the local operator restores them.
+4. Once movement rights drop, only a new confirmation from the local operator restores them. A move that was waiting never leaves, and each window needs a confirmation of its own.
 5. The restoration list gives each unapproved change's original value, however often it was edited.
-6. A command reaches my machine at most once, and only if it's still allowed at that moment.
-7. No other customer can see or change my machines and windows.
+6. A command reaches my machine at most once, and only if it's still allowed at that moment. It can't start once its report is stale or its window has ended.
+7. No other customer can see or change my machines and windows, and no technician can see another's.
 
 ## Other rules
 - A machine has one open window at a time, and a window has one technician. To change its level or length, close it and open another.

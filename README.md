@@ -81,16 +81,27 @@ Keep its clock right, and report every second or so and at each change, one repo
 - A `restoration`. Put those values back when it's safe to, and say so.
 
 ## What's proved and what's tested
-Proved, for every input, taking the store library's word for its tables:
-- A right holds exactly when the window is open, its level covers it, and the saved report meets the first table. A stale, missing or disputed report gives none.
-- No route or timer marks a command as sent unless its right holds at that moment. The command picked for a report's answer was waiting, is marked as sent, and never waits again.
-- Nothing but a confirmation restores movement rights. It's accepted only from the operator whom the report names, for the current prompt, and a prompt that was answered before a drop is never current again.
-- No setting is sent without an entry for it, whose original is the reported value unless one is already owed. That original stays until the machine's owner approves the change. The restoration list has exactly the originals that are owed, and never changes once the window has closed.
-- Only a machine's owner opens a window on it, only the window's technician adds commands, and the terms never change. A closed window stays closed.
+Proved for every input, in calls that don't panic, taking the store library's word for its tables:
+- **Rights.** A right holds, and a window shows it, exactly when the window is open, its level covers it, and the saved report meets the first table. A stale, missing or disputed report gives none.
+- **Reports.** One is accepted exactly when it's fresh and newer than any fresh one that's held. Accepted or not, it never brings movement back, and leaves no right resting on conditions that it denies.
+- **Sending.** No route or timer marks a command as sent unless its right holds at that moment, and its machine's new report is saved with it. A report's answer has a command only if the report was accepted and came for that command's own machine. That command was waiting, is the only one marked as sent, and never waits again. A waiting command that's allowed before and after such a report does leave, unless it changes a setting that the report leaves out.
+- **`start_by`** is when that report turns 10 seconds old or the window ends, whichever is first. So time alone doesn't end the command's right before then.
+- **Confirmations.** Nothing but a confirmation restores movement rights. It's accepted exactly when a window for moving is open, the conditions hold, and it's from the operator whom the report names, for the current prompt. It changes no other machine. A prompt that was answered before a drop is never current again, and every new window starts unconfirmed, on a new prompt.
+- **Waiting moves.** Whatever route or timer saves a drop also ends the move that was waiting. No move waits without a confirmation, so a later one never finds a move to release. That last proof starts from an empty store.
+- **Originals.** No setting is sent without an entry for it, whose original is the value in the report that it answers, unless one is already owed. That original stays until the machine's owner approves the change. The restoration list has exactly the originals that are owed, and never changes once the window has closed. No window opens while a list is outstanding.
+- **Windows.** Only a machine's owner opens a window on it, only the window's technician adds commands, and the terms never change. A closed window stays closed, and dismissing a technician closes all of theirs.
+- **Privacy.** The reply about one machine, window, command, list of changes or restoration list, even a refusal, doesn't depend on a machine, window or command that the viewer may not see. The lists of machines, windows and commands have only items that the viewer may see.
 
-Only tested, by scenarios on a simulated server with races, crashes and disk faults, by a plain model, and by a script against the built program:
-- That each route checks its caller, so that customers and technicians see only their own records, and that only a machine's key reports and confirms.
-- That a new window needs a new confirmation, a waiting move is canceled at a drop, and no window opens while a list is outstanding.
-- Reading requests, writing answers, the timers, and that the data survives a crash.
+The proofs about reports, answers and privacy stop at the functions that the routes call. They don't show that a route passes the real caller, time and body, or sends what it gets back. Those about privacy cover today's GET routes, and not timing or a list's cursor.
 
-The service takes the machine's word for what it reports, and trusts its own clock.
+Checked at run time: `State.rules` tests each change before it's saved, as well as being proved, and unique indexes keep a machine to one open window and a window to one waiting command.
+
+Only tested:
+- That each route checks its caller, so that only a machine's own key reports and confirms, and that no other reply or write reaches another customer's or technician's records. Those tests find new routes by themselves.
+- That a report which can't be read disputes the last one, and that one which is too large or can't be saved drops movement at the next report.
+- That a command reaches the machine at most once despite repeats, races, crashes and disk faults, and that the data survives them.
+- Reading requests, writing answers, the timers and the limits on sizes. Scripts fill each quota on the built program.
+
+A plain model of two machines, each with two settings, also checks rights, commands and restoration lists over generated steps.
+
+The service takes the machine's word for what it reports, and trusts its own clock. Nothing here checks that a machine heeds `start_by`.
