@@ -247,6 +247,8 @@ pub fn confirm_movement(
 }
 
 pub fn drop_movement(edit state: State, machine_id: Str, now: Moment) {
+  claim cancels_dropped_moves(old state, state)
+
   change_interlock(edit state, machine_id, now, interlock => interlock.drop_movement())
 }
 
@@ -264,6 +266,8 @@ pub fn forget_report(edit state: State, machine_id: Str, now: Moment) {
 }
 
 pub fn open_window(edit state: State, id: Str, terms: Terms, now: Moment) {
+  claim if succeeds { cancels_dropped_moves(old state, state) }
+
   catch_up(edit state, terms.machine, now)
   if state.current_window(terms.machine) is not none {
     fail error.conflict("the machine already has an open window", code: "window_open")
