@@ -92,7 +92,7 @@ Proved for every input, in calls that don't panic, taking the store library's wo
 - **Windows.** Only a machine's owner opens a window on it, only the window's technician adds commands, and the terms never change. A closed window stays closed, and dismissing a technician closes all of theirs.
 - **Privacy.** The reply about one machine, window, command, list of changes or restoration list, even a refusal, doesn't depend on a machine, window or command that the viewer may not see. The lists of machines, windows and commands have only items that the viewer may see.
 
-The proofs about reports, answers and privacy stop at the functions that the routes call. They don't show that a route passes the real caller, time and body, or sends what it gets back. Those about privacy cover today's GET routes, and not timing or a list's cursor.
+The rules in src/state.stet, about what may be saved, are proved of every route and timer. The other proofs stop at the functions that the routes call. They don't show that a route passes the real caller, time and body, or sends what it gets back. Those about privacy cover today's GET routes, and not timing or a list's cursor.
 
 Checked at run time: `State.rules` tests each change before it's saved, as well as being proved, and unique indexes keep a machine to one open window and a window to one waiting command.
 
