@@ -189,3 +189,30 @@ test "a report whose time has microseconds goes stale without an error in the lo
     expect since.log_lines().all(line => line.contains("audit:"))
   })
 }
+
+test "a withdrawal counts each time, even under an idempotency key that was used before" {
+  with_server(() => {
+    var visit = scene.visit("move")
+    device = visit.mill.device.with_header("idempotency-key", "withdraw")
+    for _ in 0..2 {
+      _ = visit.mill.confirm()
+      _ = visit.ask(jog)
+      expect device.delete("/device/confirmation").status() == 204
+      expect visit.mill.report(safe).json_at("command") == "null"
+    }
+  })
+}
+
+test "a report that's repeated under its idempotency key is told the rights that hold now" {
+  with_server(() => {
+    var visit = scene.visit("move")
+    _ = visit.mill.confirm()
+    wait(10ms)
+    visit.mill.sequence += 1
+    (device, body) =
+      (visit.mill.device.with_header("idempotency-key", "k"), visit.mill.report_body(safe))
+    expect device.post("/device/reports", body).json_at("window.limited_by") == "null"
+    _ = visit.close()
+    expect device.post("/device/reports", body).json_at("window") == "null"
+  })
+}

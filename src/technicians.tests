@@ -18,3 +18,15 @@ test "only the builder's admin appoints and dismisses technicians" {
     expect tom.get("/technicians").int_at("items.size") == 0
   })
 }
+
+test "a dismissal counts each time, even under an idempotency key that was used before" {
+  with_server(() => {
+    (admin, tom) = (log_in("admin"), sign_up("tom"))
+    keyed = admin.with_header("idempotency-key", "dismiss-tom")
+    for _ in 0..2 {
+      expect admin.put("/technicians/tom", "").status() == 204
+      expect keyed.delete("/technicians/tom").status() == 204
+      expect tom.get("/windows").status() == 403
+    }
+  })
+}
