@@ -72,7 +72,7 @@ People send their token, and a machine its key, as a bearer token. An error is `
 | Machine | `PUT /device/commands/:id/outcome` | `succeeded`, and optionally `output` |
 | Machine | `POST /device/windows/:id/restored` | Says that the settings are back |
 
-A refused command is saved and gets 201 too, so look at its `status`.
+A refused command is saved and gets 201 too, so look at its `status`. Send a command under an `Idempotency-Key`, so that a retry can't move an axis twice. A machine's routes and a dismissal ignore that header, and run every time.
 
 ## What a machine has to do
 Keep its clock right, and report every second or so and at each change, one report at a time, adding one to `sequence` even if the last one was refused. `settings` has the present value, as text, of each setting that a technician may change. Besides its `receipt` and the open `window`, an answer may have:

@@ -137,7 +137,7 @@ test "a report that's repeated under its idempotency key doesn't get the command
     (device, body) =
       (visit.mill.device.with_header("idempotency-key", "k"), visit.mill.report_body(safe))
     expect device.post("/device/reports", body).contains("alarms")
-    expect device.post("/device/reports", body).text_at("error") == "already_done"
+    expect device.post("/device/reports", body).json_at("command") == "null"
   })
 }
 
@@ -236,5 +236,17 @@ test "each text may be as long as NOTES.md says, and no longer" {
     longest = "ä".repeat(most / 2)
     expect client.call(method, path, body.replace("#", longest + "a")).status() == 400
     expect client.call(method, path, body.replace("#", longest)).status() == accepted
+  })
+}
+
+test "a move that's asked for again under its idempotency key leaves once" {
+  with_server(() => {
+    var visit = scene.visit("move")
+    _ = visit.mill.confirm()
+    visit.technician = visit.technician.with_header("idempotency-key", "k")
+    id = visit.ask(jog).text_at("id")
+    expect visit.mill.report(safe).text_at("command.id") == id
+    expect visit.ask(jog).text_at("id") == id
+    expect visit.mill.report(safe).json_at("command") == "null"
   })
 }

@@ -1,7 +1,8 @@
-// The routes that a machine calls, with its own key.
+// The routes that a machine calls, with its own key. Each is safe to repeat, and has to run every
+// time, so they use `database.change`, which ignores an idempotency key.
 import error
 import json { Json }
-import server/http { Request, Response, SignedIn }
+import server/http { Response, SignedIn }
 import server/verbs { Verbs }
 import ./access
 import ./command { Name, Order, Outcome, Value }
@@ -51,7 +52,7 @@ ReportAnswer is Json { writes_null = true }
 
 // A report that isn't accepted still gets 200, since it may have taken rights away, and a 4xx would
 // undo that.
-fn report(caller: SignedIn<Text>, request: Request, body: http.Later<NewReport>) -> Response {
+fn report(caller: SignedIn<Text>, body: http.Later<NewReport>) -> Response {
   new = body.read() catch unreadable {
     // This is a change of its own, so that the 400 doesn't undo it.
     database.change(caller, (state, tx) => {
@@ -62,13 +63,9 @@ fn report(caller: SignedIn<Text>, request: Request, body: http.Later<NewReport>)
     fail unreadable
   }
 
-  database.write(request, caller, (state, tx) => {
+  database.change(caller, (state, tx) => {
     machine_id = access.calling_machine(tx, caller)
     answer = control.receive_report(edit state, machine_id, new.to_report(), new.settings, tx.now)
-
-    // Otherwise a repeat under the same idempotency key would be sent the command again.
-    if answer.order is not none { tx.mark_response_secret() }
-
     window = state.current_window(machine_id).map(((id, _)) => views.window(state, id, tx.now))
     needs_confirmation = window?.limited_by == Refusal.not_confirmed
     prompt = if needs_confirmation {
@@ -95,8 +92,8 @@ fn report(caller: SignedIn<Text>, request: Request, body: http.Later<NewReport>)
 
 data Confirmation is Json { operator: Badge, prompt: Int }
 
-fn confirm(caller: SignedIn<Text>, request: Request, answer: Confirmation) -> Response {
-  database.write(request, caller, (state, tx) => {
+fn confirm(caller: SignedIn<Text>, answer: Confirmation) -> Response {
+  database.change(caller, (state, tx) => {
     machine_id = access.calling_machine(tx, caller)
     control.confirm_movement(
       edit state,
@@ -120,16 +117,16 @@ fn code_for(bad: BadConfirmation) -> error.Sentence {
   }
 }
 
-fn withdraw(caller: SignedIn<Text>, request: Request) -> Response {
-  database.write(request, caller, (state, tx) => {
+fn withdraw(caller: SignedIn<Text>) -> Response {
+  database.change(caller, (state, tx) => {
     tx.allow_when_full()
     control.drop_movement(edit state, access.calling_machine(tx, caller), tx.now)
     http.empty(204)
   })
 }
 
-fn record_outcome(caller: SignedIn<Text>, request: Request, id: Str, outcome: Outcome) -> Response {
-  database.write(request, caller, (state, tx) => {
+fn record_outcome(caller: SignedIn<Text>, id: Str, outcome: Outcome) -> Response {
+  database.change(caller, (state, tx) => {
     window_id = error.found(state.commands.get(id)).window
     access.require_window_on(state, access.calling_machine(tx, caller), window_id)
     control.record_outcome(edit state, id, outcome)
@@ -137,8 +134,8 @@ fn record_outcome(caller: SignedIn<Text>, request: Request, id: Str, outcome: Ou
   })
 }
 
-fn mark_restored(caller: SignedIn<Text>, request: Request, id: Str) -> Response {
-  database.write(request, caller, (state, tx) => {
+fn mark_restored(caller: SignedIn<Text>, id: Str) -> Response {
+  database.change(caller, (state, tx) => {
     access.require_window_on(state, access.calling_machine(tx, caller), id)
     control.mark_restored(edit state, id, tx.now)
     http.empty(204)

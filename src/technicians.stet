@@ -33,8 +33,9 @@ fn appoint(admin: Staff<Text>, request: Request, name: Str) -> Response {
   })
 }
 
-fn dismiss(admin: Staff<Text>, request: Request, name: Str) -> Response {
-  database.write(request, admin, (state, tx) => {
+// This runs even if its idempotency key was used before.
+fn dismiss(admin: Staff<Text>, name: Str) -> Response {
+  database.change(admin, (state, tx) => {
     member = error.found(tx.members.by_name(name))
     control.dismiss_technician(edit state, member.id, tx.now)
     http.empty(204)
