@@ -216,3 +216,26 @@ test "a report that's repeated under its idempotency key is told the rights that
     expect device.post("/device/reports", body).json_at("window") == "null"
   })
 }
+
+test "movement drops as soon as a report with the wrong date shows that another was lost" {
+  with_server(() => {
+    var visit = scene.visit("move")
+    _ = visit.mill.confirm()
+    asked = visit.ask(jog)
+    visit.mill.sequence += 1  // This one said that a door was open.
+    answer = visit.mill.report(safe, age: each(1m, 5s, -1m))
+    expect answer.json_at("window.rights") == `["read","settings"]`
+    expect visit.fate(asked).text_at("reason") == "not_confirmed"
+  })
+}
+
+test "no move leaves after a stale report, even if the machine uses its number again" {
+  with_server(() => {
+    var visit = scene.visit("move")
+    _ = visit.mill.confirm()
+    _ = visit.ask(jog)
+    expect visit.mill.report(safe, age: 1m).text_at("receipt") == "stale"
+    visit.mill.sequence -= 1
+    expect visit.mill.report(safe).json_at("command") == "null"
+  })
+}
