@@ -66,6 +66,8 @@ spec fn heeds(
   (receipt is :accepted) == was.accepts(report, now)
     and (not interlock.allows(:read, now) or interlock.report?.conditions == report.conditions)
     and (not interlock.allows(:move, now) or was.allows(:move, now))
+    and (not interlock.allows(:move, now)
+      or (interlock.report is some(held) and report.sequence <= held.sequence))
 }
 
 // The window in which the command was asked for.

@@ -149,6 +149,12 @@ pub fn Interlock.receive(edit self, report: Report, now: Moment) -> Receipt {
     }
   }
 
+  // Accepted or not, no prompt outlasts a report whose number is past that of the one that's held.
+  claim if @prompt == old @prompt and @report is some(held) { report.sequence <= held.sequence }
+
+  // A fresh report that merely arrives twice changes nothing.
+  claim if old @report == report and report.counts_at(now) { self == old self }
+
   @expire(now)
   receipt = @receipt_for(report, now)
   if receipt is :accepted {

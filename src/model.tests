@@ -166,7 +166,8 @@ fn Run.report(edit self, floor: Floor, has_settings: Bool = true) {
   }
 }
 
-// This and the next use no new sequence number, so no gap drops movement in their place.
+// This and the next use no new sequence number, so only a lost report's gap drops movement in their
+// place.
 fn Run.report_badly(edit self, flaw: Flaw, floor: Floor) {
   if flaw is :out_of_order and @model.silent_seconds >= 10 { return }
   age = match flaw {
@@ -179,6 +180,7 @@ fn Run.report_badly(edit self, flaw: Flaw, floor: Floor) {
   answer = @visit.mill.device.post("/device/reports", body)
   expect answer.text_at("receipt") == flaw.name and answer.json_at("command") == "null"
   if floor != @model.floor { @dispute() }
+  if @model.has_lost_report { @model.drop_movement() }
 }
 
 fn Run.report_unreadably(edit self) {
