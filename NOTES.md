@@ -24,7 +24,7 @@ SPEC.md is a brief, so these are my decisions. Each takes the cautious reading.
 - A dismissed technician can no longer see their windows. The admin can see nobody's.
 - One command waits at a time, and another is refused as `another_command_waiting`. A waiting command is canceled for good as soon as its right drops.
 - A command is never sent again. If the answer that had it is lost, it stays `sent` with no outcome.
-- A report that's stale, ahead of the clock or no newer than the last gets 200 with that `receipt`, and gives no rights and no command. If its conditions differ from the last one's, it disputes that report, and every right is gone until a newer one is accepted.
+- A report that's stale, ahead of the clock or no newer than the last gets 200 with that `receipt`, and gives no rights and no command. If its conditions differ from the last one's, it disputes that report, and every right is gone until a newer one is accepted. Otherwise it drops movement if its `sequence` is past the last one's.
 - A report that can't be read gets 400, and disputes the last one in the same way, whatever its `sequence`. One that's too large or can't be saved counts as lost: the next report's `sequence` shows the gap.
 - Replacing a machine's key forgets its last report.
 - A change to a setting that the next report doesn't list is canceled as `setting_not_reported`.

@@ -163,6 +163,8 @@ pub fn Interlock.receive(edit self, report: Report, now: Moment) -> Receipt {
     @is_disputed = false
   } else if @report is some(held) and held.conditions != report.conditions {
     @dispute()
+  } else if @report is some(held) and report.sequence > held.sequence {
+    @drop_movement()
   }
 
   receipt
