@@ -122,3 +122,26 @@ test "whatever fails while a window closes, a change that reached the machine is
     }
   })
 }
+
+test "a report from before a restoration doesn't pass a leftover value off as the original" {
+  with_server(() => {
+    var visit = scene.visit("settings")
+    visit.edit_feed("10", "20")
+    _ = visit.close()
+
+    // This report is on its way while the machine puts the value back, and the next window opens.
+    scenarios.wait(10ms)
+    visit.mill.sequence += 1
+    delayed = visit.mill.report_body(holding("20"))
+    scenarios.wait(2s)
+    _ = visit.mill.device.post("/device/windows/{visit.window}/restored", "")
+    visit.window = visit.mill.open("tom", "settings").text_at("id")
+    asked = visit.ask(set_feed("30"))
+    expect visit.mill.device.post("/device/reports", delayed).text_at("receipt") == "accepted"
+
+    visit.edit_feed("10", "30")
+    _ = visit.close()
+    expect visit.restoration().json_at("settings") == `{"feed":"10"}`
+    expect visit.fate(asked).text_at("reason") == "no_fresh_report"
+  })
+}
