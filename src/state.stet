@@ -294,6 +294,20 @@ pub State is saved_state.Stored {
       tx.keeps_rule("no setting is changed without its original on record", is_recorded)
     proved require kept_is_recorded
 
+    // An earlier report may show what the last window left behind, and has since been restored.
+    seen_in_window = commands.all_changes(before.commands, (_, was, now) => {
+      command = now else return true
+      if command.status is not :sent(_) or was?.status == command.status { return true }
+      if command.action is not :set(_) { return true }
+      terms = windows.get(command.window)?.terms else return false
+      report = machines.get(terms.machine)?.interlock.report else return false
+      report.observed_at >= terms.opened_at
+    })
+
+    kept_seen_in_window =
+      tx.keeps_rule("a setting is only changed on a report from its own window", seen_in_window)
+    proved require kept_seen_in_window
+
     same_originals = windows.all_changes(before.windows, (_, was, now) => {
       earlier = was else return true
       window = now else return false

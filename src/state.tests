@@ -182,6 +182,21 @@ test "no setting is changed without its original on record" {
   })
 }
 
+test "a setting is only changed on a report from its own window" {
+  var before =
+    attended_with(Command { ..waiting, action: :set(SetSetting { setting: "feed", value: "20" }) })
+  change_feed(edit before, "10")
+
+  // The report that `send` saves is from 1ms after noon.
+  (opened_at, is_in_window) = each((noon + 1ms, true), (noon + 2ms, false))
+  before.windows.put("window", Window {
+    ..before.window("window"),
+    terms: Terms { ..terms, opened_at },
+  })
+
+  expect is_allowed(before, "key", send) == is_in_window
+}
+
 test "an original is kept until the owner approves the change" {
   var before = factory()
   change_feed(edit before, "10")
