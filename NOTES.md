@@ -27,7 +27,7 @@ SPEC.md is a brief, so these are my decisions. Each takes the cautious reading.
 - A report that's stale, ahead of the clock or no newer than the last gets 200 with that `receipt`, and gives no rights and no command. If its conditions differ from the last one's, it disputes that report, and every right is gone until a newer one is accepted. Otherwise it drops movement if its `sequence` is past the last one's.
 - A report that can't be read gets 400, and disputes the last one in the same way, whatever its `sequence`. One that's too large or can't be saved counts as lost: the next report's `sequence` shows the gap.
 - Replacing a machine's key forgets its last report.
-- A change to a setting that the next report doesn't list is canceled as `setting_not_reported`.
+- A change to a setting that the next report doesn't list is canceled as `setting_not_reported`. If that report's `observed_at` is before the window opened, it's canceled as `no_fresh_report`, since the value may be the last window's leftover.
 - A setting stays on the restoration list even if the machine says that the edit failed, or it was edited back to its original.
 - The owner can approve a change only while the window is open, by its latest value, and once a report has shown that exact text. To keep a change after that, they leave it in place and mark the list as dealt with.
 - An owner may have 1,000 machines, and a machine 10,000 windows. A window may have 10,000 commands, counting refused ones, and change 500 settings.

@@ -84,11 +84,11 @@ Keep its clock right, and report every second or so and at each change, one repo
 Proved for every input, in calls that don't panic, taking the store library's word for its tables:
 - **Rights.** A right holds, and a window shows it, exactly when the window is open, its level covers it, and the saved report meets the first table. A stale, missing or disputed report gives none.
 - **Reports.** One is accepted exactly when it's fresh and newer than any fresh one that's held. Accepted or not, it never brings movement back, and leaves no right resting on conditions that it denies. Nor does movement outlast a report that isn't accepted and has a later `sequence` than the saved one.
-- **Sending.** No route or timer marks a command as sent unless its right holds at that moment, and its machine's new report is saved with it. A report's answer has a command only if the report was accepted and came for that command's own machine. That command was waiting, is the only one marked as sent, and never waits again. A waiting command that's allowed before and after such a report does leave, unless it changes a setting that the report leaves out.
+- **Sending.** No route or timer marks a command as sent unless its right holds at that moment, and its machine's new report is saved with it. A report's answer has a command only if the report was accepted and came for that command's own machine. That command was waiting, is the only one marked as sent, and never waits again. A waiting command that's allowed before and after such a report does leave, unless it changes a setting and the report leaves that out or is dated before the window opened.
 - **`start_by`** is when that report turns 10 seconds old or the window ends, whichever is first. So time alone doesn't end the command's right before then.
 - **Confirmations.** Nothing but a confirmation restores movement rights. It's accepted exactly when a window for moving is open, the conditions hold, and it's from the operator whom the report names, for the current prompt. It changes no other machine. A prompt that was answered before a drop is never current again, and every new window starts unconfirmed, on a new prompt.
 - **Waiting moves.** Whatever route or timer saves a drop also ends the move that was waiting. No move waits without a confirmation, so a later one never finds a move to release. That last proof starts from an empty store.
-- **Originals.** No setting is sent without an entry for it, whose original is the value in the report that it answers, unless one is already owed. That original stays until the machine's owner approves the change. The restoration list has exactly the originals that are owed, and never changes once the window has closed. No window opens while a list is outstanding.
+- **Originals.** No setting is sent without an entry for it, whose original is the value in the report that it answers, unless one is already owed. That report is dated no earlier than the window's opening. The original stays until the machine's owner approves the change. The restoration list has exactly the originals that are owed, and never changes once the window has closed. No window opens while a list is outstanding.
 - **Windows.** Only a machine's owner opens a window on it, only the window's technician adds commands, and the terms never change. A closed window stays closed, and dismissing a technician closes all of theirs.
 - **Privacy.** The reply about one machine, window, command, list of changes or restoration list, even a refusal, doesn't depend on a machine, window or command that the viewer may not see. The lists of machines, windows and commands have only items that the viewer may see.
 

@@ -55,7 +55,7 @@ pub fn receive_report(
   claim every id: Text {
     if result.receipt is :accepted
         and window_of(old state, id)?.terms.machine == machine_id
-        and is_ready(old state, id, settings, now)
+        and is_ready(old state, id, settings, report.observed_at, now)
         and is_allowed(state, id, now) {
       result.order?.id == id
     }
@@ -68,10 +68,11 @@ pub fn receive_report(
     }
   }
 
-  // A setting that had nothing owed now owes the value that this report gave.
+  // A setting that had nothing owed now owes the value that this report gave, during the window.
   claim if result.order is some(order) and order.action is :set(set) {
     window_of(old state, order.id) is some(before)
       and window_of(state, order.id) is some(after)
+      and report.observed_at >= after.terms.opened_at
       and settings.has(set.setting)
       and after.ledger.owed(set.setting)
         == (before.ledger.owed(set.setting) else settings.get(set.setting))
@@ -95,7 +96,8 @@ pub fn receive_report(
   if receipt is not :accepted { return Answer { receipt } }
   (window_id, window) = state.current_window(machine_id) else return Answer { receipt }
   observe_settings(edit state, window_id, settings)
-  id = send_waiting_command(edit state, window_id, settings, now) else return Answer { receipt }
+  id = send_waiting_command(edit state, window_id, settings, report.observed_at, now)
+    else return Answer { receipt }
   start_by = min(report.stale_at(), window.terms.ends_at)
   Answer { receipt, order: Order { id, action: state.command(id).action, start_by } }
 }
@@ -134,6 +136,7 @@ fn send_waiting_command(
   edit state: State,
   window_id: Str,
   settings: Map<Name, Value>,
+  observed_at: Moment,
   now: Moment,
 ) -> Text? {
   claim keeps_ledgers(old state, state), same_windows(old state, state)
@@ -150,7 +153,7 @@ fn send_waiting_command(
   claim every id: Text {
     (result == id)
       == ((old state).commands.row(id)?.window == window_id
-        and is_ready(old state, id, settings, now))
+        and is_ready(old state, id, settings, observed_at, now))
   }
 
   claim if result is some(sent) { state.commands.row(sent)?.window == window_id }
@@ -167,6 +170,12 @@ fn send_waiting_command(
   }
 
   if command.action is :set(wanted) {
+    // The last window's changes may have been restored since then.
+    if observed_at < state.window(window_id).terms.opened_at {
+      state.commands.put(id, Command { ..command, status: :canceled(:no_fresh_report) })
+      return none
+    }
+
     held = settings.get(wanted.setting) else {
       state.commands.put(id, Command { ..command, status: :canceled(:setting_not_reported) })
       return none

@@ -83,9 +83,22 @@ spec fn is_allowed(state: State, command_id: Str, at: Moment) -> Bool {
   window.grants(command.action.level(), at) and machine.interlock.allows(command.action.level(), at)
 }
 
-// The command waits and is allowed, and if it changes a setting, that's one of `settings`.
-spec fn is_ready(state: State, command_id: Str, settings: Map<Name, Value>, now: Moment) -> Bool {
+// The command waits and is allowed. If it changes a setting, that's one of `settings`, which were
+// observed during its window.
+spec fn is_ready(
+  state: State,
+  command_id: Str,
+  settings: Map<Name, Value>,
+  observed_at: Moment,
+  now: Moment,
+) -> Bool {
   command = state.commands.row(command_id) else return false
-  is_reported = if command.action is :set(set) { settings.has(set.setting) } else { true }
+  window = state.windows.row(command.window) else return false
+  is_reported = if command.action is :set(set) {
+    settings.has(set.setting) and observed_at >= window.terms.opened_at
+  } else {
+    true
+  }
+
   command.status is :waiting and is_reported and is_allowed(state, command_id, now)
 }
