@@ -10,12 +10,13 @@ pub data Registered is Json { id: Text, key: Text }
 pub data Created is Json { id: Text }
 
 // Starts the server, and waits until it says that it's ready.
-pub fn start() -> exec.Child {
+pub fn start(more_env: [exec.Variable] = []) -> exec.Child {
   program = settings.program("PROGRAM") else panic("PROGRAM isn't set")
-  env: List<exec.Variable> = [
+  var env: List<exec.Variable> = [
     exec.Variable { name: "ADMIN_NAME", value: "admin" },
     exec.Variable { name: "ADMIN_PASSWORD", value: "a long password" },
   ]
+  env.extend(more_env)
   options = exec.Start { output: :pipe, env, overrides: exec.any_environment() }
   :started(server) = exec.start(program, options) else panic("the server didn't start")
   if Exec.stream(server, :output)?.next() is none { panic("the server didn't start") }
