@@ -161,6 +161,23 @@ pub State is saved_state.Stored {
     kept_by_admin = tx.keeps_rule("only an admin says who is a technician", by_admin)
     proved require kept_by_admin
 
+    // Anyone can open windows for a technician, so a change that closed them could be made too
+    // large to save.
+    stands_alone = technicians.all_changes(before.technicians, (_, _, now) => {
+      now is not none or windows.all_changes(before.windows, (_, _, _) => false)
+    })
+
+    kept_stands_alone =
+      tx.keeps_rule("a dismissal doesn't wait for any window to close", stands_alone)
+    proved require kept_stands_alone
+
+    revives_nothing = technicians.all_changes(before.technicians, (member, was, now) => {
+      was is not none or now is none or windows.count_by(it => it.open_for, member) == 0
+    })
+
+    kept_revives_nothing = tx.keeps_rule("an appointment revives no window", revives_nothing)
+    proved require kept_revives_nothing
+
     same_owner = machines.all_changes(before.machines, (_, was, now) => {
       now is some(machine) and machine.owner == (was?.owner else tx.user_id)
     })
@@ -269,6 +286,16 @@ pub State is saved_state.Stored {
     kept_sent_if_allowed =
       tx.keeps_rule("a command is only sent while it's allowed", sent_if_allowed)
     proved require kept_sent_if_allowed
+
+    sent_if_appointed = commands.all_changes(before.commands, (_, was, now) => {
+      command = now else return true
+      if command.status is not :sent(_) or was?.status == command.status { return true }
+      windows.get(command.window) is some(window) and technicians.has(window.terms.technician)
+    })
+
+    kept_sent_if_appointed =
+      tx.keeps_rule("no command is sent for a dismissed technician", sent_if_appointed)
+    proved require kept_sent_if_appointed
 
     with_new_report = commands.all_changes(before.commands, (_, was, now) => {
       command = now else return true

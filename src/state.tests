@@ -56,6 +56,23 @@ test "only an admin says who is a technician" {
   }))
 }
 
+test "a dismissal doesn't wait for any window to close" {
+  expect not is_allowed(factory(), "admin", state => {
+    state.technicians.remove("tom")
+    state.windows.put("window", Window { terms, closing })
+  })
+}
+
+test "an appointment revives no window" {
+  var before = factory()
+  before.technicians.remove("tom")
+  is_closed = each(true, false)
+  if is_closed { before.windows.put("window", Window { terms, closing }) }
+  expect is_allowed(before, "admin", state => state.technicians.put("tom", Technician {
+    name: "Tom",
+  })) == is_closed
+}
+
 test "a window has the terms that the machine's owner gave it" {
   another = Window { terms, closing }
   expect is_allowed(factory(), "ann", state => state.windows.put("another", another))
@@ -156,6 +173,12 @@ test "a command is only sent while it's allowed" {
   expect broken_rule(factory_with(waiting), "key", send)
     == "a command is only sent while it's allowed"
   expect broken_rule(attended_with(jog), "key", send) == "a command is only sent while it's allowed"
+}
+
+test "no command is sent for a dismissed technician" {
+  var before = attended_with(waiting)
+  before.technicians.remove("tom")
+  expect broken_rule(before, "key", send) == "no command is sent for a dismissed technician"
 }
 
 // The mill's feed rate has been changed from `original`, and it holds the new one.
