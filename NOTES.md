@@ -22,6 +22,7 @@ SPEC.md is a brief, so these are my decisions. Each takes the cautious reading.
 - A machine has one open window at a time, and a window has one technician. To change its level or length, close it and open another.
 - A factory is one account. Accounts, machines, windows and commands are never deleted, and a password can't be changed or reset.
 - A dismissed technician can no longer see their windows. The admin can see nobody's.
+- If a dismissal is cut short, a window that it missed sends nothing, but looks open until its machine reports or the dismissal is sent again. While there's one, appointing them gets 409 `still_dismissing`.
 - One command waits at a time, and another is refused as `another_command_waiting`. A waiting command is canceled for good as soon as its right drops.
 - A command is never sent again. If the answer that had it is lost, it stays `sent` with no outcome.
 - A report that's stale, ahead of the clock or no newer than the last gets 200 with that `receipt`, and gives no rights and no command. If its conditions differ from the last one's, it disputes that report, and every right is gone until a newer one is accepted. Otherwise it drops movement if its `sequence` is past the last one's.

@@ -52,7 +52,7 @@ People send their token, and a machine its key, as a bearer token. An error is `
 | Anyone | `POST /join`, `POST /login` | `name`, `password`. Gives a `token` |
 | Anyone | `GET /healthz` | |
 | Member | `POST /logout`, `GET /technicians` | |
-| Admin | `PUT`, `DELETE /technicians/:name` | Appoints or dismisses a member. Dismissal closes their windows |
+| Admin | `PUT`, `DELETE /technicians/:name` | Appoints or dismisses a member. Dismissal ends their access at once, and then closes their windows. Send it again if it fails |
 | Member | `POST /machines` | `name`. They become its owner, and see its `key` once |
 | Owner | `GET /machines`, `GET /machines/:id` | The second shows `conditions`, if they're fresh |
 | Owner | `POST /machines/:id/key` | Replaces the key |
@@ -89,7 +89,8 @@ Proved for every input, in calls that don't panic, taking the store library's wo
 - **Confirmations.** Nothing but a confirmation restores movement rights. It's accepted exactly when a window for moving is open, the conditions hold, and it's from the operator whom the report names, for the current prompt. It changes no other machine. A prompt that was answered before a drop is never current again, and every new window starts unconfirmed, on a new prompt.
 - **Waiting moves.** Whatever route or timer saves a drop also ends the move that was waiting. No move waits without a confirmation, so a later one never finds a move to release. That last proof starts from an empty store.
 - **Originals.** No setting is sent without an entry for it, whose original is the value in the report that it answers, unless one is already owed. That report is dated no earlier than the window's opening. The original stays until the machine's owner approves the change. The restoration list has exactly the originals that are owed, and never changes once the window has closed. No window opens while a list is outstanding.
-- **Windows.** Only a machine's owner opens a window on it, only the window's technician adds commands, and the terms never change. A closed window stays closed, and dismissing a technician closes all of theirs.
+- **Windows.** Only a machine's owner opens a window on it, only the window's technician adds commands, and the terms never change. A closed window stays closed.
+- **Dismissal** is saved by itself, however many windows the technician has. From then on no command of theirs is sent, and they can't be appointed again until all of those have closed. That the route goes on until they have is only tested.
 - **Privacy.** The reply about one machine, window, command, list of changes or restoration list, even a refusal, doesn't depend on a machine, window or command that the viewer may not see. The lists of machines, windows and commands have only items that the viewer may see.
 
 The rules in src/state.stet, about what may be saved, are proved of every route and timer. The other proofs stop at the functions that the routes call. They don't show that a route passes the real caller, time and body, or sends what it gets back. Those about privacy cover today's GET routes, and not timing or a list's cursor.

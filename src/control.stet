@@ -10,14 +10,19 @@ import ./rights { Level }
 import ./state { State }
 import ./window { Closing, Ending, Terms, Window }
 
+const most_closed_at_once = 100  // That's 25 MB, if each has the largest ledger.
+
 // Applies whatever has lapsed by `now`.
 pub fn catch_up(edit state: State, machine_id: Str, now: Moment) {
   claim only_cancels(old state, state), keeps_ledgers(old state, state)
-  claim cancels_dropped_moves(old state, state)
+  claim cancels_dropped_moves(old state, state), has_no_lapsed_window(state, machine_id, now)
 
   change_interlock(edit state, machine_id, now, interlock => interlock.expire(now))
-  if state.current_window(machine_id) is some((id, window)) and not window.is_open(now) {
+  (id, window) = state.current_window(machine_id) else return
+  if not window.is_open(now) {
     close_window(edit state, id, :expired, now)
+  } else if not state.technicians.has(window.terms.technician) {
+    close_window(edit state, id, :technician_dismissed, now)
   }
 }
 
@@ -49,6 +54,12 @@ pub fn receive_report(
     result.receipt is :accepted
       and window_of(state, order.id)?.terms.machine == machine_id
       and has_new_report(old state, state, machine_id, report)
+  }
+
+  // Its technician hasn't been dismissed.
+  claim if result.order is some(order) {
+    window_of(state, order.id) is some(window)
+      and state.technicians.row(window.terms.technician) is not none
   }
 
   // A waiting command does leave, if it's allowed both before the report and after it.
@@ -105,6 +116,7 @@ pub fn receive_report(
 fn save_report(edit state: State, machine_id: Str, report: Report, now: Moment) -> Receipt {
   claim only_cancels(old state, state), cancels_dropped_moves(old state, state)
   claim heeds(old state, state, machine_id, report, result, now)
+  claim has_no_lapsed_window(state, machine_id, now)
   claim if result is :accepted { has_new_report(old state, state, machine_id, report) }
   claim every id: Text {
     state.windows.row(id)?.terms == (old state).windows.row(id)?.terms
@@ -317,27 +329,28 @@ pub fn still_open() -> error.Error {
   error.conflict("the window hasn't closed", code: "window_open")
 }
 
-pub fn dismiss_technician(edit state: State, member: Str, now: Moment) {
-  claim every id: Text {
-    if state.windows.row(id) is some(window) and window.terms.technician == member {
-      window.closing is not none
+// Closes some of a dismissed technician's windows, and returns true once none is left to close.
+pub fn close_after_dismissal(edit state: State, member: Str, now: Moment) -> Bool {
+  claim if result and state.technicians.row(member) is none {
+    every id: Text {
+      if state.windows.row(id) is some(window) and window.terms.technician == member {
+        window.closing is not none
+      }
     }
   }
 
-  state.technicians.remove(member)
-  open = state.windows.all_with_key(it => it.open_for, member).keys()
-  for done, id in open {
+  if state.technicians.has(member) { return true }  // They've been appointed again.
+  batch = state.windows.all_with_key(it => it.open_for, member).limit(most_closed_at_once).keys()
+  for id in batch {
     invariant only_cancels(old state, state)
     invariant every other: Text {
-      if state.windows.row(other) is some(window)
-          and window.terms.technician == member
-          and window.closing is none {
-        open[done..].has(other)
-      }
+      state.windows.row(other)?.terms == (old state).windows.row(other)?.terms
     }
 
     close_window(edit state, id, :technician_dismissed, now)
   }
+
+  state.windows.count_by(it => it.open_for, member) == 0
 }
 
 // Saves the command, as waiting for the machine's next report or as refused.

@@ -1,12 +1,13 @@
 import ./command { SetSetting }
 import ./interlock { Conditions }
-import ./state { Machine }
+import ./state { Machine, Technician }
 
 const noon = Moment.from_seconds(1_800_014_400)
 const safe = Conditions { mode: :setup, doors: :closed, operator: "olga" }
 
 test "a window may change 500 settings, and then only those" {
   var state = State {}
+  state.technicians.insert("tom", Technician { name: "Tom" })
   state.machines.insert("mill", Machine { owner: "ann", name: "Mill" })
   terms = Terms {
     machine: "mill",

@@ -47,6 +47,17 @@ spec fn same_windows(before: State, after: State) -> Bool {
   }
 }
 
+// Any open window on the machine has time left, and a technician who hasn't been dismissed.
+pub spec fn has_no_lapsed_window(state: State, machine_id: Str, now: Moment) -> Bool {
+  every id: Text {
+    if state.windows.row(id) is some(window)
+        and window.terms.machine == machine_id
+        and window.closing is none {
+      now < window.terms.ends_at and state.technicians.row(window.terms.technician) is not none
+    }
+  }
+}
+
 spec fn has_new_report(before: State, after: State, machine_id: Str, report: Report) -> Bool {
   before.machines.row(machine_id)?.interlock.report != report
     and after.machines.row(machine_id)?.interlock.report == report

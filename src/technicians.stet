@@ -28,16 +28,34 @@ fn list(_: SignedIn<Text>, request: Request, wanted: Wanted) -> Listing<Technici
 fn appoint(admin: Staff<Text>, request: Request, name: Str) -> Response {
   database.write(request, admin, (state, tx) => {
     member = error.found(tx.members.by_name(name))
+    if not state.technicians.has(member.id)
+        and state.windows.count_by(it => it.open_for, member.id) != 0 {
+      fail error.conflict(
+        "their dismissal hasn't finished, so send it again",
+        code: "still_dismissing",
+      )
+    }
+
     state.technicians.put(member.id, Technician { name: member.name })
     http.empty(204)
   })
 }
 
-// This runs even if its idempotency key was used before.
+// This runs even if its idempotency key was used before. The first change ends the technician's
+// access, and the rest close their windows, of which there may be any number.
 fn dismiss(admin: Staff<Text>, name: Str) -> Response {
-  database.change(admin, (state, tx) => {
-    member = error.found(tx.members.by_name(name))
-    control.dismiss_technician(edit state, member.id, tx.now)
-    http.empty(204)
+  member_id = database.change(admin, (state, tx) => {
+    id = error.found(tx.members.by_name(name)).id
+    state.technicians.remove(id)
+    id
   })
+
+  loop {
+    is_done = database.change(admin, (state, tx) => {
+      tx.allow_when_full()
+      control.close_after_dismissal(edit state, member_id, tx.now)
+    })
+
+    if is_done { return http.empty(204) }
+  }
 }

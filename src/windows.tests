@@ -81,3 +81,47 @@ test "a dismissed technician's windows close, and they can no longer see them" {
     expect visit.technician.get("/windows").status() == 403
   })
 }
+
+test "whatever fails in a dismissal, a technician who's off the list has no move left to send" {
+  with_server(() => {
+    var visit = scene.visit("move")
+    _ = visit.mill.confirm()
+    (asked, admin) = (visit.ask(scene.jog), scene.log_in("admin"))
+    reply = simulate(() => admin.delete("/technicians/tom"))
+    if admin.get("/technicians").int_at("items.size") == 1 {
+      expect reply.end is not :status(204)
+      return
+    }
+
+    // Appointing them again has to wait for the window to close.
+    if each(true, false) {
+      is_open = visit.shown().json_at("closed") == "null"
+      expect admin.put("/technicians/tom", "").status() == if is_open { 409 } else { 204 }
+    }
+
+    answer = visit.mill.report(scene.safe)
+    expect answer.json_at("command") == "null" and answer.json_at("window") == "null"
+    expect visit.fate(asked).text_at("status") == "canceled"
+    expect visit.shown().text_at("closed.reason") == "technician_dismissed"
+  })
+}
+
+test "no window outlasts a dismissal that races with an opening and an appointment" {
+  with_server(() => {
+    visit = scene.visit("read")
+    (admin, lathe) = (scene.log_in("admin"), register(visit.mill.owner))
+    (dismissal, opened, _) = simulate(only: [], () => {
+      tasks.all(
+        () => admin.delete("/technicians/tom"),
+        () => lathe.open("tom", "read"),
+        () => admin.put("/technicians/tom", ""),
+      )
+    })
+
+    expect dismissal.status() == 204
+    expect visit.shown().text_at("closed.reason") == "technician_dismissed"
+    if opened.status() == 201 and admin.get("/technicians").int_at("items.size") == 0 {
+      expect lathe.owner.get("/windows/{opened.text_at("id")}").json_at("closed") != "null"
+    }
+  })
+}
