@@ -125,3 +125,15 @@ test "no window outlasts a dismissal that races with an opening and an appointme
     }
   })
 }
+
+test "a dismissed technician can't see a window by repeating a request under its idempotency key" {
+  with_server(() => {
+    visit = scene.visit("read")
+    tom = visit.technician.with_header("idempotency-key", "k")
+    (action, body) = each(("commands", scene.read_alarms), ("close", ""))
+    path = "/windows/{visit.window}/{action}"
+    expect tom.post(path, body).status() is 200 | 201
+    expect scene.log_in("admin").delete("/technicians/tom").status() == 204
+    expect tom.post(path, body).text_at("error") == "already_done"
+  })
+}
