@@ -47,6 +47,7 @@ fn dismiss(admin: Staff<Text>, name: Str) -> Response {
   member_id = database.change(admin, (state, tx) => {
     id = error.found(tx.members.by_name(name)).id
     state.technicians.remove(id)
+    tx.withhold_stored_responses(id)
     id
   })
 
