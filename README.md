@@ -86,9 +86,9 @@ Proved for every input, in calls that don't panic, taking the store library's wo
 - **Reports.** One is accepted exactly when it's fresh and newer than any fresh one that's held. Accepted or not, it never brings movement back, and leaves no right resting on conditions that it denies. Nor does movement outlast a report that isn't accepted and has a later `sequence` than the saved one.
 - **Sending.** No route or timer marks a command as sent unless its right holds at that moment, and its machine's new report is saved with it. A report's answer has a command only if the report was accepted and came for that command's own machine. That command was waiting, is the only one marked as sent, and never waits again. A waiting command that's allowed before and after such a report does leave, unless it changes a setting and the report leaves that out or is dated before the window opened.
 - **`start_by`** is when that report turns 10 seconds old or the window ends, whichever is first. So time alone doesn't end the command's right before then.
-- **Confirmations.** Nothing but a confirmation restores movement rights. It's accepted exactly when a window for moving is open, the conditions hold, and it's from the operator whom the report names, for the current prompt. It changes no other machine. A prompt that was answered before a drop is never current again, and every new window starts unconfirmed, on a new prompt.
+- **Confirmations.** Nothing but a confirmation restores movement rights. It's accepted exactly when a window for moving is open, the conditions hold, and it's from the operator whom the report names, for the current prompt. It changes no other machine. A prompt that was answered before a drop is never current again, and every new window starts unconfirmed, on a new prompt. A withdrawal drops movement, and a new key forgets the report.
 - **Waiting moves.** Whatever route or timer saves a drop also ends the move that was waiting. No move waits without a confirmation, so a later one never finds a move to release. That last proof starts from an empty store.
-- **Originals.** No setting is sent without an entry for it, whose original is the value in the report that it answers, unless one is already owed. That report is dated no earlier than the window's opening. The original stays until the machine's owner approves the change. The restoration list has exactly the originals that are owed, and never changes once the window has closed. No window opens while a list is outstanding.
+- **Originals.** No setting is sent without an entry for it, whose original is the value in the report that it answers, unless one is already owed. That report is dated no earlier than the window's opening. The original stays until the machine's owner approves the change, which lets go of no other setting and takes a value that's marked as in place. The restoration list has exactly the originals that are owed, and never changes once the window has closed. It can't be marked as dealt with before then, and no window opens while it's outstanding.
 - **Windows.** Only a machine's owner opens a window on it, only the window's technician adds commands, and the terms never change. A closed window stays closed.
 - **Dismissal** is saved by itself, however many windows the technician has. From then on no command of theirs is sent, and they can't be appointed again until all of those have closed. That the route goes on until they have is only tested.
 - **Privacy.** The reply about one machine, window, command, list of changes or restoration list, even a refusal, doesn't depend on a machine, window or command that the viewer may not see. The lists of machines, windows and commands have only items that the viewer may see.
@@ -101,6 +101,7 @@ Only tested:
 - That each route checks its caller, so that only a machine's own key reports and confirms, and that no other reply or write reaches another customer's or technician's records. Those tests find new routes by themselves.
 - That a report which can't be read disputes the last one, and that one which is too large or can't be saved drops movement at the next report.
 - That a command reaches the machine at most once despite repeats, races, crashes and disk faults, and that the data survives them.
+- That an edit is marked as in place by accepted reports alone, and that the machine's answer has the outstanding list.
 - Reading requests, writing answers, the timers and the limits on sizes. Scripts fill each quota on the built program.
 
 A plain model of two machines, each with two settings, also checks rights, commands and restoration lists over generated steps.

@@ -205,6 +205,19 @@ fn send_waiting_command(
 }
 
 pub fn approve_change(edit state: State, window_id: Str, setting: Name, value: Value, now: Moment) {
+  // An approval only lets go of the setting that it names, if that's known to hold the named value.
+  claim if succeeds {
+    (old state).windows.row(window_id) is some(before)
+      and state.windows.row(window_id) is some(after)
+      and before.ledger.changes.get(setting) is some(change)
+      and change.value == value
+      and change.is_applied
+      and after.ledger.owed(setting) is none
+      and every other: Name {
+        other == setting or after.ledger.owed(other) == before.ledger.owed(other)
+      }
+  }
+
   if not state.window(window_id).is_open(now) {
     fail error.conflict("the window has closed", code: "window_closed")
   }
@@ -269,6 +282,10 @@ pub fn confirm_movement(
 
 pub fn drop_movement(edit state: State, machine_id: Str, now: Moment) {
   claim cancels_dropped_moves(old state, state)
+  claim (old state).machines.row(machine_id) is some(before)
+    and state.machines.row(machine_id) is some(after)
+    and not after.interlock.is_confirmed
+    and after.interlock.prompt > before.interlock.prompt
 
   change_interlock(edit state, machine_id, now, interlock => interlock.drop_movement())
 }
@@ -283,6 +300,8 @@ pub fn dispute_report(edit state: State, machine_id: Str, now: Moment) {
 
 // What was reported under a key that has been replaced can't be trusted.
 pub fn forget_report(edit state: State, machine_id: Str, now: Moment) {
+  claim state.machines.row(machine_id) is some(machine) and machine.interlock.report is none
+
   change_interlock(edit state, machine_id, now, interlock => interlock.forget())
 }
 
@@ -305,6 +324,8 @@ pub fn open_window(edit state: State, id: Str, terms: Terms, now: Moment) {
 
 // A window whose time had already run out is recorded as having expired then.
 pub fn close_window(edit state: State, id: Str, reason: Ending, now: Moment) {
+  claim state.windows.row(id) is some(closed) and closed.closing is not none
+
   var window = state.window(id)
   if window.closing is not none { return }
   ends_at = window.terms.ends_at

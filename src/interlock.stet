@@ -117,6 +117,7 @@ pub fn Interlock.dispute(edit self) {
 // Forgets a report that isn't fresh, so that setting the clock back can't revive it.
 pub fn Interlock.expire(edit self, now: Moment) {
   claim every level: Level { @allows(level, now) == (old self).allows(level, now) }
+  claim if @report is some(kept) { kept.counts_at(now) }
 
   if @report is some(report) and not report.is_fresh(now) { @forget() }
 }

@@ -66,6 +66,12 @@ pub fn Ledger.record(edit self, setting: Name, held: Value, value: Value) {
 // Notes which changes a report of the machine's settings shows to be in place.
 pub fn Ledger.observe(edit self, settings: Map<Name, Value>) {
   claim every name: Name { @owed(name) == (old self).owed(name) }
+  claim every name: Name {
+    if (old @changes).get(name) is some(was) {
+      is_applied = if settings.get(name) is some(held) { held == was.value } else { was.is_applied }
+      @changes.get(name) == Change { ..was, is_applied }
+    }
+  }
 
   for name, held in settings {
     if edit @changes.get(name) is some(change) { change.is_applied = held == change.value }

@@ -257,6 +257,14 @@ pub State is saved_state.Stored {
       tx.keeps_rule("a closed window stays closed, with the same restoration list", stays_closed)
     proved require kept_stays_closed
 
+    // Otherwise the machine would never be sent the list, and the next window could open.
+    issued_first = windows.all_changes(before.windows, (_, was, now) => {
+      now?.restored_at == was?.restored_at or was?.closing is not none
+    })
+
+    kept_issued_first = tx.keeps_rule("a list is only dealt with after it's issued", issued_first)
+    proved require kept_issued_first
+
     by_technician = commands.all_changes(before.commands, (_, was, now) => {
       now is some(command) and match was {
         some(earlier) => command.window == earlier.window and command.action == earlier.action

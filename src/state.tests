@@ -94,6 +94,14 @@ test "a closed window stays closed, with the same restoration list" {
   expect not is_allowed(closed, "ann", state => state.windows.put("window", longer))
 }
 
+test "a list is only dealt with after it's issued" {
+  restored = Window { terms, closing, restored_at: noon }
+  var closed = factory()
+  closed.windows.put("window", Window { terms, closing })
+  expect is_allowed(closed, "ann", state => state.windows.put("window", restored))
+  expect not is_allowed(factory(), "ann", state => state.windows.put("window", restored))
+}
+
 const waiting = Command {
   window: "window",
   action: :read(Read { item: "alarms" }),
