@@ -5,17 +5,21 @@ SPEC.md is a brief, so these are my decisions. Each takes the cautious reading.
 - **What does each right need?** Reading needs a fresh report. Changing a setting also needs setup mode and an attending operator. Moving an axis also needs closed doors and that operator's confirmation. Should reading work without a fresh report, to diagnose a machine whose reports have stopped?
 - **How fresh is fresh?** Under 10 seconds old, by the time at which the machine observed it. The machine's clock may be up to 1 second ahead. Do the builder's safety engineers want less?
 - **What does an unreadable report mean?** That the conditions are unknown, so every right is gone until a newer report is accepted, and movement needs a new confirmation. A machine that sends an unknown field or value therefore allows nothing.
-- **Who is the local operator?** Whoever the machine's report names. Confirmations come from the machine's own panel, under the machine's key, so neither the owner nor a technician can give one from afar.
+- **Who is the local operator?** Whoever the machine's report names. Any badge that isn't blank counts, even `0000` or a run of NULs. Confirmations come under the machine's key, so a technician can't give one. But the owner is shown that key, and whoever has a copy can report and confirm from afar. Should the machine make its own key instead?
 - **What's the original value of a setting that was approved and then edited again?** The value that the machine held before that later edit, which is normally the approved one. After 10, 20 (approved), 30 and 40, the list says 20.
 - **May a window open while a restoration list is outstanding?** No, since it would take the leftover values for originals. The owner or the machine first says that the list has been dealt with.
+- **May anyone sign up?** Today they may, and can open windows for any technician. The quotas are for each account, so one stranger can fill the server's memory, and then no customer can open a window: about 70,000 machines with a window each fill 128 MB. Should the admin admit owners, as they do technicians?
+- **Can a machine be trusted to count refused reports, and repeat a withdrawal?** A report that's too large or can't be saved leaves the last one standing, for under 10 seconds. If the machine uses its number again, no gap shows and a waiting move leaves. Nothing shows that a withdrawal was lost. The service could notice a large report only by lifting that route's limit on size, and can't notice the others.
+- **Should closing a window wait for a command that's on its way?** It doesn't, so one that was just sent may start for up to 10 seconds more. If the owner marks the list as dealt with meanwhile, the machine is never told to restore that setting. The alternative is to refuse the mark until then.
+- **Does an approval need a fresh report?** No: it goes by the last accepted report that listed the setting, however old. So an owner can keep a change after the machine is switched off, but may approve a value that has since been changed by hand.
 
 ## Rules that must always hold
-1. A technician gets no further into my machine than the window that I opened for them, and not after it has ended.
+1. A technician gets no further into my machine than the window that I opened for them, and not after it has ended or they've been dismissed.
 2. A stale or missing report never satisfies a condition.
 3. No axis is told to move unless the machine is in setup mode, with its doors closed and an operator attending.
 4. Once movement rights drop, only a new confirmation from the local operator restores them. A move that was waiting never leaves, and each window needs a confirmation of its own.
 5. The restoration list gives each unapproved change's original value, however often it was edited.
-6. A command reaches my machine at most once, and only if it's still allowed at that moment. It can't start once its report is stale or its window has ended.
+6. A command reaches my machine at most once, and only if it's still allowed at that moment. It can't start once its report is stale or its window's time has run out.
 7. No other customer can see or change my machines and windows, and no technician can see another's.
 
 ## Other rules
@@ -28,7 +32,7 @@ SPEC.md is a brief, so these are my decisions. Each takes the cautious reading.
 - A report that's stale, ahead of the clock or no newer than the last gets 200 with that `receipt`, and gives no rights and no command. If its conditions differ from the last one's, it disputes that report, and every right is gone until a newer one is accepted. Otherwise it drops movement if its `sequence` is past the last one's.
 - A report that can't be read gets 400, and disputes the last one in the same way, whatever its `sequence`. One that's too large or can't be saved counts as lost: the next report's `sequence` shows the gap.
 - Replacing a machine's key forgets its last report.
-- A change to a setting that the next report doesn't list is canceled as `setting_not_reported`. If that report's `observed_at` is before the window opened, it's canceled as `no_fresh_report`, since the value may be the last window's leftover.
+- A change to a setting that the next report doesn't list is canceled as `setting_not_reported`. If that report's `observed_at` is before the window opened, it's canceled as `no_fresh_report`, since the value may be the last window's leftover. That goes by the machine's clock, so one that's a second fast can hide a restoration in the second before the window.
 - A setting stays on the restoration list even if the machine says that the edit failed, or it was edited back to its original.
 - The owner can approve a change only while the window is open, by its latest value, and once a report has shown that exact text. To keep a change after that, they leave it in place and mark the list as dealt with.
 - An owner may have 1,000 machines, and a machine 10,000 windows. A window may have 10,000 commands, counting refused ones, and change 500 settings.

@@ -75,7 +75,7 @@ People send their token, and a machine its key, as a bearer token. An error is `
 A refused command is saved and gets 201 too, so look at its `status`. Send a command under an `Idempotency-Key`, so that a retry can't move an axis twice. A machine's routes and a dismissal ignore that header, and run every time.
 
 ## What a machine has to do
-Keep its clock right, and report every second or so and at each change, one report at a time, adding one to `sequence` even if the last one was refused. `settings` has the present value, as text, of each setting that a technician may change. Besides its `receipt` and the open `window`, an answer may have:
+Keep its clock right, and report every second or so and at each change, one report at a time, adding one to `sequence` even if the last one was refused. `settings` has the present value, as text, of each setting that a technician may change. Leave `operator` out when nobody attends. If the operator withdraws, hold all moves until that has got its 204. Besides its `receipt` and the open `window`, an answer may have:
 - A `prompt`. Show the window to the operator, and send their confirmation with the number that was current when they gave it.
 - A `command`. Start it before its `start_by` or not at all, and apply a setting before the next report. Stop a move that's under way if `window.rights` loses `move`, or the answers stop.
 - A `restoration`. Put those values back when it's safe to, and say so.
@@ -100,9 +100,10 @@ Checked at run time: `State.rules` tests each change before it's saved, as well 
 Only tested:
 - That each route checks its caller, so that only a machine's own key reports and confirms, and that no other reply or write reaches another customer's or technician's records. Those tests find new routes by themselves.
 - That a report which can't be read disputes the last one, and that one which is too large or can't be saved drops movement at the next report.
+- That a used idempotency key can't skip a withdrawal or a dismissal, or get a machine or a dismissed technician an old answer.
 - That a command reaches the machine at most once despite repeats, races, crashes and disk faults, and that the data survives them.
 - That an edit is marked as in place by accepted reports alone, and that the machine's answer has the outstanding list.
-- Reading requests, writing answers, the timers and the limits on sizes. Scripts fill each quota on the built program.
+- Reading requests, writing answers, the timers and the limits on sizes. Scripts fill each quota on the built program, and dismiss a technician who has 25,000 windows.
 
 A plain model of two machines, each with two settings, also checks rights, commands and restoration lists over generated steps.
 
