@@ -239,3 +239,37 @@ test "no move leaves after a stale report, even if the machine uses its number a
     expect visit.mill.report(safe).json_at("command") == "null"
   })
 }
+
+// As JSON. A controller may well send the first for an empty slot.
+const empty_badges: List<Text> = [`"\u0000\u0000\u0000\u0000"`, `" \u0000\t"`, `"\u007f"`]
+
+test "a report with an empty badge takes every right away, and a waiting move with them" {
+  with_server(() => {
+    var visit = scene.visit("move")
+    _ = visit.mill.confirm()
+    asked = visit.ask(jog)
+    expect visit.mill.report(safe.replace(`"olga"`, each(empty_badges))).status() == 400
+    expect visit.shown().json_at("rights") == "[]"
+    expect visit.fate(asked).text_at("status") == "canceled"
+    expect visit.fate(asked).text_at("reason") == "no_fresh_report"
+  })
+}
+
+test "a confirmation under an empty badge is refused" {
+  with_server(() => {
+    var visit = scene.visit("move")
+    prompt = visit.mill.report(safe).int_at("prompt")
+    body = "\{\"operator\":{each(empty_badges)},\"prompt\":{prompt}}"
+    expect visit.mill.device.post("/device/confirmation", body).status() == 400
+    expect visit.limited_by() == "not_confirmed"
+  })
+}
+
+test "any other badge counts as an operator" {
+  with_server(() => {
+    var visit = scene.visit("move")
+    answer = visit.mill.report(safe.replace("olga", each("0000", `olga\u0000\u0000`)))
+    expect answer.text_at("receipt") == "accepted"
+    expect answer.json_at("window.rights") == `["read","settings"]`
+  })
+}
