@@ -8,8 +8,18 @@ const max_clock_lead = 1s  // How far a machine's clock may be ahead of the serv
 
 pub type Mode = automatic | manual | setup
 pub type Doors = open | closed  // They're closed only if all of them are.
-pub type Badge = Text where 1 <= it.size <= 80 and not it.is_blank()
 pub type Sequence = Int where it >= 0
+pub type Badge = Text where 1 <= it.size <= 80 and not it.is_blank()
+
+// Every operator is a Badge, so an empty one never attends or confirms, and any other can.
+pub proof fn a_badge_names_someone(text: Text) {
+  claim (Badge.of(text) is not none) == (text.size <= 80 and names_someone(text))
+}
+
+// It has a character that's neither a blank nor a control character.
+spec fn names_someone(text: Str) -> Bool {
+  any n in utf8_chars(text) { not (is_blank_char(n) or n <= 0x1f or 0x7f <= n <= 0x9f) }
+}
 
 pub data Conditions { mode: Mode, doors: Doors, operator: Badge? }
 pub Conditions is Json { writes_null = true }
