@@ -5,7 +5,7 @@ SPEC.md is a brief, so these are my decisions. Each takes the cautious reading.
 - **What does each right need?** Reading needs a fresh report. Changing a setting also needs setup mode and an attending operator. Moving an axis also needs closed doors and that operator's confirmation. Should reading work without a fresh report, to diagnose a machine whose reports have stopped?
 - **How fresh is fresh?** Under 10 seconds old, by the time at which the machine observed it. The machine's clock may be up to 1 second ahead. Do the builder's safety engineers want less?
 - **What does an unreadable report mean?** That the conditions are unknown, so every right is gone until a newer report is accepted, and movement needs a new confirmation. A machine that sends an unknown field or value therefore allows nothing.
-- **Who is the local operator?** Whoever the machine's report names. Any badge that isn't blank counts, even `0000` or a run of NULs. Confirmations come under the machine's key, so a technician can't give one. But the owner is shown that key, and whoever has a copy can report and confirm from afar. Should the machine make its own key instead?
+- **Who is the local operator?** Whoever the machine's report names. Any badge that isn't empty counts, even `0000`. Confirmations come under the machine's key, so a technician can't give one. But the owner is shown that key, and whoever has a copy can report and confirm from afar. Should the machine make its own key instead?
 - **What's the original value of a setting that was approved and then edited again?** The value that the machine held before that later edit, which is normally the approved one. After 10, 20 (approved), 30 and 40, the list says 20.
 - **May a window open while a restoration list is outstanding?** No, since it would take the leftover values for originals. The owner or the machine first says that the list has been dealt with.
 - **May anyone sign up?** Today they may, and can open windows for any technician. The quotas are for each account, so one stranger can fill the server's memory, and then no customer can open a window: about 70,000 machines with a window each fill 128 MB. Should the admin admit owners, as they do technicians?
@@ -21,6 +21,7 @@ SPEC.md is a brief, so these are my decisions. Each takes the cautious reading.
 5. The restoration list gives each unapproved change's original value, however often it was edited.
 6. A command reaches my machine at most once, and only if it's still allowed at that moment. It can't start once its report is stale or its window's time has run out.
 7. No other customer can see or change my machines and windows, and no technician can see another's.
+8. An empty badge is never an attending operator.
 
 ## Other rules
 - A machine has one open window at a time, and a window has one technician. To change its level or length, close it and open another.
@@ -31,6 +32,7 @@ SPEC.md is a brief, so these are my decisions. Each takes the cautious reading.
 - A command is never sent again. If the answer that had it is lost, it stays `sent` with no outcome.
 - A report that's stale, ahead of the clock or no newer than the last gets 200 with that `receipt`, and gives no rights and no command. If its conditions differ from the last one's, it disputes that report, and every right is gone until a newer one is accepted. Otherwise it drops movement if its `sequence` is past the last one's.
 - A report that can't be read gets 400, and disputes the last one in the same way, whatever its `sequence`. One that's too large or can't be saved counts as lost: the next report's `sequence` shows the gap.
+- A badge is empty if it has nothing but blanks and control characters (U+0000 to U+001F, and U+007F to U+009F). A report that has one can't be read, and a confirmation that has one gets 400. One that the first release saved counts as nobody.
 - Replacing a machine's key forgets its last report.
 - A change to a setting that the next report doesn't list is canceled as `setting_not_reported`. If that report's `observed_at` is before the window opened, it's canceled as `no_fresh_report`, since the value may be the last window's leftover. That goes by the machine's clock, so one that's a second fast can hide a restoration in the second before the window.
 - A setting stays on the restoration list even if the machine says that the edit failed, or it was edited back to its original.

@@ -75,7 +75,7 @@ People send their token, and a machine its key, as a bearer token. An error is `
 A refused command is saved and gets 201 too, so look at its `status`. Send a command under an `Idempotency-Key`, so that a retry can't move an axis twice. A machine's routes and a dismissal ignore that header, and run every time.
 
 ## What a machine has to do
-Keep its clock right, and report every second or so and at each change, one report at a time, adding one to `sequence` even if the last one was refused. `settings` has the present value, as text, of each setting that a technician may change. Leave `operator` out when nobody attends. If the operator withdraws, hold all moves until that has got its 204. Besides its `receipt` and the open `window`, an answer may have:
+Keep its clock right, and report every second or so and at each change, one report at a time, adding one to `sequence` even if the last one was refused. `settings` has the present value, as text, of each setting that a technician may change. Leave `operator` out when nobody attends. A badge of nothing but blanks and control characters gets 400, but any other counts as an operator: the service can't know that `0000` means nobody. If the operator withdraws, hold all moves until that has got its 204. Besides its `receipt` and the open `window`, an answer may have:
 - A `prompt`. Show the window to the operator, and send their confirmation with the number that was current when they gave it.
 - A `command`. Start it before its `start_by` or not at all, and apply a setting before the next report. Stop a move that's under way if `window.rights` loses `move`, or the answers stop.
 - A `restoration`. Put those values back when it's safe to, and say so.
@@ -83,6 +83,7 @@ Keep its clock right, and report every second or so and at each change, one repo
 ## What's proved and what's tested
 Proved for every input, in calls that don't panic, taking the store library's word for its tables:
 - **Rights.** A right holds, and a window shows it, exactly when the window is open, its level covers it, and the saved report meets the first table. A stale, missing or disputed report gives none.
+- **Badges.** A text of up to 80 bytes is a badge exactly when it has a character that's neither a blank nor a control character. No report can name any other operator.
 - **Reports.** One is accepted exactly when it's fresh and newer than any fresh one that's held. Accepted or not, it never brings movement back, and leaves no right resting on conditions that it denies. Nor does movement outlast a report that isn't accepted and has a later `sequence` than the saved one.
 - **Sending.** No route or timer marks a command as sent unless its right holds at that moment, and its machine's new report is saved with it. A report's answer has a command only if the report was accepted and came for that command's own machine. That command was waiting, is the only one marked as sent, and never waits again. A waiting command that's allowed before and after such a report does leave, unless it changes a setting and the report leaves that out or is dated before the window opened.
 - **`start_by`** is when that report turns 10 seconds old or the window ends, whichever is first. So time alone doesn't end the command's right before then.

@@ -9,20 +9,44 @@ const max_clock_lead = 1s  // How far a machine's clock may be ahead of the serv
 pub type Mode = automatic | manual | setup
 pub type Doors = open | closed  // They're closed only if all of them are.
 pub type Sequence = Int where it >= 0
-pub type Badge = Text where 1 <= it.size <= 80 and not it.is_blank()
+pub type Badge = Text where 1 <= it.size <= 80 and not it.char_list().all(is_filler)
+
+// What a controller may fill an empty badge slot with.
+fn is_filler(c: Char) -> Bool {
+  claim result == is_blank_or_control(Int(c))
+
+  alone = "{c}"
+  prove utf8_chars(alone) == [Int(c)]
+  alone.is_blank() or alone.has_controls()
+}
 
 // Every operator is a Badge, so an empty one never attends or confirms, and any other can.
 pub proof fn a_badge_names_someone(text: Text) {
   claim (Badge.of(text) is not none) == (text.size <= 80 and names_someone(text))
 }
 
-// It has a character that's neither a blank nor a control character.
 spec fn names_someone(text: Str) -> Bool {
-  any n in utf8_chars(text) { not (is_blank_char(n) or n <= 0x1f or 0x7f <= n <= 0x9f) }
+  any n in utf8_chars(text) { not is_blank_or_control(n) }
 }
+
+spec fn is_blank_or_control(n: Int) -> Bool { is_blank_char(n) or n <= 0x1f or 0x7f <= n <= 0x9f }
 
 pub data Conditions { mode: Mode, doors: Doors, operator: Badge? }
 pub Conditions is Json { writes_null = true }
+
+pub Conditions is store.Row {
+  version = 2
+  fn upgrade(take old: ConditionsV1) -> Conditions { old.upgraded() }
+}
+
+// The first release saved badges of control characters too. Those are read as nobody.
+data ConditionsV1 { mode: Mode, doors: Doors, operator: Text? }
+pub ConditionsV1 is store.Row
+
+fn ConditionsV1.upgraded(self) -> Conditions {
+  operator = if @operator is some(text) { Badge.of(text) } else { none }
+  Conditions { mode: @mode, doors: @doors, operator }
+}
 
 // `sequence` goes up by one with each report, so that a lost one is noticed.
 pub data Report { sequence: Sequence, observed_at: Moment, conditions: Conditions }

@@ -121,3 +121,10 @@ test "only the attending operator confirms, and only while the conditions hold" 
   expect interlock.confirm("olga", interlock.prompt, noon + 10s) fails :refused(:no_fresh_report)
   expect open.confirm("olga", open.prompt, noon) fails :refused(:doors_open)
 }
+
+test "an empty badge that the first release saved is read as nobody" {
+  saved = ConditionsV1 { mode: :setup, doors: :closed, operator: "olga" }
+  expect saved.upgraded() == safe
+  expect ConditionsV1 { ..saved, operator: "\u{0}\u{0}" }.upgraded()
+    == Conditions { ..safe, operator: none }
+}
