@@ -1,6 +1,7 @@
+import json
 import tasks
 import server/scenarios
-import ./scene { holding, safe, set_feed, with_server }
+import ./scene { Visit, holding, jog, read_alarms, safe, set_feed, with_server }
 
 with scenarios
 
@@ -143,5 +144,118 @@ test "a report from before a restoration doesn't pass a leftover value off as th
     _ = visit.close()
     expect visit.restoration().json_at("settings") == `{"feed":"10"}`
     expect visit.fate(asked).text_at("reason") == "no_fresh_report"
+  })
+}
+
+// The feed rate is 100, and a report's answer tells the machine to make it 80. Returns `start_by`.
+fn send_change(edit visit: Visit) -> Moment {
+  _ = visit.ask(set_feed("80"))
+  answer = visit.mill.report(holding("100"))
+  expect answer.json_at("command.action") == set_feed("80")
+  json.parse(answer.body).at("command").at("start_by").decode<Moment>()
+}
+
+test "the owner can't mark a list until the machine has reported since its last change" {
+  with_server(() => {
+    var visit = scene.visit("move")
+    _ = send_change(edit visit)
+    expect visit.close().status() == 200
+
+    match each("nothing", "stale", "unreadable", "new key", "other machine") {
+      "nothing" => {}
+      "stale" => _ = visit.mill.report(holding("80"), age: 1m)
+      "unreadable" => _ = visit.mill.report(`"mode":"ajar"`)
+      "new key" => {
+        replaced = visit.mill.owner.post("/machines/{visit.mill.id}/key", "")
+        visit.mill.device = scene.device_with(replaced)
+      }
+      else => {
+        var lathe = scene.register(visit.mill.owner)
+        _ = lathe.report(safe)
+      }
+    }
+
+    // A refusal mustn't be stored as the answer to the retry.
+    visit.mill.owner = visit.mill.owner.with_header("idempotency-key", "k")
+    refused = visit.mark_restored()
+    expect refused.status() == 409 and refused.text_at("error") == "change_under_way"
+    expect visit.restoration().json_at("restored_at") == "null"
+    expect visit.mill.open("tom", "move").text_at("error") == "not_restored"
+
+    expect visit.mill.report(holding("80")).json_at("restoration.settings") == `{"feed":"100"}`
+    expect visit.mark_restored().status() == 204
+  })
+}
+
+test "a silent machine's change is under way until its start_by, even across a restart" {
+  with_server(() => {
+    var visit = scene.visit("move")
+    if each(false, true) {  // The window then ends before the report is stale.
+      scenarios.move_clock(1h - 5s)
+      _ = visit.mill.report(safe)
+    }
+
+    start_by = send_change(edit visit)
+    _ = visit.close()
+    scenarios.power_loss()
+    scenarios.start([])
+
+    scenarios.wait(start_by - Moment.from_ms(scenarios.checkpoint().at) - 50ms)
+    expect visit.mark_restored().text_at("error") == "change_under_way"
+    scenarios.wait(start_by - Moment.from_ms(scenarios.checkpoint().at))
+    expect visit.mark_restored().status() == 204
+  })
+}
+
+test "a read or a move doesn't hold up the owner's mark" {
+  with_server(() => {
+    var visit = scene.visit("move")
+    _ = visit.mill.confirm()
+    _ = send_change(edit visit)
+    action = each(jog, read_alarms)
+    _ = visit.ask(action)
+    expect visit.mill.report(holding("80")).json_at("command.action") == action
+    _ = visit.close()
+    expect visit.mark_restored().status() == 204
+  })
+}
+
+test "a change that's under way holds up neither the machine's mark nor another window's" {
+  with_server(() => {
+    var first = scene.visit("move")
+    _ = send_change(edit first)
+    _ = first.close()
+    expect first.mill.device.post("/device/windows/{first.window}/restored", "").status() == 204
+
+    var next = Visit { ..first, window: first.mill.open("tom", "move").text_at("id") }
+    _ = send_change(edit next)
+    _ = next.close()
+    expect first.mark_restored().status() == 204
+    expect next.mark_restored().text_at("error") == "change_under_way"
+  })
+}
+
+test "whatever fails, a list isn't marked while a change that raced with the closing may start" {
+  with_server(() => {
+    var visit = scene.visit("settings")
+    _ = visit.ask(set_feed("80"))
+    scenarios.wait(10ms)
+    visit.mill.sequence += 1
+    body = visit.mill.report_body(holding("100"))
+    (answer, _) = simulate(() => {
+      tasks.all(
+        () => visit.mill.device.post("/device/reports", body),
+        () => {
+          _ = visit.close()
+          visit.mark_restored()
+        },
+      )
+    })
+
+    if answer.body.contains(set_feed("80")) and visit.close().status() == 200 {
+      start_by = json.parse(answer.body).at("command").at("start_by").decode<Moment>()
+      marked_at = json.parse(visit.restoration().body).at("restored_at").decode<Moment?>()
+      if marked_at is some(at) { expect at >= start_by }
+    }
   })
 }

@@ -124,3 +124,5 @@ pub fn Visit.approve(self, feed: Str) -> Reply {
 }
 
 pub fn Visit.restoration(self) -> Reply { @mill.owner.get("/windows/{@window}/restoration") }
+
+pub fn Visit.mark_restored(self) -> Reply { @mill.owner.post("/windows/{@window}/restored", "") }
