@@ -30,6 +30,7 @@ type Step =
   | change_by_hand(Setting)
   | approve(Setting)
   | close
+  | close_and_mark
   | reopen(Level)
   | replace_key
   | crash
@@ -56,6 +57,8 @@ data Model {
   held: [Int; 2] = [10, 20],
   reported: [Int; 2] = [10, 20],
   edits: List<Edit> = [],
+  seconds_under_way: Int = 0,  // How long the last edit may still take to start.
+  is_marked: Bool = false,
 }
 
 fn Model.is_open(self) -> Bool { @seconds_left > 0 }
@@ -138,6 +141,7 @@ fn Run.report(edit self, floor: Floor, has_settings: Bool = true) {
   model.silent_seconds = 0
   model.is_disputed = false
   model.has_lost_report = false
+  model.seconds_under_way = 0
   if has_settings { model.reported = model.held }
   if is_broken { model.drop_movement() }
   if not has_settings and model.waiting is some(:set(_)) { model.waiting = none }
@@ -146,7 +150,7 @@ fn Run.report(edit self, floor: Floor, has_settings: Bool = true) {
   answer = @visit.mill.report("{fields(floor)}{settings}")
   expect answer.text_at("receipt") == "accepted"
   if answer.json_at("prompt") != "null" { @prompt = answer.int_at("prompt") }
-  if model.is_open() or model.originals().is_empty() {
+  if model.is_open() or model.is_marked or model.originals().is_empty() {
     expect answer.json_at("restoration") == "null"
   } else {
     expect json.try_decode<Map<Text, Text>>(answer.json_at("restoration.settings"))
@@ -163,6 +167,7 @@ fn Run.report(edit self, floor: Floor, has_settings: Bool = true) {
     model.edits.push(Edit { setting, held: model.held[Int(setting)], value: model.wanted })
     if model.obeys { model.held[Int(setting)] = model.wanted }
     model.obeys = true
+    model.seconds_under_way = min(10, model.seconds_left)
   }
 }
 
@@ -236,6 +241,13 @@ fn Run.close(edit self) {
     == @model.originals()
 }
 
+fn Run.close_and_mark(edit self) {
+  @close()
+  counts = @model.seconds_under_way <= 0
+  expect @visit.mark_restored().status() == if counts { 204 } else { 409 }
+  if counts { @model.is_marked = true }
+}
+
 fn Run.open(self, level: Level) -> scenarios.Reply {
   @visit.mill.owner.post("/machines/{@visit.mill.id}/windows", window_body("tom", level.name, 1))
 }
@@ -243,7 +255,7 @@ fn Run.open(self, level: Level) -> scenarios.Reply {
 fn Run.reopen(edit self, level: Level) {
   @close()
   originals = @model.originals()
-  if not originals.is_empty() {
+  if not originals.is_empty() and not @model.is_marked {
     expect @open(level).text_at("error") == "not_restored"
     for setting in Setting.all {
       if originals.get(setting.name)?.to_int() is some(value) { @model.held[Int(setting)] = value }
@@ -253,7 +265,14 @@ fn Run.reopen(edit self, level: Level) {
   }
 
   @visit.window = @open(level).text_at("id")
-  @model = Model { ..@model, level, seconds_left: 60, edits: [] }
+  @model = Model {
+    ..@model,
+    level,
+    seconds_left: 60,
+    edits: [],
+    seconds_under_way: 0,
+    is_marked: false,
+  }
 }
 
 fn Run.replace_key(edit self) {
@@ -277,6 +296,7 @@ fn Factory.wait_seven_seconds(edit self) {
 fn Model.pass_seven_seconds(edit self) {
   @silent_seconds += 7
   @seconds_left -= 7
+  @seconds_under_way -= 7
   if @silent_seconds >= 10 or not @is_open() { @drop_movement() }
 }
 
@@ -313,6 +333,7 @@ fn Factory.take_step(edit self, step: Step) {
     }
     :approve(setting) => @here.approve(setting)
     :close => @here.close()
+    :close_and_mark => @here.close_and_mark()
     :reopen(level) => @here.reopen(level)
     :replace_key => @here.replace_key()
     :crash => {
@@ -425,4 +446,23 @@ test "the server agrees with the model on any two steps around the approval of a
     :approve(:feed),
     :ask_and_report(:set(:feed)),
   ])
+}
+
+// Nor do they often mark a list just after an edit has left.
+test "the server agrees with the model on any two steps between an edit and the owner's mark" {
+  set_time_limit(120s)
+  steps: List<Step> = [
+    :report_again,
+    :report_badly(:stale, :doors_open),
+    :report_unreadably,
+    :ask_and_report(:set(:speed)),
+    :wait_seven_seconds,
+    :close,
+    :reopen(:move),
+    :replace_key,
+    :crash,
+    :turn_to_other_machine,
+  ]
+
+  compare_with_model([:ask_and_report(:set(:feed)), each(steps), each(steps), :close_and_mark])
 }

@@ -14,8 +14,17 @@ pub data Technician { name: Text }
 
 pub type MachineName = Text where 1 <= it.size <= 200
 
-// `owner` is a member's id.
-pub data Machine { owner: Text, name: MachineName, interlock: Interlock = Interlock.new() }
+// A change to a setting, which the answer to a machine's last accepted report told it to make.
+pub data SentChange { window: Text, start_by: Moment }
+
+// `owner` is a member's id. `sent_change` outlasts the report, since a machine whose report is
+// disputed or forgotten may still make the change.
+pub data Machine {
+  owner: Text,
+  name: MachineName,
+  interlock: Interlock = Interlock.new(),
+  sent_change: SentChange? = none,
+}
 
 pub data MachineIndexes { owner: store.Index<Text>, goes_stale: store.Due }
 
@@ -120,6 +129,12 @@ pub fn State.waiting_command(self, window_id: Str) -> (Text, Command)? {
 pub fn State.refusal(self, window_id: Str, level: Level, now: Moment) -> Refusal? {
   window = @window(window_id)
   window.refusal(@machine(window.terms.machine).interlock, level, now)
+}
+
+// Whether the machine may yet make one of the window's changes without having said so.
+pub fn State.has_change_under_way(self, window_id: Str, now: Moment) -> Bool {
+  sent = @machine(@window(window_id).terms.machine).sent_change else return false
+  sent.window == window_id and now < sent.start_by
 }
 
 // Whether a move waits in the machine's open window.
@@ -265,6 +280,16 @@ pub State is saved_state.Stored {
     kept_issued_first = tx.keeps_rule("a list is only dealt with after it's issued", issued_first)
     proved require kept_issued_first
 
+    // This is only guarded, since a proof doesn't know that a machine's key is never its owner.
+    marked_in_time = windows.all_changes(before.windows, (id, was, now) => {
+      window = now else return true
+      window.restored_at == was?.restored_at
+        or machines.get(window.terms.machine)?.owner != tx.user_id
+        or not after.has_change_under_way(id, tx.now)
+    })
+
+    tx.guard_rule("an owner marks no list while one of its changes is under way", marked_in_time)
+
     by_technician = commands.all_changes(before.commands, (_, was, now) => {
       now is some(command) and match was {
         some(earlier) => command.window == earlier.window and command.action == earlier.action
@@ -342,6 +367,32 @@ pub State is saved_state.Stored {
     kept_seen_in_window =
       tx.keeps_rule("a setting is only changed on a report from its own window", seen_in_window)
     proved require kept_seen_in_window
+
+    is_under_way = commands.all_changes(before.commands, (_, was, now) => {
+      command = now else return true
+      if command.status is not :sent(_) or was?.status == command.status { return true }
+      if command.action is not :set(_) { return true }
+      terms = windows.get(command.window)?.terms else return false
+      machine = machines.get(terms.machine) else return false
+      report = machine.interlock.report else return false
+      machine.sent_change is some(sent)
+        and sent.window == command.window
+        and sent.start_by == min(report.stale_at(), terms.ends_at)
+    })
+
+    kept_is_under_way =
+      tx.keeps_rule("a change that's sent is under way until its start_by", is_under_way)
+    proved require kept_is_under_way
+
+    ends_at_report = machines.all_changes(before.machines, (_, was, now) => {
+      has_reported = now?.interlock.report is some(report) and was?.interlock.report != report
+      if has_reported { return true }
+      now?.sent_change == was?.sent_change
+    })
+
+    kept_ends_at_report =
+      tx.keeps_rule("only an accepted report ends a change under way early", ends_at_report)
+    proved require kept_ends_at_report
 
     same_originals = windows.all_changes(before.windows, (_, was, now) => {
       earlier = was else return true

@@ -203,19 +203,74 @@ fn approve_feed(edit state: State) {
   state.windows.put("window", window)
 }
 
+const set_feed = Command { ..waiting, action: :set(SetSetting { setting: "feed", value: "20" }) }
+
+// This goes with the report that `send` saves.
+const sent_change = SentChange { window: "window", start_by: noon + 10s + 1ms }
+
+fn note_change(edit state: State, take sent: SentChange?) {
+  state.machines.put("mill", Machine { ..state.machine("mill"), sent_change: sent })
+}
+
+fn send_change(edit state: State) {
+  send(edit state)
+  note_change(edit state, sent_change)
+}
+
 test "no setting is changed without its original on record" {
-  before =
-    attended_with(Command { ..waiting, action: :set(SetSetting { setting: "feed", value: "20" }) })
-  expect not is_allowed(before, "key", send)
+  before = attended_with(set_feed)
+  expect not is_allowed(before, "key", send_change)
   expect is_allowed(before, "key", state => {
     change_feed(edit state, "10")
-    send(edit state)
+    send_change(edit state)
   })
 }
 
+test "a change that's sent is under way until its start_by" {
+  var before = attended_with(set_feed)
+  change_feed(edit before, "10")
+  wrong: SentChange? = each(
+    none,
+    some(SentChange { ..sent_change, window: "another" }),
+    some(SentChange { ..sent_change, start_by: noon + 10s }),
+  )
+
+  expect is_allowed(before, "key", send_change)
+  expect not is_allowed(before, "key", state => {
+    send(edit state)
+    note_change(edit state, wrong)
+  })
+}
+
+test "only an accepted report ends a change under way early" {
+  var before = attended_with(waiting), forgetful = before.machine("mill")
+  note_change(edit before, sent_change)
+  forgetful.interlock.forget()
+  expect not is_allowed(before, "key", state => note_change(edit state, none))
+  expect not is_allowed(before, "ann", state => state.machines.put("mill", forgetful))
+  expect is_allowed(before, "key", state => {
+    report_again(edit state, "mill")
+    note_change(edit state, none)
+  })
+}
+
+test "an owner marks no list while one of its changes is under way" {
+  var before = factory()
+  before.windows.put("window", Window { terms, closing })
+  (user_id, window, start_by, may_mark) = each(
+    ("ann", "window", noon + 1us, false),
+    ("ann", "window", noon, true),
+    ("ann", "another", noon + 1us, true),
+    ("key", "window", noon + 1us, true),
+  )
+
+  note_change(edit before, SentChange { window, start_by })
+  restored = Window { terms, closing, restored_at: noon }
+  expect is_allowed(before, user_id, state => state.windows.put("window", restored)) == may_mark
+}
+
 test "a setting is only changed on a report from its own window" {
-  var before =
-    attended_with(Command { ..waiting, action: :set(SetSetting { setting: "feed", value: "20" }) })
+  var before = attended_with(set_feed)
   change_feed(edit before, "10")
 
   // The report that `send` saves is from 1ms after noon.
@@ -225,7 +280,7 @@ test "a setting is only changed on a report from its own window" {
     terms: Terms { ..terms, opened_at },
   })
 
-  expect is_allowed(before, "key", send) == is_in_window
+  expect is_allowed(before, "key", send_change) == is_in_window
 }
 
 test "an original is kept until the owner approves the change" {
