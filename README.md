@@ -66,7 +66,7 @@ People send their token, and a machine its key, as a bearer token. An error is `
 | Both | `GET /windows/:id/changes` | Each changed setting, with its original |
 | Owner | `POST /windows/:id/approvals` | `setting`, `value`. Keeps that change |
 | Both | `GET /windows/:id/restoration` | The restoration list, once the window has closed |
-| Owner | `POST /windows/:id/restored` | Says that the list has been dealt with |
+| Owner | `POST /windows/:id/restored` | Says that the list has been dealt with. Gets 409 `change_under_way` while the machine may still start one of the window's changes |
 | Machine | `POST /device/reports` | `sequence`, `observed_at`, `mode` (`automatic`, `manual`, `setup`), `doors` (`open`, `closed`), and optionally `operator` and `settings` |
 | Machine | `POST /device/confirmation` | `operator`, `prompt`. `DELETE` withdraws it |
 | Machine | `PUT /device/commands/:id/outcome` | `succeeded`, and optionally `output` |
@@ -90,11 +90,12 @@ Proved for every input, in calls that don't panic, taking the store library's wo
 - **Confirmations.** Nothing but a confirmation restores movement rights. It's accepted exactly when a window for moving is open, the conditions hold, and it's from the operator whom the report names, for the current prompt. It changes no other machine. A prompt that was answered before a drop is never current again, and every new window starts unconfirmed, on a new prompt. A withdrawal drops movement, and a new key forgets the report.
 - **Waiting moves.** Whatever route or timer saves a drop also ends the move that was waiting. No move waits without a confirmation, so a later one never finds a move to release. That last proof starts from an empty store.
 - **Originals.** No setting is sent without an entry for it, whose original is the value in the report that it answers, unless one is already owed. That report is dated no earlier than the window's opening. The original stays until the machine's owner approves the change, which lets go of no other setting and takes a value that's marked as in place. The restoration list has exactly the originals that are owed, and never changes once the window has closed. It can't be marked as dealt with before then, and no window opens while it's outstanding.
+- **Changes under way.** No route or timer sends a change to a setting without recording it as under way until its `start_by`. Nothing but an accepted report of that machine ends that sooner, and each one does. The owner's mark of a closed window is refused exactly while one of that window's changes is under way.
 - **Windows.** Only a machine's owner opens a window on it, only the window's technician adds commands, and the terms never change. A closed window stays closed.
 - **Dismissal** is saved by itself, however many windows the technician has. From then on no command of theirs is sent, and they can't be appointed again until all of those have closed. That the route goes on until they have is only tested.
 - **Privacy.** The reply about one machine, window, command, list of changes or restoration list, even a refusal, doesn't depend on a machine, window or command that the viewer may not see. The lists of machines, windows and commands have only items that the viewer may see.
 
-The rules in src/state.stet, about what may be saved, are proved of every route and timer. The other proofs stop at the functions that the routes call. They don't show that a route passes the real caller, time and body, or sends what it gets back. Those about privacy cover today's GET routes, and not timing or a list's cursor.
+The rules in src/state.stet, about what may be saved, are proved of every route and timer, but for one: that no route lets an owner mark a list while a change is under way is only checked on every change. The other proofs stop at the functions that the routes call. They don't show that a route passes the real caller, time and body, or sends what it gets back. Those about privacy cover today's GET routes, and not timing or a list's cursor.
 
 Checked at run time: `State.rules` tests each change before it's saved, as well as being proved, and unique indexes keep a machine to one open window and a window to one waiting command.
 

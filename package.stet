@@ -17,5 +17,7 @@ limits src/main.stet
   // Only the owner's route can approve a change.
   only src/control may use src/ledger.Ledger.approve
   only src/changes may use src/control.approve_change
+  // Only the machine can mark a list while one of its changes is under way.
+  only src/device may use src/control.mark_restored
   // A write is skipped if its idempotency key was used before, which a machine's must never be.
   only src/changes, src/commands, src/machines, src/technicians, src/windows may use saved_state.Database.write

@@ -57,7 +57,7 @@ pub fn restoration_shown_to(state: State, viewer: Str, window_id: Str) -> Restor
 fn mark_restored(caller: SignedIn<Text>, request: Request, id: Str) -> Response {
   database.write(request, caller, (state, tx) => {
     access.require_owner_of(state, tx.user_id, id)
-    control.mark_restored(edit state, id, tx.now)
+    control.mark_restored_as_owner(edit state, id, tx.now)
     http.empty(204)
   })
 }

@@ -7,7 +7,7 @@ import ./command { Action, Command, Name, Order, Outcome, Status, Value }
 import ./interlock { BadConfirmation, Interlock, Receipt, Report }
 import ./ledger { Ledger }
 import ./rights { Level }
-import ./state { State }
+import ./state { Machine, SentChange, State }
 import ./window { Closing, Ending, Terms, Window }
 
 const most_closed_at_once = 100  // That's 25 MB, if each has the largest ledger.
@@ -103,14 +103,34 @@ pub fn receive_report(
     }
   }
 
+  // Once a report is accepted, no change is under way but the one in its answer.
+  claim state.machines.row(machine_id) is some(machine)
+    and if result.order is some(order) and order.action is :set(_) {
+      machine.sent_change is some(sent)
+        and sent.window == state.commands.row(order.id)?.window
+        and sent.start_by == order.start_by
+    } else {
+      result.receipt is not :accepted or machine.sent_change is none
+    }
+
   receipt = save_report(edit state, machine_id, report, now)
   if receipt is not :accepted { return Answer { receipt } }
+  note_sent_change(edit state, machine_id, none)
   (window_id, window) = state.current_window(machine_id) else return Answer { receipt }
   observe_settings(edit state, window_id, settings)
   id = send_waiting_command(edit state, window_id, settings, report.observed_at, now)
     else return Answer { receipt }
   start_by = min(report.stale_at(), window.terms.ends_at)
-  Answer { receipt, order: Order { id, action: state.command(id).action, start_by } }
+  action = state.command(id).action
+  if action is :set(_) {
+    note_sent_change(edit state, machine_id, SentChange { window: window_id, start_by })
+  }
+
+  Answer { receipt, order: Order { id, action, start_by } }
+}
+
+fn note_sent_change(edit state: State, machine_id: Str, take sent_change: SentChange?) {
+  state.machines.put(machine_id, Machine { ..state.machine(machine_id), sent_change })
 }
 
 fn save_report(edit state: State, machine_id: Str, report: Report, now: Moment) -> Receipt {
@@ -344,6 +364,24 @@ pub fn mark_restored(edit state: State, id: Str, now: Moment) {
   window = state.window(id)
   if window.closing is none { fail still_open() }
   if window.restored_at is none { state.windows.put(id, Window { ..window, restored_at: now }) }
+}
+
+// The machine is never sent a list that's been marked, so the owner has to wait for it.
+pub fn mark_restored_as_owner(edit state: State, id: Str, now: Moment) {
+  claim if succeeds { state.windows.row(id)?.restored_at is not none }
+  claim if (old state).windows.row(id) is some(window) {
+    is_under_way = (old state).machines.row(window.terms.machine)?.sent_change is some(sent)
+      and sent.window == id
+      and now < sent.start_by
+
+    succeeds == (window.closing is not none and not is_under_way)
+  }
+
+  if state.window(id).closing is not none and state.has_change_under_way(id, now) {
+    fail error.conflict("the machine may still make a change", code: "change_under_way")
+  }
+
+  mark_restored(edit state, id, now)
 }
 
 pub fn still_open() -> error.Error {
