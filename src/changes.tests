@@ -259,3 +259,72 @@ test "whatever fails, a list isn't marked while a change that raced with the clo
     }
   })
 }
+
+test "a change is only approved on a fresh report, and then stays approved" {
+  with_server(() => {
+    var visit = scene.visit("move")
+    visit.edit_feed("100", "80")
+    match each("silence", "dispute", "new key") {
+      "silence" => scenarios.wait(10s)
+      "dispute" => _ = visit.mill.report(scene.doors_open, age: 1m)
+      else => {
+        replaced = visit.mill.owner.post("/machines/{visit.mill.id}/key", "")
+        visit.mill.device = scene.device_with(replaced)
+      }
+    }
+
+    refused = visit.approve("80")
+    expect refused.status() == 409 and refused.text_at("error") == "no_fresh_report"
+    expect visit.approve("70").text_at("error") == "another_value"
+
+    _ = visit.mill.report(holding("80"))
+    expect visit.approve("80").status() == 204
+    _ = visit.mill.report(safe)
+    expect visit.approve("80").text_at("error") == "not_applied"
+    _ = visit.close()
+    expect visit.restoration().json_at("settings") == `{}`
+  })
+}
+
+test "a change isn't approved once a report can't be read, or leaves its setting out" {
+  with_server(() => {
+    var visit = scene.visit("move")
+    visit.edit_feed("100", "80")
+    expect visit.mill.report(`"mode":"ajar"`).status() == 400
+    expect visit.approve("80").text_at("error") == "no_fresh_report"
+
+    expect visit.mill.report(safe).text_at("receipt") == "accepted"
+    expect visit.technician.get("/windows/{visit.window}/changes").json_at("items.0.applied")
+      == "false"
+    refused = visit.approve("80")
+    expect refused.status() == 409 and refused.text_at("error") == "not_applied"
+    _ = visit.close()
+    expect visit.restoration().json_at("settings") == `{"feed":"100"}`
+  })
+}
+
+test "an approval's refusals come in order" {
+  with_server(() => {
+    var visit = scene.visit("move")
+    _ = send_change(edit visit)
+    expect visit.approve("80").text_at("error") == "not_applied"
+    scenarios.wait(10s)
+    expect visit.approve("80").text_at("error") == "no_fresh_report"
+    expect visit.approve("70").text_at("error") == "another_value"
+
+    (path, speed) = ("/windows/{visit.window}/approvals", `{"setting":"speed","value":"70"}`)
+    expect visit.mill.owner.post(path, speed).text_at("error") == "not_changed"
+    _ = visit.close()
+    expect visit.mill.owner.post(path, speed).text_at("error") == "window_closed"
+  })
+}
+
+test "an approval needs no more of the machine than reading does" {
+  with_server(() => {
+    var visit = scene.visit("move")
+    visit.edit_feed("100", "80")
+    _ = visit.mill.report(`"mode":"automatic","doors":"open","settings":{"feed":"80"}`)
+    scenarios.wait(9900ms)
+    expect visit.approve("80").status() == 204
+  })
+}
