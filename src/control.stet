@@ -113,6 +113,16 @@ pub fn receive_report(
       result.receipt is not :accepted or machine.sent_change is none
     }
 
+  // Nor is any of the open window's changes marked as in place unless this report has its value.
+  claim every id: Text {
+    if result.receipt is :accepted
+        and state.windows.row(id) is some(window)
+        and window.terms.machine == machine_id
+        and window.closing is none {
+      window.ledger.agrees_with(settings)
+    }
+  }
+
   receipt = save_report(edit state, machine_id, report, now)
   if receipt is not :accepted { return Answer { receipt } }
   note_sent_change(edit state, machine_id, none)

@@ -40,6 +40,15 @@ pub spec fn Ledger.extends(self, earlier: Ledger) -> Bool {
   }
 }
 
+// No change is marked as in place unless `settings` has its value.
+pub spec fn Ledger.agrees_with(self, settings: Map<Name, Value>) -> Bool {
+  every name: Name {
+    if @changes.get(name) is some(change) and change.is_applied {
+      settings.get(name) == change.value
+    }
+  }
+}
+
 pub fn Ledger.has_room_for(self, setting: Name) -> Bool {
   @changes.size < max_settings or @changes.has(setting)
 }
@@ -68,8 +77,7 @@ pub fn Ledger.observe(edit self, settings: Map<Name, Value>) {
   claim every name: Name { @owed(name) == (old self).owed(name) }
   claim every name: Name {
     if (old @changes).get(name) is some(was) {
-      is_applied = if settings.get(name) is some(held) { held == was.value } else { was.is_applied }
-      @changes.get(name) == Change { ..was, is_applied }
+      @changes.get(name) == Change { ..was, is_applied: settings.get(name) == was.value }
     }
   }
 

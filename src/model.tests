@@ -55,7 +55,7 @@ data Model {
   wanted: Int = 0,  // The value in the waiting command, if it's an edit.
   obeys: Bool = true,
   held: [Int; 2] = [10, 20],
-  reported: [Int; 2] = [10, 20],
+  reported: [Int; 2]? = none,  // What the last accepted report listed.
   edits: List<Edit> = [],
   seconds_under_way: Int = 0,  // How long the last edit may still take to start.
   is_marked: Bool = false,
@@ -142,7 +142,7 @@ fn Run.report(edit self, floor: Floor, has_settings: Bool = true) {
   model.is_disputed = false
   model.has_lost_report = false
   model.seconds_under_way = 0
-  if has_settings { model.reported = model.held }
+  model.reported = if has_settings { some(model.held) } else { none }
   if is_broken { model.drop_movement() }
   if not has_settings and model.waiting is some(:set(_)) { model.waiting = none }
 
@@ -226,7 +226,8 @@ fn Run.confirm(edit self) {
 fn Run.approve(edit self, setting: Setting) {
   latest = @model.edits.find_last_where(done => done.setting == setting) else return
   value = @model.edits[latest].value
-  counts = @model.is_open() and @model.reported[Int(setting)] == value
+  counts =
+    @model.rights().has(:read) and @model.reported is some(listed) and listed[Int(setting)] == value
   body = json.object().put("setting", setting.name).put("value", "{value}").finish()
   expect @visit.mill.owner.post("/windows/{@visit.window}/approvals", body).status()
     == if counts { 204 } else { 409 }
@@ -433,6 +434,8 @@ test "the server agrees with the model on any two steps around the approval of a
     :report_again,
     :report_no_settings,
     :report_badly(:out_of_order, :safe),
+    :report_unreadably,
+    :wait_seven_seconds,
     :change_by_hand(:feed),
     :approve(:feed),
     :turn_to_other_machine,

@@ -404,6 +404,19 @@ pub State is saved_state.Stored {
     kept_same_originals =
       tx.keeps_rule("an original is kept until the owner approves the change", same_originals)
     proved require kept_same_originals
+
+    seen_now = windows.all_changes(before.windows, (_, was, now) => {
+      earlier = was else return true
+      window = now else return true
+      is_fresh = machines.get(window.terms.machine) is some(machine)
+        and machine.interlock.refusal(:read, tx.now) is none
+
+      approves_only_shown(earlier.ledger, window.ledger, is_fresh)
+    })
+
+    kept_seen_now =
+      tx.keeps_rule("a change is only approved while a fresh report shows its value", seen_now)
+    proved require kept_seen_now
   }
 }
 
@@ -414,5 +427,16 @@ fn keeps_originals(before: Ledger, after: Ledger, may_approve: Bool) -> Bool {
     later = after.changes.get(setting) else return false
     change.is_approved
       or (later.original == change.original and (may_approve or not later.is_approved))
+  })
+}
+
+fn approves_only_shown(before: Ledger, after: Ledger, is_fresh: Bool) -> Bool {
+  claim if after.extends(before) { result }
+
+  before.changes.all((setting, change) => {
+    later = after.changes.get(setting) else return true
+    change.is_approved
+      or not later.is_approved
+      or (is_fresh and change.is_applied and later.value == change.value)
   })
 }

@@ -284,12 +284,29 @@ test "a setting is only changed on a report from its own window" {
 }
 
 test "an original is kept until the owner approves the change" {
-  var before = factory()
+  var before = attended_with(waiting)
   change_feed(edit before, "10")
   expect is_allowed(before, "ann", approve_feed)
   expect not is_allowed(before, "tom", approve_feed)
   expect not is_allowed(before, "ann", state => change_feed(edit state, "15"))
   expect not is_allowed(before, "ann", state => state.windows.put("window", Window { terms }))
+}
+
+test "a change is only approved while a fresh report shows its value" {
+  var before = attended_with(waiting)
+  change_feed(edit before, "10")
+  var approved = copy before, mill = before.machine("mill"), window = before.window("window")
+  approve_feed(edit approved)
+  match each("missing", "disputed", "another value") {
+    "missing" => mill.interlock.forget()
+    "disputed" => mill.interlock.dispute()
+    else => window.ledger.observe(Map.of_pairs([("feed", "15")]))
+  }
+
+  before.machines.put("mill", mill)
+  before.windows.put("window", window)
+  expect broken_rule(before, "ann", state => state.windows.put("window", approved.window("window")))
+    == "a change is only approved while a fresh report shows its value"
 }
 
 test "a prompt is never used again after a drop" {
