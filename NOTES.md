@@ -10,7 +10,6 @@ SPEC.md is a brief, so these are my decisions. Each takes the cautious reading.
 - **May a window open while a restoration list is outstanding?** No, since it would take the leftover values for originals. The owner or the machine first says that the list has been dealt with.
 - **May anyone sign up?** Today they may, and can open windows for any technician. The quotas are for each account, so one stranger can fill the server's memory, and then no customer can open a window: about 70,000 machines with a window each fill 128 MB. Should the admin admit owners, as they do technicians?
 - **Can a machine be trusted to count refused reports, and repeat a withdrawal?** A report that's too large or can't be saved leaves the last one standing, for under 10 seconds. If the machine uses its number again, no gap shows and a waiting move leaves. Nothing shows that a withdrawal was lost. The service could notice a large report only by lifting that route's limit on size, and can't notice the others.
-- **Does an approval need a fresh report?** No: it goes by the last accepted report that listed the setting, however old. So an owner can keep a change after the machine is switched off, but may approve a value that has since been changed by hand.
 
 ## Rules that must always hold
 1. A technician gets no further into my machine than the window that I opened for them, and not after it has ended or they've been dismissed.
@@ -22,6 +21,7 @@ SPEC.md is a brief, so these are my decisions. Each takes the cautious reading.
 7. No other customer can see or change my machines and windows, and no technician can see another's.
 8. An empty badge is never an attending operator.
 9. I can't mark a list as dealt with while one of its changes is under way.
+10. A change is only approved while a fresh report shows its value.
 
 ## Other rules
 - A machine has one open window at a time, and a window has one technician. To change its level or length, close it and open another.
@@ -38,6 +38,7 @@ SPEC.md is a brief, so these are my decisions. Each takes the cautious reading.
 - A setting stays on the restoration list even if the machine says that the edit failed, or it was edited back to its original.
 - Closing a window doesn't wait for a command that was just sent, which may still start until its `start_by`.
 - A change to a setting is under way from when it's sent until a later report of that machine is accepted or its `start_by` is reached, whichever is first. A dispute or a new key doesn't end that, and nor does the machine's own mark, which is never held up. The owner's mark of that closed window gets 409 `change_under_way` meanwhile, even if the machine has marked it already.
-- The owner can approve a change only while the window is open, by its latest value, and once a report has shown that exact text. To keep a change after that, they leave it in place and mark the list as dealt with.
+- The owner can approve a change only while the window is open, by its latest value, and while the last accepted report is fresh, undisputed and lists that exact text. The refusals come in this order: `window_closed`, `not_changed`, `another_value`, `no_fresh_report`, `not_applied`. An approval stays, whatever is reported later. To keep a change once the window has closed, they leave it in place and mark the list as dealt with.
+- A change is `applied` if the last report that was accepted after it was sent, and while its window was open, lists the setting with that value.
 - An owner may have 1,000 machines, and a machine 10,000 windows. A window may have 10,000 commands, counting refused ones, and change 500 settings.
 - A badge, or the name of a setting, an item or an axis, may take 80 bytes, a machine's name or a setting's value 200, and an output 4,000. A report may take 1 MiB, and any other body 64 KiB.

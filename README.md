@@ -64,7 +64,7 @@ People send their token, and a machine its key, as a bearer token. An error is `
 | Technician | `POST /windows/:id/commands` | `type` is `read` with `item`, `set` with `setting` and `value`, or `move` with `axis` and `micrometers` |
 | Both | `GET /windows/:id/commands`, `GET /commands/:id` | `status` is `waiting`, `sent`, or `refused` or `canceled` with a `reason` |
 | Both | `GET /windows/:id/changes` | Each changed setting, with its original |
-| Owner | `POST /windows/:id/approvals` | `setting`, `value`. Keeps that change |
+| Owner | `POST /windows/:id/approvals` | `setting`, `value`. Keeps that change, if a fresh report shows that value |
 | Both | `GET /windows/:id/restoration` | The restoration list, once the window has closed |
 | Owner | `POST /windows/:id/restored` | Says that the list has been dealt with. Gets 409 `change_under_way` while the machine may still start one of the window's changes |
 | Machine | `POST /device/reports` | `sequence`, `observed_at`, `mode` (`automatic`, `manual`, `setup`), `doors` (`open`, `closed`), and optionally `operator` and `settings` |
@@ -89,7 +89,8 @@ Proved for every input, in calls that don't panic, taking the store library's wo
 - **`start_by`** is when that report turns 10 seconds old or the window ends, whichever is first. So time alone doesn't end the command's right before then.
 - **Confirmations.** Nothing but a confirmation restores movement rights. It's accepted exactly when a window for moving is open, the conditions hold, and it's from the operator whom the report names, for the current prompt. It changes no other machine. A prompt that was answered before a drop is never current again, and every new window starts unconfirmed, on a new prompt. A withdrawal drops movement, and a new key forgets the report.
 - **Waiting moves.** Whatever route or timer saves a drop also ends the move that was waiting. No move waits without a confirmation, so a later one never finds a move to release. That last proof starts from an empty store.
-- **Originals.** No setting is sent without an entry for it, whose original is the value in the report that it answers, unless one is already owed. That report is dated no earlier than the window's opening. The original stays until the machine's owner approves the change, which lets go of no other setting and takes a value that's marked as in place. The restoration list has exactly the originals that are owed, and never changes once the window has closed. It can't be marked as dealt with before then, and no window opens while it's outstanding.
+- **Originals.** No setting is sent without an entry for it, whose original is the value in the report that it answers, unless one is already owed. That report is dated no earlier than the window's opening. The original stays until the machine's owner approves the change, which lets go of no other setting. The restoration list has exactly the originals that are owed, and never changes once the window has closed. It can't be marked as dealt with before then, and no window opens while it's outstanding.
+- **Approvals.** One is given exactly when the window is open, the saved report is fresh and undisputed, and the named value is the setting's latest and is marked as in place. No route or timer approves a change without such a report and mark. After an accepted report, none of the open window's changes has that mark unless the report lists its value.
 - **Changes under way.** No route or timer sends a change to a setting without recording it as under way until its `start_by`. Nothing but an accepted report of that machine ends that sooner, and each one does. The owner's mark of a closed window is refused exactly while one of that window's changes is under way.
 - **Windows.** Only a machine's owner opens a window on it, only the window's technician adds commands, and the terms never change. A closed window stays closed.
 - **Dismissal** is saved by itself, however many windows the technician has. From then on no command of theirs is sent, and they can't be appointed again until all of those have closed. That the route goes on until they have is only tested.

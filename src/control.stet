@@ -128,6 +128,15 @@ pub fn receive_report(
   note_sent_change(edit state, machine_id, none)
   (window_id, window) = state.current_window(machine_id) else return Answer { receipt }
   observe_settings(edit state, window_id, settings)
+  prove every ready: Text {
+    if window_of(old state, ready)?.terms.machine == machine_id
+        and is_ready(old state, ready, settings, report.observed_at, now)
+        and is_allowed(state, ready, now) {
+      state.commands.row(ready)?.window == window_id
+        and is_ready(state, ready, settings, report.observed_at, now)
+    }
+  }
+
   id = send_waiting_command(edit state, window_id, settings, report.observed_at, now)
     else return Answer { receipt }
   start_by = min(report.stale_at(), window.terms.ends_at)
@@ -168,6 +177,7 @@ fn observe_settings(edit state: State, window_id: Str, settings: Map<Name, Value
   claim keeps_ledgers(old state, state), same_windows(old state, state)
   claim (old state).windows.row(window_id) is some(before)
     and state.windows.row(window_id) is some(after)
+    and after.ledger.agrees_with(settings)
     and every name: Name { after.ledger.owed(name) == before.ledger.owed(name) }
 
   change_ledger(edit state, window_id, ledger => ledger.observe(settings))
@@ -196,6 +206,11 @@ fn send_waiting_command(
     (result == id)
       == ((old state).commands.row(id)?.window == window_id
         and is_ready(old state, id, settings, observed_at, now))
+  }
+
+  claim if (old state).windows.row(window_id) is some(before)
+      and before.ledger.agrees_with(settings) {
+    state.windows.row(window_id) is some(after) and after.ledger.agrees_with(settings)
   }
 
   claim if result is some(sent) { state.commands.row(sent)?.window == window_id }
@@ -248,11 +263,22 @@ pub fn approve_change(edit state: State, window_id: Str, setting: Name, value: V
       }
   }
 
+  // It's given exactly when the technician could read, and the last report showed that value.
+  claim succeeds
+    == ((old state).windows.row(window_id) is some(window)
+      and window.grants(:read, now)
+      and (old state).machines.row(window.terms.machine) is some(machine)
+      and machine.interlock.allows(:read, now)
+      and window.ledger.changes.get(setting) is some(change)
+      and change.value == value
+      and change.is_applied)
+
   if not state.window(window_id).is_open(now) {
     fail error.conflict("the window has closed", code: "window_closed")
   }
 
-  change_ledger(edit state, window_id, ledger => ledger.approve(setting, value)) catch e {
+  is_fresh = state.refusal(window_id, :read, now) is none
+  change_ledger(edit state, window_id, ledger => ledger.approve(setting, value, is_fresh)) catch e {
     fail error.conflict("the change can't be approved", code: "{e}")
   }
 }

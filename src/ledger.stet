@@ -5,7 +5,7 @@ import ./command { Name, Value }
 const max_settings = 500
 
 // `original` is what the machine held before the first edit since any approval, and `value` is what
-// it was last told to hold. `is_applied` is whether its reports show that it does.
+// it was last told to hold. `is_applied` is whether its last accepted report shows that it does.
 pub data Change {
   original: Value,
   value: Value,
@@ -57,7 +57,10 @@ pub fn Ledger.has_room_for(self, setting: Name) -> Bool {
 // from now on, since a machine that never answers may still have made it.
 pub fn Ledger.record(edit self, setting: Name, held: Value, value: Value) {
   claim @owed(setting) == ((old self).owed(setting) else held)
-  claim every other: Name { other == setting or @owed(other) == (old self).owed(other) }
+  claim every other: Name {
+    other == setting or @changes.get(other) == (old @changes).get(other)
+  }
+
   claim @changes.get(setting) is some(change)
     and change.value == value
     and not change.is_applied
@@ -81,23 +84,26 @@ pub fn Ledger.observe(edit self, settings: Map<Name, Value>) {
     }
   }
 
-  for name, held in settings {
-    if edit @changes.get(name) is some(change) { change.is_applied = held == change.value }
-  }
+  for name, edit change in @changes { change.is_applied = settings.get(name) == change.value }
 }
 
-pub type BadApproval = not_changed | another_value | not_applied
+pub type BadApproval = not_changed | another_value | no_fresh_report | not_applied
 
 // The owner names the value, so that they can't approve an edit that they haven't seen. It has to
 // be in place, or an earlier edit that they didn't approve could be left on the machine.
-pub fn Ledger.approve(edit self, setting: Name, value: Value) {
+// `is_fresh` is whether the last report that was observed can still be relied on.
+pub fn Ledger.approve(edit self, setting: Name, value: Value, is_fresh: Bool) {
   claim succeeds
-    == ((old @changes).get(setting) is some(seen) and seen.value == value and seen.is_applied)
+    == ((old @changes).get(setting) is some(seen)
+      and seen.value == value
+      and seen.is_applied
+      and is_fresh)
   claim if succeeds { @owed(setting) is none } else { identical(self, old self) }
   claim every other: Name { other == setting or @owed(other) == (old self).owed(other) }
 
   edit change = @changes.get(setting) else fail BadApproval.not_changed
   if change.value != value { fail BadApproval.another_value }
+  if not is_fresh { fail BadApproval.no_fresh_report }
   if not change.is_applied { fail BadApproval.not_applied }
   change.is_approved = true
 }

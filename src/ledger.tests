@@ -15,7 +15,7 @@ test "the original outlasts any number of edits, even one back to it" {
 test "an approved change isn't restored, and a later edit goes back to it" {
   var ledger = Ledger.new()
   ledger.set_feed("10", "20")
-  ledger.approve("feed", "20")
+  ledger.approve("feed", "20", is_fresh: true)
   expect ledger.originals().is_empty()
 
   ledger.set_feed("20", "30")
@@ -25,11 +25,11 @@ test "an approved change isn't restored, and a later edit goes back to it" {
 
 test "only the latest edit can be approved, once the machine holds it" {
   var ledger = Ledger.new()
-  expect ledger.approve("feed", "20") fails :not_changed
+  expect ledger.approve("feed", "20", is_fresh: true) fails :not_changed
   ledger.set_feed("10", "20")
   ledger.record("feed", "20", "30")
   ledger.observe(Map.of_pairs([("feed", "20")]))
-  expect ledger.approve("feed", "20") fails :another_value
-  expect ledger.approve("feed", "30") fails :not_applied
+  expect ledger.approve("feed", "20", is_fresh: true) fails :another_value
+  expect ledger.approve("feed", "30", is_fresh: true) fails :not_applied
   expect ledger.originals() == Map.of_pairs([("feed", "10")])
 }

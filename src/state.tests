@@ -199,7 +199,7 @@ fn change_feed(edit state: State, original: Str) {
 
 fn approve_feed(edit state: State) {
   var window = state.window("window")
-  window.ledger.approve("feed", "20") catch _ { panic("the change is in place") }
+  window.ledger.approve("feed", "20", is_fresh: true) catch _ { panic("the change is in place") }
   state.windows.put("window", window)
 }
 
