@@ -12,6 +12,9 @@ pub const admin_role = 1
 // One of the builder's technicians, under their member id.
 pub data Technician { name: Text }
 
+// A member whom the admin has admitted as an owner, under their member id.
+pub data Admission {}
+
 pub type MachineName = Text where 1 <= it.size <= 200
 
 // A change to a setting, which the answer to a machine's last accepted report told it to make.
@@ -70,6 +73,7 @@ pub CommandIndexes is store.Indexes<Text, Command> {
 
 pub type State {
   pub technicians: store.Table<Text, Technician> = store.Table(),
+  pub admissions: store.Table<Text, Admission> = store.Table(),
   pub machines: store.Table<Text, Machine, store.InMemory, MachineIndexes> = store.Table(),
   pub windows: store.Table<Text, Window, store.InMemory, WindowIndexes> = store.Table(),
   pub commands: store.Table<Text, Command, store.InMemory, CommandIndexes> = store.Table(),
@@ -90,6 +94,14 @@ pub fn State.window(self, id: Str) -> Window {
 
 pub fn State.command(self, id: Str) -> Command {
   @commands.get(id) else panic("a command is never removed")
+}
+
+// The first release admitted nobody, so owning a machine counts too.
+pub fn State.is_admitted(self, member: Str) -> Bool {
+  claim result
+    == (@admissions.row(member) is not none or any id: Text { @machines.row(id)?.owner == member })
+
+  @admissions.has(member) or @machines.count_by(it => it.owner, member) > 0
 }
 
 // The machine's open window, and its id.
@@ -170,7 +182,7 @@ pub State is saved_state.Stored {
 
   fn rules(before: State, after: State, edit tx: Tx) {
     // A new table won't compile until it's listed here.
-    State { technicians, machines, windows, commands } = after
+    State { technicians, admissions, machines, windows, commands } = after
 
     by_admin = technicians.all_changes(before.technicians, (_, _, _) => tx.role >= admin_role)
     kept_by_admin = tx.keeps_rule("only an admin says who is a technician", by_admin)
@@ -192,6 +204,22 @@ pub State is saved_state.Stored {
 
     kept_revives_nothing = tx.keeps_rule("an appointment revives no window", revives_nothing)
     proved require kept_revives_nothing
+
+    admitted_for_good = admissions.all_changes(before.admissions, (_, _, now) => {
+      now is not none and tx.role >= admin_role
+    })
+
+    kept_admitted_for_good =
+      tx.keeps_rule("only an admin admits an owner, and nobody withdraws that", admitted_for_good)
+    proved require kept_admitted_for_good
+
+    by_admitted = machines.all_changes(before.machines, (_, was, now) => {
+      machine = now else return true
+      was is not none or before.is_admitted(machine.owner)
+    })
+
+    kept_by_admitted = tx.keeps_rule("only an admitted owner registers a machine", by_admitted)
+    proved require kept_by_admitted
 
     same_owner = machines.all_changes(before.machines, (_, was, now) => {
       now is some(machine) and machine.owner == (was?.owner else tx.user_id)

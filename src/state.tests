@@ -42,10 +42,28 @@ fn is_allowed(before: State, user_id: Str, make_edit: fn(edit State)) -> Bool {
 
 test "a machine stays with the member who registered it" {
   lathe = Machine { owner: "bo", name: "Lathe" }
-  expect is_allowed(factory(), "bo", state => state.machines.put("lathe", lathe))
-  expect not is_allowed(factory(), "ann", state => state.machines.put("lathe", lathe))
-  expect not is_allowed(factory(), "bo", state => state.machines.put("mill", lathe))
-  expect not is_allowed(factory(), "ann", state => state.machines.remove("mill"))
+  var before = factory()
+  admit_bo(edit before)
+  expect is_allowed(before, "bo", state => state.machines.put("lathe", lathe))
+  expect not is_allowed(before, "ann", state => state.machines.put("lathe", lathe))
+  expect not is_allowed(before, "bo", state => state.machines.put("mill", lathe))
+  expect not is_allowed(before, "ann", state => state.machines.remove("mill"))
+}
+
+fn admit_bo(edit state: State) { state.admissions.put("bo", Admission {}) }
+
+test "only an admin admits an owner, and nobody withdraws that" {
+  var admitted = factory()
+  admit_bo(edit admitted)
+  expect is_allowed(factory(), "admin", admit_bo)
+  expect not is_allowed(factory(), each("ann", "bo", "tom"), admit_bo)
+  expect not is_allowed(admitted, "admin", state => state.admissions.remove("bo"))
+}
+
+test "only an admitted owner registers a machine, and whoever has one counts as that" {
+  (owner, may_register) = each(("ann", true), ("bo", false), ("tom", false))
+  lathe = Machine { owner, name: "Lathe" }
+  expect is_allowed(factory(), owner, state => state.machines.put("lathe", lathe)) == may_register
 }
 
 test "only an admin says who is a technician" {
