@@ -8,7 +8,6 @@ SPEC.md is a brief, so these are my decisions. Each takes the cautious reading.
 - **Who is the local operator?** Whoever the machine's report names. Any badge that isn't empty counts, even `0000`. Confirmations come under the machine's key, so a technician can't give one. But the owner is shown that key, and whoever has a copy can report and confirm from afar. Should the machine make its own key instead?
 - **What's the original value of a setting that was approved and then edited again?** The value that the machine held before that later edit, which is normally the approved one. After 10, 20 (approved), 30 and 40, the list says 20.
 - **May a window open while a restoration list is outstanding?** No, since it would take the leftover values for originals. The owner or the machine first says that the list has been dealt with.
-- **May anyone sign up?** Today they may, and can open windows for any technician. The quotas are for each account, so one stranger can fill the server's memory, and then no customer can open a window: about 70,000 machines with a window each fill 128 MB. Should the admin admit owners, as they do technicians?
 - **Can a machine be trusted to count refused reports, and repeat a withdrawal?** A report that's too large or can't be saved leaves the last one standing, for under 10 seconds. If the machine uses its number again, no gap shows and a waiting move leaves. Nothing shows that a withdrawal was lost. The service could notice a large report only by lifting that route's limit on size, and can't notice the others.
 
 ## Rules that must always hold
@@ -22,10 +21,12 @@ SPEC.md is a brief, so these are my decisions. Each takes the cautious reading.
 8. An empty badge is never an attending operator.
 9. I can't mark a list as dealt with while one of its changes is under way.
 10. A change is only approved while a fresh report shows its value.
+11. Only a member whom the admin has admitted, or who already owns a machine, can register one.
 
 ## Other rules
 - A machine has one open window at a time, and a window has one technician. To change its level or length, close it and open another.
 - A factory is one account. Accounts, machines, windows and commands are never deleted, and a password can't be changed or reset.
+- Admission is never withdrawn, and shows the admin nothing of the owner's. A member who hasn't been admitted gets 403 `not_admitted` from `POST /machines`, even if the body has a mistake. That goes for the admin and technicians too, who can be admitted like anyone else.
 - A dismissed technician can no longer see their windows. The admin can see nobody's.
 - If a dismissal is cut short, a window that it missed sends nothing, but looks open until its machine reports or the dismissal is sent again. While there's one, appointing them gets 409 `still_dismissing`.
 - One command waits at a time, and another is refused as `another_command_waiting`. A waiting command is canceled for good as soon as its right drops.

@@ -15,7 +15,7 @@ Movement rights drop when the mode, doors or operator change, a report is lost, 
     stet build
     ADMIN_NAME=admin ADMIN_PASSWORD='a long password' tmp/main
 
-It listens on `HOST` (127.0.0.1) and `PORT` (8080), and saves its data in `DATA` (data/). The admin is the builder's, and is created at the first start. This plays a whole visit:
+It listens on `HOST` (127.0.0.1) and `PORT` (8080), and saves its data in `DATA` (data/). The admin is the builder's, and is created at the first start. Anyone may sign up, but can't register a machine until the admin has admitted them as an owner. This plays a whole visit:
 
 ```sh
 call() { curl -s -w '\n' -X "$2" "127.0.0.1:8080$3" -H "Authorization: Bearer $1" --json "${4:-{\}}"; }
@@ -27,6 +27,7 @@ report() {
 }
 
 admin=$(token login admin) ann=$(token join ann) tom=$(token join tom)
+call $admin PUT /owners/ann
 call $admin PUT /technicians/tom
 mill=$(call $ann POST /machines '{"name":"Mill"}')
 key=$(echo "$mill" | field key)
@@ -53,7 +54,8 @@ People send their token, and a machine its key, as a bearer token. An error is `
 | Anyone | `GET /healthz` | |
 | Member | `POST /logout`, `GET /technicians` | |
 | Admin | `PUT`, `DELETE /technicians/:name` | Appoints or dismisses a member. Dismissal ends their access at once, and then closes their windows. Send it again if it fails |
-| Member | `POST /machines` | `name`. They become its owner, and see its `key` once |
+| Admin | `PUT /owners/:name` | Admits a member as an owner, for good. Whoever already owns a machine counts as admitted |
+| Admitted member | `POST /machines` | `name`. They become its owner, and see its `key` once |
 | Owner | `GET /machines`, `GET /machines/:id` | The second shows `conditions`, if they're fresh |
 | Owner | `POST /machines/:id/key` | Replaces the key |
 | Owner | `POST /machines/:id/windows` | `technician`, `level`, `minutes` (1 to 1440) |
@@ -92,6 +94,7 @@ Proved for every input, in calls that don't panic, taking the store library's wo
 - **Originals.** No setting is sent without an entry for it, whose original is the value in the report that it answers, unless one is already owed. That report is dated no earlier than the window's opening. The original stays until the machine's owner approves the change, which lets go of no other setting. The restoration list has exactly the originals that are owed, and never changes once the window has closed. It can't be marked as dealt with before then, and no window opens while it's outstanding.
 - **Approvals.** One is given exactly when the window is open, the saved report is fresh and undisputed, and the named value is the setting's latest and is marked as in place. No route or timer approves a change without such a report and mark. After an accepted report, none of the open window's changes has that mark unless the report lists its value.
 - **Changes under way.** No route or timer sends a change to a setting without recording it as under way until its `start_by`. Nothing but an accepted report of that machine ends that sooner, and each one does. The owner's mark of a closed window is refused exactly while one of that window's changes is under way.
+- **Admission.** No route registers a machine for a member who has neither been admitted nor owns one already. Only an admin admits anyone, and nothing withdraws that.
 - **Windows.** Only a machine's owner opens a window on it, only the window's technician adds commands, and the terms never change. A closed window stays closed.
 - **Dismissal** is saved by itself, however many windows the technician has. From then on no command of theirs is sent, and they can't be appointed again until all of those have closed. That the route goes on until they have is only tested.
 - **Privacy.** The reply about one machine, window, command, list of changes or restoration list, even a refusal, doesn't depend on a machine, window or command that the viewer may not see. The lists of machines, windows and commands have only items that the viewer may see.

@@ -20,4 +20,4 @@ limits src/main.stet
   // Only the machine can mark a list while one of its changes is under way.
   only src/device may use src/control.mark_restored
   // A write is skipped if its idempotency key was used before, which a machine's must never be.
-  only src/changes, src/commands, src/machines, src/technicians, src/windows may use saved_state.Database.write
+  only src/changes, src/commands, src/machines, src/owners, src/technicians, src/windows may use saved_state.Database.write

@@ -6,6 +6,12 @@ import server/http { SignedIn }
 import server/saved_state { Tx }
 import ./state { Machine, State }
 
+pub fn require_admitted(state: State, member: Str) {
+  if not state.is_admitted(member) {
+    fail error.forbidden("the builder hasn't admitted you as an owner", code: "not_admitted")
+  }
+}
+
 pub fn own_machine(state: State, member: Str, id: Str) -> Machine {
   claim if succeeds { state.machines.row(id) == result and result.owner == member }
 

@@ -1,11 +1,11 @@
 import server/scenarios { anonymous, kill, move_clock, power_loss, set_disk_fault, start, wait }
-import ./scene { doors_open, jog, register, safe, sign_up, with_server }
+import ./scene { admit, doors_open, jog, register, safe, with_server }
 
 with scenarios
 
 test "an owner sees the machine's conditions until they're stale" {
   with_server(() => {
-    var mill = register(sign_up("ann"))
+    var mill = register(admit("ann"))
     expect mill.shown().json_at("conditions") == "null"
     expect mill.report(doors_open).text_at("receipt") == "accepted"
 
@@ -19,7 +19,7 @@ test "an owner sees the machine's conditions until they're stale" {
 
 test "a report that went stale stays so when the clock is set back" {
   with_server(() => {
-    var mill = register(sign_up("ann"))
+    var mill = register(admit("ann"))
     _ = mill.report(safe)
     wait(2m)
     move_clock(-118s)
@@ -29,7 +29,7 @@ test "a report that went stale stays so when the clock is set back" {
 
 test "a report with the wrong date is answered with the reason, and disputes the last one" {
   with_server(() => {
-    var mill = register(sign_up("ann"))
+    var mill = register(admit("ann"))
     _ = mill.report(safe)
     (age, receipt) = each((1m, "stale"), (5s, "out_of_order"), (-1m, "ahead_of_clock"))
     expect mill.report(doors_open, age: age).text_at("receipt") == receipt
@@ -99,7 +99,7 @@ test "a report that's too large or can't be saved counts as lost, so no move fol
 
 test "only a machine's key reports, and it can't act as the owner" {
   with_server(() => {
-    mill = register(sign_up("ann"))
+    mill = register(admit("ann"))
     expect mill.owner.post("/device/reports", mill.report_body(safe)).status() == 401
     expect anonymous().post("/device/reports", mill.report_body(safe)).status() == 401
     expect mill.device.get("/machines/{mill.id}").status() == 401
@@ -108,7 +108,7 @@ test "only a machine's key reports, and it can't act as the owner" {
 
 test "a new key ends the old one, and what it reported" {
   with_server(() => {
-    var mill = register(sign_up("ann"))
+    var mill = register(admit("ann"))
     _ = mill.report(safe)
     replaced = mill.owner.post("/machines/{mill.id}/key", "")
     expect mill.report(safe).status() == 401
@@ -166,7 +166,7 @@ test "a confirmation has to come from the machine, for a window that allows move
 test "a confirmation only counts for the machine whose key sent it" {
   with_server(() => {
     var visit = scene.visit("move")
-    var other = register(if each(true, false) { visit.mill.owner } else { sign_up("bo") })
+    var other = register(if each(true, false) { visit.mill.owner } else { admit("bo") })
     _ = other.open("tom", "move")
 
     // Both machines have the same operator, and are at the same prompt.
@@ -181,7 +181,7 @@ test "a confirmation only counts for the machine whose key sent it" {
 
 test "a report whose time has microseconds goes stale without an error in the log" {
   with_server(() => {
-    var mill = register(sign_up("ann"))
+    var mill = register(admit("ann"))
     since = scenarios.checkpoint()
     _ = mill.report(safe, age: 1us)
     wait(30s)

@@ -25,8 +25,10 @@ pub fn add_routes(edit router: http.Router<Text>) {
 data NewMachine is Json { name: MachineName }
 data MachineSummary is Json { id: Text, name: Text }
 
-fn register(caller: SignedIn<Text>, request: Request, new: NewMachine) -> Response {
+fn register(caller: SignedIn<Text>, request: Request, body: http.Later<NewMachine>) -> Response {
   database.write(request, caller, (state, tx) => {
+    access.require_admitted(state, tx.user_id)
+    new = body.read()
     if state.machines.count_by(it => it.owner, tx.user_id) >= max_machines_per_owner {
       fail error.conflict("you have too many machines", code: "too_many_machines")
     }

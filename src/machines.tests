@@ -1,11 +1,11 @@
 import server/scenarios { anonymous }
-import ./scene { sign_up, with_server }
+import ./scene { admit, with_server }
 
 with scenarios
 
-test "a member registers a machine" {
+test "an owner registers a machine" {
   with_server(() => {
-    ann = sign_up("ann")
+    ann = admit("ann")
     expect ann.post("/machines", `{"name":"Mill"}`).text_at("name") == "Mill"
     expect ann.post("/machines", `{"name":""}`).status() == 400
     expect anonymous().post("/machines", `{"name":"Mill"}`).status() == 401
@@ -14,7 +14,7 @@ test "a member registers a machine" {
 
 test "an owner lists their own machines, a page at a time" {
   with_server(() => {
-    (ann, bo) = (sign_up("ann"), sign_up("bo"))
+    (ann, bo) = (admit("ann"), admit("bo"))
     ids = [scene.register(ann).id, scene.register(ann).id]
     first = ann.get("/machines?limit=1")
     second = ann.get("/machines?limit=1&from={first.text_at("next")}")

@@ -16,6 +16,7 @@ import ./commands
 import ./control
 import ./device
 import ./machines
+import ./owners
 import ./privacy
 import ./state { admin_role, database }
 import ./technicians
@@ -24,6 +25,7 @@ import ./windows
 fn add_routes(edit router: http.Router<Text>) {
   accounts.add_routes(edit router)
   technicians.add_routes(edit router)
+  owners.add_routes(edit router)
   machines.add_routes(edit router)
   windows.add_routes(edit router)
   commands.add_routes(edit router)

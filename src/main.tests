@@ -34,7 +34,7 @@ fn set_up_customer(name: Str) -> Customer {
   Customer {
     people: [visit.mill.owner, technician, visit.mill.device, lathe.device],
     staff: [admin],
-    staff_only: ["PUT DELETE /technicians/:name"],
+    staff_only: ["PUT DELETE /technicians/:name", "PUT /owners/:name"],
     leavers: [
       (spare, spare.new_request("POST", "/logout", "")),
       (temp, admin.new_request("DELETE", "/technicians/{temp.name}", "")),

@@ -370,7 +370,7 @@ fn Run.compare_rights(self) {
 
 fn compare_with_model(steps: [Step]) {
   with_server(() => {
-    (ann, tom) = (scene.sign_up("ann"), scene.appoint("tom"))
+    (ann, tom) = (scene.admit("ann"), scene.appoint("tom"))
     var factory = Factory { here: start_run(ann, tom, 1_000), other: start_run(ann, tom, 2_000) }
     for step in steps {
       factory.take_step(step)

@@ -17,6 +17,12 @@ pub fn log_in(name: Str) -> TestClient {
     .with_login(anonymous().post("/login", "name={name}&password={name}+password", :form))
 }
 
+pub fn admit(name: Str) -> TestClient {
+  owner = sign_up(name)
+  expect log_in("admin").put("/owners/{name}", "").status() == 204
+  owner
+}
+
 pub const safe = `"mode":"setup","doors":"closed","operator":"olga"`
 pub const doors_open = `"mode":"setup","doors":"open","operator":"olga"`
 
@@ -64,7 +70,7 @@ pub data Visit { mill: Mill, technician: TestClient, window: Text }
 
 // The owner has opened a window for an hour, and the machine has reported safe conditions.
 pub fn visit_by(technician: TestClient, level: Str, owner: Str) -> Visit {
-  var mill = register(sign_up(owner))
+  var mill = register(admit(owner))
   window = mill.open(technician.name, level).text_at("id")
   _ = mill.report(safe)
   Visit { mill, technician, window }

@@ -1,6 +1,6 @@
 import tasks
 import server/scenarios { kill, move_clock, start, wait }
-import ./scene { appoint, doors_open, register, sign_up, window_body, with_server }
+import ./scene { admit, appoint, doors_open, register, window_body, with_server }
 
 with scenarios
 
@@ -20,7 +20,7 @@ test "a window's rights follow the machine's reports" {
 
 test "only the owner opens a window, for a technician, for up to a day" {
   with_server(() => {
-    (mill, tom) = (register(sign_up("ann")), appoint("tom"))
+    (mill, tom) = (register(admit("ann")), appoint("tom"))
     path = "/machines/{mill.id}/windows"
     expect tom.post(path, window_body("tom", "read")).status() == 404
     expect mill.owner.post(path, window_body("ann", "read")).text_at("error") == "not_a_technician"
@@ -38,7 +38,7 @@ test "only the owner opens a window, for a technician, for up to a day" {
 
 test "of two windows that are opened together, one is refused" {
   with_server(() => {
-    (mill, _) = (register(sign_up("ann")), appoint("tom"))
+    (mill, _) = (register(admit("ann")), appoint("tom"))
     statuses = simulate(only: [], () => tasks.map_index(2, _ => mill.open("tom", "read").status()))
     expect statuses.has(201) and statuses.has(409)
   })

@@ -37,3 +37,10 @@ pub fn signed_in(path: Url, name: Str) -> web.Client {
     })).token
   )
 }
+
+// Signs a member up, and has the admin admit them as an owner.
+pub fn admitted(admin: web.Client, name: Str) -> web.Client {
+  owner = signed_in("/join", name)
+  _ = admin.request("/owners/{name}", web.Request { method: "PUT" })
+  owner
+}

@@ -1,11 +1,10 @@
-// Anyone may sign up and open windows for a technician, including that technician. However many
-// there are, the admin has to be able to dismiss them. These are more than one change could close
-// in the server's memory.
+// Any owner may open windows for a technician. However many there are, the admin has to be able to
+// dismiss them. These are more than one change could close in the server's memory.
 import exec
 import json { Json }
 import tasks
 import web
-import ./built { Created, Registered, signed_in, start }
+import ./built { admitted, Created, Registered, signed_in, start }
 
 const accounts = 25
 const machines_each = 1_000
@@ -22,13 +21,13 @@ fn open_window(owner: web.Client) -> Text {
 fn main() {
   var server = start([exec.Variable { name: "STET_MEMORY", value: "64M" }])
 
-  (admin, ann, _) =
-    (signed_in("/login", "admin"), signed_in("/join", "ann"), signed_in("/join", "tom"))
+  admin = signed_in("/login", "admin")
+  (ann, _) = (admitted(admin, "ann"), signed_in("/join", "tom"))
   _ = admin.request("/technicians/tom", web.Request { method: "PUT" })
   first = open_window(ann)
   for n in 0..accounts {
-    stranger = signed_in("/join", "stranger{n}")
-    _ = tasks.map_index(machines_each, max_tasks: 8, _ => open_window(stranger))
+    owner = admitted(admin, "owner{n}")
+    _ = tasks.map_index(machines_each, max_tasks: 8, _ => open_window(owner))
   }
 
   last = open_window(ann)

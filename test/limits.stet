@@ -4,7 +4,7 @@ import exec
 import json
 import tasks
 import web
-import ./built { client, Created, Registered, signed_in, start }
+import ./built { admitted, client, Created, Registered, signed_in, start }
 
 const most_machines = 1_000
 const most_windows = 10_000
@@ -42,8 +42,9 @@ fn close_window(owner: web.Client, window: Str) {
 
 fn main() {
   var server = start()
-  (ann, tom) = (signed_in("/join", "ann"), signed_in("/join", "tom"))
-  _ = signed_in("/login", "admin").request("/technicians/tom", web.Request { method: "PUT" })
+  admin = signed_in("/login", "admin")
+  (ann, tom) = (admitted(admin, "ann"), admitted(admin, "tom"))
+  _ = admin.request("/technicians/tom", web.Request { method: "PUT" })
   first = ann.post_json<Registered>("/machines", mill)
   second = ann.post_json<Registered>("/machines", mill)
 

@@ -7,7 +7,7 @@ import exec
 import json { Json }
 import unix
 import web
-import ./built { client, Created, Registered, signed_in, start }
+import ./built { admitted, client, Created, Registered, signed_in, start }
 
 const most_settings = 500
 
@@ -48,8 +48,9 @@ fn set_each(edit mill: Mill, technician: web.Client, window: Str, wanted: Map<Te
 
 fn main() {
   var server = start()
-  (ann, tom) = (signed_in("/join", "ann"), signed_in("/join", "tom"))
-  _ = signed_in("/login", "admin").request("/technicians/tom", web.Request { method: "PUT" })
+  admin = signed_in("/login", "admin")
+  (ann, tom) = (admitted(admin, "ann"), signed_in("/join", "tom"))
+  _ = admin.request("/technicians/tom", web.Request { method: "PUT" })
   machine = ann.post_json<Registered>("/machines", `{"name":"Mill"}`)
   terms = `{"technician":"tom","level":"move","minutes":60}`
   window = ann.post_json<Created>("/machines/{machine.id}/windows", terms).id
