@@ -41,5 +41,6 @@ SPEC.md is a brief, so these are my decisions. Each takes the cautious reading.
 - A change to a setting is under way from when it's sent until a later report of that machine is accepted or its `start_by` is reached, whichever is first. A dispute or a new key doesn't end that, and nor does the machine's own mark, which is never held up. The owner's mark of that closed window gets 409 `change_under_way` meanwhile, even if the machine has marked it already.
 - The owner can approve a change only while the window is open, by its latest value, and while the last accepted report is fresh, undisputed and lists that exact text. The refusals come in this order: `window_closed`, `not_changed`, `another_value`, `no_fresh_report`, `not_applied`. An approval stays, whatever is reported later. To keep a change once the window has closed, they leave it in place and mark the list as dealt with.
 - A change is `applied` if the last report that was accepted after it was sent, and while its window was open, lists the setting with that value.
+- The first release didn't note which change was under way, or which setting a report left out. So after an upgrade, until a machine's next report is accepted, an approval gets `no_fresh_report`, and a change that isn't `applied` counts as under way for 11 seconds from when it was sent, or until its window's time runs out.
 - An owner may have 1,000 machines, and a machine 10,000 windows. A window may have 10,000 commands, counting refused ones, and change 500 settings.
 - A badge, or the name of a setting, an item or an axis, may take 80 bytes, a machine's name or a setting's value 200, and an output 4,000. A report may take 1 MiB, and any other body 64 KiB.

@@ -92,8 +92,8 @@ Proved for every input, in calls that don't panic, taking the store library's wo
 - **Confirmations.** Nothing but a confirmation restores movement rights. It's accepted exactly when a window for moving is open, the conditions hold, and it's from the operator whom the report names, for the current prompt. It changes no other machine. A prompt that was answered before a drop is never current again, and every new window starts unconfirmed, on a new prompt. A withdrawal drops movement, and a new key forgets the report.
 - **Waiting moves.** Whatever route or timer saves a drop also ends the move that was waiting. No move waits without a confirmation, so a later one never finds a move to release. That last proof starts from an empty store.
 - **Originals.** No setting is sent without an entry for it, whose original is the value in the report that it answers, unless one is already owed. That report is dated no earlier than the window's opening. The original stays until the machine's owner approves the change, which lets go of no other setting. The restoration list has exactly the originals that are owed, and never changes once the window has closed. It can't be marked as dealt with before then, and no window opens while it's outstanding.
-- **Approvals.** One is given exactly when the window is open, the saved report is fresh and undisputed, and the named value is the setting's latest and is marked as in place. No route or timer approves a change without such a report and mark. After an accepted report, none of the open window's changes has that mark unless the report lists its value.
-- **Changes under way.** No route or timer sends a change to a setting without recording it as under way until its `start_by`. Nothing but an accepted report of that machine ends that sooner, and each one does. The owner's mark of a closed window is refused exactly while one of that window's changes is under way.
+- **Approvals.** One is given exactly when the window is open, the saved report is fresh, undisputed and not the first release's, and the named value is the setting's latest and is marked as in place. No route or timer approves a change without such a report and mark. After an accepted report, none of the open window's changes has that mark unless the report lists its value.
+- **Changes under way.** No route or timer sends a change to a setting without recording it as under way until its `start_by`. Nothing but an accepted report of that machine ends that sooner, and each one does. The owner's mark of a closed window is refused exactly while one of that window's changes is recorded as under way.
 - **Admission.** No route registers a machine for a member who has neither been admitted nor owns one already. Only an admin admits anyone, and nothing withdraws that.
 - **Windows.** Only a machine's owner opens a window on it, only the window's technician adds commands, and the terms never change. A closed window stays closed.
 - **Dismissal** is saved by itself, however many windows the technician has. From then on no command of theirs is sent, and they can't be appointed again until all of those have closed. That the route goes on until they have is only tested.
@@ -109,6 +109,7 @@ Only tested:
 - That a used idempotency key can't skip a withdrawal or a dismissal, or get a machine or a dismissed technician an old answer.
 - That a command reaches the machine at most once despite repeats, races, crashes and disk faults, and that the data survives them.
 - That an edit is marked as in place by accepted reports alone, and that the machine's answer has the outstanding list.
+- That the first release's data opens, and that the owner's mark waits for a change which that release sent.
 - Reading requests, writing answers, the timers and the limits on sizes. Scripts fill each quota on the built program, and dismiss a technician who has 25,000 windows.
 
 A plain model of two machines, each with two settings, also checks rights, commands and restoration lists over generated steps.

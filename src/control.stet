@@ -105,6 +105,7 @@ pub fn receive_report(
 
   // Once a report is accepted, no change is under way but the one in its answer.
   claim state.machines.row(machine_id) is some(machine)
+    and (result.receipt is not :accepted or machine.is_tracked)
     and if result.order is some(order) and order.action is :set(_) {
       machine.sent_change is some(sent)
         and sent.window == state.commands.row(order.id)?.window
@@ -149,7 +150,11 @@ pub fn receive_report(
 }
 
 fn note_sent_change(edit state: State, machine_id: Str, take sent_change: SentChange?) {
-  state.machines.put(machine_id, Machine { ..state.machine(machine_id), sent_change })
+  state.machines.put(machine_id, Machine {
+    ..state.machine(machine_id),
+    sent_change,
+    is_tracked: true,
+  })
 }
 
 fn save_report(edit state: State, machine_id: Str, report: Report, now: Moment) -> Receipt {
@@ -269,6 +274,7 @@ pub fn approve_change(edit state: State, window_id: Str, setting: Name, value: V
       and window.grants(:read, now)
       and (old state).machines.row(window.terms.machine) is some(machine)
       and machine.interlock.allows(:read, now)
+      and machine.is_tracked
       and window.ledger.changes.get(setting) is some(change)
       and change.value == value
       and change.is_applied)
@@ -277,7 +283,8 @@ pub fn approve_change(edit state: State, window_id: Str, setting: Name, value: V
     fail error.conflict("the window has closed", code: "window_closed")
   }
 
-  is_fresh = state.refusal(window_id, :read, now) is none
+  machine = state.machine(state.window(window_id).terms.machine)
+  is_fresh = machine.is_tracked and machine.interlock.refusal(:read, now) is none
   change_ledger(edit state, window_id, ledger => ledger.approve(setting, value, is_fresh)) catch e {
     fail error.conflict("the change can't be approved", code: "{e}")
   }
@@ -405,11 +412,10 @@ pub fn mark_restored(edit state: State, id: Str, now: Moment) {
 // The machine is never sent a list that's been marked, so the owner has to wait for it.
 pub fn mark_restored_as_owner(edit state: State, id: Str, now: Moment) {
   claim if succeeds { state.windows.row(id)?.restored_at is not none }
-  claim if (old state).windows.row(id) is some(window) {
-    is_under_way = (old state).machines.row(window.terms.machine)?.sent_change is some(sent)
-      and sent.window == id
-      and now < sent.start_by
-
+  claim if (old state).windows.row(id) is some(window)
+      and (old state).machines.row(window.terms.machine) is some(machine)
+      and machine.is_tracked {
+    is_under_way = machine.sent_change is some(sent) and sent.window == id and now < sent.start_by
     succeeds == (window.closing is not none and not is_under_way)
   }
 

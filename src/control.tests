@@ -5,7 +5,8 @@ import ./state { Machine, Technician }
 const noon = Moment.from_seconds(1_800_014_400)
 const safe = Conditions { mode: :setup, doors: :closed, operator: "olga" }
 
-test "a window may change 500 settings, and then only those" {
+// Ann has opened a window on her mill for Tom, and it reported at noon.
+fn factory() -> State {
   var state = State {}
   state.technicians.insert("tom", Technician { name: "Tom" })
   state.machines.insert("mill", Machine { owner: "ann", name: "Mill" })
@@ -27,6 +28,11 @@ test "a window may change 500 settings, and then only those" {
     noon,
   )
 
+  state
+}
+
+test "a window may change 500 settings, and then only those" {
+  var state = factory()
   for n in 1..=502 {
     (now, setting) = (noon + 1s * n, if n == 502 { "p1" } else { "p{n}" })
     asked =
@@ -38,4 +44,60 @@ test "a window may change 500 settings, and then only those" {
   }
 
   expect state.window("window").ledger.originals().size == 500
+}
+
+// The mill's next report, which is from `n` seconds after noon.
+fn report_feed(edit state: State, n: Int, feed: Value) {
+  report = Report { sequence: n, observed_at: noon + 1s * n, conditions: safe }
+  _ = receive_report(edit state, "mill", report, Map.of_pairs([("feed", feed)]), report.observed_at)
+}
+
+// A change of the feed rate to 80 leaves a second after noon.
+fn send_change(edit state: State) {
+  _ = request_command(
+    edit state,
+    "window",
+    "c",
+    :set(SetSetting { setting: "feed", value: "80" }),
+    noon,
+  )
+  report_feed(edit state, 1, "100")
+}
+
+fn as_first_release_saved(edit state: State) {
+  Machine { owner, name, interlock, .. } = state.machine("mill")
+  state.machines.put("mill", Machine { owner, name, interlock })
+}
+
+test "a change that the first release sent is under way for as long as it could be" {
+  var state = factory()
+  send_change(edit state)
+  close_window(edit state, "window", :closed_by_owner, noon + 1s)
+  as_first_release_saved(edit state)
+  if each(false, true) { forget_report(edit state, "mill", noon + 1s) }
+
+  expect mark_restored_as_owner(edit state, "window", noon + 11_999ms) fails error.Error {
+    status: 409,
+    ..,
+  }
+
+  expect not state.has_change_under_way("window", noon + 12s)
+  report_feed(edit state, 2, "100")
+  mark_restored_as_owner(edit state, "window", noon + 2s)
+}
+
+test "what the first release saw in place holds up no mark, but needs a new report to be approved" {
+  var state = factory()
+  send_change(edit state)
+  report_feed(edit state, 2, "80")
+  as_first_release_saved(edit state)
+  expect not state.has_change_under_way("window", noon + 2s)
+
+  expect approve_change(edit state, "window", "feed", "80", noon + 2s) fails error.Error {
+    status: 409,
+    ..,
+  }
+
+  report_feed(edit state, 3, "80")
+  approve_change(edit state, "window", "feed", "80", noon + 3s)
 }

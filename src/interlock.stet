@@ -5,6 +5,7 @@ import ./rights { Level, Refusal }
 
 const max_report_age = 10s
 const max_clock_lead = 1s  // How far a machine's clock may be ahead of the service's.
+pub const max_report_life = max_report_age + max_clock_lead  // From when it's accepted.
 
 pub type Mode = automatic | manual | setup
 pub type Doors = open | closed  // They're closed only if all of them are.

@@ -2,7 +2,7 @@
 import server/saved_state { Tx }
 import server/store
 import ./command { Command }
-import ./interlock { Interlock }
+import ./interlock { Interlock, max_report_life }
 import ./ledger { Ledger }
 import ./rights { Level, Refusal }
 import ./window { Window }
@@ -22,11 +22,15 @@ pub data SentChange { window: Text, start_by: Moment }
 
 // `owner` is a member's id. `sent_change` outlasts the report, since a machine whose report is
 // disputed or forgotten may still make the change.
+//
+// The first release noted neither a sent change nor a setting that a report left out. `is_tracked`
+// is whether a report has been accepted since then.
 pub data Machine {
   owner: Text,
   name: MachineName,
   interlock: Interlock = Interlock.new(),
   sent_change: SentChange? = none,
+  is_tracked: Bool = false,
 }
 
 pub data MachineIndexes { owner: store.Index<Text>, goes_stale: store.Due }
@@ -145,8 +149,20 @@ pub fn State.refusal(self, window_id: Str, level: Level, now: Moment) -> Refusal
 
 // Whether the machine may yet make one of the window's changes without having said so.
 pub fn State.has_change_under_way(self, window_id: Str, now: Moment) -> Bool {
-  sent = @machine(@window(window_id).terms.machine).sent_change else return false
-  sent.window == window_id and now < sent.start_by
+  machine = @machine(@window(window_id).terms.machine)
+  if not machine.is_tracked { return @has_recent_unseen_change(window_id, now) }
+  machine.sent_change is some(sent) and sent.window == window_id and now < sent.start_by
+}
+
+// Whether no report has shown some change whose `start_by` could still be ahead.
+fn State.has_recent_unseen_change(self, window_id: Str, now: Moment) -> Bool {
+  window = @window(window_id)
+  @commands.all_with_key(it => it.window, window_id).values().any(command => {
+    command.status is :sent(at)
+      and now < min(at + max_report_life, window.terms.ends_at)
+      and command.action is :set(wanted)
+      and window.ledger.changes.get(wanted.setting)?.is_applied == false
+  })
 }
 
 // Whether a move waits in the machine's open window.
@@ -403,7 +419,8 @@ pub State is saved_state.Stored {
       terms = windows.get(command.window)?.terms else return false
       machine = machines.get(terms.machine) else return false
       report = machine.interlock.report else return false
-      machine.sent_change is some(sent)
+      machine.is_tracked
+        and machine.sent_change is some(sent)
         and sent.window == command.window
         and sent.start_by == min(report.stale_at(), terms.ends_at)
     })
@@ -415,7 +432,7 @@ pub State is saved_state.Stored {
     ends_at_report = machines.all_changes(before.machines, (_, was, now) => {
       has_reported = now?.interlock.report is some(report) and was?.interlock.report != report
       if has_reported { return true }
-      now?.sent_change == was?.sent_change
+      now?.sent_change == was?.sent_change and (was is none or now?.is_tracked == was?.is_tracked)
     })
 
     kept_ends_at_report =
@@ -437,6 +454,7 @@ pub State is saved_state.Stored {
       earlier = was else return true
       window = now else return true
       is_fresh = machines.get(window.terms.machine) is some(machine)
+        and machine.is_tracked
         and machine.interlock.refusal(:read, tx.now) is none
 
       approves_only_shown(earlier.ledger, window.ledger, is_fresh)

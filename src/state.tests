@@ -22,7 +22,7 @@ const closing = Closing { at: noon, reason: :closed_by_owner }
 fn factory() -> State {
   var state = State {}
   state.technicians.insert("tom", Technician { name: "Tom" })
-  state.machines.insert("mill", Machine { owner: "ann", name: "Mill" })
+  state.machines.insert("mill", Machine { owner: "ann", name: "Mill", is_tracked: true })
   state.windows.insert("window", Window { terms })
   state
 }
@@ -266,6 +266,8 @@ test "only an accepted report ends a change under way early" {
   forgetful.interlock.forget()
   expect not is_allowed(before, "key", state => note_change(edit state, none))
   expect not is_allowed(before, "ann", state => state.machines.put("mill", forgetful))
+  untracked = Machine { ..before.machine("mill"), is_tracked: false }
+  expect not is_allowed(before, "key", state => state.machines.put("mill", untracked))
   expect is_allowed(before, "key", state => {
     report_again(edit state, "mill")
     note_change(edit state, none)
@@ -315,9 +317,10 @@ test "a change is only approved while a fresh report shows its value" {
   change_feed(edit before, "10")
   var approved = copy before, mill = before.machine("mill"), window = before.window("window")
   approve_feed(edit approved)
-  match each("missing", "disputed", "another value") {
+  match each("missing", "disputed", "untracked", "another value") {
     "missing" => mill.interlock.forget()
     "disputed" => mill.interlock.dispute()
+    "untracked" => mill.is_tracked = false
     else => window.ledger.observe(Map.of_pairs([("feed", "15")]))
   }
 
