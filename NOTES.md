@@ -1,14 +1,7 @@
 # Notes
 
 ## Open questions
-SPEC.md is a brief, so these are my decisions. Each takes the cautious reading.
-- **What does each right need?** Reading needs a fresh report. Changing a setting also needs setup mode and an attending operator. Moving an axis also needs closed doors and that operator's confirmation. Should reading work without a fresh report, to diagnose a machine whose reports have stopped?
-- **How fresh is fresh?** Under 10 seconds old, by the time at which the machine observed it. The machine's clock may be up to 1 second ahead. Do the builder's safety engineers want less?
-- **What does an unreadable report mean?** That the conditions are unknown, so every right is gone until a newer report is accepted, and movement needs a new confirmation. A machine that sends an unknown field or value therefore allows nothing.
-- **Who is the local operator?** Whoever the machine's report names. Any badge that isn't empty counts, even `0000`. Confirmations come under the machine's key, so a technician can't give one. But the owner is shown that key, and whoever has a copy can report and confirm from afar. Should the machine make its own key instead?
-- **What's the original value of a setting that was approved and then edited again?** The value that the machine held before that later edit, which is normally the approved one. After 10, 20 (approved), 30 and 40, the list says 20.
-- **May a window open while a restoration list is outstanding?** No, since it would take the leftover values for originals. The owner or the machine first says that the list has been dealt with.
-- **Can a machine be trusted to count refused reports, and repeat a withdrawal?** A report that's too large or can't be saved leaves the last one standing, for under 10 seconds. If the machine uses its number again, no gap shows and a waiting move leaves. Nothing shows that a withdrawal was lost. The service could notice a large report only by lifting that route's limit on size, and can't notice the others.
+None.
 
 ## Rules that must always hold
 1. A technician gets no further into my machine than the window that I opened for them, and not after it has ended or they've been dismissed.
@@ -24,6 +17,9 @@ SPEC.md is a brief, so these are my decisions. Each takes the cautious reading.
 11. Only a member whom the admin has admitted, or who already owns a machine, can register one.
 
 ## Other rules
+- Reading needs a fresh report, even to diagnose a machine whose reports have stopped. README.md's first table has what the other rights need.
+- A report is fresh while it's under 10 seconds old, by the time at which the machine observed it. The machine's clock may be up to 1 second ahead.
+- The local operator is whoever the machine's report names. Confirmations come under the machine's key, so a technician can't give one. But the owner is shown that key, and whoever has a copy can report and confirm from afar.
 - A machine has one open window at a time, and a window has one technician. To change its level or length, close it and open another.
 - A factory is one account. Accounts, machines, windows and commands are never deleted, and a password can't be changed or reset.
 - Admission is never withdrawn, and shows the admin nothing of the owner's. A member who hasn't been admitted gets 403 `not_admitted` from `POST /machines`, even if the body has a mistake. That goes for the admin and technicians too, who can be admitted like anyone else.
@@ -32,11 +28,14 @@ SPEC.md is a brief, so these are my decisions. Each takes the cautious reading.
 - One command waits at a time, and another is refused as `another_command_waiting`. A waiting command is canceled for good as soon as its right drops.
 - A command is never sent again. If the answer that had it is lost, it stays `sent` with no outcome.
 - A report that's stale, ahead of the clock or no newer than the last gets 200 with that `receipt`, and gives no rights and no command. If its conditions differ from the last one's, it disputes that report, and every right is gone until a newer one is accepted. Otherwise it drops movement if its `sequence` is past the last one's.
-- A report that can't be read gets 400, and disputes the last one in the same way, whatever its `sequence`. One that's too large or can't be saved counts as lost: the next report's `sequence` shows the gap.
+- A report that can't be read gets 400, and disputes the last one in the same way, whatever its `sequence`. So a machine that sends an unknown field or value allows nothing.
+- A report that's too large or can't be saved counts as lost, and leaves the last one standing, for under 10 seconds. The machine is trusted to count it, so that the next report's `sequence` shows the gap: if it uses the number again, a waiting move leaves. It's also trusted to repeat a withdrawal until that gets 204, since nothing shows that one was lost.
 - A badge is empty if it has nothing but blanks and control characters (U+0000 to U+001F, and U+007F to U+009F). A report that has one can't be read, and a confirmation that has one gets 400. One that the first release saved counts as nobody.
 - Replacing a machine's key forgets its last report.
 - A change to a setting that the next report doesn't list is canceled as `setting_not_reported`. If that report's `observed_at` is before the window opened, it's canceled as `no_fresh_report`, since the value may be the last window's leftover. That goes by the machine's clock, so one that's a second fast can hide a restoration in the second before the window.
 - A setting stays on the restoration list even if the machine says that the edit failed, or it was edited back to its original.
+- If a setting is approved and then edited again, its original is the value that the machine held before that later edit, which is normally the approved one. After 10, 20 (approved), 30 and 40, the list says 20.
+- No window opens while a restoration list is outstanding, since it would take the leftover values for originals. The owner or the machine first says that the list has been dealt with.
 - Closing a window doesn't wait for a command that was just sent, which may still start until its `start_by`.
 - A change to a setting is under way from when it's sent until a later report of that machine is accepted or its `start_by` is reached, whichever is first. A dispute or a new key doesn't end that, and nor does the machine's own mark, which is never held up. The owner's mark of that closed window gets 409 `change_under_way` meanwhile, even if the machine has marked it already.
 - The owner can approve a change only while the window is open, by its latest value, and while the last accepted report is fresh, undisputed and lists that exact text. The refusals come in this order: `window_closed`, `not_changed`, `another_value`, `no_fresh_report`, `not_applied`. An approval stays, whatever is reported later. To keep a change once the window has closed, they leave it in place and mark the list as dealt with.

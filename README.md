@@ -114,4 +114,4 @@ Only tested:
 
 A plain model of two machines, each with two settings, also checks rights, commands and restoration lists over generated steps.
 
-The service takes the machine's word for what it reports, and trusts its own clock. Nothing here checks that a machine heeds `start_by`.
+The service takes the machine's word for what it reports, and trusts its own clock. It trusts a machine to count refused reports and to repeat a withdrawal. The owner is shown the machine's key, and whoever has that can report and confirm from afar. Nothing here checks that a machine heeds `start_by`.
