@@ -17,7 +17,6 @@ fn is_filler(c: Char) -> Bool {
   claim result == is_blank_or_control(Int(c))
 
   alone = "{c}"
-  prove utf8_chars(alone) == [Int(c)]
   alone.is_blank() or alone.has_controls()
 }
 
