@@ -15,7 +15,7 @@ Movement rights drop when the mode, doors or operator change, a report is lost, 
     stet build
     ADMIN_NAME=admin ADMIN_PASSWORD='a long password' tmp/main
 
-It listens on `HOST` (127.0.0.1) and `PORT` (8080), and saves its data in `DATA` (data/). The admin is the builder's, and is created at the first start. Anyone may sign up, but can't register a machine until the admin has admitted them as an owner. This plays a whole visit:
+It listens on `HOST` (127.0.0.1) and `PORT` (8080), and saves its data in `DATA` (data/). A start on the first release's data upgrades it, and going back then takes a backup. The admin is the builder's, and is created at the first start. Anyone may sign up, but can't register a machine until the admin has admitted them as an owner. This plays a whole visit:
 
 ```sh
 call() { curl -s -w '\n' -X "$2" "127.0.0.1:8080$3" -H "Authorization: Bearer $1" --json "${4:-{\}}"; }
@@ -93,7 +93,7 @@ Proved for every input, in calls that don't panic, taking the store library's wo
 - **Waiting moves.** Whatever route or timer saves a drop also ends the move that was waiting. No move waits without a confirmation, so a later one never finds a move to release. That last proof starts from an empty store.
 - **Originals.** No setting is sent without an entry for it, whose original is the value in the report that it answers, unless one is already owed. That report is dated no earlier than the window's opening. The original stays until the machine's owner approves the change, which lets go of no other setting. The restoration list has exactly the originals that are owed, and never changes once the window has closed. It can't be marked as dealt with before then, and no window opens while it's outstanding.
 - **Approvals.** One is given exactly when the window is open, the saved report is fresh, undisputed and not the first release's, and the named value is the setting's latest and is marked as in place. No route or timer approves a change without such a report and mark. After an accepted report, none of the open window's changes has that mark unless the report lists its value.
-- **Changes under way.** No route or timer sends a change to a setting without recording it as under way until its `start_by`. Nothing but an accepted report of that machine ends that sooner, and each one does. The owner's mark of a closed window is refused exactly while one of that window's changes is recorded as under way.
+- **Changes under way.** No route or timer sends a change to a setting without recording it as under way until its `start_by`. Nothing but an accepted report of that machine ends that sooner, and each one does. The owner's mark of a closed window is refused exactly while one of that window's changes is under way, unless the machine's last accepted report was the first release's.
 - **Admission.** No route registers a machine for a member who has neither been admitted nor owns one already. Only an admin admits anyone, and nothing withdraws that.
 - **Windows.** Only a machine's owner opens a window on it, only the window's technician adds commands, and the terms never change. A closed window stays closed.
 - **Dismissal** is saved by itself, however many windows the technician has. From then on no command of theirs is sent, and they can't be appointed again until all of those have closed. That the route goes on until they have is only tested.
