@@ -255,7 +255,7 @@ test "whatever fails, a list isn't marked while a change that raced with the clo
     if answer.body.contains(set_feed("80")) and visit.close().status() == 200 {
       start_by = json.parse(answer.body).at("command").at("start_by").decode<Moment>()
       marked_at = json.parse(visit.restoration().body).at("restored_at").decode<Moment?>()
-      if marked_at is some(at) { expect at >= start_by }
+      expect not (marked_at is some(at) and at < start_by)
     }
   })
 }
