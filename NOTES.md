@@ -15,12 +15,20 @@ None.
 9. I can't mark a list as dealt with while one of its changes is under way.
 10. A change is only approved while a fresh report shows its value.
 11. Only a member whom the admin has admitted, or who already owns a machine, can register one.
+12. No command leaves that the window's scope refuses at that moment.
+13. However earlier moves ended, no move leaves that could carry an axis past the limit that it's heading for.
+14. An operator's confirmation only covers the axes and limits that stood when it was given.
 
 ## Other rules
 - Reading needs a fresh report, even to diagnose a machine whose reports have stopped. README.md's first table has what the other rights need.
 - A report is fresh while it's under 10 seconds old, by the time at which the machine observed it. The machine's clock may be up to 1 second ahead.
 - The local operator is whoever the machine's report names. Confirmations come under the machine's key, so a technician can't give one. But the owner is shown that key, and whoever has a copy can report and confirm from afar.
-- A machine has one open window at a time, and a window has one technician. To change its level or length, close it and open another.
+- A machine has one open window at a time, and a window has one technician. To change its level or length, close it and open another. Its scope can be replaced while it's open, but not taken away.
+- A command is refused as `window_closed` or `beyond_window` first, then as `outside_scope` or `outside_range`, and only then for the machine's conditions or anything else. A waiting command is canceled with the first of those reasons too.
+- A new scope doesn't call back a command that was already sent, and doesn't put back a setting or an axis that's now outside it. Such an axis may still move toward its range, or by 0.
+- Travel only counts the window's own moves. It isn't moved by one that the last window sent, even if that's still running when this one opens. An outcome still counts after the window has closed.
+- A scope's names and `values` are matched byte for byte, and `-0` is a decimal that equals 0. A `scope` of null is no scope, but a null or an unknown field inside one gets 400, so that a slip can't allow any value.
+- A bad scope's 400 comes before a 403, a 404 or a 409.
 - A factory is one account. Accounts, machines, windows and commands are never deleted, and a password can't be changed or reset.
 - Admission is never withdrawn, and shows the admin nothing of the owner's. A member who hasn't been admitted gets 403 `not_admitted` from `POST /machines`, even if the body has a mistake. That goes for the admin and technicians too, who can be admitted like anyone else.
 - A dismissed technician can no longer see their windows. The admin can see nobody's.
@@ -42,4 +50,4 @@ None.
 - A change is `applied` if the last report that was accepted after it was sent, and while its window was open, lists the setting with that value.
 - The first release didn't note which change was under way, or which setting a report left out. So after an upgrade, until a machine's next report is accepted, an approval gets `no_fresh_report`, and a change that isn't `applied` counts as under way for 11 seconds from when it was sent, or until its window's time runs out.
 - An owner may have 1,000 machines, and a machine 10,000 windows. A window may have 10,000 commands, counting refused ones, and change 500 settings.
-- A badge, or the name of a setting, an item or an axis, may take 80 bytes, a machine's name or a setting's value 200, and an output 4,000. A report may take 1 MiB, and any other body 64 KiB.
+- A badge, or the name of a setting, an item or an axis, may take 80 bytes, a machine's name, a setting's value or a bound 200, and an output 4,000. A distance or an axis's limit fits in 32 bits, with its sign. A report may take 1 MiB, and any other body 64 KiB, which is the only limit on how many `values` a scope lists.
