@@ -10,6 +10,8 @@ pub fn Level.includes(self, other: Level) -> Bool { Int(other) <= Int(self) }
 pub type Refusal =
   | window_closed
   | beyond_window
+  | outside_scope
+  | outside_range
   | no_fresh_report
   | not_in_setup_mode
   | no_operator
