@@ -5,8 +5,8 @@ part control_spec
 import error
 import ./command { Action, Command, Name, Order, Outcome, Status, Value }
 import ./interlock { BadConfirmation, Interlock, Receipt, Report }
-import ./ledger { Ledger }
 import ./rights { Level }
+import ./scope { Scope, Travel }
 import ./state { Machine, SentChange, State }
 import ./window { Closing, Ending, Terms, Window }
 
@@ -185,10 +185,10 @@ fn observe_settings(edit state: State, window_id: Str, settings: Map<Name, Value
     and after.ledger.agrees_with(settings)
     and every name: Name { after.ledger.owed(name) == before.ledger.owed(name) }
 
-  change_ledger(edit state, window_id, ledger => ledger.observe(settings))
+  change_window(edit state, window_id, window => window.ledger.observe(settings))
 }
 
-// A setting's original is saved in the same change that sends its new value.
+// A setting's original, or a move's travel, is saved in the same change that sends the command.
 fn send_waiting_command(
   edit state: State,
   window_id: Str,
@@ -226,7 +226,7 @@ fn send_waiting_command(
   }
 
   (id, command) = try state.waiting_command(window_id)
-  if state.refusal(window_id, command.action.level(), now) is some(reason) {
+  if state.refusal(window_id, command.action, now) is some(reason) {
     state.commands.put(id, Command { ..command, status: :canceled(reason) })
     return none
   }
@@ -243,11 +243,13 @@ fn send_waiting_command(
       return none
     }
 
-    change_ledger(
+    change_window(
       edit state,
       window_id,
-      ledger => ledger.record(wanted.setting, held, wanted.value),
+      window => window.ledger.record(wanted.setting, held, wanted.value),
     )
+  } else if command.action is :move(_) {
+    change_window(edit state, window_id, window => window.count_sent(command.action))
   }
 
   state.commands.put(id, Command { ..command, status: :sent(now) })
@@ -285,16 +287,20 @@ pub fn approve_change(edit state: State, window_id: Str, setting: Name, value: V
 
   machine = state.machine(state.window(window_id).terms.machine)
   is_fresh = machine.is_tracked and machine.interlock.refusal(:read, now) is none
-  change_ledger(edit state, window_id, ledger => ledger.approve(setting, value, is_fresh)) catch e {
+  change_window(
+    edit state,
+    window_id,
+    window => window.ledger.approve(setting, value, is_fresh),
+  ) catch e {
     fail error.conflict("the change can't be approved", code: "{e}")
   }
 }
 
 // Most reports change nothing here, and then the row isn't written again.
-fn change_ledger<E>(edit state: State, window_id: Str, change: fn(edit Ledger) fails E) {
+fn change_window<E>(edit state: State, window_id: Str, change: fn(edit Window) fails E) {
   before = state.window(window_id)
   var window = copy before
-  change(edit window.ledger)
+  change(edit window)
   if window != before { state.windows.put(window_id, window) }
 }
 
@@ -307,6 +313,10 @@ pub fn record_outcome(edit state: State, id: Str, outcome: Outcome) {
 
   if command.outcome is some(earlier) and earlier != outcome {
     fail error.conflict("the command has another outcome", code: "outcome_differs")
+  }
+
+  if command.outcome is none and outcome.succeeded and command.action is :move(_) {
+    change_window(edit state, command.window, window => window.count_success(command.action))
   }
 
   state.commands.put(id, Command { ..command, outcome })
@@ -383,6 +393,13 @@ pub fn open_window(edit state: State, id: Str, terms: Terms, now: Moment) {
 
   state.windows.insert(id, Window { terms })
   drop_movement(edit state, terms.machine, now)  // A confirmation was for the last window.
+}
+
+pub fn set_scope(edit state: State, id: Str, scope: Scope) {
+  var window = state.window(id)
+  window.scope = scope
+  window.travel = Map.of(scope.axes.keys(), axis => (axis, Travel {}))
+  state.windows.put(id, window)
 }
 
 // A window whose time had already run out is recorded as having expired then.
@@ -471,7 +488,7 @@ pub fn request_command(
   }
 
   catch_up(edit state, state.window(window_id).terms.machine, now)
-  status: Status = if state.refusal(window_id, action.level(), now) is some(reason) {
+  status: Status = if state.refusal(window_id, action, now) is some(reason) {
     :refused(reason)
   } else if state.waiting_command(window_id) is not none {
     :refused(:another_command_waiting)
@@ -504,6 +521,6 @@ fn change_interlock<R: Owned, E>(
 // that was asked for before the drop.
 fn cancel_if_refused(edit state: State, window_id: Str, now: Moment) {
   (id, command) = state.waiting_command(window_id) else return
-  reason = state.refusal(window_id, command.action.level(), now) else return
+  reason = state.refusal(window_id, command.action, now) else return
   state.commands.put(id, Command { ..command, status: :canceled(reason) })
 }

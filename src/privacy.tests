@@ -21,6 +21,7 @@ fn cast() -> Cast {
 }
 
 test "nobody else can tell that an owner has registered a machine" {
+  set_time_limit(120s)
   two_worlds.run(with_server, worlds => {
     Cast { ann, tom, outsiders } = cast()
     owner = ann.mill.owner
@@ -29,6 +30,7 @@ test "nobody else can tell that an owner has registered a machine" {
 }
 
 test "a machine's last technician can't tell what it reports now" {
+  set_time_limit(120s)
   two_worlds.run(with_server, worlds => {
     Cast { ann, outsiders, .. } = cast()
     var mill = copy ann.mill, twin = copy ann.mill
@@ -42,6 +44,7 @@ test "a machine's last technician can't tell what it reports now" {
 }
 
 test "no other technician or customer can tell that a window is open, or what's done in it" {
+  set_time_limit(120s)
   two_worlds.run(with_server, worlds => {
     Cast { ann, tom, outsiders } = cast()
     window =

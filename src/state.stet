@@ -1,10 +1,10 @@
 // The stored data, and the rules that every change to it has to pass.
 import server/saved_state { Tx }
 import server/store
-import ./command { Command }
+import ./command { Action, Command }
 import ./interlock { Interlock, max_report_life }
 import ./ledger { Ledger }
-import ./rights { Level, Refusal }
+import ./rights { Refusal }
 import ./window { Window }
 
 pub const admin_role = 1
@@ -141,10 +141,10 @@ pub fn State.waiting_command(self, window_id: Str) -> (Text, Command)? {
   @commands.find(it => it.waiting, window_id)
 }
 
-// Returns none if the window's technician may work at this level now.
-pub fn State.refusal(self, window_id: Str, level: Level, now: Moment) -> Refusal? {
+// Returns none if the window's technician may have this done now.
+pub fn State.refusal(self, window_id: Str, action: Action, now: Moment) -> Refusal? {
   window = @window(window_id)
-  window.refusal(@machine(window.terms.machine).interlock, level, now)
+  window.refusal_of(@machine(window.terms.machine).interlock, action, now)
 }
 
 // Whether the machine may yet make one of the window's changes without having said so.

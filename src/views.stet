@@ -2,10 +2,12 @@
 import json { Json }
 import ./command { Name, Value }
 import ./rights { Level, Refusal }
+import ./scope { Scope, Travel }
 import ./state { State }
 import ./window { Closing }
 
 // `rights` is what the technician may do now, and `limited_by` says why that's less than `level`.
+// Neither depends on what `scope` names.
 pub data WindowView {
   id: Text,
   machine: Text,
@@ -17,6 +19,8 @@ pub data WindowView {
   closed: Closing?,
   rights: List<Level>,
   limited_by: Refusal?,
+  scope: Scope?,
+  travel: Map<Name, Travel>?,
 }
 
 pub WindowView is Json { writes_null = true }
@@ -46,6 +50,8 @@ pub fn window(state: State, id: Str, now: Moment) -> WindowView {
     closed: shown.closing,
     rights: Level.all.filter(level => shown.refusal(machine.interlock, level, now) is none),
     limited_by: shown.refusal(machine.interlock, terms.level, now),
+    scope: shown.scope,
+    travel: if shown.scope is none { none } else { shown.travel },
   }
 }
 

@@ -1,9 +1,10 @@
 // A window, and the one decision about what its technician may do.
 import json { Json }
-import ./command { Name }
+import ./command { Action, Name }
 import ./interlock { Interlock }
 import ./ledger { Ledger }
 import ./rights { Level, Refusal }
+import ./scope { Scope, Travel }
 
 // What the owner agreed to, which never changes. `technician` is a member's id.
 pub data Terms {
@@ -20,11 +21,14 @@ pub data Closing { at: Moment, reason: Ending }
 pub Closing is Json
 
 // `restored_at` is when the owner or the machine said that the restoration list was dealt with.
+// `travel` has each of the scope's axes, and counts every move since the window opened.
 pub data Window {
   terms: Terms,
   closing: Closing? = none,
   ledger: Ledger = Ledger.new(),
   restored_at: Moment? = none,
+  scope: Scope? = none,
+  travel: Map<Name, Travel> = Map(),
 }
 
 pub fn Window.awaits_restoration(self) -> Bool {
@@ -45,9 +49,29 @@ pub fn Window.refusal(self, interlock: Interlock, level: Level, now: Moment) -> 
   @refusal_by_terms(level, now) else interlock.refusal(level, now)
 }
 
+// Returns none if the technician may have this done now.
+pub fn Window.refusal_of(self, interlock: Interlock, action: Action, now: Moment) -> Refusal? {
+  level = action.level()
+  @refusal_by_terms(level, now) else @refusal_by_scope(action) else @refusal(interlock, level, now)
+}
+
+pub fn Window.refusal_by_scope(self, action: Action) -> Refusal? {
+  (try @scope).refusal(action, @travel)
+}
+
 pub fn Window.refusal_by_terms(self, level: Level, now: Moment) -> Refusal? {
   if not @is_open(now) { return :window_closed }
   if @terms.level.includes(level) { none } else { :beyond_window }
+}
+
+pub fn Window.count_sent(edit self, action: Action) {
+  :move(move) = action else return
+  if edit @travel.get(move.axis) is some(travel) { travel.note_sent(move.micrometers) }
+}
+
+pub fn Window.count_success(edit self, action: Action) {
+  :move(move) = action else return
+  if edit @travel.get(move.axis) is some(travel) { travel.note_success(move.micrometers) }
 }
 
 // The owner's half of the rule for `refusal`.

@@ -8,6 +8,7 @@ import ./access
 import ./control
 import ./paging { Listing, Wanted }
 import ./rights { Level }
+import ./scope { Scope }
 import ./state { database, State }
 import ./views { WindowView }
 import ./window { Terms }
@@ -23,7 +24,7 @@ pub fn add_routes(edit router: http.Router<Text>) {
 }
 
 type Minutes = Int where 1 <= it <= 24 * 60
-data NewWindow is Json { technician: Text, level: Level, minutes: Minutes }
+data NewWindow is Json { technician: Text, level: Level, minutes: Minutes, scope: Scope? }
 
 fn open(caller: SignedIn<Text>, request: Request, id: Str, new: NewWindow) -> Response {
   database.write(request, caller, (state, tx) => {
@@ -45,6 +46,7 @@ fn open(caller: SignedIn<Text>, request: Request, id: Str, new: NewWindow) -> Re
 
     window_id = tx.new_id()
     control.open_window(edit state, window_id, terms, tx.now)
+    if new.scope is some(scope) { control.set_scope(edit state, window_id, scope) }
     Created(views.window(state, window_id, tx.now)).respond()
   })
 }
