@@ -281,10 +281,7 @@ pub fn approve_change(edit state: State, window_id: Str, setting: Name, value: V
       and change.value == value
       and change.is_applied)
 
-  if not state.window(window_id).is_open(now) {
-    fail error.conflict("the window has closed", code: "window_closed")
-  }
-
+  if not state.window(window_id).is_open(now) { fail already_closed() }
   machine = state.machine(state.window(window_id).terms.machine)
   is_fresh = machine.is_tracked and machine.interlock.refusal(:read, now) is none
   change_window(
@@ -395,11 +392,29 @@ pub fn open_window(edit state: State, id: Str, terms: Terms, now: Moment) {
   drop_movement(edit state, terms.machine, now)  // A confirmation was for the last window.
 }
 
-pub fn set_scope(edit state: State, id: Str, scope: Scope) {
+// Gives an open window a scope, in place of any that it had.
+pub fn set_scope(edit state: State, id: Str, scope: Scope, now: Moment) {
   var window = state.window(id)
+  if not window.is_open(now) { fail already_closed() }
+  has_same_axes = window.scope?.axes == scope.axes
   window.scope = scope
-  window.travel = Map.of(scope.axes.keys(), axis => (axis, Travel {}))
+  count_travel(edit window, state, id, scope.axes.keys())
   state.windows.put(id, window)
+
+  // The scope is saved first, since its reasons for canceling a move come before `not_confirmed`.
+  if has_same_axes {
+    cancel_if_refused(edit state, id, now)
+  } else {
+    drop_movement(edit state, window.terms.machine, now)
+  }
+}
+
+// Counts afresh, since an axis may have moved while no scope named it.
+fn count_travel(edit window: Window, state: State, window_id: Str, axes: [Name]) {
+  window.travel = Map.of(axes, axis => (axis, Travel {}))
+  for id in state.commands.all_with_key(it => it.window, window_id).keys() {
+    window.count(state.command(id))
+  }
 }
 
 // A window whose time had already run out is recorded as having expired then.
@@ -441,6 +456,10 @@ pub fn mark_restored_as_owner(edit state: State, id: Str, now: Moment) {
   }
 
   mark_restored(edit state, id, now)
+}
+
+fn already_closed() -> error.Error {
+  error.conflict("the window has closed", code: "window_closed")
 }
 
 pub fn still_open() -> error.Error {

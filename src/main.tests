@@ -11,6 +11,9 @@ with scenarios
 fn set_up_customer(name: Str) -> Customer {
   technician = scene.appoint("{name}_tech")
   var visit = scene.visit_by(technician, "move", owner: name)
+  _ = visit.put_scope(
+    `{"settings":{"feed":{"min":"0","max":"90"}},"axes":{"X":{"min":-9000,"max":9000}}}`
+  )
   _ = visit.mill.confirm()
   _ = visit.ask(scene.jog)
   sent = visit.mill.report(scene.safe).text_at("command.id")

@@ -51,6 +51,7 @@ test "no other technician or customer can tell that a window is open, or what's 
       worlds.secretly(ann.mill.owner, outsiders, () => ann.mill.open("tom", "move")).text_at("id")
     var visit = Visit { ..ann, technician: tom, window }
     command = worlds.secretly(tom, outsiders, () => {
+      _ = visit.put_scope(`{"settings":{"feed":{}},"axes":{"X":{"min":-500,"max":0}}}`)
       _ = visit.mill.confirm()
       visit.edit_feed("10", "20")
       visit.ask(jog)

@@ -82,6 +82,10 @@ pub fn Visit.shown(self) -> Reply { @mill.owner.get("/windows/{@window}") }
 pub fn Visit.limited_by(self) -> Text { @shown().text_at("limited_by") }
 pub fn Visit.close(self) -> Reply { @mill.owner.post("/windows/{@window}/close", "") }
 
+pub fn Visit.put_scope(self, scope: Str) -> Reply {
+  @mill.owner.put("/windows/{@window}/scope", scope)
+}
+
 pub fn Mill.answer(self, prompt: Int, operator: Str = "olga") -> Reply {
   @device.post(
     "/device/confirmation",

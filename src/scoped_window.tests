@@ -1,5 +1,6 @@
 // Windows with a scope, on the whole server.
 import json
+import tasks
 import server/scenarios { Reply, kill, start, wait }
 import ./scene { Mill, Visit, doors_open, safe, with_server }
 
@@ -207,5 +208,193 @@ test "whatever fails, a move that reached the machine is in the travel, once" {
     expect is_sent or not answer.body.contains("micrometers")
     expect visit.travel()
       == (if fate.json_at("outcome") == "null" { 0 } else { 1500 }, if is_sent { 1500 } else { 0 })
+  })
+}
+
+fn scope_of(new_settings: Str, new_axes: Str) -> Text {
+  "\{\"settings\":{new_settings},\"axes\":{new_axes}}"
+}
+
+fn Visit.may_move(self) -> Bool { @shown().json_at("rights").contains("move") }
+
+fn Visit.cancellation(self, asked: Reply) -> Text {
+  expect @fate(asked).text_at("status") == "canceled"
+  @fate(asked).text_at("reason")
+}
+
+test "a new scope cancels the change that it refuses, and limits no approval or restoration" {
+  with_server(() => {
+    var visit = visit_with(usual)
+    visit.edit_feed("100", "80")
+    asked = visit.ask(set("feed", "60"))
+    (narrower, reason) =
+      each((`{"feed":{"min":"70","max":"90"}}`, "outside_range"), (`{}`, "outside_scope"))
+
+    put = visit.put_scope(scope_of(narrower, axes))
+    expect put.status() == 200 and put.json_at("scope") == scope_of(narrower, axes)
+    expect visit.cancellation(asked) == reason
+    expect visit.mill.report(scene.holding("80")).json_at("command") == "null"
+    expect visit.may_move()
+
+    is_approved = each(false, true)
+    if is_approved { expect visit.approve("80").status() == 204 }
+    _ = visit.close()
+    expect visit.restoration().json_at("settings")
+      == if is_approved { `{}` } else { `{"feed":"100"}` }
+  })
+}
+
+test "a first scope counts the earlier moves, and only new axes or limits need a confirmation" {
+  with_server(() => {
+    var visit = visit_with(none)
+    _ = visit.mill.device.delete("/device/confirmation")
+    prompt = visit.mill.confirm()
+    visit.run(move(3000))
+    asked = visit.ask(move(-100))
+    expect visit.put_scope(usual).text_at("limited_by") == "not_confirmed"
+    expect visit.cancellation(asked) == "not_confirmed"
+    expect visit.travel() == (3000, 3000)
+    expect visit.mill.answer(prompt).text_at("error") == "old_prompt"
+
+    _ = visit.mill.confirm()
+    expect visit.refusal(move(1)) == "outside_range"
+    for distance in [0, -100] { _ = visit.send(move(distance)) }
+    expect visit.put_scope(usual).status() == 200 and visit.may_move()
+    expect visit.put_scope(usual.replace("2000", "5000")).status() == 200 and not visit.may_move()
+    expect visit.travel() == (2900, 3000)
+  })
+}
+
+test "a waiting move outlasts a new scope only if that has the same axes, in any order" {
+  with_server(() => {
+    var visit = visit_with(`{"axes":{"X":{"min":-5,"max":5},"Y":{"min":0,"max":0}}}`)
+    asked = visit.ask(move(5))
+    (new_axes, reason) = each(
+      (`{"Y":{"min":0,"max":0},"X":{"min":-5,"max":5}}`, none),
+      (`{"X":{"min":-5,"max":4},"Y":{"min":0,"max":0}}`, some("outside_range")),
+      (`{"X":{"min":-4,"max":5},"Y":{"min":0,"max":0}}`, some("not_confirmed")),
+      (`{"X":{"min":-5,"max":5}}`, some("not_confirmed")),
+      (`{"Y":{"min":0,"max":0}}`, some("outside_scope")),
+    )
+
+    _ = visit.put_scope(scope_of(settings, new_axes))
+    expect visit.may_move() == (reason is none)
+    if reason is some(expected) { expect visit.cancellation(asked) == expected }
+    expect visit.report().contains("micrometers") == (reason is none)
+  })
+}
+
+test "an answer to the prompt that came before new limits doesn't cover them" {
+  with_server(() => {
+    var visit = visit_with(each(none, some(Str(usual))))
+    _ = visit.mill.device.delete("/device/confirmation")
+    prompt = visit.report().int_at("prompt")
+    _ = visit.put_scope(each(`{}`, usual.replace("2000", "5000")))
+    expect visit.mill.answer(prompt).text_at("error") == "old_prompt"
+  })
+}
+
+test "an axis that leaves the scope and comes back has all of its travel" {
+  with_server(() => {
+    var visit = visit_with(usual)
+    visit.run(move(700))
+    late = visit.send(move(-200))
+    expect visit.put_scope(`{"axes":{"Y":{"min":0,"max":9}}}`).json_at("travel")
+      == `{"Y":{"low":0,"high":0}}`
+    expect visit.tell(late, succeeded: true).status() == 204
+    expect visit.put_scope(usual).json_at("travel") == `{"X":{"low":500,"high":500}}`
+  })
+}
+
+test "only the owner puts a scope, and only on an open window" {
+  with_server(() => {
+    visit = visit_with(usual)
+    (path, before) = ("/windows/{visit.window}/scope", visit.shown().body)
+    expect visit.technician.put(path, `{}`).status() == 403
+    for stranger in [scene.admit("bo"), scene.appoint("tia"), scene.log_in("admin")] {
+      expect stranger.put(path, `{}`).status() == 404
+    }
+
+    expect visit.shown().body == before
+    if each(true, false) { _ = visit.close() } else { scenarios.move_clock(1h) }
+    refused = visit.put_scope(`{}`)
+    expect refused.status() == 409 and refused.text_at("error") == "window_closed"
+    expect visit.shown().json_at("scope") == usual
+  })
+}
+
+// A JSON object with this many members, which all have one value.
+fn many(count: Size, value: Str) -> Text {
+  "\{{List.filled_by(count, n => "\"n{n}\":{value}").join(",")}}"
+}
+
+const still = `{"min":0,"max":0}`
+
+test "a bad scope gets 400, and changes nothing" {
+  with_server(() => {
+    visit = visit_with(usual)
+    (before, lathe) = (visit.shown().body, scene.register(visit.mill.owner))
+    for bad in [
+      scope_of(`{"feed":{"min":"1e2","max":"200"}}`, axes),
+      scope_of(`{"feed":{"min":"10","max":"9.5"}}`, axes),
+      scope_of(`{"feed":{"min":"10"}}`, axes),
+      scope_of(`{"feed":{"values":[]}}`, axes),
+      scope_of(`{"feed":{"values":["1"],"min":"1","max":"2"}}`, axes),
+      scope_of(settings, `{"X":{"min":1,"max":5}}`),
+      scope_of(many(101, `{}`), axes),
+      scope_of(settings, many(21, still)),
+      scope_of(`{"feed":{"value":["1"]}}`, axes),
+      scope_of(`{"feed":{"values":null}}`, axes),
+      scope_of(`{"feed":{"values":["1"]},"feed":{}}`, axes),
+      scope_of(`{"":{}}`, axes),
+      scope_of(`null`, axes),
+      Text(`{"axis":{}}`),
+    ] {
+      expect visit.put_scope(bad).status() == 400
+      expect open(lathe, "move", bad).status() == 400
+    }
+
+    expect visit.shown().body == before
+    expect open(lathe, "move", scope_of(many(100, `{}`), many(20, still))).status() == 201
+  })
+}
+
+test "a scope's texts may be as long as a command's, and no longer" {
+  with_server(() => {
+    visit = visit_with(usual)
+    (scope, most) = each(
+      (`{"settings":{"#":{}}}`, 80),
+      (`{"axes":{"#":{"min":0,"max":0}}}`, 80),
+      (`{"settings":{"f":{"values":["#"]}}}`, 200),
+      (`{"settings":{"f":{"min":"0","max":"#"}}}`, 200),
+      (`{"settings":{"f":{"min":"-#","max":"0"}}}`, 199),
+    )
+
+    expect visit.put_scope(scope.replace("#", "1".repeat(most + 1))).status() == 400
+    expect visit.put_scope(scope.replace("#", "1".repeat(most))).status() == 200
+  })
+}
+
+test "a move that races with a new scope is either sent and counted, or canceled" {
+  with_server(() => {
+    var visit = visit_with(none)
+    early = visit.send(move(100))
+    asked = visit.ask(move(3000))
+    wait(10ms)
+    visit.mill.sequence += 1
+    body = visit.mill.report_body(safe)
+    (answer, _, _) = simulate(only: [], () => {
+      tasks.all(
+        () => visit.mill.device.post("/device/reports", body),
+        () => visit.put_scope(usual),
+        () => visit.tell(early, succeeded: true),
+      )
+    })
+
+    is_sent = answer.contains("micrometers")
+    expect is_sent == (answer.json_at("window.scope") == "null")
+    expect visit.fate(asked).text_at("status") == if is_sent { "sent" } else { "canceled" }
+    expect visit.travel() == (100, if is_sent { 3100 } else { 100 })
+    expect not visit.may_move()
   })
 }

@@ -1,6 +1,6 @@
 // A window, and the one decision about what its technician may do.
 import json { Json }
-import ./command { Action, Name }
+import ./command { Action, Command, Name }
 import ./interlock { Interlock }
 import ./ledger { Ledger }
 import ./rights { Level, Refusal }
@@ -62,6 +62,13 @@ pub fn Window.refusal_by_scope(self, action: Action) -> Refusal? {
 pub fn Window.refusal_by_terms(self, level: Level, now: Moment) -> Refusal? {
   if not @is_open(now) { return :window_closed }
   if @terms.level.includes(level) { none } else { :beyond_window }
+}
+
+// Adds a command to the travel, with whatever has become of it.
+pub fn Window.count(edit self, command: Command) {
+  if command.status is not :sent(_) { return }
+  @count_sent(command.action)
+  if command.outcome?.succeeded == true { @count_success(command.action) }
 }
 
 pub fn Window.count_sent(edit self, action: Action) {

@@ -1,4 +1,4 @@
-// The routes that open, show and close windows.
+// The routes that open, show, limit and close windows.
 import error
 import json { Json }
 import server/http { Created, Reply, Request, Response, SignedIn }
@@ -20,6 +20,7 @@ pub fn add_routes(edit router: http.Router<Text>) {
   router.read("GET /machines/:id/windows", list_for_machine)
   router.read("GET /windows", list_for_technician)
   router.read("GET /windows/:id", show)
+  router.write("PUT /windows/:id/scope", set_scope)
   router.write("POST /windows/:id/close", close)
 }
 
@@ -46,7 +47,7 @@ fn open(caller: SignedIn<Text>, request: Request, id: Str, new: NewWindow) -> Re
 
     window_id = tx.new_id()
     control.open_window(edit state, window_id, terms, tx.now)
-    if new.scope is some(scope) { control.set_scope(edit state, window_id, scope) }
+    if new.scope is some(scope) { control.set_scope(edit state, window_id, scope, tx.now) }
     Created(views.window(state, window_id, tx.now)).respond()
   })
 }
@@ -112,6 +113,14 @@ fn show(caller: SignedIn<Text>, request: Request, id: Str) -> WindowView {
 pub fn shown_to(state: State, viewer: Str, id: Str, now: Moment) -> WindowView {
   _ = access.party_to(state, viewer, id)
   views.window(state, id, now)
+}
+
+fn set_scope(caller: SignedIn<Text>, request: Request, id: Str, scope: Scope) -> Response {
+  database.write(request, caller, (state, tx) => {
+    access.require_owner_of(state, tx.user_id, id)
+    control.set_scope(edit state, id, scope, tx.now)
+    http.json_of(200, views.window(state, id, tx.now))
+  })
 }
 
 // Closing a window that's already closed changes nothing.
