@@ -2,15 +2,48 @@
 // NOTES.md and calls none of the server's code.
 import json
 import server/scenarios { checkpoint, kill, start, wait }
-import ./scene { Visit, jog, read_alarms, window_body, with_server }
+import ./scene { Visit, read_alarms, window_body, with_server }
 
 with scenarios
 
 type Floor = safe | doors_open | automatic | unattended | other_operator
 type Setting = feed | speed
 type Level = read | settings | move
-type Ask = read | set(Setting) | move
+type Ask = read | set(Setting) | move(Jog)
 type Flaw = stale | ahead_of_clock | out_of_order
+
+table Jog  | axis: Str | distance: Int {
+  back     | "X"       | -500
+  forward  | "X"       | 1_000
+  still    | "X"       | 0
+  sideways | "Y"       | 500
+}
+
+// A scope. Where the feed rate has a range, the speed has a list of values.
+data Scope { settings: Settings, axes: Axes }
+type Settings = no_settings | any_feed | limited
+type Axes = no_axes | narrow | wide
+
+data Span { axis: Text, min: Int, max: Int }
+
+fn spans(axes: Axes) -> List<Span> {
+  match axes {
+    :no_axes => []
+    :narrow => [Span { axis: "X", min: -500, max: 1_000 }]
+    :wide => [Span { axis: "X", min: -1_000, max: 1_999 }, Span { axis: "Y", min: 0, max: 500 }]
+  }
+}
+
+table settings_json(settings: Settings) -> Str {
+  :no_settings => `{}`
+  :any_feed    => `{"feed":{}}`
+  :limited     => `{"feed":{"min":"1002","max":"2002.5"},"speed":{"values":["1001","2002"]}}`
+}
+
+fn scope_json(scope: Scope) -> Text {
+  axes = spans(scope.axes).map(it => "\"{it.axis}\":\{\"min\":{it.min},\"max\":{it.max}}")
+  "\{\"settings\":{settings_json(scope.settings)},\"axes\":\{{axes.join(",")}}}"
+}
 
 type Step =
   | report(Floor)
@@ -26,6 +59,8 @@ type Step =
   | withdraw
   | ask(Ask)
   | ask_and_report(Ask)
+  | tell_outcome(Bool)
+  | put_scope(Scope)
   | ignore_next_edit
   | change_by_hand(Setting)
   | approve(Setting)
@@ -40,6 +75,9 @@ type Steps = List<Step> where it.size <= 30
 
 // The machine was told to change a setting from `held` to `value`.
 data Edit { setting: Setting, held: Int, value: Int, is_approved: Bool = false }
+
+// A move that was sent, and whether the machine has said that it succeeded or failed.
+data SentMove { id: Text, jog: Jog, succeeded: Bool? = none }
 
 // One machine and its latest window. Time passes seven seconds at a time and a window lasts a
 // minute, so the milliseconds that requests take never decide anything.
@@ -59,6 +97,8 @@ data Model {
   edits: List<Edit> = [],
   seconds_under_way: Int = 0,  // How long the last edit may still take to start.
   is_marked: Bool = false,
+  scope: Scope? = none,
+  moves: List<SentMove> = [],
 }
 
 fn Model.is_open(self) -> Bool { @seconds_left > 0 }
@@ -71,9 +111,37 @@ fn Model.rights(self) -> List<Level> {
 }
 
 table needs(ask: Ask) -> Level {
-  :read   => :read
-  :set(_) => :settings
-  :move   => :move
+  :read    => :read
+  :set(_)  => :settings
+  :move(_) => :move
+}
+
+fn Model.travel(self, axis: Str) -> (Int, Int) {
+  moves = @moves.filter(move => move.jog.axis == axis)
+  low = moves.filter(move => move.succeeded == true or move.jog.distance < 0)
+  high = moves.filter(move => move.succeeded == true or move.jog.distance > 0)
+  (low.sum(move => move.jog.distance), high.sum(move => move.jog.distance))
+}
+
+// Why the scope refuses the command, if it does. `value` is an edit's.
+fn Model.objection(self, ask: Ask, value: Int) -> Text? {
+  scope = try @scope
+  fits = match (ask, scope.settings) {
+    (:read, _) | (:set(:feed), :any_feed) => true
+    (:set(:feed), :limited) => 1_002 <= value <= 2_002
+    (:set(:speed), :limited) => value is 1_001 | 2_002
+    (:set(_), _) => return "outside_scope"
+    (:move(jog), _) => {
+      named = spans(scope.axes)
+      span = named.first_where(it => it.axis == jog.axis) else return "outside_scope"
+      (low, high) = @travel(jog.axis)
+      is_too_high = jog.distance > 0 and high + jog.distance > span.max
+      is_too_low = jog.distance < 0 and low + jog.distance < span.min
+      not is_too_high and not is_too_low
+    }
+  }
+
+  if fits { none } else { "outside_range" }
 }
 
 fn Model.drop_movement(edit self) {
@@ -99,7 +167,11 @@ fn action(ask: Ask, value: Int) -> Text {
     :read => read_alarms
     :set(setting) =>
       json.object().put("type", "set").put("setting", setting.name).put("value", "{value}").finish()
-    :move => jog
+    :move(jog) => json.object()
+      .put("type", "move")
+      .put("axis", jog.axis)
+      .put("micrometers", jog.distance)
+      .finish()
   }
 }
 
@@ -163,6 +235,10 @@ fn Run.report(edit self, floor: Floor, has_settings: Bool = true) {
   }
 
   expect answer.json_at("command.action") == action(ask, model.wanted)
+  if ask is :move(jog) {
+    model.moves.push(SentMove { id: answer.text_at("command.id"), jog })
+  }
+
   if ask is :set(setting) {
     model.edits.push(Edit { setting, held: model.held[Int(setting)], value: model.wanted })
     if model.obeys { model.held[Int(setting)] = model.wanted }
@@ -200,13 +276,37 @@ fn Run.dispute(edit self) {
 }
 
 fn Run.ask(edit self, ask: Ask) {
-  waits = @model.rights().has(needs(ask)) and @model.waiting is none
   value = @new_value()
-  expect @visit.ask(action(ask, value)).text_at("status")
-    == if waits { "waiting" } else { "refused" }
+  objection = @model.objection(ask, value)
+  waits = @model.rights().has(needs(ask)) and @model.waiting is none and objection is none
+  asked = @visit.ask(action(ask, value))
+  expect asked.text_at("status") == if waits { "waiting" } else { "refused" }
+  if objection is some(reason) and @model.is_open() and Int(needs(ask)) <= Int(@model.level) {
+    expect asked.text_at("reason") == reason
+  }
+
   if waits {
     @model.waiting = ask
     @model.wanted = value
+  }
+}
+
+// This is about the oldest move that has no outcome.
+fn Run.tell_outcome(edit self, succeeded: Bool) {
+  edit move = @model.moves.first_where(move => move.succeeded is none) else return
+  move.succeeded = succeeded
+  body = json.object().put("succeeded", succeeded).finish()
+  expect @visit.mill.device.put("/device/commands/{move.id}/outcome", body).status() == 204
+}
+
+fn Run.put_scope(edit self, scope: Scope) {
+  edit model = @model
+  expect @visit.put_scope(scope_json(scope)).status() == if model.is_open() { 200 } else { 409 }
+  if not model.is_open() { return }
+  if model.scope?.axes != scope.axes { model.drop_movement() }
+  model.scope = scope
+  if model.waiting is some(ask) and model.objection(ask, model.wanted) is not none {
+    model.waiting = none
   }
 }
 
@@ -273,6 +373,8 @@ fn Run.reopen(edit self, level: Level) {
     edits: [],
     seconds_under_way: 0,
     is_marked: false,
+    scope: none,
+    moves: [],
   }
 }
 
@@ -327,6 +429,8 @@ fn Factory.take_step(edit self, step: Step) {
       @here.ask(ask)
       @here.report(@here.model.floor)
     }
+    :tell_outcome(succeeded) => @here.tell_outcome(succeeded)
+    :put_scope(scope) => @here.put_scope(scope)
     :ignore_next_edit => @here.model.obeys = false
     :change_by_hand(setting) => {
       value = @here.new_value()
@@ -364,8 +468,14 @@ fn start_run(
   }
 }
 
-fn Run.compare_rights(self) {
-  expect @visit.shown().json_at("rights") == json.encode(@model.rights().map(level => level.name))
+fn Run.compare_window(self) {
+  shown = @visit.shown()
+  expect shown.json_at("rights") == json.encode(@model.rights().map(level => level.name))
+  expect shown.json_at("scope") == (@model.scope.map(scope => scope_json(scope)) else "null")
+  for span in spans(@model.scope?.axes else :no_axes) {
+    at = "travel.{span.axis}"
+    expect (shown.int_at("{at}.low"), shown.int_at("{at}.high")) == @model.travel(span.axis)
+  }
 }
 
 fn compare_with_model(steps: [Step]) {
@@ -374,8 +484,8 @@ fn compare_with_model(steps: [Step]) {
     var factory = Factory { here: start_run(ann, tom, 1_000), other: start_run(ann, tom, 2_000) }
     for step in steps {
       factory.take_step(step)
-      factory.here.compare_rights()
-      factory.other.compare_rights()
+      factory.here.compare_window()
+      factory.other.compare_window()
     }
 
     factory.here.reopen(:move)
@@ -394,6 +504,7 @@ const interruptions: List<Step> = Floor.all.map(floor => Step.report(floor)) + [
   :confirm,
   :repeat_confirmation,
   :withdraw,
+  :put_scope(Scope { settings: :any_feed, axes: :narrow }),
   :reopen(:move),
   :replace_key,
   :crash,
@@ -404,7 +515,7 @@ const interruptions: List<Step> = Floor.all.map(floor => Step.report(floor)) + [
 test "the server agrees with the model on any two steps between a move and the next report" {
   set_time_limit(120s)
   compare_with_model([
-    :ask(:move),
+    :ask(:move(:back)),
     each(interruptions),
     each(interruptions),
     :report(:safe),
@@ -417,7 +528,7 @@ test "the server agrees with the model when a window runs out under a waiting co
     :ask_and_report(:set(:speed)),
     :wait_until_nearly_over,
     :confirm,
-    :ask(each(Ask.read, :set(:feed), :move)),
+    :ask(each(Ask.read, :set(:feed), :move(:back))),
     :wait_seven_seconds,
     each(Step.report_again, :approve(:speed), :repeat_confirmation, :crash, :reopen(:move)),
     :report_again,
@@ -468,4 +579,30 @@ test "the server agrees with the model on any two steps between an edit and the 
   ]
 
   compare_with_model([:ask_and_report(:set(:feed)), each(steps), each(steps), :close_and_mark])
+}
+
+// Nor do they often move an axis up to its limit.
+test "the server agrees with the model on any two steps between moves in a scope" {
+  set_time_limit(120s)
+  steps: List<Step> = Jog.all.map(jog => Step.ask_and_report(:move(jog))) + [
+    :ask(:move(:forward)),
+    :ask(:set(:speed)),
+    :tell_outcome(true),
+    :tell_outcome(false),
+    :put_scope(Scope { settings: :any_feed, axes: :wide }),
+    :put_scope(Scope { settings: :limited, axes: :narrow }),
+    :crash,
+  ]
+
+  compare_with_model([
+    :ask_and_report(:move(:back)),
+    :put_scope(Scope { settings: :limited, axes: :wide }),
+    :confirm,
+    each(steps),
+    each(steps),
+    :confirm,
+    :ask_and_report(:move(:forward)),
+    :ask_and_report(:move(:back)),
+    :ask_and_report(:set(:feed)),
+  ])
 }
