@@ -10,7 +10,7 @@ import ./scope { Scope, Travel }
 import ./state { Machine, SentChange, State }
 import ./window { Closing, Ending, Terms, Window }
 
-const most_closed_at_once = 100  // That's 25 MB, if each has the largest ledger.
+const most_closed_at_once = 100  // That's 32 MB, if each has the largest ledger and scope.
 
 // Applies whatever has lapsed by `now`.
 pub fn catch_up(edit state: State, machine_id: Str, now: Moment) {
@@ -397,7 +397,7 @@ pub fn set_scope(edit state: State, id: Str, scope: Scope, now: Moment) {
   var window = state.window(id)
   if not window.is_open(now) { fail already_closed() }
   has_same_axes = window.scope?.axes == scope.axes
-  window.scope = scope
+  window.scope = Frozen.of(scope)
   count_travel(edit window, state, id, scope.axes.keys())
   state.windows.put(id, window)
 

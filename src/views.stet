@@ -19,7 +19,7 @@ pub data WindowView {
   closed: Closing?,
   rights: List<Level>,
   limited_by: Refusal?,
-  scope: Scope?,
+  scope: Frozen<Scope>?,
   travel: Map<Name, Travel>?,
 }
 

@@ -27,7 +27,7 @@ pub data Window {
   closing: Closing? = none,
   ledger: Ledger = Ledger.new(),
   restored_at: Moment? = none,
-  scope: Scope? = none,
+  scope: Frozen<Scope>? = none,  // It may list thousands of values, so copies share it.
   travel: Map<Name, Travel> = Map(),
 }
 
