@@ -16,6 +16,7 @@ const most_closed_at_once = 100  // That's 32 MB, if each has the largest ledger
 pub fn catch_up(edit state: State, machine_id: Str, now: Moment) {
   claim only_cancels(old state, state), keeps_ledgers(old state, state)
   claim cancels_dropped_moves(old state, state), has_no_lapsed_window(state, machine_id, now)
+  claim same_limits(old state, state)
 
   change_interlock(edit state, machine_id, now, interlock => interlock.expire(now))
   (id, window) = state.current_window(machine_id) else return
@@ -56,13 +57,17 @@ pub fn receive_report(
       and has_new_report(old state, state, machine_id, report)
   }
 
+  // Its window's scope permits it, after the moves that were sent before it.
+  claim if result.order is some(order) { is_in_scope(old state, order.id) }
+
   // Its technician hasn't been dismissed.
   claim if result.order is some(order) {
     window_of(state, order.id) is some(window)
       and state.technicians.row(window.terms.technician) is not none
   }
 
-  // A waiting command does leave, if it's allowed both before the report and after it.
+  // A waiting command does leave, if it's in scope, and allowed both before the report and after
+  // it.
   claim every id: Text {
     if result.receipt is :accepted
         and window_of(old state, id)?.terms.machine == machine_id
@@ -160,16 +165,18 @@ fn note_sent_change(edit state: State, machine_id: Str, take sent_change: SentCh
 fn save_report(edit state: State, machine_id: Str, report: Report, now: Moment) -> Receipt {
   claim only_cancels(old state, state), cancels_dropped_moves(old state, state)
   claim heeds(old state, state, machine_id, report, result, now)
-  claim has_no_lapsed_window(state, machine_id, now)
+  claim has_no_lapsed_window(state, machine_id, now), same_limits(old state, state)
   claim if result is :accepted { has_new_report(old state, state, machine_id, report) }
   claim every id: Text {
     state.windows.row(id)?.terms == (old state).windows.row(id)?.terms
       and identical(state.windows.row(id)?.ledger, (old state).windows.row(id)?.ledger)
   }
 
-  // It cancels nothing that's allowed throughout.
+  // It cancels nothing that's in scope, and allowed throughout.
   claim every id: Text {
-    if is_allowed(old state, id, now) and is_allowed(state, id, now) {
+    if is_in_scope(old state, id)
+        and is_allowed(old state, id, now)
+        and is_allowed(state, id, now) {
       state.commands.row(id) == (old state).commands.row(id)
     }
   }
@@ -179,7 +186,9 @@ fn save_report(edit state: State, machine_id: Str, report: Report, now: Moment) 
 }
 
 fn observe_settings(edit state: State, window_id: Str, settings: Map<Name, Value>) {
-  claim keeps_ledgers(old state, state), same_windows(old state, state)
+  claim keeps_ledgers(old state, state),
+    same_windows(old state, state),
+    same_limits(old state, state)
   claim (old state).windows.row(window_id) is some(before)
     and state.windows.row(window_id) is some(after)
     and after.ledger.agrees_with(settings)
@@ -394,6 +403,32 @@ pub fn open_window(edit state: State, id: Str, terms: Terms, now: Moment) {
 
 // Gives an open window a scope, in place of any that it had.
 pub fn set_scope(edit state: State, id: Str, scope: Scope, now: Moment) {
+  claim succeeds == ((old state).windows.row(id) is some(before) and before.grants(:read, now))
+  claim only_cancels(old state, state), keeps_ledgers(old state, state)
+  claim if succeeds {
+    state.windows.row(id) is some(after)
+      and after.scope is some(saved)
+      and identical(saved.value, scope)
+      and every axis: Name { after.travel.has(axis) == scope.axes.has(axis) }
+  }
+
+  // Nothing that the new scope refuses is left waiting.
+  claim every asked: Text {
+    if succeeds
+        and state.commands.row(asked) is some(command)
+        and command.window == id
+        and command.status is :waiting {
+      is_in_scope(state, asked)
+    }
+  }
+
+  // The same axes and limits leave every right as it was.
+  claim if (old state).windows.row(id)?.scope?.axes == scope.axes {
+    every machine: Text {
+      state.machines.row(machine) == (old state).machines.row(machine)
+    }
+  }
+
   var window = state.window(id)
   if not window.is_open(now) { fail already_closed() }
   has_same_axes = window.scope?.axes == scope.axes
@@ -411,6 +446,9 @@ pub fn set_scope(edit state: State, id: Str, scope: Scope, now: Moment) {
 
 // Counts afresh, since an axis may have moved while no scope named it.
 fn count_travel(edit window: Window, state: State, window_id: Str, axes: [Name]) {
+  claim identical(window, Window { ..old window, travel: window.travel })
+  claim every axis: Name { window.travel.has(axis) == axes.has(axis) }
+
   window.travel = Map.of(axes, axis => (axis, Travel {}))
   for id in state.commands.all_with_key(it => it.window, window_id).keys() {
     window.count(state.command(id))
@@ -468,6 +506,7 @@ pub fn still_open() -> error.Error {
 
 // Closes some of a dismissed technician's windows, and returns true once none is left to close.
 pub fn close_after_dismissal(edit state: State, member: Str, now: Moment) -> Bool {
+  claim cancels_dropped_moves(old state, state)
   claim if result and state.technicians.row(member) is none {
     every id: Text {
       if state.windows.row(id) is some(window) and window.terms.technician == member {
@@ -479,7 +518,7 @@ pub fn close_after_dismissal(edit state: State, member: Str, now: Moment) -> Boo
   if state.technicians.has(member) { return true }  // They've been appointed again.
   batch = state.windows.all_with_key(it => it.open_for, member).limit(most_closed_at_once).keys()
   for id in batch {
-    invariant only_cancels(old state, state)
+    invariant only_cancels(old state, state), cancels_dropped_moves(old state, state)
     invariant every other: Text {
       state.windows.row(other)?.terms == (old state).windows.row(other)?.terms
     }
@@ -499,10 +538,10 @@ pub fn request_command(
   now: Moment,
 ) -> Command {
   claim state.commands.row(id) == result and result.window == window_id and result.action == action
-  claim if result.status is :waiting { is_allowed(state, id, now) }
+  claim if result.status is :waiting { is_allowed(state, id, now) and is_in_scope(state, id) }
 
   // An allowed command is only refused for one that's ahead of it, or for the ledger's limit.
-  claim if is_allowed(state, id, now) {
+  claim if is_allowed(state, id, now) and is_in_scope(state, id) {
     result.status is :waiting | :refused(:another_command_waiting | :too_many_settings)
   }
 

@@ -39,11 +39,20 @@ spec fn cancels_dropped_moves(before: State, after: State) -> Bool {
   }
 }
 
-// No window has been opened or closed, or given other terms.
+// No window has been opened or closed, or given other terms or another scope.
 spec fn same_windows(before: State, after: State) -> Bool {
   every id: Text {
     after.windows.row(id)?.terms == before.windows.row(id)?.terms
       and after.windows.row(id)?.closing == before.windows.row(id)?.closing
+      and identical(after.windows.row(id)?.scope, before.windows.row(id)?.scope)
+  }
+}
+
+// Each window has the scope and the travel that it had.
+spec fn same_limits(before: State, after: State) -> Bool {
+  every id: Text {
+    identical(after.windows.row(id)?.scope, before.windows.row(id)?.scope)
+      and identical(after.windows.row(id)?.travel, before.windows.row(id)?.travel)
   }
 }
 
@@ -94,8 +103,13 @@ spec fn is_allowed(state: State, command_id: Str, at: Moment) -> Bool {
   window.grants(command.action.level(), at) and machine.interlock.allows(command.action.level(), at)
 }
 
-// The command waits and is allowed. If it changes a setting, that's one of `settings`, which were
-// observed during its window.
+spec fn is_in_scope(state: State, command_id: Str) -> Bool {
+  command = state.commands.row(command_id) else return false
+  state.windows.row(command.window) is some(window) and window.permits(command.action)
+}
+
+// The command waits, is allowed and is in scope. If it changes a setting, that's one of `settings`,
+// which were observed during its window.
 spec fn is_ready(
   state: State,
   command_id: Str,
@@ -111,5 +125,8 @@ spec fn is_ready(
     true
   }
 
-  command.status is :waiting and is_reported and is_allowed(state, command_id, now)
+  command.status is :waiting
+    and is_reported
+    and is_allowed(state, command_id, now)
+    and is_in_scope(state, command_id)
 }

@@ -60,6 +60,9 @@ fn Reach.has_room_for(self, distance: i32, travel: Travel) -> Bool {
 
 // Returns none if the scope allows the action. `travel` has each of the scope's axes.
 pub fn Scope.refusal(self, action: Action, travel: Map<Name, Travel>) -> Refusal? {
+  claim (result is none) == @permits(action, travel)
+  claim result is none or result == if @names(action) { :outside_range } else { :outside_scope }
+
   is_in_range = match action {
     :read(_) => true
     :set(wanted) => {
@@ -74,4 +77,27 @@ pub fn Scope.refusal(self, action: Action, travel: Map<Name, Travel>) -> Refusal
   }
 
   if is_in_range { none } else { :outside_range }
+}
+
+spec fn Scope.names(self, action: Action) -> Bool {
+  match action {
+    :read(_) => true
+    :set(wanted) => @settings.has(wanted.setting)
+    :move(move) => @axes.has(move.axis)
+  }
+}
+
+// The rule for `refusal`. All that they share is `is_at_most`, which is only tested.
+pub spec fn Scope.permits(self, action: Action, travel: Map<Name, Travel>) -> Bool {
+  match action {
+    :read(_) => true
+    :set(wanted) => @settings.get(wanted.setting) is some(choice)
+      and (if choice.values is some(listed) { listed.has(wanted.value) })
+      and (if choice.min is some(min) { is_at_most(min, wanted.value) })
+      and (if choice.max is some(max) { is_at_most(wanted.value, max) })
+    :move(move) => @axes.get(move.axis) is some(reach)
+      and travel.get(move.axis) is some(so_far)
+      and (move.micrometers <= 0 or so_far.high + move.micrometers <= reach.max)
+      and (move.micrometers >= 0 or so_far.low + move.micrometers >= reach.min)
+  }
 }

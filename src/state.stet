@@ -297,6 +297,30 @@ pub State is saved_state.Stored {
       tx.keeps_rule("a window has the terms that the machine's owner gave it", by_owner)
     proved require kept_by_owner
 
+    scoped_by_owner = windows.all_changes(before.windows, (_, was, now) => {
+      earlier = was else return true
+      window = now else return true
+      window.scope == earlier.scope
+        or (window.scope is not none
+          and earlier.is_open(tx.now)
+          and machines.get(window.terms.machine)?.owner == tx.user_id)
+    })
+
+    kept_scoped_by_owner =
+      tx.keeps_rule("only the owner replaces an open window's scope", scoped_by_owner)
+    proved require kept_scoped_by_owner
+
+    same_axes = windows.all_changes(before.windows, (_, was, now) => {
+      window = now else return true
+      if was is none or was?.scope?.axes == window.scope?.axes { return true }
+      earlier = before.machines.get(window.terms.machine)?.interlock else return false
+      later = machines.get(window.terms.machine)?.interlock else return false
+      not later.is_confirmed and later.prompt > earlier.prompt
+    })
+
+    kept_same_axes = tx.keeps_rule("new axes or limits need a new confirmation", same_axes)
+    proved require kept_same_axes
+
     after_restoration = windows.all_changes(before.windows, (_, was, now) => {
       window = now else return true
       was is not none
@@ -363,6 +387,18 @@ pub State is saved_state.Stored {
     kept_sent_if_allowed =
       tx.keeps_rule("a command is only sent while it's allowed", sent_if_allowed)
     proved require kept_sent_if_allowed
+
+    // The window's travel has the move once it's sent, so this goes by the window as it was.
+    sent_in_scope = commands.all_changes(before.commands, (_, was, now) => {
+      command = now else return true
+      if command.status is not :sent(_) or was?.status == command.status { return true }
+      window = before.windows.get(command.window) else return false
+      window.refusal_by_scope(command.action) is none
+        and windows.get(command.window)?.scope == window.scope
+    })
+
+    kept_sent_in_scope = tx.keeps_rule("no command is sent that its scope refuses", sent_in_scope)
+    proved require kept_sent_in_scope
 
     sent_if_appointed = commands.all_changes(before.commands, (_, was, now) => {
       command = now else return true

@@ -1,8 +1,9 @@
 // These tests break each rule in `State.rules` on purpose. The routes never do, so nothing else
 // would notice if a rule were weakened or removed.
 
-import ./command { Move, Read, SetSetting }
+import ./command { Move, Read, SetSetting, Value }
 import ./interlock { Conditions, Report }
+import ./scope { Choice, Reach, Scope, Travel }
 import ./window { Closing, Terms }
 
 const noon = Moment.from_seconds(1_800_014_400)
@@ -413,4 +414,69 @@ test "no window opens while a restoration list is outstanding" {
   })
 
   expect opens == (restored_at is not none)
+}
+
+fn put_scope(edit state: State, take scope: Scope) {
+  travel = Map.of(scope.axes.keys(), axis => (axis, Travel {}))
+  state.windows.put("window", Window { ..state.window("window"), scope: Frozen.of(scope), travel })
+}
+
+fn feed_only(value: Value) -> Scope {
+  Scope { settings: Map.of_pairs([("feed", Choice { values: [value] })]) }
+}
+
+fn x_up_to(max: u8) -> Scope { Scope { axes: Map.of_pairs([("X", Reach { min: 0, max })]) } }
+
+test "only the owner replaces an open window's scope" {
+  var before = factory()
+  put_scope(edit before, Scope {})
+  expect is_allowed(before, "ann", state => put_scope(edit state, feed_only("20")))
+  expect not is_allowed(before, each("tom", "key"), state => put_scope(edit state, feed_only("20")))
+  expect not is_allowed(before, "ann", state => {
+    state.windows.put("window", Window { terms })
+    drop_movement(edit state)
+  })
+
+  before.windows.put("window", Window { ..before.window("window"), closing })
+  expect not is_allowed(before, "ann", state => put_scope(edit state, feed_only("20")))
+}
+
+test "new axes or limits need a new confirmation, to a new prompt" {
+  var before = attended_with(waiting)
+  if each(true, false) { put_scope(edit before, x_up_to(5)) }
+  if each(true, false) { confirm(edit before) }
+  scope = each(x_up_to(4), x_up_to(6), Scope {})
+
+  expect not is_allowed(before, "ann", state => put_scope(edit state, scope))
+  expect not is_allowed(before, "ann", state => {
+    put_scope(edit state, scope)
+    drop_movement(edit state)
+    confirm(edit state)
+  })
+
+  expect is_allowed(before, "ann", state => {
+    put_scope(edit state, scope)
+    drop_movement(edit state)
+  })
+}
+
+test "no change is sent that its scope refuses" {
+  var before = attended_with(set_feed)
+  change_feed(edit before, "10")
+  (scope, is_in_scope) = each((feed_only("20"), true), (feed_only("21"), false), (Scope {}, false))
+  put_scope(edit before, scope)
+  expect is_allowed(before, "key", send_change) == is_in_scope
+  expect not is_allowed(before, "ann", state => {
+    put_scope(edit state, feed_only("22"))
+    send_change(edit state)
+  })
+}
+
+test "no move is sent that its scope refuses" {
+  var before = attended_with(jog)
+  before.windows.put("window", Window { terms: Terms { ..terms, level: :move } })
+  confirm(edit before)
+  (scope, is_in_scope) = each((x_up_to(1), true), (x_up_to(0), false), (Scope {}, false))
+  put_scope(edit before, scope)
+  expect is_allowed(before, "key", send) == is_in_scope
 }

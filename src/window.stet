@@ -51,11 +51,21 @@ pub fn Window.refusal(self, interlock: Interlock, level: Level, now: Moment) -> 
 
 // Returns none if the technician may have this done now.
 pub fn Window.refusal_of(self, interlock: Interlock, action: Action, now: Moment) -> Refusal? {
+  claim (result is none)
+    == (@grants(action.level(), now) and @permits(action) and interlock.allows(action.level(), now))
+
+  // The scope's reasons come after the window's, and before the machine's.
+  claim (result is some(:outside_scope | :outside_range))
+    == (@grants(action.level(), now) and not @permits(action))
+
   level = action.level()
   @refusal_by_terms(level, now) else @refusal_by_scope(action) else @refusal(interlock, level, now)
 }
 
 pub fn Window.refusal_by_scope(self, action: Action) -> Refusal? {
+  claim (result is none) == @permits(action)
+  claim result is none | some(:outside_scope | :outside_range)
+
   (try @scope).refusal(action, @travel)
 }
 
@@ -88,4 +98,8 @@ pub spec fn Window.grants(self, level: Level, now: Moment) -> Bool {
     :settings => @terms.level is :settings | :move
     :move => @terms.level is :move
   }
+}
+
+pub spec fn Window.permits(self, action: Action) -> Bool {
+  if @scope is some(scope) { scope.permits(action, @travel) }
 }
