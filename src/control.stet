@@ -8,6 +8,7 @@ import ./interlock { BadConfirmation, Interlock, Receipt, Report }
 import ./rights { Level }
 import ./scope { Scope, Travel }
 import ./state { Machine, SentChange, State }
+import ./travel { End, end_of, stays_counted }
 import ./window { Closing, Ending, Terms, Window }
 
 const most_closed_at_once = 100  // That's 32 MB, if each has the largest ledger and scope.
@@ -16,7 +17,8 @@ const most_closed_at_once = 100  // That's 32 MB, if each has the largest ledger
 pub fn catch_up(edit state: State, machine_id: Str, now: Moment) {
   claim only_cancels(old state, state), keeps_ledgers(old state, state)
   claim cancels_dropped_moves(old state, state), has_no_lapsed_window(state, machine_id, now)
-  claim same_limits(old state, state)
+  claim same_limits(old state, state), stays_counted(old state, state)
+  claim same_requests(old state, state), keeps_closed_windows(old state, state)
 
   change_interlock(edit state, machine_id, now, interlock => interlock.expire(now))
   (id, window) = state.current_window(machine_id) else return
@@ -41,6 +43,15 @@ pub fn receive_report(
 ) -> Answer {
   claim keeps_ledgers(old state, state), cancels_dropped_moves(old state, state)
   claim heeds(old state, state, machine_id, report, result.receipt, now)
+  claim same_requests(old state, state), keeps_closed_windows(old state, state)
+  claim stays_counted(old state, state)
+
+  // A change stays under way on any other machine, and on this one unless its report is new.
+  claim every id: Text {
+    (id == machine_id and has_new_report(old state, state, id, report))
+      or (state.machines.row(id)?.sent_change == (old state).machines.row(id)?.sent_change
+        and state.machines.row(id)?.is_tracked == (old state).machines.row(id)?.is_tracked)
+  }
 
   // The rules in state.stet are about a command's status, and this ties the answer to that.
   claim if result.order is some(order) {
@@ -145,6 +156,9 @@ pub fn receive_report(
 
   id = send_waiting_command(edit state, window_id, settings, report.observed_at, now)
     else return Answer { receipt }
+  prove is_allowed(state, id, now)
+  prove state.machines.row(machine_id)?.interlock.report == report
+  prove window_of(state, id)?.terms == window.terms
   start_by = min(report.stale_at(), window.terms.ends_at)
   action = state.command(id).action
   if action is :set(_) {
@@ -155,6 +169,8 @@ pub fn receive_report(
 }
 
 fn note_sent_change(edit state: State, machine_id: Str, take sent_change: SentChange?) {
+  claim stays_counted(old state, state)
+
   state.machines.put(machine_id, Machine {
     ..state.machine(machine_id),
     sent_change,
@@ -164,12 +180,18 @@ fn note_sent_change(edit state: State, machine_id: Str, take sent_change: SentCh
 
 fn save_report(edit state: State, machine_id: Str, report: Report, now: Moment) -> Receipt {
   claim only_cancels(old state, state), cancels_dropped_moves(old state, state)
-  claim heeds(old state, state, machine_id, report, result, now)
+  claim heeds(old state, state, machine_id, report, result, now), stays_counted(old state, state)
   claim has_no_lapsed_window(state, machine_id, now), same_limits(old state, state)
+  claim same_requests(old state, state), keeps_closed_windows(old state, state)
   claim if result is :accepted { has_new_report(old state, state, machine_id, report) }
   claim every id: Text {
     state.windows.row(id)?.terms == (old state).windows.row(id)?.terms
       and identical(state.windows.row(id)?.ledger, (old state).windows.row(id)?.ledger)
+  }
+
+  claim every id: Text {
+    state.machines.row(id)?.sent_change == (old state).machines.row(id)?.sent_change
+      and state.machines.row(id)?.is_tracked == (old state).machines.row(id)?.is_tracked
   }
 
   // It cancels nothing that's in scope, and allowed throughout.
@@ -189,6 +211,7 @@ fn observe_settings(edit state: State, window_id: Str, settings: Map<Name, Value
   claim keeps_ledgers(old state, state),
     same_windows(old state, state),
     same_limits(old state, state)
+  claim stays_counted(old state, state)
   claim (old state).windows.row(window_id) is some(before)
     and state.windows.row(window_id) is some(after)
     and after.ledger.agrees_with(settings)
@@ -206,6 +229,7 @@ fn send_waiting_command(
   now: Moment,
 ) -> Text? {
   claim keeps_ledgers(old state, state), same_windows(old state, state)
+  claim same_requests(old state, state), stays_counted(old state, state)
 
   // A setting that had nothing owed now owes the value that the report gave.
   claim if result is some(sent) and state.commands.row(sent)?.action is some(:set(set)) {
@@ -312,6 +336,8 @@ fn change_window<E>(edit state: State, window_id: Str, change: fn(edit Window) f
 
 // Repeating an outcome changes nothing.
 pub fn record_outcome(edit state: State, id: Str, outcome: Outcome) {
+  claim stays_counted(old state, state)
+
   command = state.command(id)
   if command.status is not :sent(_) {
     fail error.conflict("the command wasn't sent", code: "not_sent")
@@ -360,7 +386,7 @@ pub fn confirm_movement(
 }
 
 pub fn drop_movement(edit state: State, machine_id: Str, now: Moment) {
-  claim cancels_dropped_moves(old state, state)
+  claim cancels_dropped_moves(old state, state), stays_counted(old state, state)
   claim (old state).machines.row(machine_id) is some(before)
     and state.machines.row(machine_id) is some(after)
     and not after.interlock.is_confirmed
@@ -386,6 +412,7 @@ pub fn forget_report(edit state: State, machine_id: Str, now: Moment) {
 
 pub fn open_window(edit state: State, id: Str, terms: Terms, now: Moment) {
   claim if succeeds { cancels_dropped_moves(old state, state) }
+  claim same_requests(old state, state), stays_counted(old state, state)
 
   catch_up(edit state, terms.machine, now)
   if state.current_window(terms.machine) is not none {
@@ -405,6 +432,7 @@ pub fn open_window(edit state: State, id: Str, terms: Terms, now: Moment) {
 pub fn set_scope(edit state: State, id: Str, scope: Scope, now: Moment) {
   claim succeeds == ((old state).windows.row(id) is some(before) and before.grants(:read, now))
   claim only_cancels(old state, state), keeps_ledgers(old state, state)
+  claim same_requests(old state, state), stays_counted(old state, state)
   claim if succeeds {
     state.windows.row(id) is some(after)
       and after.scope is some(saved)
@@ -435,6 +463,7 @@ pub fn set_scope(edit state: State, id: Str, scope: Scope, now: Moment) {
   window.scope = Frozen.of(scope)
   count_travel(edit window, state, id, scope.axes.keys())
   state.windows.put(id, window)
+  prove stays_counted(old state, state)
 
   // The scope is saved first, since its reasons for canceling a move come before `not_confirmed`.
   if has_same_axes {
@@ -448,11 +477,37 @@ pub fn set_scope(edit state: State, id: Str, scope: Scope, now: Moment) {
 fn count_travel(edit window: Window, state: State, window_id: Str, axes: [Name]) {
   claim identical(window, Window { ..old window, travel: window.travel })
   claim every axis: Name { window.travel.has(axis) == axes.has(axis) }
+  claim every axis: Name, end: End {
+    if window.travel.get(axis) is some(counted) {
+      end_of(counted, end) == travel.total(state, window_id, axis, end)
+    }
+  }
 
   window.travel = Map.of(axes, axis => (axis, Travel {}))
-  for id in state.commands.all_with_key(it => it.window, window_id).keys() {
-    window.count(state.command(id))
+  ids = state.commands.all_with_key(it => it.window, window_id).keys()
+  spec var left = state.commands.contents()
+  proof travel.total_of_all(state, window_id)
+  for at, id in ids {
+    invariant identical(window, Window { ..old window, travel: window.travel })
+    invariant every axis: Name { window.travel.has(axis) == axes.has(axis) }
+    invariant every other: Text {
+      left.get(other) == if ids[..at].has(other) { none } else { state.commands.row(other) }
+    }
+
+    invariant every axis: Name, end: End {
+      if window.travel.get(axis) is some(counted) {
+        end_of(counted, end) + travel.total_of(left, window_id, axis, end)
+          == travel.total(state, window_id, axis, end)
+      }
+    }
+
+    command = state.command(id)
+    window.count(command)
+    proof travel.total_without(left, window_id, id, command)
+    spec left = left.without(id)
   }
+
+  proof travel.total_of_none(left, window_id)
 }
 
 // A window whose time had already run out is recorded as having expired then.
@@ -506,7 +561,7 @@ pub fn still_open() -> error.Error {
 
 // Closes some of a dismissed technician's windows, and returns true once none is left to close.
 pub fn close_after_dismissal(edit state: State, member: Str, now: Moment) -> Bool {
-  claim cancels_dropped_moves(old state, state)
+  claim cancels_dropped_moves(old state, state), stays_counted(old state, state)
   claim if result and state.technicians.row(member) is none {
     every id: Text {
       if state.windows.row(id) is some(window) and window.terms.technician == member {
@@ -519,6 +574,7 @@ pub fn close_after_dismissal(edit state: State, member: Str, now: Moment) -> Boo
   batch = state.windows.all_with_key(it => it.open_for, member).limit(most_closed_at_once).keys()
   for id in batch {
     invariant only_cancels(old state, state), cancels_dropped_moves(old state, state)
+    invariant stays_counted(old state, state)
     invariant every other: Text {
       state.windows.row(other)?.terms == (old state).windows.row(other)?.terms
     }
@@ -538,6 +594,7 @@ pub fn request_command(
   now: Moment,
 ) -> Command {
   claim state.commands.row(id) == result and result.window == window_id and result.action == action
+  claim stays_counted(old state, state)
   claim if result.status is :waiting { is_allowed(state, id, now) and is_in_scope(state, id) }
 
   // An allowed command is only refused for one that's ahead of it, or for the ledger's limit.
@@ -578,6 +635,15 @@ fn change_interlock<R: Owned, E>(
 // This runs whenever rights may have shrunk, so that a later confirmation can't release a move
 // that was asked for before the drop.
 fn cancel_if_refused(edit state: State, window_id: Str, now: Moment) {
+  claim stays_counted(old state, state)
+  claim every id: Text {
+    if state.commands.row(id) is some(command)
+        and command.window == window_id
+        and command.status is :waiting {
+      is_in_scope(state, id)
+    }
+  }
+
   (id, command) = state.waiting_command(window_id) else return
   reason = state.refusal(window_id, command.action, now) else return
   state.commands.put(id, Command { ..command, status: :canceled(reason) })

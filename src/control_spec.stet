@@ -11,6 +11,24 @@ pub spec fn only_cancels(before: State, after: State) -> Bool {
   }
 }
 
+// No command has been added, removed or made into another.
+spec fn same_requests(before: State, after: State) -> Bool {
+  every id: Text {
+    after.commands.row(id)?.window == before.commands.row(id)?.window
+      and after.commands.row(id)?.action == before.commands.row(id)?.action
+  }
+}
+
+// No list has been marked, and a window that had closed is as it was.
+spec fn keeps_closed_windows(before: State, after: State) -> Bool {
+  every id: Text {
+    after.windows.row(id)?.restored_at == before.windows.row(id)?.restored_at
+      and if before.windows.row(id)?.closing is not none {
+        identical(after.windows.row(id), before.windows.row(id))
+      }
+  }
+}
+
 // Each window's ledger still has every setting that it had, and owes what it owed.
 pub spec fn keeps_ledgers(before: State, after: State) -> Bool {
   every id: Text {

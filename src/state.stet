@@ -5,6 +5,7 @@ import ./command { Action, Command }
 import ./interlock { Interlock, max_report_life }
 import ./ledger { Ledger }
 import ./rights { Refusal }
+import ./travel
 import ./window { Window }
 
 pub const admin_role = 1
@@ -399,6 +400,11 @@ pub State is saved_state.Stored {
 
     kept_sent_in_scope = tx.keeps_rule("no command is sent that its scope refuses", sent_in_scope)
     proved require kept_sent_in_scope
+
+    // So that travel is never out of date. Testing this would take a walk of the window's commands.
+    if not tx.skips_proof {
+      proved require travel.stays_counted(before, after)
+    }
 
     sent_if_appointed = commands.all_changes(before.commands, (_, was, now) => {
       command = now else return true
