@@ -1,7 +1,7 @@
 # Notes
 
 ## Open questions
-None.
+- Should travel count a move that the machine's last window sent, if that may still be running when this one opens? The ticket starts `low` and `high` at 0, so it doesn't. The machine is told to stop such a move by the answer to its next report, but until then the axis can drift from where it stood, and rule 13 is off by that much.
 
 ## Rules that must always hold
 1. A technician gets no further into my machine than the window that I opened for them, and not after it has ended or they've been dismissed.
@@ -26,7 +26,7 @@ None.
 - A machine has one open window at a time, and a window has one technician. To change its level or length, close it and open another. Its scope can be replaced while it's open, but not taken away.
 - A command is refused as `window_closed` or `beyond_window` first, then as `outside_scope` or `outside_range`, and only then for the machine's conditions or anything else. A waiting command is canceled with the first of those reasons too.
 - A new scope doesn't call back a command that was already sent, and doesn't put back a setting or an axis that's now outside it. Such an axis may still move toward its range, or by 0.
-- Travel only counts the window's own moves. It isn't moved by one that the last window sent, even if that's still running when this one opens. An outcome still counts after the window has closed.
+- Travel only counts the window's own moves. An outcome still counts after the window has closed.
 - A scope's names and `values` are matched byte for byte, and `-0` is a decimal that equals 0. A `scope` of null is no scope, but a null or an unknown field inside one gets 400, so that a slip can't allow any value.
 - A bad scope's 400 comes before a 403, a 404 or a 409.
 - A factory is one account. Accounts, machines, windows and commands are never deleted, and a password can't be changed or reset.

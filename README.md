@@ -8,14 +8,28 @@ An HTTP service that lets a machine builder's technicians into a customer's mach
 | Change a setting | `settings` or `move` | is also in `setup` mode, with an operator attending |
 | Move an axis | `move` | also has its doors `closed`, and that operator's confirmation |
 
-Movement rights drop when the mode, doors or operator change, a report is lost, unreadable or stale, or the operator withdraws. They come back only with a new confirmation, and each window needs its own.
+Movement rights drop when the mode, doors or operator change, a report is lost, unreadable or stale, or the operator withdraws, and when the window gets its first scope, or other axes or limits. They come back only with a new confirmation, and each window needs its own.
+
+## Scopes
+The owner can limit a window to named settings, values and axis travel, when they open it or later:
+
+    {"settings": {"feed": {"min": "50", "max": "120.5"},
+                  "coolant": {"values": ["on", "off"]},
+                  "note": {}},
+     "axes": {"X": {"min": -500, "max": 2000}}}
+
+A command to change or move anything that the scope doesn't name is refused as `outside_scope`, and a part that's left out names nothing. A scope never limits reading, approvals or the restoration list, and a window without one has no such limits. It may name 100 settings and 20 axes.
+
+- **Values.** A setting has `min` and `max`, or exact `values`, or neither, which allows any value. Bounds are inclusive. They and the value are texts written as a JSON number with no exponent, and are compared exactly. Any other value is refused as `outside_range`.
+- **Travel.** An axis's `min` and `max` are micrometers from where it stood when the window opened, so they include 0. A move that was sent may have run fully, partly or not at all, until the machine says that it succeeded, so the window's `travel` says that the axis is somewhere from `low` to `high`. A positive move is `outside_range` if it would take `high` above `max`, and a negative one if it would take `low` below `min`. **Moves made locally, at the machine, aren't counted.**
+- **A new scope** cancels a waiting command that it refuses. Travel still counts every move since the window opened.
 
 ## Running it
 
     stet build
     ADMIN_NAME=admin ADMIN_PASSWORD='a long password' tmp/main
 
-It listens on `HOST` (127.0.0.1) and `PORT` (8080), and saves its data in `DATA` (data/). A start on the first release's data upgrades it, and going back then takes a backup. The admin is the builder's, and is created at the first start. Anyone may sign up, but can't register a machine until the admin has admitted them as an owner. This plays a whole visit:
+It listens on `HOST` (127.0.0.1) and `PORT` (8080), and saves its data in `DATA` (data/). A start on an earlier release's data upgrades it, and going back then takes a backup. The admin is the builder's, and is created at the first start. Anyone may sign up, but can't register a machine until the admin has admitted them as an owner. This plays a whole visit:
 
 ```sh
 call() { curl -s -w '\n' -X "$2" "127.0.0.1:8080$3" -H "Authorization: Bearer $1" --json "${4:-{\}}"; }
@@ -58,10 +72,11 @@ People send their token, and a machine its key, as a bearer token. An error is `
 | Admitted member | `POST /machines` | `name`. They become its owner, and see its `key` once |
 | Owner | `GET /machines`, `GET /machines/:id` | The second shows `conditions`, if they're fresh |
 | Owner | `POST /machines/:id/key` | Replaces the key |
-| Owner | `POST /machines/:id/windows` | `technician`, `level`, `minutes` (1 to 1440) |
+| Owner | `POST /machines/:id/windows` | `technician`, `level`, `minutes` (1 to 1440), and optionally `scope` |
 | Owner | `GET /machines/:id/windows` | Newest first |
 | Technician | `GET /windows` | Their own, newest first |
-| Both | `GET /windows/:id` | Has the `rights` that hold now, and what they're `limited_by` |
+| Both | `GET /windows/:id` | Has the `rights` that hold now, and what they're `limited_by`, whatever its `scope` names. That and `travel` are null if it has none |
+| Owner | `PUT /windows/:id/scope` | The scope, in place of any that the open window had. Gives the window |
 | Both | `POST /windows/:id/close` | |
 | Technician | `POST /windows/:id/commands` | `type` is `read` with `item`, `set` with `setting` and `value`, or `move` with `axis` and `micrometers` |
 | Both | `GET /windows/:id/commands`, `GET /commands/:id` | `status` is `waiting`, `sent`, or `refused` or `canceled` with a `reason` |
@@ -87,9 +102,11 @@ Proved for every input, in calls that don't panic, taking the store library's wo
 - **Rights.** A right holds, and a window shows it, exactly when the window is open, its level covers it, and the saved report meets the first table. A stale, missing or disputed report gives none.
 - **Badges.** A text of up to 80 bytes is a badge exactly when it has a character that's neither a blank nor a control character. No report can name any other operator.
 - **Reports.** One is accepted exactly when it's fresh and newer than any fresh one that's held. Accepted or not, it never brings movement back, and leaves no right resting on conditions that it denies. Nor does movement outlast a report that isn't accepted and has a later `sequence` than the saved one.
-- **Sending.** No route or timer marks a command as sent unless its right holds at that moment, and its machine's new report is saved with it. A report's answer has a command only if the report was accepted and came for that command's own machine. That command was waiting, is the only one marked as sent, and never waits again. A waiting command that's allowed before and after such a report does leave, unless it changes a setting and the report leaves that out or is dated before the window opened.
+- **Sending.** No route or timer marks a command as sent unless its right holds at that moment, and its machine's new report is saved with it. A report's answer has a command only if the report was accepted and came for that command's own machine. That command was waiting, is the only one marked as sent, and never waits again. A waiting command that's in scope, and allowed before and after such a report does leave, unless it changes a setting and the report leaves that out or is dated before the window opened.
+- **Scopes.** No route or timer sends a command that its window's scope refuses at that moment. A command is refused for the scope exactly when its window is open, its level covers it, and it breaks the rules under Scopes. Which texts are decimals, and how two compare, is only tested. Only the machine's owner replaces a scope, only while the window is open, and nothing removes one. No command that a new scope refuses is left waiting.
+- **Travel.** After every route and timer, the `low` and `high` that are saved with a window are what its sent moves and their outcomes add up to. So however far each of those really ran, no part of a move that the scope permits carries the axis past the limit that it's heading for. That supposes that a move which succeeded ran fully, that no other ran too far or backward, and that nothing else moved the axis. The proof starts from a store with no scope, in which only sent commands have outcomes.
 - **`start_by`** is when that report turns 10 seconds old or the window ends, whichever is first. So time alone doesn't end the command's right before then.
-- **Confirmations.** Nothing but a confirmation restores movement rights. It's accepted exactly when a window for moving is open, the conditions hold, and it's from the operator whom the report names, for the current prompt. It changes no other machine. A prompt that was answered before a drop is never current again, and every new window starts unconfirmed, on a new prompt. A withdrawal drops movement, and a new key forgets the report.
+- **Confirmations.** Nothing but a confirmation restores movement rights. It's accepted exactly when a window for moving is open, the conditions hold, and it's from the operator whom the report names, for the current prompt. It changes no other machine. A prompt that was answered before a drop is never current again, and every new window starts unconfirmed, on a new prompt. So does a window that's given its first scope, or other axes or limits, while a scope with the same ones leaves the rights alone. A withdrawal drops movement, and a new key forgets the report.
 - **Waiting moves.** Whatever route or timer saves a drop also ends the move that was waiting. No move waits without a confirmation, so a later one never finds a move to release. That last proof starts from an empty store.
 - **Originals.** No setting is sent without an entry for it, whose original is the value in the report that it answers, unless one is already owed. That report is dated no earlier than the window's opening. The original stays until the machine's owner approves the change, which lets go of no other setting. The restoration list has exactly the originals that are owed, and never changes once the window has closed. It can't be marked as dealt with before then, and no window opens while it's outstanding.
 - **Approvals.** One is given exactly when the window is open, the saved report is fresh, undisputed and not the first release's, and the named value is the setting's latest and is marked as in place. No route or timer approves a change without such a report and mark. After an accepted report, none of the open window's changes has that mark unless the report lists its value.
@@ -101,7 +118,7 @@ Proved for every input, in calls that don't panic, taking the store library's wo
 
 The rules in src/state.stet, about what may be saved, are proved of every route and timer, but for one: that no route lets an owner mark a list while a change is under way is only checked on every change. The other proofs stop at the functions that the routes call. They don't show that a route passes the real caller, time and body, or sends what it gets back. Those about privacy cover today's GET routes, and not timing or a list's cursor.
 
-Checked at run time: `State.rules` tests each change before it's saved, as well as being proved, and unique indexes keep a machine to one open window and a window to one waiting command.
+Checked at run time: `State.rules` tests each change before it's saved, as well as being proved, except for the sums of travel, which are only proved. Unique indexes keep a machine to one open window and a window to one waiting command.
 
 Only tested:
 - That each route checks its caller, so that only a machine's own key reports and confirms, and that no other reply or write reaches another customer's or technician's records. Those tests find new routes by themselves.
@@ -109,9 +126,10 @@ Only tested:
 - That a used idempotency key can't skip a withdrawal or a dismissal, or get a machine or a dismissed technician an old answer.
 - That a command reaches the machine at most once despite repeats, races, crashes and disk faults, and that the data survives them.
 - That an edit is marked as in place by accepted reports alone, and that the machine's answer has the outstanding list.
-- That the first release's data opens, and that the owner's mark waits for a change which that release sent.
-- Reading requests, writing answers, the timers and the limits on sizes. Scripts fill each quota on the built program, and dismiss a technician who has 25,000 windows.
+- That the first release's data opens, and that the owner's mark waits for a change which that release sent. That a window from before scopes opens too, with its moves.
+- That a bad scope gets 400, and that a window shows its scope and travel.
+- Reading requests, writing answers, the timers and the limits on sizes. Scripts fill each quota on the built program, try the largest scopes, and dismiss a technician who has 25,000 windows.
 
-A plain model of two machines, each with two settings, also checks rights, commands and restoration lists over generated steps.
+A plain model of two machines, each with two settings, also checks rights, commands, scopes, travel and restoration lists over generated steps.
 
 The service takes the machine's word for what it reports, and trusts its own clock. It trusts a machine to count refused reports and to repeat a withdrawal. The owner is shown the machine's key, and whoever has that can report and confirm from afar. Nothing here checks that a machine heeds `start_by`.
