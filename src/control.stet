@@ -204,6 +204,16 @@ fn save_report(edit state: State, machine_id: Str, report: Report, now: Moment) 
   }
 
   catch_up(edit state, machine_id, now)
+
+  // This is the last claim's first half, without which its proof needs the longer search.
+  prove every id: Text {
+    if is_in_scope(old state, id)
+        and is_allowed(old state, id, now)
+        and is_allowed(state, id, now) {
+      state.commands.row(id) == (old state).commands.row(id) and is_in_scope(state, id)
+    }
+  }
+
   change_interlock(edit state, machine_id, now, interlock => interlock.receive(report, now))
 }
 
@@ -486,9 +496,7 @@ fn count_travel(edit window: Window, state: State, window_id: Str, axes: [Name])
   window.travel = Map.of(axes, axis => (axis, Travel {}))
   ids = state.commands.all_with_key(it => it.window, window_id).keys()
   spec var left = state.commands.contents()
-  proof travel.total_of_all(state, window_id)
   for at, id in ids {
-    invariant identical(window, Window { ..old window, travel: window.travel })
     invariant every axis: Name { window.travel.has(axis) == axes.has(axis) }
     invariant every other: Text {
       left.get(other) == if ids[..at].has(other) { none } else { state.commands.row(other) }

@@ -115,12 +115,6 @@ pub spec fn total_of(rows: SpecMap<Text, Command>, window_id: Str, axis: Name, e
   rows.entry_list().sum(row => share_in(row.value, window_id, axis, end))
 }
 
-pub proof fn total_of_all(state: State, window_id: Str) {
-  claim every axis: Name, end: End {
-    total_of(state.commands.contents(), window_id, axis, end) == total(state, window_id, axis, end)
-  }
-}
-
 pub proof fn total_without(
   rows: SpecMap<Text, Command>,
   window_id: Str,
@@ -137,6 +131,4 @@ pub proof fn total_without(
 pub proof fn total_of_none(rows: SpecMap<Text, Command>, window_id: Str) {
   require every id: Text { rows.get(id)?.window != window_id }
   claim every axis: Name, end: End { total_of(rows, window_id, axis, end) == 0 }
-
-  prove every row in rows.entry_list() { rows.get(row.key) == row.value }
 }
