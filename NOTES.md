@@ -1,7 +1,7 @@
 # Notes
 
 ## Open questions
-- Should travel count a move that the machine's last window sent, if that may still be running when this one opens? The ticket starts `low` and `high` at 0, so it doesn't. The machine is told to stop such a move by the answer to its next report, but until then the axis can drift from where it stood, and rule 13 is off by that much.
+None.
 
 ## Rules that must always hold
 1. A technician gets no further into my machine than the window that I opened for them, and not after it has ended or they've been dismissed.
@@ -16,8 +16,10 @@
 10. A change is only approved while a fresh report shows its value.
 11. Only a member whom the admin has admitted, or who already owns a machine, can register one.
 12. No command leaves that the window's scope refuses at that moment.
-13. However earlier moves ended, no move leaves that could carry an axis past the limit that it's heading for.
+13. However the window's earlier moves ended, no move leaves that could carry an axis past the limit that it's heading for.
 14. An operator's confirmation only covers the axes and limits that stood when it was given.
+15. A closed window's list only ever changes by losing a setting that I approved. The others keep their originals.
+16. A list that has been marked as dealt with never changes.
 
 ## Other rules
 - Reading needs a fresh report, even to diagnose a machine whose reports have stopped. README.md's first table has what the other rights need.
@@ -26,7 +28,7 @@
 - A machine has one open window at a time, and a window has one technician. To change its level or length, close it and open another. Its scope can be replaced while it's open, but not taken away.
 - A command is refused as `window_closed` or `beyond_window` first, then as `outside_scope` or `outside_range`, and only then for the machine's conditions or anything else. A waiting command is canceled with the first of those reasons too.
 - A new scope doesn't call back a command that was already sent, and doesn't put back a setting or an axis that's now outside it. Such an axis may still move toward its range, or by 0.
-- Travel only counts the window's own moves. An outcome still counts after the window has closed.
+- Travel only counts the window's own moves, and never the last window's, even one that's still running. An outcome still counts after the window has closed.
 - A scope's names and `values` are matched byte for byte, and `-0` is a decimal that equals 0. A `scope` of null is no scope, but a null or an unknown field inside one gets 400, so that a slip can't allow any value.
 - A bad scope's 400 comes before a 403, a 404 or a 409.
 - A factory is one account. Accounts, machines, windows and commands are never deleted, and a password can't be changed or reset.
@@ -43,11 +45,12 @@
 - A change to a setting that the next report doesn't list is canceled as `setting_not_reported`. If that report's `observed_at` is before the window opened, it's canceled as `no_fresh_report`, since the value may be the last window's leftover. That goes by the machine's clock, so one that's a second fast can hide a restoration in the second before the window.
 - A setting stays on the restoration list even if the machine says that the edit failed, or it was edited back to its original.
 - If a setting is approved and then edited again, its original is the value that the machine held before that later edit, which is normally the approved one. After 10, 20 (approved), 30 and 40, the list says 20.
-- No window opens while a restoration list is outstanding, since it would take the leftover values for originals. The owner or the machine first says that the list has been dealt with.
+- No window opens while a restoration list is outstanding, since it would take the leftover values for originals. The owner or the machine first says that the list has been dealt with, or the owner approves all that's on it.
 - Closing a window doesn't wait for a command that was just sent, which may still start until its `start_by`.
 - A change to a setting is under way from when it's sent until a later report of that machine is accepted or its `start_by` is reached, whichever is first. A dispute or a new key doesn't end that, and nor does the machine's own mark, which is never held up. The owner's mark of that closed window gets 409 `change_under_way` meanwhile, even if the machine has marked it already.
-- The owner can approve a change only while the window is open, by its latest value, and while the last accepted report is fresh, undisputed and lists that exact text. The refusals come in this order: `window_closed`, `not_changed`, `another_value`, `no_fresh_report`, `not_applied`. An approval stays, whatever is reported later. To keep a change once the window has closed, they leave it in place and mark the list as dealt with.
-- A change is `applied` if the last report that was accepted after it was sent, and while its window was open, lists the setting with that value.
+- The owner can approve a change only while the window is open or its list is outstanding, by its latest value, and while the last accepted report is fresh, undisputed and lists that exact text. The refusals come in this order: `window_closed`, `not_changed`, `another_value`, `no_fresh_report`, `not_applied`. So a setting that the machine has already put back gets `not_applied`. An approval stays, whatever is reported later, even if the machine puts the setting back before it hears of the shorter list.
+- A change is `applied` if the last report that was accepted after it was sent, and while its window was open or its list outstanding, lists the setting with that value.
 - The first release didn't note which change was under way, or which setting a report left out. So after an upgrade, until a machine's next report is accepted, an approval gets `no_fresh_report`, and a change that isn't `applied` counts as under way for 11 seconds from when it was sent, or until its window's time runs out.
+- Earlier releases didn't compare reports with a closed window's changes. So on a list that's outstanding at the upgrade, an approval gets `no_fresh_report` until the machine's next report is accepted.
 - An owner may have 1,000 machines, and a machine 10,000 windows. A window may have 10,000 commands, counting refused ones, and change 500 settings.
 - A badge, or the name of a setting, an item or an axis, may take 80 bytes, a machine's name, a setting's value or a bound 200, and an output 4,000. A distance or an axis's limit fits in 32 bits, with its sign. A report may take 1 MiB, and any other body 64 KiB, which is the only limit on how many `values` a scope lists.
