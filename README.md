@@ -22,6 +22,7 @@ A command to change or move anything that the scope doesn't name is refused as `
 
 - **Values.** A setting has `min` and `max`, or exact `values`, or neither, which allows any value. Bounds are inclusive. They and the value are texts written as a JSON number with no exponent, and are compared exactly. Any other value is refused as `outside_range`.
 - **Travel.** An axis's `min` and `max` are micrometers from where it stood when the window opened, so they include 0. A move that was sent may have run fully, partly or not at all, until the machine says that it succeeded, so the window's `travel` says that the axis is somewhere from `low` to `high`. A positive move is `outside_range` if it would take `high` above `max`, and a negative one if it would take `low` below `min`. **Moves made locally, at the machine, aren't counted.**
+- **Each window's travel starts afresh,** so two windows in a row can take an axis twice as far. A window never counts the last window's moves, even one that's still running when it opens. The answer to the machine's next report tells it to stop that move, and the axis can end up past the new limits by as far as it ran meanwhile.
 - **A new scope** cancels a waiting command that it refuses. Travel still counts every move since the window opened.
 
 ## Running it

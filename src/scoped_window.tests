@@ -190,6 +190,21 @@ test "a move that failed may have run, and one that was canceled hasn't" {
   })
 }
 
+test "each window's travel starts afresh, even if the last window's move is still running" {
+  with_server(() => {
+    var visit = visit_with(usual)
+    running = visit.send(move(2_000))
+    _ = visit.close()
+    visit.window = open(visit.mill, "move", usual).text_at("id")
+    expect visit.tell(running, succeeded: true).status() == 204
+    expect visit.travel() == (0, 0)
+
+    _ = visit.mill.confirm()
+    visit.run(move(2_000))
+    expect visit.travel() == (2_000, 2_000)
+  })
+}
+
 test "whatever fails, a move that reached the machine is in the travel, once" {
   with_server(() => {
     var visit = visit_with(usual)
