@@ -95,6 +95,28 @@ test "no window opens until the machine or its owner has dealt with the list" {
   })
 }
 
+fn Visit.is_applied(self) -> Bool {
+  @technician.get("/windows/{@window}/changes").json_at("items.0.applied") == "true"
+}
+
+test "accepted reports show whether a change is in place, until its list is marked" {
+  with_server(() => {
+    var visit = scene.visit("settings")
+    _ = send_change(edit visit)
+    _ = visit.close()
+    _ = visit.mill.report(holding("80"), age: 1m)
+    expect not visit.is_applied()
+    _ = visit.mill.report(holding("80"))
+    expect visit.is_applied()
+    expect visit.mill.report(holding("100")).json_at("restoration.settings") == `{"feed":"100"}`
+    expect not visit.is_applied()
+
+    expect visit.mark_restored().status() == 204
+    _ = visit.mill.report(holding("80"))
+    expect not visit.is_applied()
+  })
+}
+
 test "a window whose changes were all approved leaves nothing to restore" {
   with_server(() => {
     var visit = scene.visit("settings")

@@ -143,6 +143,10 @@ pub fn receive_report(
   receipt = save_report(edit state, machine_id, report, now)
   if receipt is not :accepted { return Answer { receipt } }
   note_sent_change(edit state, machine_id, none)
+  if state.unrestored_window(machine_id) is some(closed) {
+    observe_settings(edit state, closed, settings)
+  }
+
   (window_id, window) = state.current_window(machine_id) else return Answer { receipt }
   observe_settings(edit state, window_id, settings)
   prove every ready: Text {

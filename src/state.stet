@@ -334,12 +334,29 @@ pub State is saved_state.Stored {
     proved require kept_after_restoration
 
     stays_closed = windows.all_changes(before.windows, (_, was, now) => {
-      was?.closing is none or (now?.closing == was?.closing and now?.ledger == was?.ledger)
+      was?.closing is none or now?.closing == was?.closing
     })
 
-    kept_stays_closed =
-      tx.keeps_rule("a closed window stays closed, with the same restoration list", stays_closed)
+    kept_stays_closed = tx.keeps_rule("a closed window stays closed", stays_closed)
     proved require kept_stays_closed
+
+    same_list = windows.all_changes(before.windows, (_, was, now) => {
+      earlier = was else return true
+      window = now else return false
+      earlier.closing is none or keeps_edits(earlier.ledger, window.ledger)
+    })
+
+    kept_same_list = tx.keeps_rule("a closed window keeps its restoration list", same_list)
+    proved require kept_same_list
+
+    marked_for_good = windows.all_changes(before.windows, (_, was, now) => {
+      was?.restored_at is none
+        or (now?.restored_at == was?.restored_at and now?.ledger == was?.ledger)
+    })
+
+    kept_marked_for_good =
+      tx.keeps_rule("a list that has been marked as dealt with never changes", marked_for_good)
+    proved require kept_marked_for_good
 
     // Otherwise the machine would never be sent the list, and the next window could open.
     issued_first = windows.all_changes(before.windows, (_, was, now) => {
@@ -516,6 +533,17 @@ fn keeps_originals(before: Ledger, after: Ledger, may_approve: Bool) -> Bool {
     change.is_approved
       or (later.original == change.original and (may_approve or not later.is_approved))
   })
+}
+
+// They differ at most in which changes are in place.
+fn keeps_edits(before: Ledger, after: Ledger) -> Bool {
+  after.changes.all((setting, _) => before.changes.has(setting))
+    and before.changes.all((setting, change) => {
+      later = after.changes.get(setting) else return false
+      later.original == change.original
+        and later.value == change.value
+        and later.is_approved == change.is_approved
+    })
 }
 
 fn approves_only_shown(before: Ledger, after: Ledger, is_fresh: Bool) -> Bool {

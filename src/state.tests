@@ -313,6 +313,52 @@ test "an original is kept until the owner approves the change" {
   expect not is_allowed(before, "ann", state => state.windows.put("window", Window { terms }))
 }
 
+// The window has closed with the feed rate on its list, and the mill's report is fresh.
+fn with_list(restored_at: Moment? = none) -> State {
+  var state = attended_with(waiting)
+  change_feed(edit state, "10")
+  state.windows.put("window", Window { ..state.window("window"), closing, restored_at })
+  state
+}
+
+fn change_ledger(edit state: State, change: fn(edit Ledger)) {
+  var window = state.window("window")
+  change(edit window.ledger)
+  state.windows.put("window", window)
+}
+
+fn see_feed_put_back(edit state: State) {
+  change_ledger(edit state, ledger => ledger.observe(Map.of_pairs([("feed", "10")])))
+}
+
+test "a closed window's changes may be compared with a report, but not edited" {
+  expect is_allowed(with_list(), "key", see_feed_put_back)
+
+  // The last two start from an empty ledger, to lose the change or give it another original.
+  (is_emptied, setting, held, value) = each(
+    (false, "feed", "20", "30"),
+    (false, "speed", "1", "2"),
+    (true, "speed", "1", "2"),
+    (true, "feed", "15", "20"),
+  )
+
+  broken = broken_rule(with_list(), "ann", state => change_ledger(edit state, ledger => {
+    if is_emptied { ledger = Ledger.new() }
+    ledger.record(setting, held, value)
+  }))
+
+  expect broken == "a closed window keeps its restoration list"
+}
+
+test "a list that has been marked as dealt with never changes" {
+  marked = with_list(noon - 1s)
+  expect not is_allowed(marked, "ann", approve_feed)
+  expect not is_allowed(marked, "key", see_feed_put_back)
+
+  window = with_list(each(none, some(noon))).window("window")
+  expect not is_allowed(marked, "key", state => state.windows.put("window", window))
+}
+
 test "a change is only approved while a fresh report shows its value" {
   var before = attended_with(waiting)
   change_feed(edit before, "10")
