@@ -26,7 +26,7 @@ test "a setting isn't changed unless the report gives its value" {
   })
 }
 
-test "only the owner approves a change, by its value, while the window is open" {
+test "only the owner approves a change, by its value, until its list is marked" {
   with_server(() => {
     var visit = scene.visit("settings")
     visit.edit_feed("10", "20")
@@ -39,6 +39,7 @@ test "only the owner approves a change, by its value, while the window is open" 
 
     visit.edit_feed("20", "30")
     _ = visit.close()
+    _ = visit.mark_restored()
     expect visit.approve("30").text_at("error") == "window_closed"
   })
 }
@@ -329,6 +330,7 @@ test "an approval's refusals come in order" {
   with_server(() => {
     var visit = scene.visit("move")
     _ = send_change(edit visit)
+    if each(false, true) { _ = visit.close() }
     expect visit.approve("80").text_at("error") == "not_applied"
     scenarios.wait(10s)
     expect visit.approve("80").text_at("error") == "no_fresh_report"
@@ -337,6 +339,7 @@ test "an approval's refusals come in order" {
     (path, speed) = ("/windows/{visit.window}/approvals", `{"setting":"speed","value":"70"}`)
     expect visit.mill.owner.post(path, speed).text_at("error") == "not_changed"
     _ = visit.close()
+    _ = visit.mark_restored()
     expect visit.mill.owner.post(path, speed).text_at("error") == "window_closed"
   })
 }

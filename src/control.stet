@@ -328,7 +328,7 @@ pub fn approve_change(edit state: State, window_id: Str, setting: Name, value: V
       and change.value == value
       and change.is_applied)
 
-  if not state.window(window_id).is_open(now) { fail already_closed() }
+  if not state.window(window_id).takes_approvals(now) { fail already_closed() }
   machine = state.machine(state.window(window_id).terms.machine)
   is_fresh = machine.is_tracked and machine.interlock.refusal(:read, now) is none
   change_window(

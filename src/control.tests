@@ -101,3 +101,16 @@ test "what the first release saw in place holds up no mark, but needs a new repo
   report_feed(edit state, 3, "80")
   approve_change(edit state, "window", "feed", "80", noon + 3s)
 }
+
+test "a window whose time has run out takes approvals for its list, before it's saved as closed" {
+  var state = factory()
+  send_change(edit state)
+  report_feed(edit state, 3_599, "80")
+  approve_change(edit state, "window", "feed", "80", noon + 1h)
+  expect state.window("window").ledger.originals().is_empty()
+
+  expect approve_change(edit state, "window", "feed", "80", noon + 1h) fails error.Error {
+    status: 409,
+    ..,
+  }
+}

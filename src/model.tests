@@ -162,6 +162,10 @@ fn Model.originals(self) -> Map<Text, Text> {
   originals
 }
 
+fn Model.has_outstanding_list(self) -> Bool {
+  not @is_open() and not @is_marked and not @originals().is_empty()
+}
+
 fn action(ask: Ask, value: Int) -> Text {
   match ask {
     :read => read_alarms
@@ -222,7 +226,7 @@ fn Run.report(edit self, floor: Floor, has_settings: Bool = true) {
   answer = @visit.mill.report("{fields(floor)}{settings}")
   expect answer.text_at("receipt") == "accepted"
   if answer.json_at("prompt") != "null" { @prompt = answer.int_at("prompt") }
-  if model.is_open() or model.is_marked or model.originals().is_empty() {
+  if not model.has_outstanding_list() {
     expect answer.json_at("restoration") == "null"
   } else {
     expect json.try_decode<Map<Text, Text>>(answer.json_at("restoration.settings"))
@@ -326,8 +330,12 @@ fn Run.confirm(edit self) {
 fn Run.approve(edit self, setting: Setting) {
   latest = @model.edits.find_last_where(done => done.setting == setting) else return
   value = @model.edits[latest].value
-  counts =
-    @model.rights().has(:read) and @model.reported is some(listed) and listed[Int(setting)] == value
+  counts = (@model.is_open() or @model.has_outstanding_list())
+    and @model.silent_seconds < 10
+    and not @model.is_disputed
+    and @model.reported is some(listed)
+    and listed[Int(setting)] == value
+
   body = json.object().put("setting", setting.name).put("value", "{value}").finish()
   expect @visit.mill.owner.post("/windows/{@visit.window}/approvals", body).status()
     == if counts { 204 } else { 409 }
@@ -356,7 +364,7 @@ fn Run.open(self, level: Level) -> scenarios.Reply {
 fn Run.reopen(edit self, level: Level) {
   @close()
   originals = @model.originals()
-  if not originals.is_empty() and not @model.is_marked {
+  if @model.has_outstanding_list() {
     expect @open(level).text_at("error") == "not_restored"
     for setting in Setting.all {
       if originals.get(setting.name)?.to_int() is some(value) { @model.held[Int(setting)] = value }

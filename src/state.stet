@@ -340,14 +340,17 @@ pub State is saved_state.Stored {
     kept_stays_closed = tx.keeps_rule("a closed window stays closed", stays_closed)
     proved require kept_stays_closed
 
-    same_list = windows.all_changes(before.windows, (_, was, now) => {
+    only_shrinks = windows.all_changes(before.windows, (_, was, now) => {
       earlier = was else return true
       window = now else return false
-      earlier.closing is none or keeps_edits(earlier.ledger, window.ledger)
+      by_its_owner = machines.get(window.terms.machine)?.owner == tx.user_id
+      earlier.closing is none
+        or keeps_edits(earlier.ledger, window.ledger, may_approve: by_its_owner)
     })
 
-    kept_same_list = tx.keeps_rule("a closed window keeps its restoration list", same_list)
-    proved require kept_same_list
+    kept_only_shrinks =
+      tx.keeps_rule("a closed window's list only loses what the owner approves", only_shrinks)
+    proved require kept_only_shrinks
 
     marked_for_good = windows.all_changes(before.windows, (_, was, now) => {
       was?.restored_at is none
@@ -535,14 +538,14 @@ fn keeps_originals(before: Ledger, after: Ledger, may_approve: Bool) -> Bool {
   })
 }
 
-// They differ at most in which changes are in place.
-fn keeps_edits(before: Ledger, after: Ledger) -> Bool {
+// They differ at most in which changes are in place, and by new approvals.
+fn keeps_edits(before: Ledger, after: Ledger, may_approve: Bool) -> Bool {
   after.changes.all((setting, _) => before.changes.has(setting))
     and before.changes.all((setting, change) => {
       later = after.changes.get(setting) else return false
       later.original == change.original
         and later.value == change.value
-        and later.is_approved == change.is_approved
+        and (later.is_approved == change.is_approved or (later.is_approved and may_approve))
     })
 }
 

@@ -347,7 +347,21 @@ test "a closed window's changes may be compared with a report, but not edited" {
     ledger.record(setting, held, value)
   }))
 
-  expect broken == "a closed window keeps its restoration list"
+  expect broken == only_shrinks
+}
+
+const only_shrinks = "a closed window's list only loses what the owner approves"
+
+test "only the owner takes a setting off a closed window's list, and nobody puts it back" {
+  var approved = with_list()
+  approve_feed(edit approved)
+  expect is_allowed(with_list(), "ann", approve_feed)
+  expect broken_rule(with_list(), each("tom", "key", "admin"), approve_feed) == only_shrinks
+  expect broken_rule(
+    approved,
+    "ann",
+    state => state.windows.put("window", with_list().window("window")),
+  ) == only_shrinks
 }
 
 test "a list that has been marked as dealt with never changes" {

@@ -42,6 +42,11 @@ pub fn Window.awaits_restoration(self) -> Bool {
 
 pub fn Window.is_open(self, now: Moment) -> Bool { @closing is none and now < @terms.ends_at }
 
+// A window whose time has run out has its list, even before it's saved as closed.
+pub fn Window.takes_approvals(self, now: Moment) -> Bool {
+  @is_open(now) or (@restored_at is none and not @ledger.originals().is_empty())
+}
+
 // Returns none if the technician may work at this level now.
 pub fn Window.refusal(self, interlock: Interlock, level: Level, now: Moment) -> Refusal? {
   claim (result is none) == (@grants(level, now) and interlock.allows(level, now))
