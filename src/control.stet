@@ -231,7 +231,10 @@ fn observe_settings(edit state: State, window_id: Str, settings: Map<Name, Value
     and after.ledger.agrees_with(settings)
     and every name: Name { after.ledger.owed(name) == before.ledger.owed(name) }
 
-  change_window(edit state, window_id, window => window.ledger.observe(settings))
+  change_window(edit state, window_id, window => {
+    window.ledger.observe(settings)
+    window.is_tracked = true
+  })
 }
 
 // A setting's original, or a move's travel, is saved in the same change that sends the command.
@@ -328,9 +331,12 @@ pub fn approve_change(edit state: State, window_id: Str, setting: Name, value: V
       and change.value == value
       and change.is_applied)
 
-  if not state.window(window_id).takes_approvals(now) { fail already_closed() }
-  machine = state.machine(state.window(window_id).terms.machine)
-  is_fresh = machine.is_tracked and machine.interlock.refusal(:read, now) is none
+  saved = state.window(window_id)
+  if not saved.takes_approvals(now) { fail already_closed() }
+  machine = state.machine(saved.terms.machine)
+  is_fresh = machine.is_tracked
+    and not saved.has_missed_reports()
+    and machine.interlock.refusal(:read, now) is none
   change_window(
     edit state,
     window_id,
@@ -535,6 +541,7 @@ pub fn close_window(edit state: State, id: Str, reason: Ending, now: Moment) {
     Closing { at: ends_at, reason: :expired }
   }
 
+  window.is_tracked = true
   state.windows.put(id, window)
   cancel_if_refused(edit state, id, now)
 }

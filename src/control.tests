@@ -114,3 +114,37 @@ test "a window whose time has run out takes approvals for its list, before it's 
     ..,
   }
 }
+
+fn as_last_release_saved(edit state: State) {
+  state.windows.put("window", Window { ..state.window("window"), is_tracked: false })
+}
+
+// The last release may have accepted a report since the closing, with the original value put back.
+test "a list that's outstanding at the upgrade needs a new report, however fresh the last one is" {
+  var state = factory()
+  send_change(edit state)
+  report_feed(edit state, 2, "80")
+  close_window(edit state, "window", :closed_by_technician, noon + 2s)
+  as_last_release_saved(edit state)
+
+  expect approve_change(edit state, "window", "feed", "80", noon + 2s) fails error.Error {
+    status: 409,
+    ..,
+  }
+
+  report_feed(edit state, 3, "80")
+  approve_change(edit state, "window", "feed", "80", noon + 3s)
+}
+
+test "a window that's open at the upgrade needs no new report for an approval" {
+  var state = factory()
+  send_change(edit state)
+  report_feed(edit state, 2, "80")
+  as_last_release_saved(edit state)
+  if each(false, true) {
+    close_window(edit state, "window", :closed_by_technician, noon + 2s)
+  }
+
+  approve_change(edit state, "window", "feed", "80", noon + 2s)
+  expect state.window("window").ledger.originals().is_empty()
+}

@@ -517,6 +517,7 @@ pub State is saved_state.Stored {
       window = now else return true
       is_fresh = machines.get(window.terms.machine) is some(machine)
         and machine.is_tracked
+        and not earlier.has_missed_reports()
         and machine.interlock.refusal(:read, tx.now) is none
 
       approves_only_shown(earlier.ledger, window.ledger, is_fresh)

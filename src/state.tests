@@ -317,7 +317,13 @@ test "an original is kept until the owner approves the change" {
 fn with_list(restored_at: Moment? = none) -> State {
   var state = attended_with(waiting)
   change_feed(edit state, "10")
-  state.windows.put("window", Window { ..state.window("window"), closing, restored_at })
+  state.windows.put("window", Window {
+    ..state.window("window"),
+    closing,
+    restored_at,
+    is_tracked: true,
+  })
+
   state
 }
 
@@ -388,6 +394,13 @@ test "a change is only approved while a fresh report shows its value" {
   before.machines.put("mill", mill)
   before.windows.put("window", window)
   expect broken_rule(before, "ann", state => state.windows.put("window", approved.window("window")))
+    == "a change is only approved while a fresh report shows its value"
+}
+
+test "nothing is approved on a list that an earlier release's reports passed by" {
+  var before = with_list()
+  before.windows.put("window", Window { ..before.window("window"), is_tracked: false })
+  expect broken_rule(before, "ann", approve_feed)
     == "a change is only approved while a fresh report shows its value"
 }
 

@@ -22,6 +22,9 @@ pub Closing is Json
 
 // `restored_at` is when the owner or the machine said that the restoration list was dealt with.
 // `travel` has each of the scope's axes, and counts every move since the window opened.
+//
+// Earlier releases compared no report with a closed window's ledger. `is_tracked` is whether this
+// release closed the window, or has compared one with its ledger.
 pub data Window {
   terms: Terms,
   closing: Closing? = none,
@@ -29,6 +32,7 @@ pub data Window {
   restored_at: Moment? = none,
   scope: Frozen<Scope>? = none,  // It may list thousands of values, so copies share it.
   travel: Map<Name, Travel> = Map(),
+  is_tracked: Bool = false,
 }
 
 pub fn Window.awaits_restoration(self) -> Bool {
@@ -46,6 +50,9 @@ pub fn Window.is_open(self, now: Moment) -> Bool { @closing is none and now < @t
 pub fn Window.takes_approvals(self, now: Moment) -> Bool {
   @is_open(now) or (@restored_at is none and not @ledger.originals().is_empty())
 }
+
+// Whether the ledger may not have seen the machine's last accepted report, because of an upgrade.
+pub fn Window.has_missed_reports(self) -> Bool { @closing is not none and not @is_tracked }
 
 // Returns none if the technician may work at this level now.
 pub fn Window.refusal(self, interlock: Interlock, level: Level, now: Moment) -> Refusal? {
