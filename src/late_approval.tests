@@ -1,5 +1,6 @@
 // Approvals after the window has closed, on the whole server.
 import json
+import tasks
 import server/scenarios { Reply, TestClient, kill, move_clock, start }
 import ./scene { Visit, log_in, safe, set_feed, with_server }
 
@@ -182,5 +183,50 @@ test "a change that's under way at the closing can't be approved until a report 
     _ = visit.report()
     expect visit.approve("80").status() == 204
     expect visit.list() == `{}`
+  })
+}
+
+test "whatever fails, an approval that races with a mark never changes the marked list" {
+  with_server(() => {
+    visit = left()
+    (approval, seen) = simulate(() => {
+      tasks.all(
+        () => visit.approve("80"),
+        () => {
+          _ = visit.mark_as_machine()
+          visit.restoration()
+        },
+      )
+    })
+
+    list = visit.list()
+    expect list == both or list == `{"coolant":"on"}`
+    if approval.end is :status(204) { expect list != both }
+    if approval.end is :status(409) { expect list == both }
+    if seen.end is :status(200) and seen.json_at("restored_at") != "null" {
+      expect seen.json_at("settings") == list
+    }
+  })
+}
+
+test "whatever fails, no setting is approved once a report has shown it put back" {
+  with_server(() => {
+    var visit = left()
+    scenarios.wait(10ms)
+    visit.mill.sequence += 1
+    body = visit.mill.report_body(holding("100", "off"))
+    (answer, _, _) = simulate(() => {
+      tasks.all(
+        () => visit.mill.device.post("/device/reports", body),
+        () => visit.approve("80"),
+        () => visit.approve_coolant(),
+      )
+    })
+
+    was_owed = answer.end is :status(200)
+      and answer.text_at("receipt") == "accepted"
+      and answer.body.contains(`"feed":"100"`)
+
+    expect not was_owed or visit.list().contains(`"feed":"100"`)
   })
 }

@@ -570,6 +570,36 @@ test "the server agrees with the model on any two steps around the approval of a
   ])
 }
 
+// Nor do they often approve an edit once its window has closed.
+test "the server agrees with the model on any two steps between a closing and an approval" {
+  set_time_limit(120s)
+  steps: List<Step> = [
+    :report_again,
+    :report_no_settings,
+    :report_unreadably,
+    :wait_seven_seconds,
+    :change_by_hand(:feed),
+    :approve(:feed),
+    :approve(:speed),
+    :close_and_mark,
+    :replace_key,
+    :crash,
+    :turn_to_other_machine,
+  ]
+
+  compare_with_model([
+    :ask_and_report(:set(:feed)),
+    :ask_and_report(:set(:speed)),
+    :close,
+    each(steps),
+    each(steps),
+    :approve(:feed),
+    :report_again,
+    :approve(:speed),
+    :report_again,
+  ])
+}
+
 // Nor do they often mark a list just after an edit has left.
 test "the server agrees with the model on any two steps between an edit and the owner's mark" {
   set_time_limit(120s)
