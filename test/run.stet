@@ -12,8 +12,8 @@ import ./built { admitted, client, Created, Registered, signed_in, start }
 const most_settings = 500
 
 data Asked is Json { status: Text }
-data Answer is Json { receipt: Text, command: Created?, prompt: Int? }
 data Restoration is Json { settings: Map<Text, Text> }
+data Answer is Json { receipt: Text, command: Created?, prompt: Int?, restoration: Restoration? }
 
 data Report is Json {
   sequence: Int,
@@ -46,6 +46,19 @@ fn set_each(edit mill: Mill, technician: web.Client, window: Str, wanted: Map<Te
   }
 }
 
+// Each approval takes its own setting off the machine's list, until there's no list.
+fn approve_each(edit mill: Mill, owner: web.Client, window: Str) {
+  var owed = longest_settings("a")
+  for setting, value in longest_settings("c") {
+    if mill.report().restoration?.settings != owed { panic("the machine has another list") }
+    approval = json.object().put("setting", setting).put("value", value)
+    _ = owner.post("/windows/{window}/approvals", :json(approval.finish()))
+    _ = owed.swap_remove(setting)
+  }
+
+  if mill.report().restoration is not none { panic("an empty list is outstanding") }
+}
+
 fn main() {
   var server = start()
   admin = signed_in("/login", "admin")
@@ -76,6 +89,7 @@ fn main() {
   _ = ann.post("/windows/{window}/close", :json(`{}`))
   restoration = ann.get_json<Restoration>("/windows/{window}/restoration")
   if restoration.settings != longest_settings("a") { panic("an original is lost") }
+  approve_each(edit mill, ann, window)
 
   // On Windows, :term is a kill.
   stopped = exec.stop(server, :term, 10s)
