@@ -43,7 +43,9 @@ pub fn receive_report(
 ) -> Answer {
   claim keeps_ledgers(old state, state), cancels_dropped_moves(old state, state)
   claim heeds(old state, state, machine_id, report, result.receipt, now)
-  claim same_requests(old state, state), keeps_closed_windows(old state, state)
+  claim same_requests(old state, state), keeps_lists(old state, state, machine_id)
+  claim if result.receipt is not :accepted { keeps_closed_windows(old state, state) }
+  claim if result.receipt is :accepted { has_new_report(old state, state, machine_id, report) }
   claim stays_counted(old state, state)
 
   // A change stays under way on any other machine, and on this one unless its report is new.
@@ -140,13 +142,15 @@ pub fn receive_report(
     }
   }
 
+  // The same goes for an outstanding list, even one from before an upgrade.
+  claim if result.receipt is :accepted { list_agrees_with(state, machine_id, settings) }
+
   receipt = save_report(edit state, machine_id, report, now)
   if receipt is not :accepted { return Answer { receipt } }
   note_sent_change(edit state, machine_id, none)
-  if state.unrestored_window(machine_id) is some(closed) {
-    observe_settings(edit state, closed, settings)
-  }
-
+  observe_outstanding_list(edit state, machine_id, settings)
+  spec observed = state
+  prove keeps_lists(old state, state, machine_id)
   (window_id, window) = state.current_window(machine_id) else return Answer { receipt }
   observe_settings(edit state, window_id, settings)
   prove every ready: Text {
@@ -158,9 +162,34 @@ pub fn receive_report(
     }
   }
 
-  id = send_waiting_command(edit state, window_id, settings, report.observed_at, now)
-    else return Answer { receipt }
+  sent_id = send_waiting_command(edit state, window_id, settings, report.observed_at, now)
+  prove keeps_closed_windows(observed, state)
+  prove keeps_lists(old state, state, machine_id)
+  prove list_agrees_with(state, machine_id, settings)
+  prove cancels_dropped_moves(old state, state)
+  prove every ready: Text {
+    if window_of(old state, ready)?.terms.machine == machine_id
+        and is_ready(old state, ready, settings, report.observed_at, now)
+        and is_allowed(state, ready, now) {
+      sent_id == ready
+    }
+  }
+
+  prove state.windows.row(window_id) is some(open) and open.ledger.agrees_with(settings)
+  prove every other: Text {
+    if state.windows.row(other) is some(open)
+        and open.terms.machine == machine_id
+        and open.closing is none {
+      other == window_id
+    }
+  }
+
+  prove state.machines.row(machine_id) is some(machine)
+    and machine.is_tracked
+    and machine.sent_change is none
+  id = sent_id else return Answer { receipt }
   prove is_allowed(state, id, now)
+  prove state.commands.row(id)?.window == window_id
   prove state.machines.row(machine_id)?.interlock.report == report
   prove window_of(state, id)?.terms == window.terms
   start_by = min(report.stale_at(), window.terms.ends_at)
@@ -221,6 +250,21 @@ fn save_report(edit state: State, machine_id: Str, report: Report, now: Moment) 
   change_interlock(edit state, machine_id, now, interlock => interlock.receive(report, now))
 }
 
+// An approval can come after the closing, and has to rest on what the machine holds by then.
+fn observe_outstanding_list(edit state: State, machine_id: Str, settings: Map<Name, Value>) {
+  claim keeps_ledgers(old state, state), keeps_lists(old state, state, machine_id)
+  claim same_windows(old state, state), same_limits(old state, state)
+  claim stays_counted(old state, state), list_agrees_with(state, machine_id, settings)
+  claim every id: Text {
+    if (old state).windows.row(id)?.closing is none {
+      identical(state.windows.row(id), (old state).windows.row(id))
+    }
+  }
+
+  id = state.unrestored_window(machine_id) else return
+  observe_settings(edit state, id, settings)
+}
+
 fn observe_settings(edit state: State, window_id: Str, settings: Map<Name, Value>) {
   claim keeps_ledgers(old state, state),
     same_windows(old state, state),
@@ -229,6 +273,8 @@ fn observe_settings(edit state: State, window_id: Str, settings: Map<Name, Value
   claim (old state).windows.row(window_id) is some(before)
     and state.windows.row(window_id) is some(after)
     and after.ledger.agrees_with(settings)
+    and after.ledger.has_edits_of(before.ledger)
+    and identical(after, Window { ..before, ledger: after.ledger, is_tracked: true })
     and every name: Name { after.ledger.owed(name) == before.ledger.owed(name) }
 
   change_window(edit state, window_id, window => {
@@ -247,6 +293,7 @@ fn send_waiting_command(
 ) -> Text? {
   claim keeps_ledgers(old state, state), same_windows(old state, state)
   claim same_requests(old state, state), stays_counted(old state, state)
+  claim keeps_closed_windows(old state, state)
 
   // A setting that had nothing owed now owes the value that the report gave.
   claim if result is some(sent) and state.commands.row(sent)?.action is some(:set(set)) {
@@ -320,10 +367,24 @@ pub fn approve_change(edit state: State, window_id: Str, setting: Name, value: V
       }
   }
 
-  // It's given exactly when the technician could read, and the last report showed that value.
+  // It changes nothing else about any window, so a closed one gets no right back.
+  claim every id: Text {
+    if (old state).windows.row(id) is some(before) {
+      state.windows.row(id) is some(after)
+        and if succeeds and id == window_id {
+          identical(after, Window { ..before, ledger: after.ledger })
+        } else {
+          identical(after, before)
+        }
+    }
+  }
+
+  // It's given exactly when the window is open or its list is outstanding, and the last report is
+  // fresh and showed that value.
   claim succeeds
     == ((old state).windows.row(window_id) is some(window)
-      and window.grants(:read, now)
+      and (window.grants(:read, now) or window.owes_settings())
+      and (window.closing is none or window.is_tracked)
       and (old state).machines.row(window.terms.machine) is some(machine)
       and machine.interlock.allows(:read, now)
       and machine.is_tracked

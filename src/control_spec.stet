@@ -29,6 +29,34 @@ spec fn keeps_closed_windows(before: State, after: State) -> Bool {
   }
 }
 
+// The same, except that the machine's outstanding list may have been compared with a report.
+spec fn keeps_lists(before: State, after: State, machine_id: Str) -> Bool {
+  every id: Text {
+    after.windows.row(id)?.restored_at == before.windows.row(id)?.restored_at
+      and if before.windows.row(id) is some(was) and was.closing is not none {
+        after.windows.row(id) is some(now)
+          and if was.terms.machine == machine_id and was.owes_settings() {
+            now.ledger.has_edits_of(was.ledger)
+              and identical(now, Window { ..was, ledger: now.ledger, is_tracked: now.is_tracked })
+          } else {
+            identical(now, was)
+          }
+      }
+  }
+}
+
+// The machine's outstanding list, if it has one, has been compared with these settings.
+spec fn list_agrees_with(state: State, machine_id: Str, settings: Map<Name, Value>) -> Bool {
+  every id: Text {
+    if state.windows.row(id) is some(window)
+        and window.terms.machine == machine_id
+        and window.closing is not none
+        and window.owes_settings() {
+      window.ledger.agrees_with(settings) and window.is_tracked
+    }
+  }
+}
+
 // Each window's ledger still has every setting that it had, and owes what it owed.
 pub spec fn keeps_ledgers(before: State, after: State) -> Bool {
   every id: Text {

@@ -40,6 +40,15 @@ pub spec fn Ledger.extends(self, earlier: Ledger) -> Bool {
   }
 }
 
+// It differs from `earlier` at most in which changes are marked as in place.
+pub spec fn Ledger.has_edits_of(self, earlier: Ledger) -> Bool {
+  every name: Name {
+    @changes.get(name)?.original == earlier.changes.get(name)?.original
+      and @changes.get(name)?.value == earlier.changes.get(name)?.value
+      and @changes.get(name)?.is_approved == earlier.changes.get(name)?.is_approved
+  }
+}
+
 // No change is marked as in place unless `settings` has its value.
 pub spec fn Ledger.agrees_with(self, settings: Map<Name, Value>) -> Bool {
   every name: Name {
@@ -77,6 +86,7 @@ pub fn Ledger.record(edit self, setting: Name, held: Value, value: Value) {
 
 // Notes which changes a report of the machine's settings shows to be in place.
 pub fn Ledger.observe(edit self, settings: Map<Name, Value>) {
+  claim @has_edits_of(old self)
   claim every name: Name { @owed(name) == (old self).owed(name) }
   claim every name: Name {
     if (old @changes).get(name) is some(was) {

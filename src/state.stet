@@ -1,7 +1,7 @@
 // The stored data, and the rules that every change to it has to pass.
 import server/saved_state { Tx }
 import server/store
-import ./command { Action, Command }
+import ./command { Action, Command, Name }
 import ./interlock { Interlock, max_report_life }
 import ./ledger { Ledger }
 import ./rights { Refusal }
@@ -353,7 +353,8 @@ pub State is saved_state.Stored {
     proved require kept_only_shrinks
 
     marked_for_good = windows.all_changes(before.windows, (_, was, now) => {
-      was?.restored_at is none
+      was?.closing is none
+        or was?.restored_at is none
         or (now?.restored_at == was?.restored_at and now?.ledger == was?.ledger)
     })
 
@@ -526,6 +527,18 @@ pub State is saved_state.Stored {
     kept_seen_now =
       tx.keeps_rule("a change is only approved while a fresh report shows its value", seen_now)
     proved require kept_seen_now
+
+    tracked_by_report = windows.all_changes(before.windows, (_, was, now) => {
+      earlier = was else return true
+      window = now else return true
+      if not earlier.has_missed_reports() or window.has_missed_reports() { return true }
+      report = machines.get(window.terms.machine)?.interlock.report else return false
+      before.machines.get(window.terms.machine)?.interlock.report != report
+    })
+
+    kept_tracked_by_report =
+      tx.keeps_rule("only an accepted report brings an old list up to date", tracked_by_report)
+    proved require kept_tracked_by_report
   }
 }
 
@@ -541,6 +554,15 @@ fn keeps_originals(before: Ledger, after: Ledger, may_approve: Bool) -> Bool {
 
 // They differ at most in which changes are in place, and by new approvals.
 fn keeps_edits(before: Ledger, after: Ledger, may_approve: Bool) -> Bool {
+  claim if after.has_edits_of(before) { result }
+
+  // So the list loses nothing without an approval, gains nothing, and keeps its originals.
+  claim every name: Name {
+    if result and after.owed(name) != before.owed(name) {
+      may_approve and after.changes.get(name)?.is_approved == true
+    }
+  }
+
   after.changes.all((setting, _) => before.changes.has(setting))
     and before.changes.all((setting, change) => {
       later = after.changes.get(setting) else return false

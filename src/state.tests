@@ -404,6 +404,17 @@ test "nothing is approved on a list that an earlier release's reports passed by"
     == "a change is only approved while a fresh report shows its value"
 }
 
+test "only an accepted report brings an old list up to date" {
+  var before = with_list()
+  tracked = before.window("window")
+  before.windows.put("window", Window { ..tracked, is_tracked: false })
+  expect not is_allowed(before, "key", state => state.windows.put("window", tracked))
+  expect is_allowed(before, "key", state => {
+    report_again(edit state, "mill")
+    state.windows.put("window", tracked)
+  })
+}
+
 test "a prompt is never used again after a drop" {
   unconfirmed = attended_with(waiting)
   var confirmed = copy unconfirmed, mill = unconfirmed.machine("mill")

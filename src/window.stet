@@ -48,6 +48,8 @@ pub fn Window.is_open(self, now: Moment) -> Bool { @closing is none and now < @t
 
 // A window whose time has run out has its list, even before it's saved as closed.
 pub fn Window.takes_approvals(self, now: Moment) -> Bool {
+  claim result == (@grants(:read, now) or @owes_settings())
+
   @is_open(now) or (@restored_at is none and not @ledger.originals().is_empty())
 }
 
@@ -114,4 +116,9 @@ pub spec fn Window.grants(self, level: Level, now: Moment) -> Bool {
 
 pub spec fn Window.permits(self, action: Action) -> Bool {
   if @scope is some(scope) { scope.permits(action, @travel) }
+}
+
+// Its list has a setting on it, and hasn't been marked as dealt with.
+pub spec fn Window.owes_settings(self) -> Bool {
+  @restored_at is none and any name: Name { @ledger.owed(name) is not none }
 }
