@@ -1,6 +1,6 @@
 # Remote Service Windows
 
-An HTTP service that lets a machine builder's technicians into a customer's machine. The owner opens a window for one technician, the machine reports its mode, doors and operator, and each command is judged by both. When the window closes, the service lists the settings to put back. It doesn't replace the machine's own safety circuits.
+An HTTP service that lets a machine builder's technicians into a customer's machine. The owner opens a window for one technician, the machine reports its mode, doors and operator, and each command is judged by both. When the window closes, the service lists the settings to put back, except those whose changes the owner approves, before or after the closing. It doesn't replace the machine's own safety circuits.
 
 | To | The window's level is | And the machine |
 |-|-|-|
@@ -82,7 +82,7 @@ People send their token, and a machine its key, as a bearer token. An error is `
 | Technician | `POST /windows/:id/commands` | `type` is `read` with `item`, `set` with `setting` and `value`, or `move` with `axis` and `micrometers` |
 | Both | `GET /windows/:id/commands`, `GET /commands/:id` | `status` is `waiting`, `sent`, or `refused` or `canceled` with a `reason` |
 | Both | `GET /windows/:id/changes` | Each changed setting, with its original |
-| Owner | `POST /windows/:id/approvals` | `setting`, `value`. Keeps that change, if a fresh report shows that value |
+| Owner | `POST /windows/:id/approvals` | `setting`, `value`. Keeps that change, if a fresh report shows that value. On a closed window it takes the setting off the list, and gets 409 `window_closed` once that's empty or marked. After the last setting, a new window may open |
 | Both | `GET /windows/:id/restoration` | The restoration list, once the window has closed |
 | Owner | `POST /windows/:id/restored` | Says that the list has been dealt with. Gets 409 `change_under_way` while the machine may still start one of the window's changes |
 | Machine | `POST /device/reports` | `sequence`, `observed_at`, `mode` (`automatic`, `manual`, `setup`), `doors` (`open`, `closed`), and optionally `operator` and `settings` |
@@ -96,7 +96,7 @@ A refused command is saved and gets 201 too, so look at its `status`. Send a com
 Keep its clock right, and report every second or so and at each change, one report at a time, adding one to `sequence` even if the last one was refused. `settings` has the present value, as text, of each setting that a technician may change. Leave `operator` out when nobody attends. A badge of nothing but blanks and control characters gets 400, but any other counts as an operator: the service can't know that `0000` means nobody. If the operator withdraws, hold all moves until that has got its 204. Besides its `receipt` and the open `window`, an answer may have:
 - A `prompt`. Show the window to the operator, and send their confirmation with the number that was current when they gave it.
 - A `command`. Start it before its `start_by` or not at all, and apply a setting before the next report. Stop a move that's under way if `window.rights` loses `move`, or the answers stop.
-- A `restoration`. Put those values back when it's safe to, and say so.
+- A `restoration`. Put those values back when it's safe to, and say so. **Work from the latest list that you were given,** since the owner may approve a change meanwhile, and the next answer then leaves that setting out. If the latest answer has no list, put nothing back. The service can't call back a list, so a setting that's put back just as it's approved has its original value, though it shows as approved.
 
 ## What's proved and what's tested
 Proved for every input, in calls that don't panic, taking the store library's word for its tables:
@@ -109,8 +109,9 @@ Proved for every input, in calls that don't panic, taking the store library's wo
 - **`start_by`** is when that report turns 10 seconds old or the window ends, whichever is first. So time alone doesn't end the command's right before then.
 - **Confirmations.** Nothing but a confirmation restores movement rights. It's accepted exactly when a window for moving is open, the conditions hold, and it's from the operator whom the report names, for the current prompt. It changes no other machine. A prompt that was answered before a drop is never current again, and every new window starts unconfirmed, on a new prompt. So does a window that's given its first scope, or other axes or limits, while a scope with the same ones leaves the rights alone. A withdrawal drops movement, and a new key forgets the report.
 - **Waiting moves.** Whatever route or timer saves a drop also ends the move that was waiting. No move waits without a confirmation, so a later one never finds a move to release. That last proof starts from an empty store.
-- **Originals.** No setting is sent without an entry for it, whose original is the value in the report that it answers, unless one is already owed. That report is dated no earlier than the window's opening. The original stays until the machine's owner approves the change, which lets go of no other setting. The restoration list has exactly the originals that are owed, and never changes once the window has closed. It can't be marked as dealt with before then, and no window opens while it's outstanding.
-- **Approvals.** One is given exactly when the window is open, the saved report is fresh, undisputed and not the first release's, and the named value is the setting's latest and is marked as in place. No route or timer approves a change without such a report and mark. After an accepted report, none of the open window's changes has that mark unless the report lists its value.
+- **Originals.** No setting is sent without an entry for it, whose original is the value in the report that it answers, unless one is already owed. That report is dated no earlier than the window's opening. The original stays until the machine's owner approves the change, which lets go of no other setting. The restoration list has exactly the originals that are owed. It can't be marked as dealt with before the window has closed, and no window opens while it's outstanding.
+- **Closed lists.** No route or timer changes a closed window's list, except that the machine's owner can take a setting off it by approving the change. The others keep their originals. A list that has been marked never changes, and nor does its `restored_at`.
+- **Approvals.** One is given exactly when the window is open or its list is outstanding, the saved report is fresh, undisputed and not the first release's, and the named value is the setting's latest and is marked as in place. A window that an earlier release closed also needs a report since the upgrade. No route or timer approves a change without such a report and mark. After an accepted report, no change of that machine's open window, or of the one whose list is outstanding, has that mark unless the report lists its value. An approval changes nothing about a window but its changes, so it neither reopens one nor marks its list.
 - **Changes under way.** No route or timer sends a change to a setting without recording it as under way until its `start_by`. Nothing but an accepted report of that machine ends that sooner, and each one does. The owner's mark of a closed window is refused exactly while one of that window's changes is under way, unless the machine's last accepted report was the first release's.
 - **Admission.** No route registers a machine for a member who has neither been admitted nor owns one already. Only an admin admits anyone, and nothing withdraws that.
 - **Windows.** Only a machine's owner opens a window on it, only the window's technician adds commands, and the terms never change. A closed window stays closed.
@@ -127,10 +128,10 @@ Only tested:
 - That a used idempotency key can't skip a withdrawal or a dismissal, or get a machine or a dismissed technician an old answer.
 - That a command reaches the machine at most once despite repeats, races, crashes and disk faults, and that the data survives them.
 - That an edit is marked as in place by accepted reports alone, and that the machine's answer has the outstanding list.
-- That the first release's data opens, and that the owner's mark waits for a change which that release sent. That a window from before scopes opens too, with its moves.
+- That the first release's data opens, and that the owner's mark waits for a change which that release sent. That a window from before scopes opens too, with its moves, and that a list from before late approvals takes them.
 - That a bad scope gets 400, and that a window shows its scope and travel.
-- Reading requests, writing answers, the timers and the limits on sizes. Scripts fill each quota on the built program, try the largest scopes, and dismiss a technician who has 25,000 windows.
+- Reading requests, writing answers, the timers and the limits on sizes. Scripts fill each quota on the built program, try the largest scopes, approve all of the longest list, and dismiss a technician who has 25,000 windows.
 
-A plain model of two machines, each with two settings, also checks rights, commands, scopes, travel and restoration lists over generated steps.
+A plain model of two machines, each with two settings, also checks rights, commands, scopes, travel, approvals and restoration lists over generated steps.
 
-The service takes the machine's word for what it reports, and trusts its own clock. It trusts a machine to count refused reports and to repeat a withdrawal. The owner is shown the machine's key, and whoever has that can report and confirm from afar. Nothing here checks that a machine heeds `start_by`.
+The service takes the machine's word for what it reports, and trusts its own clock. It trusts a machine to count refused reports and to repeat a withdrawal. The owner is shown the machine's key, and whoever has that can report and confirm from afar. Nothing here checks that a machine heeds `start_by`, or works from its latest list.
