@@ -21,6 +21,7 @@ pub fn catch_up(edit state: State, machine_id: Str, now: Moment) {
   claim same_requests(old state, state), keeps_closed_windows(old state, state)
 
   change_interlock(edit state, machine_id, now, interlock => interlock.expire(now))
+  prove stays_counted(old state, state)  // Without this, the claim needs the longer search.
   (id, window) = state.current_window(machine_id) else return
   if not window.is_open(now) {
     close_window(edit state, id, :expired, now)
@@ -592,6 +593,7 @@ fn count_travel(edit window: Window, state: State, window_id: Str, axes: [Name])
 // A window whose time had already run out is recorded as having expired then.
 pub fn close_window(edit state: State, id: Str, reason: Ending, now: Moment) {
   claim state.windows.row(id) is some(closed) and closed.closing is not none
+  claim stays_counted(old state, state)
 
   var window = state.window(id)
   if window.closing is not none { return }
