@@ -99,35 +99,39 @@ Keep its clock right, and report every second or so and at each change, one repo
 - A `restoration`. Put those values back when it's safe to, and say so. **Work from the latest list that you were given,** since the owner may approve a change meanwhile, and the next answer then leaves that setting out. If the latest answer has no list, put nothing back. The service can't call back a list, so a setting that's put back just as it's approved has its original value, though it shows as approved.
 
 ## What's proved and what's tested
-Proved for every input, in calls that don't panic, taking the store library's word for its tables:
-- **Rights.** A right holds, and a window shows it, exactly when the window is open, its level covers it, and the saved report meets the first table. A stale, missing or disputed report gives none.
-- **Badges.** A text of up to 80 bytes is a badge exactly when it has a character that's neither a blank nor a control character. No report can name any other operator.
-- **Reports.** One is accepted exactly when it's fresh and newer than any fresh one that's held. Accepted or not, it never brings movement back, and leaves no right resting on conditions that it denies. Nor does movement outlast a report that isn't accepted and has a later `sequence` than the saved one.
-- **Sending.** No route or timer marks a command as sent unless its right holds at that moment, and its machine's new report is saved with it. A report's answer has a command only if the report was accepted and came for that command's own machine. That command was waiting, is the only one marked as sent, and never waits again. A waiting command that's in scope, and allowed before and after such a report does leave, unless it changes a setting and the report leaves that out or is dated before the window opened.
-- **Scopes.** No route or timer sends a command that its window's scope refuses at that moment. A command is refused for the scope exactly when its window is open, its level covers it, and it breaks the rules under Scopes. Which texts are decimals, and how two compare, is only tested. Only the machine's owner replaces a scope, only while the window is open, and nothing removes one. No command that a new scope refuses is left waiting.
-- **Travel.** After every route and timer, the `low` and `high` that are saved with a window are what its sent moves and their outcomes add up to. So however far each of those really ran, no part of a move that the scope permits carries the axis past the limit that it's heading for. That supposes that a move which succeeded ran fully, that no other ran too far or backward, and that nothing else moved the axis. The proof starts from a store with no scope, in which only sent commands have outcomes.
-- **`start_by`** is when that report turns 10 seconds old or the window ends, whichever is first. So time alone doesn't end the command's right before then.
-- **Confirmations.** Nothing but a confirmation restores movement rights. It's accepted exactly when a window for moving is open, the conditions hold, and it's from the operator whom the report names, for the current prompt. It changes no other machine. A prompt that was answered before a drop is never current again, and every new window starts unconfirmed, on a new prompt. So does a window that's given its first scope, or other axes or limits, while a scope with the same ones leaves the rights alone. A withdrawal drops movement, and a new key forgets the report.
-- **Waiting moves.** Whatever route or timer saves a drop also ends the move that was waiting. No move waits without a confirmation, so a later one never finds a move to release. That last proof starts from an empty store.
-- **Originals.** No setting is sent without an entry for it, whose original is the value in the report that it answers, unless one is already owed. That report is dated no earlier than the window's opening. The original stays until the machine's owner approves the change, which lets go of no other setting. The restoration list has exactly the originals that are owed. It can't be marked as dealt with before the window has closed, and no window opens while it's outstanding.
-- **Closed lists.** No route or timer changes a closed window's list, except that the machine's owner can take a setting off it by approving the change. The others keep their originals. A list that has been marked never changes, and nor does its `restored_at`.
-- **Approvals.** One is given exactly when the window is open or its list is outstanding, the saved report is fresh, undisputed and not the first release's, and the named value is the setting's latest and is marked as in place. A window that an earlier release closed also needs a report since the upgrade. No route or timer approves a change without such a report and mark. After an accepted report, no change of that machine's open window, or of the one whose list is outstanding, has that mark unless the report lists its value. An approval changes nothing about a window but its changes, so it neither reopens one nor marks its list.
-- **Changes under way.** No route or timer sends a change to a setting without recording it as under way until its `start_by`. Nothing but an accepted report of that machine ends that sooner, and each one does. The owner's mark of a closed window is refused exactly while one of that window's changes is under way, unless the machine's last accepted report was the first release's.
-- **Admission.** No route registers a machine for a member who has neither been admitted nor owns one already. Only an admin admits anyone, and nothing withdraws that.
-- **Windows.** Only a machine's owner opens a window on it, only the window's technician adds commands, and the terms never change. A closed window stays closed.
-- **Dismissal** is saved by itself, however many windows the technician has. From then on no command of theirs is sent, and they can't be appointed again until all of those have closed. That the route goes on until they have is only tested.
-- **Privacy.** The reply about one machine, window, command, list of changes or restoration list, even a refusal, doesn't depend on a machine, window or command that the viewer may not see. The lists of machines, windows and commands have only items that the viewer may see.
+These are proved for every input, within the limits that follow the list:
+- **Rights.** A technician has a right, and the window shows it, exactly when the window is open, its level covers it, and the saved report meets the first table. A report that's stale or missing gives none. Nor does one that's disputed: another has arrived since, which couldn't be read, or wasn't accepted and gave another mode, door state or operator.
+- **Badges.** A text of up to 80 bytes is a badge exactly when it has a character that's neither a blank nor a control character. An operator always has a badge.
+- **Reports.** One is accepted exactly when it's fresh, and newer than any fresh one that's saved. Accepted or not, it never brings movement back, and leaves no right resting on a mode, door state or operator that it denies. One that isn't accepted also drops movement if its `sequence` is past the saved one's.
+- **Sending.** A command is only sent while its right holds, in the answer to an accepted report from its own machine. It was waiting, is the only one sent in that answer, and never waits again. A waiting command does leave if it's in scope, and allowed both before and after that report. For a change to a setting, the report also has to list the setting, and be dated no earlier than the window's opening.
+- **Scopes.** No command is sent that its window's scope refuses at that moment, and a new scope leaves none waiting that it refuses. A command is refused for the scope exactly when its window is open, its level covers it, and it breaks the rules under Scopes. Only the machine's owner replaces a scope, only while the window is open, and nothing removes one. Which texts are decimals, and how two compare, is only tested.
+- **Travel.** A window's `low` and `high` are always what its sent moves and their saved outcomes add up to. So no move that the scope allows can carry the axis past the limit that it's heading for. That supposes that a move which succeeded ran fully, that no other ran too far or backward, and that nothing else moved the axis.
+- **`start_by`** is when the report that a command answers turns 10 seconds old, or when the window's time runs out, whichever is first. Time alone doesn't end the command's right before then.
+- **Confirmations.** Nothing but a confirmation restores movement rights. It's accepted exactly when a `move` window is open, the machine meets the first table's other conditions, and the operator whom the report names answers the current `prompt`. It changes no other machine. A prompt that was answered before a drop never counts again.
+- **Drops.** A new window needs a confirmation of its own. So does a window that's given its first scope, or other axes or limits, while a scope with the same ones leaves the rights alone. A withdrawal drops movement, and a new key forgets the report. A drop ends any move that was waiting, so a later confirmation can't release it.
+- **Originals.** No change to a setting is sent without its original on record. That's the value in the report that the change answers, unless an earlier unapproved change has already recorded one. It stays until the machine's owner approves that setting's change.
+- **Restoration lists.** A list has exactly the originals of the unapproved changes. It's outstanding until it's empty or marked as dealt with, and no window opens on that machine meanwhile. It can't be marked before its window has closed. From the closing on, it only changes by losing a setting that the owner approves. Once it's marked, neither it nor its `restored_at` changes.
+- **Approvals.** One is given exactly when the window is open or its list is outstanding, the saved report is fresh and undisputed, and the change on record has the named value and is `applied`. It changes nothing about a window but its changes, so it neither reopens one nor marks its list. While the window is open or its list is outstanding, an accepted report leaves no change `applied` unless it shows that value. The settings in a report that isn't accepted don't count. That the value on record is the last one sent is only tested, as is that a change becomes `applied` when an accepted report shows it, and at no other time.
+- **Changes under way.** A change to a setting counts as under way from when it's sent until its `start_by`, or until the machine's next accepted report if that's sooner. The owner's mark of a closed window's list is refused exactly while one of that window's changes is under way. That no other route lets them mark it isn't proved, but is checked on every change.
+- **Admission.** Nobody registers a machine unless they've been admitted or own one already. Only an admin admits anyone, and nothing withdraws that.
+- **Windows.** Only a machine's owner opens a window on it, and only its technician adds commands. Its machine, technician, level and `ends_at` never change. A closed window stays closed.
+- **Dismissal** doesn't wait for any window to close. Once it's saved, no command of that technician's is sent, and they can't be appointed again until all their windows have closed. That the route saves it, and goes on to close those windows, is only tested.
+- **Privacy.** An owner may see their own machines, with their windows and commands. A technician may see their own windows and commands, and the machine's name. The reply about one machine, window, command, list of changes or restoration list, even a refusal, doesn't depend on any other record, and the lists of machines, windows and commands show no other. There are two exceptions, both for a technician. An open window tells them about the machine's state, and a closed one's `applied` goes on following its reports while the list is outstanding.
 
-The rules in src/state.stet, about what may be saved, are proved of every route and timer, but for one: that no route lets an owner mark a list while a change is under way is only checked on every change. The other proofs stop at the functions that the routes call. They don't show that a route passes the real caller, time and body, or sends what it gets back. Those about privacy cover today's GET routes, and not timing or a list's cursor.
+The limits of those proofs:
+- They cover calls that don't panic, and take the store library's word for its tables.
+- The rules about what may be saved, which are in src/state.stet, are proved of every route and timer. The other proofs stop at the functions that the routes call. They don't show that a route passes the real caller, time and body, or sends what it gets back.
+- Those about privacy cover today's GET routes, and not timing or a list's cursor.
+- Data from an earlier release is only partly covered. The proof about travel starts from a store with no scope, in which only sent commands have outcomes. The proof that a confirmation releases no waiting move starts from an empty store. After an upgrade, an approval or the owner's mark may be refused until the machine's next accepted report, as NOTES.md says.
 
-Checked at run time: `State.rules` tests each change before it's saved, as well as being proved, except for the sums of travel, which are only proved. Unique indexes keep a machine to one open window and a window to one waiting command.
+Checked at run time: each change is also tested against the rules in src/state.stet before it's saved, except for the sums of travel, which are only proved. Unique indexes keep a machine to one open window and a window to one waiting command.
 
 Only tested:
 - That each route checks its caller, so that only a machine's own key reports and confirms, and that no other reply or write reaches another customer's or technician's records. Those tests find new routes by themselves.
 - That a report which can't be read disputes the last one, and that one which is too large or can't be saved drops movement at the next report.
 - That a used idempotency key can't skip a withdrawal or a dismissal, or get a machine or a dismissed technician an old answer.
 - That a command reaches the machine at most once despite repeats, races, crashes and disk faults, and that the data survives them.
-- That an edit is marked as in place by accepted reports alone, and that the machine's answer has the outstanding list.
+- That the machine's answer has the outstanding list.
 - That the first release's data opens, and that the owner's mark waits for a change which that release sent. That a window from before scopes opens too, with its moves, and that a list from before late approvals takes them.
 - That a bad scope gets 400, and that a window shows its scope and travel.
 - Reading requests, writing answers, the timers and the limits on sizes. Scripts fill each quota on the built program, try the largest scopes, approve all of the longest list, and dismiss a technician who has 25,000 windows.
