@@ -1,6 +1,6 @@
 // The whole server, with its clock set back. A scene's machines date their reports by that clock.
-import server/scenarios { move_clock, wait }
-import ./scene { jog, safe, with_server }
+import server/scenarios { Reply, move_clock, wait }
+import ./scene { Visit, holding, jog, read_alarms, safe, with_server }
 
 with scenarios
 
@@ -43,4 +43,69 @@ test "a report from before the clock was set back sends no move, which needs a n
     _ = visit.mill.confirm()
     expect visit.ask(jog).text_at("status") == "waiting"
   })
+}
+
+fn is_taken(reply: Reply) -> Bool {
+  expect reply.status() is 200 | 204 | 409
+  reply.status() != 409
+}
+
+// Each way in which a route relies on a report.
+type Use = show | ask | approve | confirm | put_scope | reopen | receive
+
+// Whether the server takes the mill's last report for fresh, or for `receive` the one in `next`.
+fn Visit.relies(self, use: Use, prompt: Int, next: Str) -> Bool {
+  match use {
+    :show => @shown().json_at("rights") != "[]" or @mill.shown().json_at("conditions") != "null"
+    :ask => @ask(read_alarms).text_at("status") != "refused"
+    :approve => is_taken(@approve("80"))
+    :confirm => is_taken(@mill.answer(prompt))
+    :put_scope => {
+      reply = @put_scope(`{}`)
+      is_taken(reply) and reply.json_at("rights") != "[]"
+    }
+    :reopen => {
+      _ = @close()
+      expect @mark_restored().status() == 204
+      @mill.open("tom", "read").json_at("rights") != "[]"
+    }
+    :receive => {
+      answer = @mill.device.post("/device/reports", next)
+      answer.text_at("receipt") == "accepted" or answer.contains(`"rights":["read"`)
+    }
+  }
+}
+
+type Seconds = Int where 0 <= it <= 90
+
+// The mill falls silent, the clock is moved by `step`, and then `later` passes.
+fn use_report(use: Use, step: Duration, later: Duration) {
+  with_server(() => {
+    var visit = scene.visit("move")
+    visit.edit_feed("100", "80")
+    prompt = visit.mill.report(holding("80")).int_at("prompt")
+    visit.mill.sequence += 1
+    next = visit.mill.report_body(holding("80"))
+
+    // The half second keeps the time that requests take from deciding anything.
+    move_clock(step + 500ms)
+    wait(later)
+    age = step + 500ms + later
+    relies = visit.relies(use, prompt, next)
+    if age < -1s or age >= 10s { expect not relies }
+    if step >= -1s and age < 10s { expect relies }
+  })
+}
+
+test "no route relies on a report that isn't fresh by the clock, whichever way that's been set" (
+  use: Use,
+  step: Seconds,
+  is_back: Bool,
+  later: Seconds,
+) {
+  use_report(use, if is_back { -1s * step } else { 1s * step }, 1s * later)
+}
+
+test "each route goes by the clock as soon as it's been set" {
+  use_report(each(Use.all), each(-2h, -61s, -59s, -5s, -2s, -1s, 0s, 9s, 10s), 0s)
 }

@@ -57,8 +57,10 @@ pub Receipt is Json
 
 pub fn Report.stale_at(self) -> Moment { @observed_at + max_report_age }
 
+pub fn Report.is_ahead_of(self, now: Moment) -> Bool { @observed_at - now > max_clock_lead }
+
 fn Report.is_fresh(self, now: Moment) -> Bool {
-  now - @observed_at < max_report_age and @observed_at - now <= max_clock_lead
+  now - @observed_at < max_report_age and not @is_ahead_of(now)
 }
 
 // A report is disputed once another, which couldn't be accepted, has said something else or

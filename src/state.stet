@@ -166,6 +166,10 @@ fn State.has_recent_unseen_change(self, window_id: Str, now: Moment) -> Bool {
   })
 }
 
+fn State.has_report_ahead(self, machine_id: Str, clock: Moment) -> Bool {
+  @machines.get(machine_id)?.interlock.report is some(report) and report.is_ahead_of(clock)
+}
+
 // Whether a move waits in the machine's open window.
 fn State.has_waiting_move(self, machine_id: Str) -> Bool {
   claim result == any id: Text {
@@ -539,6 +543,34 @@ pub State is saved_state.Stored {
     kept_tracked_by_report =
       tx.keeps_rule("only an accepted report brings an old list up to date", tracked_by_report)
     proved require kept_tracked_by_report
+
+    // The rules above go by `tx.now`, which stands still for up to a minute after the clock is set
+    // back. This is only guarded, since a proof can't compare two readings of the clock.
+    clock = Clock.now()
+    by_the_clock = machines.all_changes(before.machines, (id, was, now) => {
+      later = now?.interlock else return true
+      is_new = later.report != was?.interlock.report
+        or (later.is_confirmed and was?.interlock.is_confirmed != true)
+
+      not is_new or not after.has_report_ahead(id, clock)
+    })
+      and commands.all_changes(before.commands, (_, was, now) => {
+        command = now else return true
+        if command.status is not :waiting | :sent(_) or was?.status == command.status {
+          return true
+        }
+
+        windows.get(command.window) is some(window)
+          and not after.has_report_ahead(window.terms.machine, clock)
+      })
+      and windows.all_changes(before.windows, (_, was, now) => {
+        earlier = was else return true
+        window = now else return true
+        not after.has_report_ahead(window.terms.machine, clock)
+          or approves_only_shown(earlier.ledger, window.ledger, is_fresh: false)
+      })
+
+    tx.guard_rule("nothing rests on a report that's ahead of the server's clock", by_the_clock)
   }
 }
 

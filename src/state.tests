@@ -564,3 +564,27 @@ test "no move is sent that its scope refuses" {
   put_scope(edit before, scope)
   expect is_allowed(before, "key", send) == is_in_scope
 }
+
+// A server's clock that reads `time`.
+data StoppedClock { time: Moment }
+
+StoppedClock is Clock {
+  fn now(self) -> Moment { @time }
+  fn monotonic(self) -> MonotonicTime { Clock.monotonic() }
+  fn monotonic_micros(self) -> Int { Clock.monotonic_micros() }
+}
+
+test "nothing rests on a report that's ahead of the server's clock" {
+  var before = attended_with(waiting)
+  change_feed(edit before, "10")
+  rule = "nothing rests on a report that's ahead of the server's clock"
+  (time, broken) = each<(Moment, Text?)>((noon - 1_001ms, rule), (noon - 999ms, none))
+  with Clock = StoppedClock { time } {
+    expect broken_rule(before, "key", state => report_again(edit state, "mill")) == broken
+    expect broken_rule(before, "key", send) == broken
+    expect broken_rule(before, "key", confirm) == broken
+    expect broken_rule(before, "ann", approve_feed) == broken
+    expect broken_rule(before, "tom", state => state.commands.put("next", waiting)) == broken
+    expect is_allowed(before, "key", drop_movement)
+  }
+}
