@@ -5,7 +5,7 @@ None.
 
 ## Rules that must always hold
 1. A technician gets no further into my machine than the window that I opened for them, and not after it has ended or they've been dismissed.
-2. A stale or missing report never satisfies a condition.
+2. A stale or missing report never satisfies a condition. Nothing is allowed on one that's stale or too far ahead by the server's clock, whichever way that clock has been set.
 3. No axis is told to move unless the machine is in setup mode, with its doors closed and an operator attending.
 4. Once movement rights drop, only a new confirmation from the local operator restores them. A move that was waiting never leaves, and each window needs a confirmation of its own.
 5. The restoration list gives each unapproved change's original value, however often it was edited.
@@ -24,6 +24,7 @@ None.
 ## Other rules
 - Reading needs a fresh report, even to diagnose a machine whose reports have stopped. README.md's first table has what the other rights need.
 - A report is fresh while it's under 10 seconds old, by the time at which the machine observed it. The machine's clock may be up to 1 second ahead.
+- For up to a minute after the server's clock is set back, a write also goes by the latest time that the clock had shown. So a report that's fresh by the clock may get `stale` meanwhile, and a window that's opened then is dated by that later time.
 - The local operator is whoever the machine's report names. Confirmations come under the machine's key, so a technician can't give one. But the owner is shown that key, and whoever has a copy can report and confirm from afar.
 - A machine has one open window at a time, and a window has one technician. To change its level or length, close it and open another. Its scope can be replaced while it's open, but not taken away.
 - A command is refused as `window_closed` or `beyond_window` first, then as `outside_scope` or `outside_range`, and only then for the machine's conditions or anything else. A waiting command is canceled with the first of those reasons too.

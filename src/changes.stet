@@ -40,6 +40,7 @@ data Approval is Json { setting: Name, value: Value }
 fn approve(caller: SignedIn<Text>, request: Request, id: Str, approval: Approval) -> Response {
   database.write(request, caller, (state, tx) => {
     access.require_owner_of(state, tx.user_id, id)
+    control.heed_clock(edit state, state.window(id).terms.machine, tx.now, Clock.now())
     control.approve_change(edit state, id, approval.setting, approval.value, tx.now)
     http.empty(204)
   })

@@ -58,6 +58,7 @@ fn request_command(caller: SignedIn<Text>, request: Request, id: Str, action: Ac
       fail error.conflict("the window has had too many commands", code: "too_many_commands")
     }
 
+    control.heed_clock(edit state, state.window(id).terms.machine, tx.now, Clock.now())
     command_id = tx.new_id()
     command = control.request_command(edit state, id, command_id, action, tx.now)
     Created(view(command_id, command)).respond()

@@ -30,6 +30,12 @@ pub fn catch_up(edit state: State, machine_id: Str, now: Moment) {
   }
 }
 
+// A change's time, `now`, stands still for up to a minute after the server's `clock` is set back.
+// So one that relies on a report begins with this, and then only allows what both times do.
+pub fn heed_clock(edit state: State, machine_id: Str, now: Moment, clock: Moment) {
+  if clock < now { catch_up(edit state, machine_id, clock) }
+}
+
 // `order` is the command that the machine is to carry out.
 pub data Answer { receipt: Receipt, order: Order? = none }
 

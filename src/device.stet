@@ -65,8 +65,13 @@ fn report(caller: SignedIn<Text>, body: http.Later<NewReport>) -> Response {
 
   database.change(caller, (state, tx) => {
     machine_id = access.calling_machine(tx, caller)
-    answer = control.receive_report(edit state, machine_id, new.to_report(), new.settings, tx.now)
-    window = state.current_window(machine_id).map(((id, _)) => views.window(state, id, tx.now))
+    (received, clock) = (new.to_report(), Clock.now())
+    control.heed_clock(edit state, machine_id, tx.now, clock)
+
+    // To be accepted, it has to be fresh by both times.
+    now = if received.is_fresh(clock) { tx.now } else { clock }
+    answer = control.receive_report(edit state, machine_id, received, new.settings, now)
+    window = state.current_window(machine_id).map(((id, _)) => views.window(state, id, clock))
     needs_confirmation = window?.limited_by == Refusal.not_confirmed
     prompt = if needs_confirmation {
       some(state.machine(machine_id).interlock.prompt)
@@ -95,6 +100,7 @@ data Confirmation is Json { operator: Badge, prompt: Int }
 fn confirm(caller: SignedIn<Text>, answer: Confirmation) -> Response {
   database.change(caller, (state, tx) => {
     machine_id = access.calling_machine(tx, caller)
+    control.heed_clock(edit state, machine_id, tx.now, Clock.now())
     control.confirm_movement(
       edit state,
       machine_id,

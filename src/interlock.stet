@@ -59,7 +59,7 @@ pub fn Report.stale_at(self) -> Moment { @observed_at + max_report_age }
 
 pub fn Report.is_ahead_of(self, now: Moment) -> Bool { @observed_at - now > max_clock_lead }
 
-fn Report.is_fresh(self, now: Moment) -> Bool {
+pub fn Report.is_fresh(self, now: Moment) -> Bool {
   now - @observed_at < max_report_age and not @is_ahead_of(now)
 }
 

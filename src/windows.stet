@@ -48,7 +48,7 @@ fn open(caller: SignedIn<Text>, request: Request, id: Str, new: NewWindow) -> Re
     window_id = tx.new_id()
     control.open_window(edit state, window_id, terms, tx.now)
     if new.scope is some(scope) { control.set_scope(edit state, window_id, scope, tx.now) }
-    Created(views.window(state, window_id, tx.now)).respond()
+    Created(views.window(state, window_id, Clock.now())).respond()
   })
 }
 
@@ -119,7 +119,7 @@ fn set_scope(caller: SignedIn<Text>, request: Request, id: Str, scope: Scope) ->
   database.write(request, caller, (state, tx) => {
     access.require_owner_of(state, tx.user_id, id)
     control.set_scope(edit state, id, scope, tx.now)
-    http.json_of(200, views.window(state, id, tx.now))
+    http.json_of(200, views.window(state, id, Clock.now()))
   })
 }
 
