@@ -1,0 +1,107 @@
+// Helpers for the scripts in which Bob's windows fill the built server's memory.
+import exec
+import json { Json }
+import tasks
+import web
+import ./built { admitted, client, Created, Registered, signed_in, start }
+
+pub fn start_with(memory: Str, folder: Str) -> exec.Child {
+  start([
+    exec.Variable { name: "STET_MEMORY", value: memory },
+    exec.Variable { name: "DATA", value: folder },
+  ])
+}
+
+// A scope that lists the values "0", "1", "2" and so on for the feed rate.
+pub fn listing(count: Size) -> Text {
+  `{"settings":{"feed":{"values":#}}}`.replace("#", json.encode(List.filled_by(count, n => "{n}")))
+}
+
+pub fn register(owner: web.Client) -> Registered {
+  owner.post_json<Registered>("/machines", `{"name":"Mill"}`)
+}
+
+// Opens a window for Tom, or returns none if the service is full.
+pub fn open_window(owner: web.Client, machine: Registered, scope: Str) -> Text? {
+  terms = `{"technician":"tom","level":"settings","minutes":60,"scope":#}`.replace("#", scope)
+  request = web.Request { method: "POST", body: :bytes("application/json", terms.into_bytes()) }
+  :response(response) =
+    owner.send("/machines/{machine.id}/windows", request) else panic("there's no answer")
+  if response.status == 507 { return none }
+  if response.status != 201 { panic("a window got {response.status}") }
+  json.decode<Created>(response.body).id
+}
+
+fn close_window(owner: web.Client, window: Str) {
+  _ = owner.post("/windows/{window}/close", :json(`{}`))
+}
+
+data Restoration is Json { settings: json.RawJson }
+data Answer is Json { command: Created?, restoration: Restoration? }
+
+// One of Ann's machines, and its window.
+type Mill { device: web.Client, window: Text, sequence: Int = 0 }
+
+fn Mill.report(edit self, feed: Str) -> Answer {
+  @sequence += 1
+  body = json.object()
+    .put("sequence", @sequence)
+    .put("observed_at", Clock.now())
+    .put("mode", "setup")
+    .put("doors", "closed")
+    .put("operator", "olga")
+    .object("settings", json.object().put("feed", feed))
+
+  @device.post_json<Answer>("/device/reports", body.finish())
+}
+
+fn Mill.expect_list(edit self) {
+  if @report("80").restoration?.settings.text() != `{"feed":"100"}` { panic("there's no list") }
+}
+
+// Ann has opened a window, in which Tom has changed the feed rate from 100 to 80.
+fn edited(ann: web.Client, tom: web.Client, scope: Str) -> Mill {
+  machine = register(ann)
+  window = open_window(ann, machine, scope) else panic("the service is full already")
+  var mill = Mill { device: client(machine.key), window }
+  _ = mill.report("100")
+  _ = tom.post("/windows/{window}/commands", :json(`{"type":"set","setting":"feed","value":"80"}`))
+  if mill.report("100").command is none { panic("the change wasn't sent") }
+  _ = mill.report("80")
+  mill
+}
+
+// Opens and closes windows until one gets 507, or there are `most`.
+fn fill(bob: web.Client, scope: Str, most: Int) {
+  var machine = register(bob)
+  for n in 1..=most {
+    close_window(bob, open_window(bob, machine, scope) else return)
+    if n % 10_000 == 0 { machine = register(bob) }
+  }
+}
+
+// Bob's windows have `scope`. Ann's machines are asked again after `silence`.
+pub data Trial { scope: Text, most: Int = 1 << 30, memory: Text = "128M", silence: Duration = 13s }
+
+// After Bob's windows and a restart, Ann has to be able to close hers, and her machines to get
+// their lists.
+pub fn fill_and_restart(folder: Str, trial: Trial) {
+  var server = start_with(trial.memory, folder)
+  admin = signed_in("/login", "admin")
+  (ann, bob, tom) = (admitted(admin, "ann"), admitted(admin, "bob"), signed_in("/join", "tom"))
+  _ = admin.request("/technicians/tom", web.Request { method: "PUT" })
+  var lathe = edited(ann, tom, "null"), mill = edited(ann, tom, listing(9_000))
+  close_window(ann, lathe.window)
+  fill(bob, trial.scope, trial.most)
+
+  _ = exec.stop(server, :term, 10s)
+  server = start_with(trial.memory, folder)
+  close_window(ann, mill.window)
+  for pause in [0s, trial.silence] {
+    _ = tasks.sleep(pause)
+    lathe.expect_list()
+    mill.expect_list()
+  }
+
+  _ = exec.stop(server, :term, 10s)
+}
