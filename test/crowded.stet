@@ -80,13 +80,19 @@ fn fill(bob: web.Client, scope: Str, most: Int) {
   }
 }
 
-// Bob's windows have `scope`. Ann's machines are asked again after `silence`.
-pub data Trial { scope: Text, most: Int = 1 << 30, memory: Text = "128M", silence: Duration = 13s }
+// Bob's windows have `scope`. Ann's machines report again after `silence`.
+pub data Trial {
+  scope: Text,
+  most: Int = 1 << 30,
+  memory: Text = "128M",
+  memory_at_first: Text? = none,
+  silence: Duration = 13s,
+}
 
 // After Bob's windows and a restart, Ann has to be able to close hers, and her machines to get
 // their lists.
 pub fn fill_and_restart(folder: Str, trial: Trial) {
-  var server = start_with(trial.memory, folder)
+  var server = start_with(trial.memory_at_first else trial.memory, folder)
   admin = signed_in("/login", "admin")
   (ann, bob, tom) = (admitted(admin, "ann"), admitted(admin, "bob"), signed_in("/join", "tom"))
   _ = admin.request("/technicians/tom", web.Request { method: "PUT" })
