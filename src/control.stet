@@ -6,7 +6,7 @@ import error
 import ./command { Action, Command, Name, Order, Outcome, Status, Value }
 import ./interlock { BadConfirmation, Interlock, Receipt, Report }
 import ./rights { Level }
-import ./scope { Scope, Travel }
+import ./scope { Scope, SharedScope, Travel }
 import ./state { Machine, SentChange, State }
 import ./travel { End, end_of, stays_counted }
 import ./window { Closing, Ending, Terms, Window }
@@ -524,7 +524,7 @@ pub fn set_scope(edit state: State, id: Str, scope: Scope, now: Moment) {
   claim if succeeds {
     state.windows.row(id) is some(after)
       and after.scope is some(saved)
-      and identical(saved.value, scope)
+      and identical(saved.value.value, scope)
       and every axis: Name { after.travel.has(axis) == scope.axes.has(axis) }
   }
 
@@ -539,7 +539,7 @@ pub fn set_scope(edit state: State, id: Str, scope: Scope, now: Moment) {
   }
 
   // The same axes and limits leave every right as it was.
-  claim if (old state).windows.row(id)?.scope?.axes == scope.axes {
+  claim if (old state).windows.row(id)?.scope?.value.axes == scope.axes {
     every machine: Text {
       state.machines.row(machine) == (old state).machines.row(machine)
     }
@@ -547,8 +547,8 @@ pub fn set_scope(edit state: State, id: Str, scope: Scope, now: Moment) {
 
   var window = state.window(id)
   if not window.is_open(now) { fail already_closed() }
-  has_same_axes = window.scope?.axes == scope.axes
-  window.scope = Frozen.of(scope)
+  has_same_axes = window.scope?.value.axes == scope.axes
+  window.scope = SharedScope(Frozen.of(scope))
   count_travel(edit window, state, id, scope.axes.keys())
   state.windows.put(id, window)
   prove stays_counted(old state, state)

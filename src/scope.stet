@@ -38,6 +38,19 @@ type Reaches = Map<Name, Reach> where it.size <= max_axes
 pub data Scope { settings: Choices = Map(), axes: Reaches = Map() }
 pub Scope is Json
 
+// A scope may list thousands of values, so a window's copies share it.
+pub type SharedScope = distinct Frozen<Scope>
+
+// A list that's read from the disk has up to twice the room that it needs, and the store can't trim
+// what's frozen. The copy has none to spare, so a scope takes no more memory after a restart.
+pub SharedScope is StandIn {
+  fn stand_in(self) -> Frozen<Scope> { @value }
+
+  fn from_stand_in(take loaded: Frozen<Scope>) -> SharedScope? {
+    SharedScope(Frozen.of(copy loaded.value))
+  }
+}
+
 // The axis is somewhere from `low` to `high`.
 pub data Travel { low: Int = 0, high: Int = 0 }
 pub Travel is Json

@@ -317,7 +317,7 @@ pub State is saved_state.Stored {
 
     same_axes = windows.all_changes(before.windows, (_, was, now) => {
       window = now else return true
-      if was is none or was?.scope?.axes == window.scope?.axes { return true }
+      if was is none or was?.scope?.value.axes == window.scope?.value.axes { return true }
       earlier = before.machines.get(window.terms.machine)?.interlock else return false
       later = machines.get(window.terms.machine)?.interlock else return false
       not later.is_confirmed and later.prompt > earlier.prompt

@@ -3,7 +3,7 @@
 
 import ./command { Move, Read, SetSetting, Value }
 import ./interlock { Conditions, Report }
-import ./scope { Choice, Reach, Scope, Travel }
+import ./scope { Choice, Reach, Scope, SharedScope, Travel }
 import ./window { Closing, Terms }
 
 const noon = Moment.from_seconds(1_800_014_400)
@@ -502,7 +502,11 @@ test "no window opens while a restoration list is outstanding" {
 
 fn put_scope(edit state: State, take scope: Scope) {
   travel = Map.of(scope.axes.keys(), axis => (axis, Travel {}))
-  state.windows.put("window", Window { ..state.window("window"), scope: Frozen.of(scope), travel })
+  state.windows.put("window", Window {
+    ..state.window("window"),
+    scope: SharedScope(Frozen.of(scope)),
+    travel,
+  })
 }
 
 fn feed_only(value: Value) -> Scope {

@@ -93,7 +93,7 @@ pub proof fn no_move_overruns(
   claim if state.windows.row(window_id) is some(window)
       and window.scope is some(scope)
       and window.permits(:move(move)) {
-    scope.axes.get(move.axis) is some(reach)
+    scope.value.axes.get(move.axis) is some(reach)
       and (move.micrometers <= 0 or reached <= reach.max)
       and (move.micrometers >= 0 or reached >= reach.min)
   }

@@ -50,7 +50,7 @@ pub fn window(state: State, id: Str, now: Moment) -> WindowView {
     closed: shown.closing,
     rights: Level.all.filter(level => shown.refusal(machine.interlock, level, now) is none),
     limited_by: shown.refusal(machine.interlock, terms.level, now),
-    scope: shown.scope,
+    scope: shown.scope?.value,
     travel: if shown.scope is none { none } else { shown.travel },
   }
 }

@@ -4,7 +4,7 @@ import ./command { Action, Command, Name }
 import ./interlock { Interlock }
 import ./ledger { Ledger }
 import ./rights { Level, Refusal }
-import ./scope { Scope, Travel }
+import ./scope { SharedScope, Travel }
 
 // What the owner agreed to, which never changes. `technician` is a member's id.
 pub data Terms {
@@ -30,7 +30,7 @@ pub data Window {
   closing: Closing? = none,
   ledger: Ledger = Ledger.new(),
   restored_at: Moment? = none,
-  scope: Frozen<Scope>? = none,  // It may list thousands of values, so copies share it.
+  scope: SharedScope? = none,
   travel: Map<Name, Travel> = Map(),
   is_tracked: Bool = false,
 }
@@ -80,7 +80,7 @@ pub fn Window.refusal_by_scope(self, action: Action) -> Refusal? {
   claim (result is none) == @permits(action)
   claim result is none | some(:outside_scope | :outside_range)
 
-  (try @scope).refusal(action, @travel)
+  (try @scope).value.refusal(action, @travel)
 }
 
 pub fn Window.refusal_by_terms(self, level: Level, now: Moment) -> Refusal? {
@@ -115,7 +115,7 @@ pub spec fn Window.grants(self, level: Level, now: Moment) -> Bool {
 }
 
 pub spec fn Window.permits(self, action: Action) -> Bool {
-  if @scope is some(scope) { scope.permits(action, @travel) }
+  if @scope is some(scope) { scope.value.permits(action, @travel) }
 }
 
 // Its list has a setting on it, and hasn't been marked as dealt with.
