@@ -8,6 +8,7 @@ import ./command { Action, Command, Outcome }
 import ./control
 import ./paging { Listing, Wanted }
 import ./rights { Refusal }
+import ./room
 import ./state { database, State }
 
 const max_commands_per_window = 10_000
@@ -49,6 +50,7 @@ fn view(id: Str, command: Command) -> CommandView {
 
 // A refused command gets 201 too, since it's saved for the owner to see.
 fn request_command(caller: SignedIn<Text>, request: Request, id: Str, action: Action) -> Response {
+  memory = room.measure()
   database.write(request, caller, (state, tx) => {
     if not access.party_to(state, tx.user_id, id).is_technician {
       fail error.forbidden("only the window's technician can send commands")
@@ -61,6 +63,7 @@ fn request_command(caller: SignedIn<Text>, request: Request, id: Str, action: Ac
     control.heed_clock(edit state, state.window(id).terms.machine, tx.now, Clock.now())
     command_id = tx.new_id()
     command = control.request_command(edit state, id, command_id, action, tx.now)
+    memory.require_for_new_work()
     Created(view(command_id, command)).respond()
   })
 }

@@ -9,6 +9,7 @@ import ./command { Name, Order, Outcome, Value }
 import ./control
 import ./interlock { BadConfirmation, Badge, Conditions, Doors, Mode, Receipt, Report, Sequence }
 import ./rights { Refusal }
+import ./room
 import ./state { database }
 import ./views { RestorationList, WindowView }
 
@@ -63,7 +64,10 @@ fn report(caller: SignedIn<Text>, body: http.Later<NewReport>) -> Response {
     fail unreadable
   }
 
+  memory = room.measure()
   database.change(caller, (state, tx) => {
+    // On a full disk, reports would soon use up the reserve that closing a window needs.
+    if memory.is_nearly_gone { tx.allow_when_full() }
     machine_id = access.calling_machine(tx, caller)
     (received, clock) = (new.to_report(), Clock.now())
     control.heed_clock(edit state, machine_id, tx.now, clock)

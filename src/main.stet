@@ -49,7 +49,10 @@ fn add_timers(edit router: http.Router<Text>) {
     jobs.when_due(
       database,
       s => s.windows.times(it => it.ends),
-      (state, tx, id) => { control.close_window(edit state, id, :expired, tx.now) },
+      (state, tx, id) => {
+        tx.allow_when_full()
+        control.close_window(edit state, id, :expired, tx.now)
+      },
     )
   })
 }

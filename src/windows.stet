@@ -8,6 +8,7 @@ import ./access
 import ./control
 import ./paging { Listing, Wanted }
 import ./rights { Level }
+import ./room
 import ./scope { Scope }
 import ./state { database, State }
 import ./views { WindowView }
@@ -28,6 +29,7 @@ type Minutes = Int where 1 <= it <= 24 * 60
 data NewWindow is Json { technician: Text, level: Level, minutes: Minutes, scope: Scope? }
 
 fn open(caller: SignedIn<Text>, request: Request, id: Str, new: NewWindow) -> Response {
+  memory = room.measure()
   database.write(request, caller, (state, tx) => {
     _ = access.own_machine(state, tx.user_id, id)
     member = tx.members.by_name(new.technician) else fail not_a_technician()
@@ -48,6 +50,7 @@ fn open(caller: SignedIn<Text>, request: Request, id: Str, new: NewWindow) -> Re
     window_id = tx.new_id()
     control.open_window(edit state, window_id, terms, tx.now)
     if new.scope is some(scope) { control.set_scope(edit state, window_id, scope, tx.now) }
+    memory.require_for_new_work()
     Created(views.window(state, window_id, Clock.now())).respond()
   })
 }
@@ -116,9 +119,11 @@ pub fn shown_to(state: State, viewer: Str, id: Str, now: Moment) -> WindowView {
 }
 
 fn set_scope(caller: SignedIn<Text>, request: Request, id: Str, scope: Scope) -> Response {
+  memory = room.measure()
   database.write(request, caller, (state, tx) => {
     access.require_owner_of(state, tx.user_id, id)
     control.set_scope(edit state, id, scope, tx.now)
+    memory.require_for_new_work()
     http.json_of(200, views.window(state, id, Clock.now()))
   })
 }

@@ -21,15 +21,19 @@ pub fn register(owner: web.Client) -> Registered {
   owner.post_json<Registered>("/machines", `{"name":"Mill"}`)
 }
 
+// Returns the reply's body, or none if the service is full.
+fn try_to_save(caller: web.Client, method: Str, path: Url, body: Str) -> List<u8>? {
+  request = web.Request { method, body: :bytes("application/json", copy body.bytes) }
+  :response(response) = caller.send(path, request) else panic("there's no answer")
+  if response.status == 507 { return none }
+  if response.status is not 201 | 204 { panic("a request got {response.status}") }
+  response.body
+}
+
 // Opens a window for Tom, or returns none if the service is full.
 pub fn open_window(owner: web.Client, machine: Registered, scope: Str) -> Text? {
   terms = `{"technician":"tom","level":"settings","minutes":60,"scope":#}`.replace("#", scope)
-  request = web.Request { method: "POST", body: :bytes("application/json", terms.into_bytes()) }
-  :response(response) =
-    owner.send("/machines/{machine.id}/windows", request) else panic("there's no answer")
-  if response.status == 507 { return none }
-  if response.status != 201 { panic("a window got {response.status}") }
-  json.decode<Created>(response.body).id
+  json.decode<Created>(try try_to_save(owner, "POST", "/machines/{machine.id}/windows", terms)).id
 }
 
 fn close_window(owner: web.Client, window: Str) {
@@ -80,10 +84,33 @@ fn fill(bob: web.Client, scope: Str, most: Int) {
   }
 }
 
-// Bob's windows have `scope`. Ann's machines report again after `silence`.
+// Tom's reads are sent to one of Bob's machines. Returns that machine, and their ids.
+fn send_reads(bob: web.Client, tom: web.Client, count: Size) -> (Mill, List<Text>) {
+  var mill = edited(bob, tom, "null"), ids = List<Text>()
+  for _ in 0..count {
+    _ = tom.post("/windows/{mill.window}/commands", :json(`{"type":"read","item":"alarms"}`))
+    ids.push(mill.report("80").command?.id else panic("the read wasn't sent"))
+  }
+
+  (mill, ids)
+}
+
+// Gives each command the longest output, until the store itself has no room.
+fn top_up(device: web.Client, ids: [Text]) {
+  outcome = json.object().put("succeeded", true).put("output", "x".repeat(4_000)).finish()
+  for id in ids {
+    if try_to_save(device, "PUT", "/device/commands/{id}/outcome", outcome) is none { return }
+  }
+
+  if not ids.is_empty() { panic("there's still room") }
+}
+
+// Bob's windows have `scope`, and once they're refused he sends up to `late_outputs`. Ann's
+// machines report again after `silence`.
 pub data Trial {
   scope: Text,
   most: Int = 1 << 30,
+  late_outputs: Size = 0,
   memory: Text = "128M",
   memory_at_first: Text? = none,
   silence: Duration = 13s,
@@ -98,7 +125,13 @@ pub fn fill_and_restart(folder: Str, trial: Trial) {
   _ = admin.request("/technicians/tom", web.Request { method: "PUT" })
   var lathe = edited(ann, tom, "null"), mill = edited(ann, tom, listing(9_000))
   close_window(ann, lathe.window)
+  (talker, reads) = send_reads(bob, tom, trial.late_outputs)
   fill(bob, trial.scope, trial.most)
+
+  // Windows are refused while there's still room for other things, and reports never are.
+  var drill = Mill { device: client(register(ann).key), window: "" }
+  top_up(talker.device, reads)
+  _ = drill.report("100")
 
   _ = exec.stop(server, :term, 10s)
   server = start_with(trial.memory, folder)
