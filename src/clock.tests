@@ -109,3 +109,45 @@ test "no route relies on a report that isn't fresh by the clock, whichever way t
 test "each route goes by the clock as soon as it's been set" {
   use_report(each(Use.all), each(-2h, -61s, -59s, -5s, -2s, -1s, 0s, 9s, 10s), 0s)
 }
+
+test "a window that was opened under a fast clock ends once that's put right, for good" {
+  with_server(() => {
+    move_clock(2h)
+    var visit = visit_for(5)
+    visit.edit_feed("100", "80")
+    move_clock(-2h)
+
+    answer = visit.mill.report(holding("80"))
+    expect answer.text_at("receipt") == "accepted"
+    expect answer.json_at("window") == "null" and answer.json_at("command") == "null"
+    expect answer.json_at("restoration.settings") == `{"feed":"100"}`
+    for later in [0s, 2h] {
+      move_clock(later)
+      _ = visit.mill.report(holding("80"))
+      expect visit.shown().text_at("closed.reason") == "expired"
+      expect visit.ask(jog).text_at("reason") == "window_closed"
+    }
+  })
+}
+
+test "a window outlasts a small step back, with the same end" {
+  with_server(() => {
+    var visit = visit_for(5)
+    ends_at = visit.shown().text_at("ends_at")
+    move_clock(-30s)
+    wait(61s)
+    answer = visit.mill.report(safe)
+    expect answer.text_at("receipt") == "accepted" and answer.json_at("window.closed") == "null"
+    expect answer.text_at("window.ends_at") == ends_at
+  })
+}
+
+// Ann has opened a `move` window for Tom, and Olga has confirmed.
+fn visit_for(minutes: Int) -> Visit {
+  technician = scene.appoint("tom")
+  var mill = scene.register(scene.admit("ann"))
+  body = scene.window_body("tom", "move", minutes)
+  window = mill.owner.post("/machines/{mill.id}/windows", body).text_at("id")
+  _ = mill.confirm()
+  Visit { mill, technician, window }
+}
