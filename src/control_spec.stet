@@ -102,13 +102,14 @@ spec fn same_limits(before: State, after: State) -> Bool {
   }
 }
 
-// Any open window on the machine has time left, and a technician who hasn't been dismissed.
+// Any open window on the machine is within its time, and has a technician who hasn't been
+// dismissed.
 pub spec fn has_no_lapsed_window(state: State, machine_id: Str, now: Moment) -> Bool {
   every id: Text {
     if state.windows.row(id) is some(window)
         and window.terms.machine == machine_id
         and window.closing is none {
-      now < window.terms.ends_at and state.technicians.row(window.terms.technician) is not none
+      window.terms.covers(now) and state.technicians.row(window.terms.technician) is not none
     }
   }
 }

@@ -1,7 +1,7 @@
 // Runs generated steps on the server and on a plain model, which is written from README.md and
 // NOTES.md and calls none of the server's code.
 import json
-import server/scenarios { checkpoint, kill, start, wait }
+import server/scenarios { checkpoint, kill, move_clock, start, wait }
 import ./scene { Visit, read_alarms, window_body, with_server }
 
 with scenarios
@@ -54,6 +54,7 @@ type Step =
   | lose_report
   | wait_seven_seconds
   | wait_until_nearly_over
+  | set_clock_back_an_hour
   | confirm
   | repeat_confirmation
   | withdraw
@@ -404,6 +405,13 @@ fn Factory.wait_seven_seconds(edit self) {
   @other.model.pass_seven_seconds()
 }
 
+// The window and the last report are now ahead of the clock, and the machine goes on reporting.
+fn Run.go_back_an_hour(edit self) {
+  @model.seconds_left = 0
+  @model.drop_movement()
+  @report(@model.floor)
+}
+
 fn Model.pass_seven_seconds(edit self) {
   @silent_seconds += 7
   @seconds_left -= 7
@@ -424,6 +432,11 @@ fn Factory.take_step(edit self, step: Step) {
     }
     :wait_seven_seconds => @wait_seven_seconds()
     :wait_until_nearly_over => while @here.model.seconds_left > 7 { @wait_seven_seconds() }
+    :set_clock_back_an_hour => {
+      move_clock(-1h)
+      @here.go_back_an_hour()
+      @other.go_back_an_hour()
+    }
     :confirm => @here.confirm()
     :repeat_confirmation => {
       expect @here.answer(@here.answered) == @here.model.is_confirmed
@@ -509,6 +522,7 @@ const interruptions: List<Step> = Floor.all.map(floor => Step.report(floor)) + [
   :report_unreadably,
   :lose_report,
   :wait_seven_seconds,
+  :set_clock_back_an_hour,
   :confirm,
   :repeat_confirmation,
   :withdraw,

@@ -107,11 +107,17 @@ pub fn Window.count_success(edit self, action: Action) {
 
 // The owner's half of the rule for `refusal`.
 pub spec fn Window.grants(self, level: Level, now: Moment) -> Bool {
-  @closing is none and now < @terms.ends_at and match level {
+  @closing is none and @terms.covers(now) and match level {
     :read => true
     :settings => @terms.level is :settings | :move
     :move => @terms.level is :move
   }
+}
+
+// It hasn't run out, and the time that's left is at most a minute more than the owner chose.
+pub spec fn Terms.covers(self, now: Moment) -> Bool {
+  chosen = @ends_at.micros() - @opened_at.micros()
+  0 < @ends_at.micros() - now.micros() <= chosen + 60_000_000
 }
 
 pub spec fn Window.permits(self, action: Action) -> Bool {
