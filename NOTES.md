@@ -48,6 +48,7 @@ None.
 - A setting stays on the restoration list even if the machine says that the edit failed, or it was edited back to its original.
 - If a setting is approved and then edited again, its original is the value that the machine held before that later edit, which is normally the approved one. After 10, 20 (approved), 30 and 40, the list says 20.
 - No window opens while a restoration list is outstanding, since it would take the leftover values for originals. The owner or the machine first says that the list has been dealt with, or the owner approves all that's on it.
+- A window whose `opened_at` is more than a minute ahead of the server's clock allows nothing, and closes as `expired`, whoever closes it. Its `closed.at` is by that clock, so it comes before `opened_at`.
 - Closing a window doesn't wait for a command that was just sent, which may still start until its `start_by`.
 - A change to a setting is under way from when it's sent until a later report of that machine is accepted or its `start_by` is reached, whichever is first. A dispute or a new key doesn't end that, and nor does the machine's own mark, which is never held up. The owner's mark of that closed window gets 409 `change_under_way` meanwhile, even if the machine has marked it already.
 - The owner can approve a change only while the window is open or its list is outstanding, by its latest value, and while the last accepted report is fresh, undisputed and lists that exact text. The refusals come in this order: `window_closed`, `not_changed`, `another_value`, `no_fresh_report`, `not_applied`. So a setting that the machine has already put back gets `not_applied`. An approval stays, whatever is reported later, even if the machine puts the setting back before it hears of the shorter list.

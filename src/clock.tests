@@ -151,3 +151,18 @@ fn visit_for(minutes: Int) -> Visit {
   _ = mill.confirm()
   Visit { mill, technician, window }
 }
+
+// The store's time doesn't follow the last step, so only the clock shows how far ahead the window
+// is.
+test "a window ends when a small step back leaves it over a minute ahead" {
+  with_server(() => {
+    var visit = visit_for(5)
+    move_clock(-65s)
+    _ = scene.sign_up("bo")
+    move_clock(10s)
+    _ = visit.mill.report(safe)
+    move_clock(-8s)
+    expect visit.mill.report(safe).json_at("window") == "null"
+    expect visit.shown().text_at("closed.reason") == "expired"
+  })
+}

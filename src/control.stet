@@ -596,18 +596,18 @@ fn count_travel(edit window: Window, state: State, window_id: Str, axes: [Name])
   proof travel.total_of_none(left, window_id)
 }
 
-// A window whose time had already run out is recorded as having expired then.
+// A window whose time had already run out is recorded as having expired then, and one that's too
+// far ahead of the clock as expiring now.
 pub fn close_window(edit state: State, id: Str, reason: Ending, now: Moment) {
   claim state.windows.row(id) is some(closed) and closed.closing is not none
   claim stays_counted(old state, state)
 
   var window = state.window(id)
   if window.closing is not none { return }
-  ends_at = window.terms.ends_at
-  window.closing = if now < ends_at {
+  window.closing = if window.is_open(now) {
     Closing { at: now, reason }
   } else {
-    Closing { at: ends_at, reason: :expired }
+    Closing { at: min(now, window.terms.ends_at), reason: :expired }
   }
 
   window.is_tracked = true

@@ -6,6 +6,10 @@ import ./ledger { Ledger }
 import ./rights { Level, Refusal }
 import ./scope { SharedScope, Travel }
 
+// A window that's dated further ahead than this was opened by a clock that has since been put
+// right.
+pub const max_opening_lead = 1m
+
 // What the owner agreed to, which never changes. `technician` is a member's id.
 pub data Terms {
   machine: Text,
@@ -44,7 +48,9 @@ pub fn Window.awaits_restoration(self) -> Bool {
   @closing is not none and @restored_at is none and not @ledger.originals().is_empty()
 }
 
-pub fn Window.is_open(self, now: Moment) -> Bool { @closing is none and now < @terms.ends_at }
+pub fn Window.is_open(self, now: Moment) -> Bool {
+  @closing is none and @terms.opened_at <= now + max_opening_lead and now < @terms.ends_at
+}
 
 // A window whose time has run out has its list, even before it's saved as closed.
 pub fn Window.takes_approvals(self, now: Moment) -> Bool {

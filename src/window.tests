@@ -34,3 +34,9 @@ test "a window allows nothing from its end, even before it's saved as closed" {
   expect window.refusal(attended(), :read, noon + 999ms) is none
   expect window.refusal(attended(), each(Level.all), noon + 1s) == :window_closed
 }
+
+test "a window allows nothing while it's over a minute ahead of the clock" {
+  window = window_until(noon + 5m, :read)
+  expect window.refusal_by_terms(:read, noon - 1m) is none
+  expect window.refusal_by_terms(:read, noon - 1m - 1us) == :window_closed
+}
