@@ -1,5 +1,5 @@
 // The whole server, with its clock set back. A scene's machines date their reports by that clock.
-import server/scenarios { Reply, move_clock, wait }
+import server/scenarios { Reply, kill, move_clock, start, wait }
 import ./scene { Visit, holding, jog, read_alarms, safe, with_server }
 
 with scenarios
@@ -162,6 +162,36 @@ test "a window ends when a small step back leaves it over a minute ahead" {
     move_clock(10s)
     _ = visit.mill.report(safe)
     move_clock(-8s)
+    expect visit.mill.report(safe).json_at("window") == "null"
+    expect visit.shown().text_at("closed.reason") == "expired"
+  })
+}
+
+test "a silent machine's report doesn't count again when the clock catches up with it" {
+  with_server(() => {
+    var visit = scene.visit("move")
+    _ = visit.mill.confirm()
+    visit.edit_feed("100", "80")
+    step = each(3s, 50s, 90s)
+    move_clock(-step)
+    wait(step)
+    expect visit.mill.shown().json_at("conditions") == "null"
+    expect visit.approve("80").text_at("error") == "no_fresh_report"
+    _ = visit.mill.report(safe)
+    expect visit.limited_by() == if step > 1m { "window_closed" } else { "not_confirmed" }
+  })
+}
+
+test "a window that's ahead of the clock ends though its machine is silent until that catches up" {
+  with_server(() => {
+    var visit = visit_for(5)
+    wait(11s)
+    is_down = each(false, true)
+    if is_down { kill() }
+    move_clock(-2h)
+    if is_down { start([]) }
+    wait(2s)
+    move_clock(2h)
     expect visit.mill.report(safe).json_at("window") == "null"
     expect visit.shown().text_at("closed.reason") == "expired"
   })

@@ -6,7 +6,7 @@ import ./interlock { Interlock, max_report_life }
 import ./ledger { Ledger }
 import ./rights { Refusal }
 import ./travel
-import ./window { Window }
+import ./window { max_opening_lead, Window }
 
 pub const admin_role = 1
 
@@ -50,6 +50,7 @@ pub data WindowIndexes {
   current: store.Index<Text>,   // Open windows, by machine, which has at most one.
   // Those that await restoration, by machine, which has at most one.
   unrestored: store.Index<Text>,
+  opened: store.Index<Moment>,  // Open windows, by `opened_at`.
   ends: store.Due,
 }
 
@@ -61,6 +62,7 @@ pub WindowIndexes is store.Indexes<Text, Window> {
     if window.closing is none {
       @open_for.add(window.terms.technician)
       @current.add_unique(window.terms.machine)
+      @opened.add(window.terms.opened_at)
       @ends.add(window.terms.ends_at)
     }
   }
@@ -164,6 +166,17 @@ fn State.has_recent_unseen_change(self, window_id: Str, now: Moment) -> Bool {
       and command.action is :set(wanted)
       and window.ledger.changes.get(wanted.setting)?.is_applied == false
   })
+}
+
+// The machines whose report or open window is too far ahead of the clock.
+pub fn State.machines_ahead_of(self, clock: Moment) -> Set<Text> {
+  var ids =
+    Set.of(@machines.all_by(it => it.goes_stale.index).after(clock + max_report_life).keys())
+  for row in @windows.all_by(it => it.opened).after(clock + max_opening_lead) {
+    ids.add(row.value().terms.machine)
+  }
+
+  ids
 }
 
 fn State.has_report_ahead(self, machine_id: Str, clock: Moment) -> Bool {
