@@ -144,3 +144,32 @@ pub fn fill_and_restart(folder: Str, trial: Trial) {
 
   _ = exec.stop(server, :term, 10s)
 }
+
+data Closing is Json { reason: Text }
+data Window is Json { closed: Closing? }
+
+fn expect_dismissed(owner: web.Client, window: Str) {
+  if owner.get_json<Window>("/windows/{window}").closed?.reason != "technician_dismissed" {
+    panic("a window has outlasted the dismissal")
+  }
+}
+
+// Bob leaves a window open for Tom on each of his machines, and Ann has one with no scope.
+// Dismissing Tom has to close them all at the first try.
+pub fn fill_and_dismiss(folder: Str, trial: Trial) {
+  var server = start_with(trial.memory, folder)
+  admin = signed_in("/login", "admin")
+  (ann, bob, tom) = (admitted(admin, "ann"), admitted(admin, "bob"), signed_in("/join", "tom"))
+  _ = admin.request("/technicians/tom", web.Request { method: "PUT" })
+  anns = edited(ann, tom, "null").window
+  var bobs = List<Text>()
+  while bobs.size < min(trial.most, 1_000) {
+    bobs.push(open_window(bob, register(bob), trial.scope) else break)
+  }
+
+  _ = admin.request("/technicians/tom", web.Request { method: "DELETE" })
+  expect_dismissed(ann, anns)
+  for window in bobs { expect_dismissed(bob, window) }
+  _ = admin.request("/technicians/tom", web.Request { method: "PUT" })
+  _ = exec.stop(server, :term, 10s)
+}

@@ -1,0 +1,8 @@
+// Dismisses a technician whose windows have large scopes, on the built server.
+import ./crowded { fill_and_dismiss, listing, Trial }
+
+fn main() {
+  fill_and_dismiss("nearly_full", Trial { scope: listing(9_000), most: 180 })
+  fill_and_dismiss("full", Trial { scope: listing(9_000) })
+  fill_and_dismiss("most_machines", Trial { scope: listing(1_000) })
+}
