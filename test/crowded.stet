@@ -162,11 +162,13 @@ pub fn fill_and_dismiss(folder: Str, trial: Trial) {
   (ann, bob, tom) = (admitted(admin, "ann"), admitted(admin, "bob"), signed_in("/join", "tom"))
   _ = admin.request("/technicians/tom", web.Request { method: "PUT" })
   anns = edited(ann, tom, "null").window
-  var bobs = List<Text>()
-  while bobs.size < min(trial.most, 1_000) {
+  (talker, reads) = send_reads(bob, tom, trial.late_outputs)
+  var bobs: List<Text> = [talker.window]
+  for _ in 0..min(trial.most, 999) {
     bobs.push(open_window(bob, register(bob), trial.scope) else break)
   }
 
+  top_up(talker.device, reads)
   _ = admin.request("/technicians/tom", web.Request { method: "DELETE" })
   expect_dismissed(ann, anns)
   for window in bobs { expect_dismissed(bob, window) }
