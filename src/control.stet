@@ -11,7 +11,9 @@ import ./state { Machine, SentChange, State }
 import ./travel { End, end_of, stays_counted }
 import ./window { Closing, Ending, Terms, Window }
 
-const most_closed_at_once = 100  // That's 32 MB, if each has the largest ledger and scope.
+// A dismissal's change ends at either of these, so that it fits in a full server's memory.
+const most_closed_at_once = 100
+const most_bytes_at_once = 250_000
 
 // Applies whatever has lapsed by `now`.
 pub fn catch_up(edit state: State, machine_id: Str, now: Moment) {
@@ -660,6 +662,7 @@ pub fn close_after_dismissal(edit state: State, member: Str, now: Moment) -> Boo
 
   if state.technicians.has(member) { return true }  // They've been appointed again.
   batch = state.windows.all_with_key(it => it.open_for, member).limit(most_closed_at_once).keys()
+  var bytes = 0
   for id in batch {
     invariant only_cancels(old state, state), cancels_dropped_moves(old state, state)
     invariant stays_counted(old state, state)
@@ -667,6 +670,8 @@ pub fn close_after_dismissal(edit state: State, member: Str, now: Moment) -> Boo
       state.windows.row(other)?.terms == (old state).windows.row(other)?.terms
     }
 
+    if bytes >= most_bytes_at_once { break }
+    bytes += state.window(id).rough_bytes()
     close_window(edit state, id, :technician_dismissed, now)
   }
 

@@ -52,6 +52,12 @@ pub fn Window.is_open(self, now: Moment) -> Bool {
   @closing is none and @terms.opened_at <= now + max_opening_lead and now < @terms.ends_at
 }
 
+// About how much its ledger and scope add to a change that saves it.
+pub fn Window.rough_bytes(self) -> Int {
+  longest_change = 500
+  @ledger.changes.size * longest_change + json.encode(@scope?.value).size
+}
+
 // A window whose time has run out has its list, even before it's saved as closed.
 pub fn Window.takes_approvals(self, now: Moment) -> Bool {
   claim result == (@grants(:read, now) or @owes_settings())
