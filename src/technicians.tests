@@ -30,3 +30,23 @@ test "a dismissal counts each time, even under an idempotency key that was used 
     }
   })
 }
+
+test "dismissing a member who isn't a technician is refused, and changes nothing" {
+  with_server(() => {
+    (visit, admin, _) = (scene.visit("read"), log_in("admin"), sign_up("tomm"))
+    for name in ["tomm", "ann"] {
+      refused = admin.delete("/technicians/{name}")
+      expect refused.status() == 409 and refused.text_at("error") == "not_a_technician"
+    }
+
+    expect admin.delete("/technicians/nobody").status() == 404
+    expect visit.shown().json_at("closed") == "null"
+    expect visit.technician.delete("/technicians/tomm").status() == 403
+
+    expect admin.delete("/technicians/tom").status() == 204
+    again = admin.delete("/technicians/tom")
+    expect again.status() == 409 and again.text_at("error") == "not_a_technician"
+    expect admin.put("/technicians/tom", "").status() == 204
+    expect admin.delete("/technicians/tom").status() == 204
+  })
+}
