@@ -649,6 +649,22 @@ pub fn still_open() -> error.Error {
   error.conflict("the window hasn't closed", code: "window_open")
 }
 
+// Ends a technician's access. A dismissal that was cut short may be begun again.
+pub fn begin_dismissal(edit state: State, member: Str) {
+  claim state.technicians.row(member) is none
+
+  // It never looks like success when there was nothing to end.
+  claim succeeds
+    == ((old state).technicians.row(member) is not none
+      or any id: Text {
+        (old state).windows.row(id) is some(window)
+          and window.terms.technician == member
+          and window.closing is none
+      })
+
+  state.technicians.remove(member)
+}
+
 // Closes some of a dismissed technician's windows, and returns true once none is left to close.
 pub fn close_after_dismissal(edit state: State, member: Str, now: Moment) -> Bool {
   claim cancels_dropped_moves(old state, state), stays_counted(old state, state)

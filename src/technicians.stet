@@ -46,7 +46,7 @@ fn appoint(admin: Staff<Text>, request: Request, name: Str) -> Response {
 fn dismiss(admin: Staff<Text>, name: Str) -> Response {
   member_id = database.change(admin, (state, tx) => {
     id = error.found(tx.members.by_name(name)).id
-    state.technicians.remove(id)
+    control.begin_dismissal(edit state, id)
     tx.withhold_stored_responses(id)
     id
   })

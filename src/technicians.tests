@@ -1,3 +1,4 @@
+import tasks
 import server/scenarios
 import ./scene { log_in, sign_up, with_server }
 
@@ -48,5 +49,31 @@ test "dismissing a member who isn't a technician is refused, and changes nothing
     expect again.status() == 409 and again.text_at("error") == "not_a_technician"
     expect admin.put("/technicians/tom", "").status() == 204
     expect admin.delete("/technicians/tom").status() == 204
+  })
+}
+
+test "whatever fails in a dismissal, sending it again gets 204 exactly if it hadn't finished" {
+  with_server(() => {
+    (visit, admin) = (scene.visit("read"), log_in("admin"))
+    first = simulate(() => admin.delete("/technicians/tom"))
+    is_open = visit.shown().json_at("closed") == "null"
+    expect not is_open or first.end is not :status(204)
+    expect admin.delete("/technicians/tom").status() == if is_open { 204 } else { 409 }
+    expect visit.shown().text_at("closed.reason") == "technician_dismissed"
+  })
+}
+
+test "of two dismissals at once, one gets 204, and neither does while a window is open" {
+  with_server(() => {
+    (visit, admin) = (scene.visit("read"), log_in("admin"))
+    statuses = simulate(only: [], () => {
+      tasks.map_index(2, _ => {
+        status = admin.delete("/technicians/tom").status()
+        expect visit.shown().json_at("closed") != "null"
+        status
+      })
+    })
+
+    expect statuses.has(204) and statuses.all(status => status is 204 | 409)
   })
 }
