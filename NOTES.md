@@ -21,6 +21,7 @@ None.
 15. A closed window's list only ever changes by losing a setting that I approved. The others keep their originals.
 16. A list that has been marked as dealt with never changes.
 17. No other customer's windows can stop me from closing mine, or my machine from being given its list, even after a restart.
+18. When a dismissal gets 204, the member that it named was a technician or still had a window open, and now has none.
 
 ## Other rules
 - Reading needs a fresh report, even to diagnose a machine whose reports have stopped. README.md's first table has what the other rights need.

@@ -655,12 +655,15 @@ pub fn begin_dismissal(edit state: State, member: Str) {
 
   // It never looks like success when there was nothing to end.
   claim succeeds
-    == ((old state).technicians.row(member) is not none
-      or any id: Text {
-        (old state).windows.row(id) is some(window)
-          and window.terms.technician == member
-          and window.closing is none
-      })
+    == ((old state).technicians.row(member) is not none or any id: Text {
+      (old state).windows.row(id) is some(window)
+        and window.terms.technician == member
+        and window.closing is none
+    })
+
+  if not state.technicians.has(member) and state.windows.count_by(it => it.open_for, member) == 0 {
+    fail error.conflict("that member isn't a technician", code: "not_a_technician")
+  }
 
   state.technicians.remove(member)
 }
