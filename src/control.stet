@@ -7,7 +7,7 @@ import ./command { Action, Command, Name, Order, Outcome, Status, Value }
 import ./interlock { BadConfirmation, Interlock, Receipt, Report }
 import ./rights { Level }
 import ./scope { Scope, SharedScope, Travel }
-import ./state { Machine, SentChange, State }
+import ./state { keeps_edits, Machine, SentChange, State }
 import ./travel { End, end_of, stays_counted }
 import ./window { Closing, Ending, Terms, Window }
 
@@ -35,6 +35,23 @@ pub fn catch_up(edit state: State, machine_id: Str, now: Moment) {
 // A change's time, `now`, stands still for up to a minute after the server's `clock` is set back.
 // So one that relies on a report begins with this, and then only allows what both times do.
 pub fn heed_clock(edit state: State, machine_id: Str, now: Moment, clock: Moment) {
+  claim only_cancels(old state, state), keeps_ledgers(old state, state)
+  claim cancels_dropped_moves(old state, state), stays_counted(old state, state)
+  claim same_limits(old state, state), same_requests(old state, state)
+  claim keeps_closed_windows(old state, state)
+  claim every id: Text {
+    state.windows.row(id)?.terms == (old state).windows.row(id)?.terms
+      and identical(state.windows.row(id)?.ledger, (old state).windows.row(id)?.ledger)
+      and state.machines.row(id)?.owner == (old state).machines.row(id)?.owner
+  }
+
+  // It forgets no report that's fresh by the clock.
+  claim every id: Text {
+    if (old state).machines.row(id)?.interlock.report is some(report) and report.counts_at(clock) {
+      state.machines.row(id)?.interlock.report == report
+    }
+  }
+
   if clock < now { catch_up(edit state, machine_id, clock) }
 }
 
@@ -212,6 +229,11 @@ pub fn receive_report(
 
 fn note_sent_change(edit state: State, machine_id: Str, take sent_change: SentChange?) {
   claim stays_counted(old state, state)
+  claim state.machines.row(machine_id) is some(machine)
+    and machine.is_tracked
+    and machine.sent_change == old sent_change
+
+  claim every id: Text, at: Moment { is_allowed(state, id, at) == is_allowed(old state, id, at) }
 
   state.machines.put(machine_id, Machine {
     ..state.machine(machine_id),
@@ -363,6 +385,8 @@ fn send_waiting_command(
 }
 
 pub fn approve_change(edit state: State, window_id: Str, setting: Name, value: Value, now: Moment) {
+  claim stays_counted(old state, state)
+
   // An approval only lets go of the setting that it names, if that's known to hold the named value.
   claim if succeeds {
     (old state).windows.row(window_id) is some(before)
@@ -374,6 +398,12 @@ pub fn approve_change(edit state: State, window_id: Str, setting: Name, value: V
       and every other: Name {
         other == setting or after.ledger.owed(other) == before.ledger.owed(other)
       }
+  }
+
+  // No change is added, edited or lost.
+  claim if (old state).windows.row(window_id) is some(before) {
+    state.windows.row(window_id) is some(after)
+      and keeps_edits(before.ledger, after.ledger, may_approve: true)
   }
 
   // It changes nothing else about any window, so a closed one gets no right back.
@@ -452,6 +482,7 @@ pub fn confirm_movement(
   prompt: Int,
   now: Moment,
 ) {
+  claim stays_counted(old state, state)
   claim if succeeds {
     state.machines.differs_only_at(old state.machines, machine_id)
   }

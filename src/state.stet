@@ -598,7 +598,7 @@ fn keeps_originals(before: Ledger, after: Ledger, may_approve: Bool) -> Bool {
 }
 
 // They differ at most in which changes are in place, and by new approvals.
-fn keeps_edits(before: Ledger, after: Ledger, may_approve: Bool) -> Bool {
+pub fn keeps_edits(before: Ledger, after: Ledger, may_approve: Bool) -> Bool {
   claim if after.has_edits_of(before) { result }
 
   // So the list loses nothing without an approval, gains nothing, and keeps its originals.
