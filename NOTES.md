@@ -56,5 +56,6 @@ None.
 - A change is `applied` if the last report that was accepted after it was sent, and while its window was open or its list outstanding, lists the setting with that value.
 - The first release didn't note which change was under way, or which setting a report left out. So after an upgrade, until a machine's next report is accepted, an approval gets `no_fresh_report`, and a change that isn't `applied` counts as under way for 11 seconds from when it was sent, or until its window's time runs out.
 - Earlier releases didn't compare reports with a closed window's changes. So on a list that's outstanding at the upgrade, an approval gets `no_fresh_report` until the machine's next report is accepted.
+- A full service's 507 for a new window, scope or command comes after any other refusal. A command that gets it isn't saved, and a narrower scope gets it too, so close the window instead.
 - An owner may have 1,000 machines, and a machine 10,000 windows. A window may have 10,000 commands, counting refused ones, and change 500 settings.
 - A badge, or the name of a setting, an item or an axis, may take 80 bytes, a machine's name, a setting's value or a bound 200, and an output 4,000. A distance or an axis's limit fits in 32 bits, with its sign. A report may take 1 MiB, and any other body 64 KiB, which is the only limit on how many `values` a scope lists.

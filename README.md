@@ -60,6 +60,26 @@ call $ann POST /windows/$window/close
 call $ann GET /windows/$window/restoration   # "settings":{"feed":"100"}
 ```
 
+## When the clock is set
+Nothing is allowed on a report that's stale, or over a second ahead, by the server's clock at that moment. A window whose `opened_at` is over a minute ahead of it allows nothing, and closes as `expired`, for good. That's saved within about a second, or by its machine's next report, and a report that's too far ahead is forgotten as soon. For up to a minute after a step back, fresh reports may be refused too.
+
+The service doesn't guess how much time has passed where its clock can't tell:
+- **A window** that stays open lasts longer by as much as the clock was set back. After any step, it has at most its whole length and a minute left.
+- **A report** that's still fresh after a step back counts for that much longer, which is at most 11 seconds from the step. One that's held up on its way until the clock has caught up with it is taken for fresh.
+- **A step** isn't noticed at all if the clock has caught up before the server looks, as when it's stopped meanwhile.
+- **A change that was under way** holds up the owner's mark until the clock reaches its `start_by`, or the machine's next report is accepted.
+
+## When it's full
+The data is kept in memory, within `STET_MEMORY`, and nothing is deleted, so one owner can use up the room for everyone's new work. Restart with a higher limit then. Whatever was accepted loads again under the same limit.
+
+| Once | These get 507 | These still work |
+|-|-|-|
+| Memory is 60% full | New windows, scopes and commands | Everything else |
+| It's 75% full, of outputs, machines or accounts, or from an earlier release | Whatever else adds data, such as an outcome or a machine | Reading, closing and expiry, dismissal, reports and the lists in their answers, marks, withdrawals and new keys |
+| The disk is full | Reports, so no machine is given its list, and whatever else adds data | Reading, which includes the owner's view of a list. Closing and expiry, dismissal, withdrawals and new keys work while the store's small reserve lasts |
+
+If memory passes 77% anyway, as under a lower limit, logins get 507, and so do the reports of a machine that has been silent. Closings fail from about 84%. With only 64 MB, a login may get 503 well before that. While memory is over 70% full, reports draw on a full disk's reserve too.
+
 ## Routes
 People send their token, and a machine its key, as a bearer token. An error is `{"error": code, "message": …}`. Lists but that of changes take `?limit=` and `?from=`, and give `items` and the `next` cursor.
 
@@ -68,7 +88,7 @@ People send their token, and a machine its key, as a bearer token. An error is `
 | Anyone | `POST /join`, `POST /login` | `name`, `password`. Gives a `token` |
 | Anyone | `GET /healthz` | |
 | Member | `POST /logout`, `GET /technicians` | |
-| Admin | `PUT`, `DELETE /technicians/:name` | Appoints or dismisses a member. Dismissal ends their access at once, and then closes their windows. Send it again if it fails |
+| Admin | `PUT`, `DELETE /technicians/:name` | Appoints or dismisses a member. Dismissal ends their access at once, and then closes their windows. Send it again if it fails. It gets 409 `not_a_technician` if they aren't one and have no window left to close, as after one that has finished |
 | Admin | `PUT /owners/:name` | Admits a member as an owner, for good. Whoever already owns a machine counts as admitted |
 | Admitted member | `POST /machines` | `name`. They become its owner, and see its `key` once |
 | Owner | `GET /machines`, `GET /machines/:id` | The second shows `conditions`, if they're fresh |
@@ -114,8 +134,8 @@ These are proved for every input, within the limits that follow the list:
 - **Approvals.** One is given exactly when the window is open or its list is outstanding, the saved report is fresh and undisputed, and the change on record has the named value and is `applied`. It changes nothing about a window but its changes, so it neither reopens one nor marks its list. While the window is open or its list is outstanding, an accepted report leaves no change `applied` unless it shows that value. The settings in a report that isn't accepted don't count. That the value on record is the last one sent is only tested, as is that a change becomes `applied` when an accepted report shows it, and at no other time.
 - **Changes under way.** A change to a setting counts as under way from when it's sent until its `start_by`, or until the machine's next accepted report if that's sooner. The owner's mark of a closed window's list is refused exactly while one of that window's changes is under way. That no other route lets them mark it isn't proved, but is checked on every change.
 - **Admission.** Nobody registers a machine unless they've been admitted or own one already. Only an admin admits anyone, and nothing withdraws that.
-- **Windows.** Only a machine's owner opens a window on it, and only its technician adds commands. Its machine, technician, level and `ends_at` never change. A closed window stays closed.
-- **Dismissal** doesn't wait for any window to close. Once it's saved, no command of that technician's is sent, and they can't be appointed again until all their windows have closed. That the route saves it, and goes on to close those windows, is only tested.
+- **Windows.** Only a machine's owner opens a window on it, and only its technician adds commands. Its machine, technician, level and `ends_at` never change. A closed window stays closed. One gives no right from its `ends_at` on, or while its `opened_at` is over a minute ahead, and is closed as its machine's report is handled then.
+- **Dismissal** doesn't wait for any window to close. Once it's saved, no command of that technician's is sent, and they can't be appointed again until all their windows have closed. It's begun exactly when the member is a technician or still has a window open. That the route saves it, and goes on to close those windows, is only tested.
 - **Privacy.** An owner may see their own machines, with their windows and commands. A technician may see their own windows and commands, and the machine's name. The reply about one machine, window, command, list of changes or restoration list, even a refusal, doesn't depend on any other record, and the lists of machines, windows and commands show no other. There are two exceptions, both for a technician. An open window tells them about the machine's state, and a closed one's `applied` goes on following its reports while the list is outstanding.
 
 The limits of those proofs:
@@ -124,7 +144,7 @@ The limits of those proofs:
 - Those about privacy cover today's GET routes, and not timing or a list's cursor.
 - Data from an earlier release is only partly covered. The proof about travel starts from a store with no scope, in which only sent commands have outcomes. The proof that a confirmation releases no waiting move starts from an empty store. After an upgrade, an approval or the owner's mark may be refused until the machine's next accepted report, as NOTES.md says.
 
-Checked at run time: each change is also tested against the rules in src/state.stet before it's saved, except for the sums of travel, which are only proved. Unique indexes keep a machine to one open window and a window to one waiting command.
+Checked at run time: each change is also tested against the rules in src/state.stet before it's saved, except for the sums of travel, which are only proved. One of those rules isn't proved: that no report is saved, no command waits or leaves, and nothing is confirmed or approved on a report that's ahead of the server's clock. Unique indexes keep a machine to one open window and a window to one waiting command.
 
 Only tested:
 - That each route checks its caller, so that only a machine's own key reports and confirms, and that no other reply or write reaches another customer's or technician's records. Those tests find new routes by themselves.
@@ -132,10 +152,12 @@ Only tested:
 - That a used idempotency key can't skip a withdrawal or a dismissal, or get a machine or a dismissed technician an old answer.
 - That a command reaches the machine at most once despite repeats, races, crashes and disk faults, and that the data survives them.
 - That the machine's answer has the outstanding list.
-- That the first release's data opens, and that the owner's mark waits for a change which that release sent. That a window from before scopes opens too, with its moves, and that a list from before late approvals takes them.
+- That each route goes by the server's clock after it's been set, and that what's ahead of it lapses though the machine is silent.
+- That closings, dismissals, reports and lists work when memory is full, and that the server starts again then. Scripts fill the built program with scopes of several shapes, and with outputs. What works on a full disk isn't tested, except that a report gets 507.
+- That the first release's data opens, and that the owner's mark waits for a change which that release sent. That a window from before scopes opens too, with its moves, that a list from before late approvals takes them, and that a saved scope is read as it was.
 - That a bad scope gets 400, and that a window shows its scope and travel.
 - Reading requests, writing answers, the timers and the limits on sizes. Scripts fill each quota on the built program, try the largest scopes, approve all of the longest list, and dismiss a technician who has 25,000 windows.
 
 A plain model of two machines, each with two settings, also checks rights, commands, scopes, travel, approvals and restoration lists over generated steps.
 
-The service takes the machine's word for what it reports, and trusts its own clock. It trusts a machine to count refused reports and to repeat a withdrawal. The owner is shown the machine's key, and whoever has that can report and confirm from afar. Nothing here checks that a machine heeds `start_by`, or works from its latest list.
+The service takes the machine's word for what it reports, and trusts its own clock, within the limits under When the clock is set. It trusts a machine to count refused reports and to repeat a withdrawal. The owner is shown the machine's key, and whoever has that can report and confirm from afar. Nothing here checks that a machine heeds `start_by`, or works from its latest list.

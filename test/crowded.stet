@@ -5,7 +5,7 @@ import tasks
 import web
 import ./built { admitted, client, Created, Registered, signed_in, start }
 
-pub fn start_with(memory: Str, folder: Str) -> exec.Child {
+fn start_with(memory: Str, folder: Str) -> exec.Child {
   start([
     exec.Variable { name: "STET_MEMORY", value: memory },
     exec.Variable { name: "DATA", value: folder },
@@ -17,7 +17,7 @@ pub fn listing(count: Size) -> Text {
   `{"settings":{"feed":{"values":#}}}`.replace("#", json.encode(List.filled_by(count, n => "{n}")))
 }
 
-pub fn register(owner: web.Client) -> Registered {
+fn register(owner: web.Client) -> Registered {
   owner.post_json<Registered>("/machines", `{"name":"Mill"}`)
 }
 
@@ -31,7 +31,7 @@ fn try_to_save(caller: web.Client, method: Str, path: Url, body: Str) -> List<u8
 }
 
 // Opens a window for Tom, or returns none if the service is full.
-pub fn open_window(owner: web.Client, machine: Registered, scope: Str) -> Text? {
+fn open_window(owner: web.Client, machine: Registered, scope: Str) -> Text? {
   terms = `{"technician":"tom","level":"settings","minutes":60,"scope":#}`.replace("#", scope)
   json.decode<Created>(try try_to_save(owner, "POST", "/machines/{machine.id}/windows", terms)).id
 }
@@ -128,7 +128,7 @@ pub fn fill_and_restart(folder: Str, trial: Trial) {
   (talker, reads) = send_reads(bob, tom, trial.late_outputs)
   fill(bob, trial.scope, trial.most)
 
-  // Windows are refused while there's still room for other things, and reports never are.
+  // There's still room for a machine, and once that's gone too, for its first report.
   var drill = Mill { device: client(register(ann).key), window: "" }
   top_up(talker.device, reads)
   _ = drill.report("100")
