@@ -1,27 +1,18 @@
 # Notes
 
-## Open questions
-None.
-
 ## Rules that must always hold
-1. A technician gets no further into my machine than the window that I opened for them, and not after it has ended or they've been dismissed.
+1. A technician gets no further into my machine than the window that I opened for them, and not after it has ended or they've been dismissed. When a dismissal gets 204, the member that it named was a technician or still had a window open, and now has none.
 2. A stale or missing report never satisfies a condition. Nothing is allowed on one that's stale or too far ahead by the server's clock, whichever way that clock has been set.
-3. No axis is told to move unless the machine is in setup mode, with its doors closed and an operator attending.
-4. Once movement rights drop, only a new confirmation from the local operator restores them. A move that was waiting never leaves, and each window needs a confirmation of its own.
-5. The restoration list gives each unapproved change's original value, however often it was edited.
-6. A command reaches my machine at most once, and only if it's still allowed at that moment. It can't start once its report is stale or its window's time has run out.
-7. No other customer can see or change my machines and windows, and no technician can see another's.
-8. An empty badge is never an attending operator.
+3. No axis is told to move unless the machine is in setup mode, with its doors closed and an operator attending. An empty badge is never an attending operator.
+4. Once movement rights drop, only a new confirmation from the local operator restores them, and a move that was waiting never leaves. A confirmation only covers the window, the axes and the limits that stood when it was given.
+5. A command reaches my machine at most once, and only if its right holds and the window's scope allows it at that moment. It can't start once its report is stale or its window's time has run out.
+6. However the window's earlier moves ended, no move leaves that could carry an axis past the limit that it's heading for.
+7. The restoration list gives each unapproved change's original value, however often it was edited. Once the window has closed, the list only changes by losing a setting that I approved, and once it's marked as dealt with, it never changes.
+8. A change is only approved while a fresh report shows its value.
 9. I can't mark a list as dealt with while one of its changes is under way.
-10. A change is only approved while a fresh report shows its value.
-11. Only a member whom the admin has admitted, or who already owns a machine, can register one.
-12. No command leaves that the window's scope refuses at that moment.
-13. However the window's earlier moves ended, no move leaves that could carry an axis past the limit that it's heading for.
-14. An operator's confirmation only covers the axes and limits that stood when it was given.
-15. A closed window's list only ever changes by losing a setting that I approved. The others keep their originals.
-16. A list that has been marked as dealt with never changes.
-17. No other customer's windows can stop me from closing mine, or my machine from being given its list, even after a restart.
-18. When a dismissal gets 204, the member that it named was a technician or still had a window open, and now has none.
+10. Only a member whom the admin has admitted, or who already owns a machine, can register one.
+11. No other customer can see or change my machines and windows, and no technician can see another's.
+12. No other customer's windows can stop me from closing mine, or my machine from being given its list, even after a restart.
 
 ## Other rules
 - Reading needs a fresh report, even to diagnose a machine whose reports have stopped. README.md's first table has what the other rights need.
