@@ -30,10 +30,7 @@ test "only the owner approves a change, by its value, until its list is marked" 
   with_server(() => {
     var visit = scene.visit("settings")
     visit.edit_feed("10", "20")
-    expect visit.technician.post(
-      "/windows/{visit.window}/approvals",
-      `{"setting":"feed","value":"20"}`,
-    ).status() == 403
+    expect visit.approve_as(visit.technician, "feed", "20").status() == 403
     expect visit.approve("10").text_at("error") == "another_value"
     expect visit.approve("20").status() == 204
 
@@ -133,11 +130,9 @@ test "whatever fails while a window closes, a change that reached the machine is
   with_server(() => {
     var visit = scene.visit("settings")
     _ = visit.ask(set_feed("20"))
-    scenarios.wait(10ms)
-    visit.mill.sequence += 1
-    body = visit.mill.report_body(holding("10"))
+    body = visit.mill.prepare_report(holding("10"))
     (answer, _) = simulate(() => {
-      tasks.all(() => visit.mill.device.post("/device/reports", body), () => visit.close())
+      tasks.all(() => visit.mill.deliver(body), () => visit.close())
     })
 
     expect visit.close().status() == 200
@@ -154,14 +149,12 @@ test "a report from before a restoration doesn't pass a leftover value off as th
     _ = visit.close()
 
     // This report is on its way while the machine puts the value back, and the next window opens.
-    scenarios.wait(10ms)
-    visit.mill.sequence += 1
-    delayed = visit.mill.report_body(holding("20"))
+    delayed = visit.mill.prepare_report(holding("20"))
     scenarios.wait(2s)
-    _ = visit.mill.device.post("/device/windows/{visit.window}/restored", "")
+    _ = visit.mark_as_machine()
     visit.window = visit.mill.open("tom", "settings").text_at("id")
     asked = visit.ask(set_feed("30"))
-    expect visit.mill.device.post("/device/reports", delayed).text_at("receipt") == "accepted"
+    expect visit.mill.deliver(delayed).text_at("receipt") == "accepted"
 
     visit.edit_feed("10", "30")
     _ = visit.close()
@@ -188,10 +181,7 @@ test "the owner can't mark a list until the machine has reported since its last 
       "nothing" => {}
       "stale" => _ = visit.mill.report(holding("80"), age: 1m)
       "unreadable" => _ = visit.mill.report(`"mode":"ajar"`)
-      "new key" => {
-        replaced = visit.mill.owner.post("/machines/{visit.mill.id}/key", "")
-        visit.mill.device = scene.device_with(replaced)
-      }
+      "new key" => visit.mill.replace_key()
       else => {
         var lathe = scene.register(visit.mill.owner)
         _ = lathe.report(safe)
@@ -232,8 +222,7 @@ test "a silent machine's change is under way until its start_by, even across a r
 
 test "a read or a move doesn't hold up the owner's mark" {
   with_server(() => {
-    var visit = scene.visit("move")
-    _ = visit.mill.confirm()
+    var visit = scene.confirmed_visit()
     _ = send_change(edit visit)
     action = each(jog, read_alarms)
     _ = visit.ask(action)
@@ -248,7 +237,7 @@ test "a change that's under way holds up neither the machine's mark nor another 
     var first = scene.visit("move")
     _ = send_change(edit first)
     _ = first.close()
-    expect first.mill.device.post("/device/windows/{first.window}/restored", "").status() == 204
+    expect first.mark_as_machine().status() == 204
 
     var next = Visit { ..first, window: first.mill.open("tom", "move").text_at("id") }
     _ = send_change(edit next)
@@ -262,12 +251,10 @@ test "whatever fails, a list isn't marked while a change that raced with the clo
   with_server(() => {
     var visit = scene.visit("settings")
     _ = visit.ask(set_feed("80"))
-    scenarios.wait(10ms)
-    visit.mill.sequence += 1
-    body = visit.mill.report_body(holding("100"))
+    body = visit.mill.prepare_report(holding("100"))
     (answer, _) = simulate(() => {
       tasks.all(
-        () => visit.mill.device.post("/device/reports", body),
+        () => visit.mill.deliver(body),
         () => {
           _ = visit.close()
           visit.mark_restored()
@@ -290,10 +277,7 @@ test "a change is only approved on a fresh report, and then stays approved" {
     match each("silence", "dispute", "new key") {
       "silence" => scenarios.wait(10s)
       "dispute" => _ = visit.mill.report(scene.doors_open, age: 1m)
-      else => {
-        replaced = visit.mill.owner.post("/machines/{visit.mill.id}/key", "")
-        visit.mill.device = scene.device_with(replaced)
-      }
+      else => visit.mill.replace_key()
     }
 
     refused = visit.approve("80")
@@ -336,11 +320,10 @@ test "an approval's refusals come in order" {
     expect visit.approve("80").text_at("error") == "no_fresh_report"
     expect visit.approve("70").text_at("error") == "another_value"
 
-    (path, speed) = ("/windows/{visit.window}/approvals", `{"setting":"speed","value":"70"}`)
-    expect visit.mill.owner.post(path, speed).text_at("error") == "not_changed"
+    expect visit.approve_as(visit.mill.owner, "speed", "70").text_at("error") == "not_changed"
     _ = visit.close()
     _ = visit.mark_restored()
-    expect visit.mill.owner.post(path, speed).text_at("error") == "window_closed"
+    expect visit.approve_as(visit.mill.owner, "speed", "70").text_at("error") == "window_closed"
   })
 }
 

@@ -6,8 +6,7 @@ with scenarios
 
 test "nothing rests on a silent machine's report after the clock is set back" {
   with_server(() => {
-    var visit = scene.visit("move")
-    _ = visit.mill.confirm()
+    var visit = scene.confirmed_visit()
     visit.edit_feed("100", "80")
     move_clock(-50s)
     wait(20s)
@@ -23,16 +22,13 @@ test "nothing rests on a silent machine's report after the clock is set back" {
 
 test "a report from before the clock was set back sends no move, which needs a new confirmation" {
   with_server(() => {
-    var visit = scene.visit("move")
-    _ = visit.mill.confirm()
+    var visit = scene.confirmed_visit()
     asked = visit.ask(jog)
-    wait(10ms)
-    visit.mill.sequence += 1
-    delayed = visit.mill.report_body(safe)
+    delayed = visit.mill.prepare_report(safe)
     move_clock(-50s)
     wait(20s)
 
-    answer = visit.mill.device.post("/device/reports", delayed)
+    answer = visit.mill.deliver(delayed)
     expect answer.text_at("receipt") == "ahead_of_clock" and answer.json_at("command") == "null"
     expect visit.fate(asked).text_at("status") == "canceled"
 
@@ -70,7 +66,7 @@ fn Visit.relies(self, use: Use, prompt: Int, next: Str) -> Bool {
       @mill.open("tom", "read").json_at("rights") != "[]"
     }
     :receive => {
-      answer = @mill.device.post("/device/reports", next)
+      answer = @mill.deliver(next)
       answer.text_at("receipt") == "accepted" or answer.contains(`"rights":["read"`)
     }
   }
@@ -84,8 +80,7 @@ fn use_report(use: Use, step: Duration, later: Duration) {
     var visit = scene.visit("move")
     visit.edit_feed("100", "80")
     prompt = visit.mill.report(holding("80")).int_at("prompt")
-    visit.mill.sequence += 1
-    next = visit.mill.report_body(holding("80"))
+    next = visit.mill.prepare_report(holding("80"))
 
     // The half second keeps the time that requests take from deciding anything.
     move_clock(step + 500ms)
@@ -113,7 +108,7 @@ test "each route goes by the clock as soon as it's been set" {
 test "a window that was opened under a fast clock ends once that's put right, for good" {
   with_server(() => {
     move_clock(2h)
-    var visit = visit_for(5)
+    var visit = scene.confirmed_visit(minutes: 5)
     visit.edit_feed("100", "80")
     move_clock(-2h)
 
@@ -132,7 +127,7 @@ test "a window that was opened under a fast clock ends once that's put right, fo
 
 test "a window outlasts a small step back, with the same end" {
   with_server(() => {
-    var visit = visit_for(5)
+    var visit = scene.confirmed_visit(minutes: 5)
     ends_at = visit.shown().text_at("ends_at")
     move_clock(-30s)
     wait(61s)
@@ -142,21 +137,11 @@ test "a window outlasts a small step back, with the same end" {
   })
 }
 
-// Ann has opened a `move` window for Tom, and Olga has confirmed.
-fn visit_for(minutes: Int) -> Visit {
-  technician = scene.appoint("tom")
-  var mill = scene.register(scene.admit("ann"))
-  body = scene.window_body("tom", "move", minutes)
-  window = mill.owner.post("/machines/{mill.id}/windows", body).text_at("id")
-  _ = mill.confirm()
-  Visit { mill, technician, window }
-}
-
 // The store's time doesn't follow the last step, so only the clock shows how far ahead the window
 // is.
 test "a window ends when a small step back leaves it over a minute ahead" {
   with_server(() => {
-    var visit = visit_for(5)
+    var visit = scene.confirmed_visit(minutes: 5)
     move_clock(-65s)
     _ = scene.sign_up("bo")
     move_clock(10s)
@@ -169,8 +154,7 @@ test "a window ends when a small step back leaves it over a minute ahead" {
 
 test "a silent machine's report doesn't count again when the clock catches up with it" {
   with_server(() => {
-    var visit = scene.visit("move")
-    _ = visit.mill.confirm()
+    var visit = scene.confirmed_visit()
     visit.edit_feed("100", "80")
     step = each(3s, 50s, 90s)
     move_clock(-step)
@@ -184,7 +168,7 @@ test "a silent machine's report doesn't count again when the clock catches up wi
 
 test "a window that's ahead of the clock ends though its machine is silent until that catches up" {
   with_server(() => {
-    var visit = visit_for(5)
+    var visit = scene.confirmed_visit(minutes: 5)
     wait(11s)
     is_down = each(false, true)
     if is_down { kill() }

@@ -38,8 +38,7 @@ test "only the window's technician sends commands, up to its level" {
 
 test "a waiting command is canceled for good when its right drops" {
   with_server(() => {
-    var visit = scene.visit("move")
-    _ = visit.mill.confirm()
+    var visit = scene.confirmed_visit()
     asked = visit.ask(jog)
     reason = each("doors_open", "no_fresh_report", "not_confirmed")
     match reason {
@@ -94,10 +93,9 @@ test "a command has to start before its report is ten seconds old, by the machin
     var visit = scene.visit("read")
     wait(9500ms)
     _ = visit.ask(read_alarms)
-    visit.mill.sequence += 1
-    body = visit.mill.report_body(safe, age: each(9s, 0s, -900ms))
+    body = visit.mill.prepare_report(safe, age: each(9s, 0s, -900ms))
     observed_at = json.parse(body).at("observed_at").decode<Moment>()
-    answer = visit.mill.device.post("/device/reports", body)
+    answer = visit.mill.deliver(body)
     expect answer.text_at("command.start_by") == "{observed_at + 10s}"
   })
 }
@@ -120,8 +118,7 @@ test "a command has to start before its window ends, and stays behind once it ha
 
 test "a move isn't sent in answer to the report that says a door is open" {
   with_server(() => {
-    var visit = scene.visit("move")
-    _ = visit.mill.confirm()
+    var visit = scene.confirmed_visit()
     _ = visit.ask(jog)
     expect visit.mill.report(safe).json_at("command.action") == jog
     _ = visit.ask(jog)
@@ -131,20 +128,18 @@ test "a move isn't sent in answer to the report that says a door is open" {
 
 test "a report that's repeated under its idempotency key doesn't get the command again" {
   with_server(() => {
-    visit = scene.visit("read")
+    var visit = scene.visit("read")
     _ = visit.ask(read_alarms)
-    wait(10ms)
-    (device, body) =
-      (visit.mill.device.with_header("idempotency-key", "k"), visit.mill.report_body(safe))
-    expect device.post("/device/reports", body).contains("alarms")
-    expect device.post("/device/reports", body).json_at("command") == "null"
+    visit.mill.device = visit.mill.device.with_header("idempotency-key", "k")
+    body = visit.mill.prepare_report(safe)
+    expect visit.mill.deliver(body).contains("alarms")
+    expect visit.mill.deliver(body).json_at("command") == "null"
   })
 }
 
 test "whatever fails, a move reaches the machine at most once, and is on record if it does" {
   with_server(() => {
-    var visit = scene.visit("move")
-    _ = visit.mill.confirm()
+    var visit = scene.confirmed_visit()
     asked = visit.ask(jog)
     answers = simulate(() => [visit.mill.report(safe), visit.mill.report(safe)])
     deliveries = answers.count(answer => answer.body.contains("micrometers"))
@@ -157,16 +152,13 @@ test "whatever fails, a move reaches the machine at most once, and is on record 
 
 test "a move that races with a withdrawal is either sent or canceled" {
   with_server(() => {
-    var visit = scene.visit("move")
-    _ = visit.mill.confirm()
-    (asked, device) = (visit.ask(jog), copy visit.mill.device)
-    wait(10ms)
-    visit.mill.sequence += 1
-    body = visit.mill.report_body(safe)
+    var visit = scene.confirmed_visit()
+    asked = visit.ask(jog)
+    body = visit.mill.prepare_report(safe)
     (answer, _) = simulate(only: [], () => {
       tasks.all(
-        () => device.post("/device/reports", body),
-        () => device.delete("/device/confirmation"),
+        () => visit.mill.deliver(body),
+        () => visit.mill.device.delete("/device/confirmation"),
       )
     })
 
@@ -178,11 +170,10 @@ test "a move that races with a withdrawal is either sent or canceled" {
 
 test "whatever fails, no move leaves once an unreadable report has been refused" {
   with_server(() => {
-    var visit = scene.visit("move")
-    _ = visit.mill.confirm()
+    var visit = scene.confirmed_visit()
     _ = visit.ask(jog)
     body = visit.mill.report_body(`"mode":"setup","doors":"ajar","operator":"olga"`)
-    refusal = simulate(() => visit.mill.device.post("/device/reports", body))
+    refusal = simulate(() => visit.mill.deliver(body))
     if refusal.end is :status(400) { expect visit.mill.report(safe).json_at("command") == "null" }
   })
 }
@@ -191,14 +182,12 @@ test "a confirmation that races with a drop doesn't outlast it, and nor does a m
   with_server(() => {
     var visit = scene.visit("move")
     prompt = visit.mill.report(safe).int_at("prompt")
-    wait(10ms)
-    visit.mill.sequence += 1
-    body = visit.mill.report_body(each(doors_open, `"mode":"setup","doors":"ajar"`))
+    body = visit.mill.prepare_report(each(doors_open, `"mode":"setup","doors":"ajar"`))
     (_, asked, _) = simulate(only: [], () => {
       tasks.all(
         () => visit.mill.answer(prompt),
         () => visit.ask(jog),
-        () => visit.mill.device.post("/device/reports", body),
+        () => visit.mill.deliver(body),
       )
     })
 
@@ -241,8 +230,7 @@ test "each text may be as long as NOTES.md says, and no longer" {
 
 test "a move that's asked for again under its idempotency key leaves once" {
   with_server(() => {
-    var visit = scene.visit("move")
-    _ = visit.mill.confirm()
+    var visit = scene.confirmed_visit()
     visit.technician = visit.technician.with_header("idempotency-key", "k")
     id = visit.ask(jog).text_at("id")
     expect visit.mill.report(safe).text_at("command.id") == id

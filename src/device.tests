@@ -69,8 +69,7 @@ test "a report that can't be read takes every right away, and a waiting move wit
 
 test "nobody else's unreadable report takes a machine's rights away" {
   with_server(() => {
-    var visit = scene.visit("move")
-    _ = visit.mill.confirm()
+    var visit = scene.confirmed_visit()
     body = visit.mill.report_body(unreadable[0])
     expect register(visit.mill.owner).device.post("/device/reports", body).status() == 400
     expect visit.technician.post("/device/reports", body).status() == 401
@@ -81,8 +80,7 @@ test "nobody else's unreadable report takes a machine's rights away" {
 
 test "a report that's too large or can't be saved counts as lost, so no move follows it" {
   with_server(() => {
-    var visit = scene.visit("move")
-    _ = visit.mill.confirm()
+    var visit = scene.confirmed_visit()
     asked = visit.ask(jog)
     if each(true, false) {
       expect visit.mill.report("{doors_open}{" ".repeat(1 << 20)}").status() == 413
@@ -205,22 +203,18 @@ test "a withdrawal counts each time, even under an idempotency key that was used
 
 test "a report that's repeated under its idempotency key is told the rights that hold now" {
   with_server(() => {
-    var visit = scene.visit("move")
-    _ = visit.mill.confirm()
-    wait(10ms)
-    visit.mill.sequence += 1
-    (device, body) =
-      (visit.mill.device.with_header("idempotency-key", "k"), visit.mill.report_body(safe))
-    expect device.post("/device/reports", body).json_at("window.limited_by") == "null"
+    var visit = scene.confirmed_visit()
+    visit.mill.device = visit.mill.device.with_header("idempotency-key", "k")
+    body = visit.mill.prepare_report(safe)
+    expect visit.mill.deliver(body).json_at("window.limited_by") == "null"
     _ = visit.close()
-    expect device.post("/device/reports", body).json_at("window") == "null"
+    expect visit.mill.deliver(body).json_at("window") == "null"
   })
 }
 
 test "movement drops as soon as a report with the wrong date shows that another was lost" {
   with_server(() => {
-    var visit = scene.visit("move")
-    _ = visit.mill.confirm()
+    var visit = scene.confirmed_visit()
     asked = visit.ask(jog)
     visit.mill.sequence += 1  // This one said that a door was open.
     answer = visit.mill.report(safe, age: each(1m, 5s, -1m))
@@ -231,8 +225,7 @@ test "movement drops as soon as a report with the wrong date shows that another 
 
 test "no move leaves after a stale report, even if the machine uses its number again" {
   with_server(() => {
-    var visit = scene.visit("move")
-    _ = visit.mill.confirm()
+    var visit = scene.confirmed_visit()
     _ = visit.ask(jog)
     expect visit.mill.report(safe, age: 1m).text_at("receipt") == "stale"
     visit.mill.sequence -= 1
@@ -245,8 +238,7 @@ const empty_badges: List<Text> = [`"\u0000\u0000\u0000\u0000"`, `" \u0000\t"`, `
 
 test "a report with an empty badge takes every right away, and a waiting move with them" {
   with_server(() => {
-    var visit = scene.visit("move")
-    _ = visit.mill.confirm()
+    var visit = scene.confirmed_visit()
     asked = visit.ask(jog)
     expect visit.mill.report(safe.replace(`"olga"`, each(empty_badges))).status() == 400
     expect visit.shown().json_at("rights") == "[]"

@@ -1,16 +1,11 @@
 // Approvals after the window has closed, on the whole server.
-import json
 import tasks
-import server/scenarios { Reply, TestClient, kill, move_clock, start }
-import ./scene { Visit, log_in, safe, set_feed, with_server }
+import server/scenarios { Reply, kill, move_clock, start }
+import ./scene { Visit, holding, log_in, safe, set_feed, with_server }
 
 with scenarios
 
 const both = `{"feed":"100","coolant":"on"}`
-
-fn holding(feed: Str, coolant: Str) -> Text {
-  "{safe},\"settings\":{json.object().put("feed", feed).put("coolant", coolant).finish()}"
-}
 
 fn Visit.report(edit self) -> Reply { @mill.report(holding("80", "off")) }
 
@@ -34,17 +29,8 @@ fn left() -> Visit {
   visit
 }
 
-fn Visit.approve_as(self, caller: TestClient, setting: Str, value: Str) -> Reply {
-  body = json.object().put("setting", setting).put("value", value).finish()
-  caller.post("/windows/{@window}/approvals", body)
-}
-
 fn Visit.approve_coolant(self) -> Reply { @approve_as(@mill.owner, "coolant", "off") }
 fn Visit.list(self) -> Text { @restoration().json_at("settings") }
-
-fn Visit.mark_as_machine(self) -> Reply {
-  @mill.device.post("/device/windows/{@window}/restored", "")
-}
 
 fn conflict(reply: Reply) -> Text {
   expect reply.status() == 409
@@ -212,12 +198,10 @@ test "whatever fails, an approval that races with a mark never changes the marke
 test "whatever fails, no setting is approved once a report has shown it put back" {
   with_server(() => {
     var visit = left()
-    scenarios.wait(10ms)
-    visit.mill.sequence += 1
-    body = visit.mill.report_body(holding("100", "off"))
+    body = visit.mill.prepare_report(holding("100", "off"))
     (answer, _, _) = simulate(() => {
       tasks.all(
-        () => visit.mill.device.post("/device/reports", body),
+        () => visit.mill.deliver(body),
         () => visit.approve("80"),
         () => visit.approve_coolant(),
       )

@@ -2,7 +2,7 @@
 // NOTES.md and calls none of the server's code.
 import json
 import server/scenarios { checkpoint, kill, move_clock, start, wait }
-import ./scene { Visit, read_alarms, window_body, with_server }
+import ./scene { Visit, read_alarms, with_server }
 
 with scenarios
 
@@ -263,7 +263,7 @@ fn Run.report_badly(edit self, flaw: Flaw, floor: Floor) {
   }
 
   body = @visit.mill.report_body("{fields(floor)},{@settings()}", age)
-  answer = @visit.mill.device.post("/device/reports", body)
+  answer = @visit.mill.deliver(body)
   expect answer.text_at("receipt") == flaw.name and answer.json_at("command") == "null"
   if floor != @model.floor { @dispute() }
   if @model.has_lost_report { @model.drop_movement() }
@@ -271,7 +271,7 @@ fn Run.report_badly(edit self, flaw: Flaw, floor: Floor) {
 
 fn Run.report_unreadably(edit self) {
   body = @visit.mill.report_body(`"mode":"setup","doors":"ajar","operator":"olga"`)
-  expect @visit.mill.device.post("/device/reports", body).status() == 400
+  expect @visit.mill.deliver(body).status() == 400
   @dispute()
 }
 
@@ -359,7 +359,7 @@ fn Run.close_and_mark(edit self) {
 }
 
 fn Run.open(self, level: Level) -> scenarios.Reply {
-  @visit.mill.owner.post("/machines/{@visit.mill.id}/windows", window_body("tom", level.name, 1))
+  @visit.mill.open("tom", level.name, minutes: 1)
 }
 
 fn Run.reopen(edit self, level: Level) {
@@ -390,7 +390,7 @@ fn Run.reopen(edit self, level: Level) {
 fn Run.replace_key(edit self) {
   replaced = @visit.mill.owner.post("/machines/{@visit.mill.id}/key", "")
   body = @visit.mill.report_body(fields(:safe))
-  expect @visit.mill.device.post("/device/reports", body).status() == 401
+  expect @visit.mill.deliver(body).status() == 401
   @visit.mill.device = scene.device_with(replaced)
   @model.silent_seconds = 10
   @model.drop_movement()
@@ -477,7 +477,7 @@ fn start_run(
   last_value: Int,
 ) -> Run {
   var mill = scene.register(owner)
-  window = owner.post("/machines/{mill.id}/windows", window_body("tom", "move", 1)).text_at("id")
+  window = mill.open("tom", "move", minutes: 1).text_at("id")
   reported_at = checkpoint().at
   prompt = mill.confirm()
   Run {

@@ -39,14 +39,13 @@ test "with memory full, a window still ends, and its machine reports and is give
       expect visit.mill.report(holding("80")).json_at("restoration.settings") == `{"feed":"100"}`
     }
 
-    expect visit.mill.device.post("/device/windows/{visit.window}/restored", "").status() == 204
+    expect visit.mark_as_machine().status() == 204
   })
 }
 
 test "with memory full, rights can still be taken away" {
   with_server(() => {
-    var visit = scene.visit("move")
-    _ = visit.mill.confirm()
+    var visit = scene.confirmed_visit()
     asked = visit.ask(scene.jog)
     runtime.simulate_memory_shortage(true)
     expect visit.mill.report(scene.doors_open).json_at("window.rights") == `["read","settings"]`

@@ -38,6 +38,10 @@ pub fn device_with(reply: Reply) -> TestClient {
   as_user("device").with_header("authorization", "Bearer {reply.text_at("key")}")
 }
 
+pub fn Mill.replace_key(edit self) {
+  @device = device_with(@owner.post("/machines/{@id}/key", ""))
+}
+
 pub fn Mill.shown(self) -> Reply { @owner.get("/machines/{@id}") }
 
 pub fn Mill.report_body(self, fields: Str, age: Duration = 0s) -> Text {
@@ -45,11 +49,19 @@ pub fn Mill.report_body(self, fields: Str, age: Duration = 0s) -> Text {
   "\{\"sequence\":{@sequence},\"observed_at\":\"{observed_at}\",{fields}}"
 }
 
-// Sends the next report, a moment after the last.
-pub fn Mill.report(edit self, fields: Str, age: Duration = 0s) -> Reply {
+// The body of the next report, which is observed a moment after the last. A test can deliver it
+// late, twice or in a race.
+pub fn Mill.prepare_report(edit self, fields: Str, age: Duration = 0s) -> Text {
   wait(10ms)
   @sequence += 1
-  @device.post("/device/reports", @report_body(fields, age))
+  @report_body(fields, age)
+}
+
+pub fn Mill.deliver(self, body: Str) -> Reply { @device.post("/device/reports", body) }
+
+pub fn Mill.report(edit self, fields: Str, age: Duration = 0s) -> Reply {
+  body = @prepare_report(fields, age)
+  @deliver(body)
 }
 
 pub fn appoint(name: Str) -> TestClient {
@@ -58,25 +70,50 @@ pub fn appoint(name: Str) -> TestClient {
   technician
 }
 
-pub fn window_body(technician: Str, level: Str, minutes: Int = 60) -> Text {
-  json.object().put("technician", technician).put("level", level).put("minutes", minutes).finish()
+// `scope` is JSON.
+pub fn window_body(technician: Str, level: Str, minutes: Int = 60, scope: Str? = none) -> Text {
+  terms = json.object().put("technician", technician).put("level", level).put("minutes", minutes)
+  body = terms.finish()
+  if scope is some(text) { "{body.trim_suffix("}")},\"scope\":{text}}" } else { body }
 }
 
-pub fn Mill.open(self, technician: Str, level: Str) -> Reply {
-  @owner.post("/machines/{@id}/windows", window_body(technician, level))
+pub fn Mill.open(
+  self,
+  technician: Str,
+  level: Str,
+  minutes: Int = 60,
+  scope: Str? = none,
+) -> Reply {
+  @owner.post("/machines/{@id}/windows", window_body(technician, level, minutes, scope))
 }
 
 pub data Visit { mill: Mill, technician: TestClient, window: Text }
 
-// The owner has opened a window for an hour, and the machine has reported safe conditions.
-pub fn visit_by(technician: TestClient, level: Str, owner: Str) -> Visit {
+// The owner has opened a window, and the machine has reported safe conditions.
+pub fn visit_by(
+  technician: TestClient,
+  level: Str,
+  owner: Str,
+  minutes: Int = 60,
+  scope: Str? = none,
+) -> Visit {
   var mill = register(admit(owner))
-  window = mill.open(technician.name, level).text_at("id")
+  window = mill.open(technician.name, level, minutes, scope).text_at("id")
   _ = mill.report(safe)
   Visit { mill, technician, window }
 }
 
-pub fn visit(level: Str) -> Visit { visit_by(appoint("tom"), level, "ann") }
+// The same, with Tom as the technician and Ann as the owner.
+pub fn visit(level: Str, minutes: Int = 60, scope: Str? = none) -> Visit {
+  visit_by(appoint("tom"), level, "ann", minutes, scope)
+}
+
+// Their window is for moving, and Olga has confirmed.
+pub fn confirmed_visit(minutes: Int = 60, scope: Str? = none) -> Visit {
+  var confirmed = visit("move", minutes, scope)
+  _ = confirmed.mill.confirm()
+  confirmed
+}
 
 pub fn Visit.shown(self) -> Reply { @mill.owner.get("/windows/{@window}") }
 pub fn Visit.limited_by(self) -> Text { @shown().text_at("limited_by") }
@@ -116,9 +153,11 @@ pub fn set_feed(value: Str) -> Text {
   json.object().put("type", "set").put("setting", "feed").put("value", value).finish()
 }
 
-// A report of safe conditions and this feed rate.
-pub fn holding(feed: Str) -> Text {
-  "{safe},\"settings\":{json.object().put("feed", feed).finish()}"
+// A report of safe conditions and these settings.
+pub fn holding(feed: Str, coolant: Str? = none) -> Text {
+  var settings = json.object().put("feed", feed)
+  if coolant is some(value) { settings = settings.put("coolant", value) }
+  "{safe},\"settings\":{settings.finish()}"
 }
 
 // The technician changes the feed rate, and the machine does as it's told.
@@ -128,11 +167,17 @@ pub fn Visit.edit_feed(edit self, held: Str, value: Str) {
   _ = @mill.report(holding(value))
 }
 
-pub fn Visit.approve(self, feed: Str) -> Reply {
-  body = json.object().put("setting", "feed").put("value", feed).finish()
-  @mill.owner.post("/windows/{@window}/approvals", body)
+pub fn Visit.approve_as(self, caller: TestClient, setting: Str, value: Str) -> Reply {
+  body = json.object().put("setting", setting).put("value", value).finish()
+  caller.post("/windows/{@window}/approvals", body)
 }
+
+pub fn Visit.approve(self, feed: Str) -> Reply { @approve_as(@mill.owner, "feed", feed) }
 
 pub fn Visit.restoration(self) -> Reply { @mill.owner.get("/windows/{@window}/restoration") }
 
 pub fn Visit.mark_restored(self) -> Reply { @mill.owner.post("/windows/{@window}/restored", "") }
+
+pub fn Visit.mark_as_machine(self) -> Reply {
+  @mill.device.post("/device/windows/{@window}/restored", "")
+}

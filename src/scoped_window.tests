@@ -2,7 +2,7 @@
 import json
 import tasks
 import server/scenarios { Reply, kill, start, wait }
-import ./scene { Mill, Visit, doors_open, safe, with_server }
+import ./scene { Visit, confirmed_visit, doors_open, safe, with_server }
 
 with scenarios
 
@@ -11,21 +11,6 @@ const axes = `{"X":{"min":-500,"max":2000}}`
 const usual = "\{\"settings\":{settings},\"axes\":{axes}}"
 
 const held = `"settings":{"feed":"100","coolant":"on","note":"","door_lock_bypass":"0"}`
-
-fn open(mill: Mill, level: Str, scope: Str?) -> Reply {
-  body = scene.window_body("tom", level)
-  scoped = if scope is some(text) { "{body.trim_suffix("}")},\"scope\":{text}}" } else { body }
-  mill.owner.post("/machines/{mill.id}/windows", scoped)
-}
-
-// Ann has opened a window for Tom, and if it's for moving, Olga has confirmed.
-fn visit_with(scope: Str?, level: Str = "move") -> Visit {
-  technician = scene.appoint("tom")
-  var mill = scene.register(scene.admit("ann"))
-  window = open(mill, level, scope).text_at("id")
-  if level == "move" { _ = mill.confirm() } else { _ = mill.report(safe) }
-  Visit { mill, technician, window }
-}
 
 fn set(setting: Str, value: Str) -> Text {
   json.object().put("type", "set").put("setting", setting).put("value", value).finish()
@@ -68,7 +53,7 @@ fn Visit.travel(self, axis: Str = "X") -> (Int, Int) {
 
 test "only the scope's settings may be changed, and only to its values" {
   with_server(() => {
-    var visit = visit_with(usual)
+    var visit = confirmed_visit(scope: usual)
     for value in ["50", "120.50", "99.999999999999999999999"] { _ = visit.send(set("feed", value)) }
     for value in [
       "49.99", "-60", "120.500000000000000000001", "1e2", "080", "+80", "80,5", "80.", " 80", "",
@@ -94,7 +79,8 @@ test "a scope's reasons come after the window's, and before the machine's" {
       ("settings", ["beyond_window", "beyond_window", "beyond_window"]),
     )
 
-    var visit = visit_with(usual, level)
+    var visit = scene.visit(level, scope: usual)
+    if level == "move" { _ = visit.mill.confirm() }
     _ = visit.mill.report(doors_open)
     for at, action in [move(1, "Y"), move(2001), move(2000)] {
       expect visit.refusal(action) == reasons[at]
@@ -110,7 +96,7 @@ test "a scope's reasons come after the window's, and before the machine's" {
 
 test "an empty scope refuses every change and move, but takes no right away" {
   with_server(() => {
-    visit = visit_with("\{}")
+    visit = confirmed_visit(scope: "\{}")
     shown = visit.shown()
     expect shown.json_at("scope") == `{"settings":{},"axes":{}}` and shown.json_at("travel") == `{}`
     expect shown.json_at("rights") == `["read","settings","move"]`
@@ -121,7 +107,7 @@ test "an empty scope refuses every change and move, but takes no right away" {
 
 test "a window with no scope shows none, and limits no move" {
   with_server(() => {
-    var visit = visit_with(each(none, some("null")))
+    var visit = confirmed_visit(scope: each(none, some("null")))
     answer = visit.send(move(2_000_000_000))
     expect answer.json_at("window.scope") == "null" and answer.json_at("window.travel") == "null"
     expect visit.shown().json_at("scope") == "null" and visit.shown().json_at("travel") == "null"
@@ -130,7 +116,7 @@ test "a window with no scope shows none, and limits no move" {
 
 test "a window has its scope and travel wherever it's shown" {
   with_server(() => {
-    var visit = visit_with(usual)
+    var visit = confirmed_visit(scope: usual)
     answer = visit.send(move(1500))
     for (reply, at) in [
       (answer, "window."),
@@ -145,7 +131,7 @@ test "a window has its scope and travel wherever it's shown" {
 
     expect visit.tell(answer, succeeded: true).status() == 204
     expect visit.travel() == (1500, 1500)
-    opened = open(visit.mill, "move", usual)
+    opened = visit.mill.open("tom", "move", scope: usual)
     expect opened.json_at("scope") == usual
     expect opened.json_at("travel") == `{"X":{"low":0,"high":0}}`
   })
@@ -153,7 +139,7 @@ test "a window has its scope and travel wherever it's shown" {
 
 test "a move may have run or not until it has succeeded, which counts once" {
   with_server(() => {
-    var visit = visit_with(usual)
+    var visit = confirmed_visit(scope: usual)
     answer = visit.send(move(1500))
     expect visit.travel() == (0, 1500)
     for distance in [501, -501] { expect visit.refusal(move(distance)) == "outside_range" }
@@ -169,7 +155,7 @@ test "a move may have run or not until it has succeeded, which counts once" {
 
 test "a move that failed may have run, and one that was canceled hasn't" {
   with_server(() => {
-    var visit = visit_with(usual)
+    var visit = confirmed_visit(scope: usual)
     answer = visit.send(move(1500))
     _ = visit.mill.report(doors_open)
     expect visit.tell(answer, succeeded: false).status() == 204
@@ -192,10 +178,10 @@ test "a move that failed may have run, and one that was canceled hasn't" {
 
 test "each window's travel starts afresh, even if the last window's move is still running" {
   with_server(() => {
-    var visit = visit_with(usual)
+    var visit = confirmed_visit(scope: usual)
     running = visit.send(move(2_000))
     _ = visit.close()
-    visit.window = open(visit.mill, "move", usual).text_at("id")
+    visit.window = visit.mill.open("tom", "move", scope: usual).text_at("id")
     expect visit.tell(running, succeeded: true).status() == 204
     expect visit.travel() == (0, 0)
 
@@ -207,7 +193,7 @@ test "each window's travel starts afresh, even if the last window's move is stil
 
 test "whatever fails, a move that reached the machine is in the travel, once" {
   with_server(() => {
-    var visit = visit_with(usual)
+    var visit = confirmed_visit(scope: usual)
     asked = visit.ask(move(1500))
     outcome = "/device/commands/{asked.text_at("id")}/outcome"
     answer = simulate(() => {
@@ -239,7 +225,7 @@ fn Visit.cancellation(self, asked: Reply) -> Text {
 
 test "a new scope cancels the change that it refuses, and limits no approval or restoration" {
   with_server(() => {
-    var visit = visit_with(usual)
+    var visit = confirmed_visit(scope: usual)
     visit.edit_feed("100", "80")
     asked = visit.ask(set("feed", "60"))
     (narrower, reason) =
@@ -261,7 +247,7 @@ test "a new scope cancels the change that it refuses, and limits no approval or 
 
 test "a first scope counts the earlier moves, and only new axes or limits need a confirmation" {
   with_server(() => {
-    var visit = visit_with(none)
+    var visit = confirmed_visit()
     _ = visit.mill.device.delete("/device/confirmation")
     prompt = visit.mill.confirm()
     visit.run(move(3000))
@@ -282,7 +268,7 @@ test "a first scope counts the earlier moves, and only new axes or limits need a
 
 test "a waiting move outlasts a new scope only if that has the same axes, in any order" {
   with_server(() => {
-    var visit = visit_with(`{"axes":{"X":{"min":-5,"max":5},"Y":{"min":0,"max":0}}}`)
+    var visit = confirmed_visit(scope: `{"axes":{"X":{"min":-5,"max":5},"Y":{"min":0,"max":0}}}`)
     asked = visit.ask(move(5))
     (new_axes, reason) = each(
       (`{"Y":{"min":0,"max":0},"X":{"min":-5,"max":5}}`, none),
@@ -301,7 +287,7 @@ test "a waiting move outlasts a new scope only if that has the same axes, in any
 
 test "an answer to the prompt that came before new limits doesn't cover them" {
   with_server(() => {
-    var visit = visit_with(each(none, some(Str(usual))))
+    var visit = confirmed_visit(scope: each(none, some(Str(usual))))
     _ = visit.mill.device.delete("/device/confirmation")
     prompt = visit.report().int_at("prompt")
     _ = visit.put_scope(each(`{}`, usual.replace("2000", "5000")))
@@ -311,7 +297,7 @@ test "an answer to the prompt that came before new limits doesn't cover them" {
 
 test "an axis that leaves the scope and comes back has all of its travel" {
   with_server(() => {
-    var visit = visit_with(usual)
+    var visit = confirmed_visit(scope: usual)
     visit.run(move(700))
     late = visit.send(move(-200))
     expect visit.put_scope(`{"axes":{"Y":{"min":0,"max":9}}}`).json_at("travel")
@@ -323,7 +309,7 @@ test "an axis that leaves the scope and comes back has all of its travel" {
 
 test "only the owner puts a scope, and only on an open window" {
   with_server(() => {
-    visit = visit_with(usual)
+    visit = confirmed_visit(scope: usual)
     (path, before) = ("/windows/{visit.window}/scope", visit.shown().body)
     expect visit.technician.put(path, `{}`).status() == 403
     for stranger in [scene.admit("bo"), scene.appoint("tia"), scene.log_in("admin")] {
@@ -347,7 +333,7 @@ const still = `{"min":0,"max":0}`
 
 test "a bad scope gets 400, and changes nothing" {
   with_server(() => {
-    visit = visit_with(usual)
+    visit = confirmed_visit(scope: usual)
     (before, lathe) = (visit.shown().body, scene.register(visit.mill.owner))
     for bad in [
       scope_of(`{"feed":{"min":"1e2","max":"200"}}`, axes),
@@ -366,17 +352,18 @@ test "a bad scope gets 400, and changes nothing" {
       Text(`{"axis":{}}`),
     ] {
       expect visit.put_scope(bad).status() == 400
-      expect open(lathe, "move", bad).status() == 400
+      expect lathe.open("tom", "move", scope: bad).status() == 400
     }
 
     expect visit.shown().body == before
-    expect open(lathe, "move", scope_of(many(100, `{}`), many(20, still))).status() == 201
+    expect lathe.open("tom", "move", scope: scope_of(many(100, `{}`), many(20, still))).status()
+      == 201
   })
 }
 
 test "a scope's texts may be as long as a command's, and no longer" {
   with_server(() => {
-    visit = visit_with(usual)
+    visit = confirmed_visit(scope: usual)
     (scope, most) = each(
       (`{"settings":{"#":{}}}`, 80),
       (`{"axes":{"#":{"min":0,"max":0}}}`, 80),
@@ -392,15 +379,13 @@ test "a scope's texts may be as long as a command's, and no longer" {
 
 test "a move that races with a new scope is either sent and counted, or canceled" {
   with_server(() => {
-    var visit = visit_with(none)
+    var visit = confirmed_visit()
     early = visit.send(move(100))
     asked = visit.ask(move(3000))
-    wait(10ms)
-    visit.mill.sequence += 1
-    body = visit.mill.report_body(safe)
+    body = visit.mill.prepare_report(safe)
     (answer, _, _) = simulate(only: [], () => {
       tasks.all(
-        () => visit.mill.device.post("/device/reports", body),
+        () => visit.mill.deliver(body),
         () => visit.put_scope(usual),
         () => visit.tell(early, succeeded: true),
       )

@@ -84,8 +84,7 @@ test "a dismissed technician's windows close, and they can no longer see them" {
 
 test "whatever fails in a dismissal, a technician who's off the list has no move left to send" {
   with_server(() => {
-    var visit = scene.visit("move")
-    _ = visit.mill.confirm()
+    var visit = scene.confirmed_visit()
     (asked, admin) = (visit.ask(scene.jog), scene.log_in("admin"))
     reply = simulate(() => admin.delete("/technicians/tom"))
     if admin.get("/technicians").int_at("items.size") == 1 {
