@@ -1,7 +1,7 @@
 import json
 import tasks
 import server/scenarios
-import ./scene { Visit, holding, jog, read_alarms, safe, set_feed, with_server }
+import ./scene { Visit, conflict, holding, jog, read_alarms, safe, set_feed, with_server }
 
 with scenarios
 
@@ -90,6 +90,42 @@ test "no window opens until the machine or its owner has dealt with the list" {
     expect visit.mill.report(holding("10")).json_at("restoration") == "null"
     expect visit.restoration().json_at("settings") == `{"feed":"10"}`
     expect visit.mill.open("tom", "settings").status() == 201
+  })
+}
+
+test "the machine marks a list once the window has closed, and the first mark's time stays" {
+  with_server(() => {
+    var visit = scene.visit("move")
+    visit.edit_feed("100", "80")
+    expect conflict(visit.mark_as_machine()) == "window_open"
+    _ = visit.close()
+    expect visit.mark_as_machine().status() == 204
+    marked = visit.restoration()
+    expect marked.is_time_near("restored_at", 0s)
+
+    scenarios.wait(2s)
+    expect visit.mark_as_machine().status() == 204 and visit.mark_restored().status() == 204
+    expect visit.restoration().text_at("restored_at") == marked.text_at("restored_at")
+  })
+}
+
+test "a change that failed keeps its first outcome, can't be approved, and stays on the list" {
+  with_server(() => {
+    var visit = scene.visit("move")
+    asked = visit.ask(set_feed("80"))
+    expect visit.mill.report(holding("100")).text_at("command.id") == asked.text_at("id")
+    path = "/device/commands/{asked.text_at("id")}/outcome"
+    expect visit.mill.device.put(path, `{"succeeded":false}`).status() == 204
+    shown = visit.fate(asked).json_at("outcome")
+    expect shown == `{"succeeded":false,"output":""}`
+    expect visit.mill.device.put(path, shown).status() == 204
+    locked = `{"succeeded":false,"output":"locked"}`
+    expect conflict(visit.mill.device.put(path, locked)) == "outcome_differs"
+
+    _ = visit.mill.report(holding("100"))
+    expect conflict(visit.approve("80")) == "not_applied"
+    _ = visit.close()
+    expect visit.mill.report(holding("100")).json_at("restoration.settings") == `{"feed":"100"}`
   })
 }
 

@@ -1,4 +1,5 @@
 // The whole server, with its clock set back. A scene's machines date their reports by that clock.
+import json
 import server/scenarios { Reply, kill, move_clock, start, wait }
 import ./scene { Visit, holding, jog, read_alarms, safe, with_server }
 
@@ -122,6 +123,20 @@ test "a window that was opened under a fast clock ends once that's put right, fo
       expect visit.shown().text_at("closed.reason") == "expired"
       expect visit.ask(jog).text_at("reason") == "window_closed"
     }
+  })
+}
+
+test "a window that's closed just as a fast clock is put right has expired, before it opened" {
+  with_server(() => {
+    move_clock(2h)
+    visit = scene.visit("move", minutes: 5)
+    move_clock(-2h)
+
+    closed = visit.close()
+    expect closed.status() == 200 and closed.text_at("closed.reason") == "expired"
+    shown = json.parse(closed.body)
+    lead = shown.at("opened_at").decode<Moment>() - shown.at("closed").at("at").decode<Moment>()
+    expect 2h - 1s < lead <= 2h
   })
 }
 

@@ -1,7 +1,7 @@
 // Approvals after the window has closed, on the whole server.
 import tasks
 import server/scenarios { Reply, kill, move_clock, start }
-import ./scene { Visit, holding, log_in, safe, set_feed, with_server }
+import ./scene { Visit, conflict, holding, log_in, safe, set_feed, with_server }
 
 with scenarios
 
@@ -31,11 +31,6 @@ fn left() -> Visit {
 
 fn Visit.approve_coolant(self) -> Reply { @approve_as(@mill.owner, "coolant", "off") }
 fn Visit.list(self) -> Text { @restoration().json_at("settings") }
-
-fn conflict(reply: Reply) -> Text {
-  expect reply.status() == 409
-  reply.text_at("error")
-}
 
 test "an approved setting leaves a closed window's list, and the other stays" {
   with_server(() => {

@@ -23,6 +23,12 @@ pub fn admit(name: Str) -> TestClient {
   owner
 }
 
+// The code of a reply that has to be a 409.
+pub fn conflict(reply: Reply) -> Text {
+  expect reply.status() == 409
+  reply.text_at("error")
+}
+
 pub const safe = `"mode":"setup","doors":"closed","operator":"olga"`
 pub const doors_open = `"mode":"setup","doors":"open","operator":"olga"`
 

@@ -324,6 +324,18 @@ test "only the owner puts a scope, and only on an open window" {
   })
 }
 
+test "a bad scope's 400 comes before a 403, a 404 or a 409" {
+  with_server(() => {
+    (visit, bob) = (scene.visit("move"), scene.sign_up("bob"))
+    _ = visit.close()
+    path = "/windows/{visit.window}/scope"
+    for (caller, status) in [(visit.technician, 403), (bob, 404), (visit.mill.owner, 409)] {
+      expect caller.put(path, `{"axes":{"X":{"min":1,"max":5}}}`).status() == 400
+      expect caller.put(path, `{}`).status() == status
+    }
+  })
+}
+
 // A JSON object with this many members, which all have one value.
 fn many(count: Size, value: Str) -> Text {
   "\{{List.filled_by(count, n => "\"n{n}\":{value}").join(",")}}"

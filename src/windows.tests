@@ -1,6 +1,8 @@
 import tasks
 import server/scenarios { kill, move_clock, start, wait }
-import ./scene { admit, appoint, doors_open, register, window_body, with_server }
+import ./scene {
+  Visit, admit, appoint, conflict, doors_open, holding, register, window_body, with_server,
+}
 
 with scenarios
 
@@ -33,6 +35,50 @@ test "only the owner opens a window, for a technician, for up to a day" {
     tia = appoint("tia")
     expect tia.get("/windows/{id}").status() == 404
       and tia.get("/windows").int_at("items.size") == 0
+  })
+}
+
+test "both parties' lists of windows come newest first, in pages of 1 to 200" {
+  with_server(() => {
+    var visit = scene.visit("move"), ids = List<Text>()
+    for n in 1..=3 {
+      if n > 1 { visit.window = visit.mill.open("tom", "move").text_at("id") }
+      expect visit.close().status() == 200
+      ids.push(visit.window)
+    }
+
+    (client, path) = each(
+      (visit.mill.owner, "/machines/{visit.mill.id}/windows"),
+      (visit.technician, Text("/windows")),
+    )
+
+    first = client.get("{path}?limit=2")
+    expect first.int_at("items.size") == 2
+    expect first.text_at("items.0.id") == ids[2] and first.text_at("items.1.id") == ids[1]
+    last = client.get("{path}?limit=2&from={first.text_at("next")}")
+    expect last.int_at("items.size") == 1 and last.text_at("items.0.id") == ids[0]
+    expect last.json_at("next") == "null"
+
+    for limit in [0, 201] { expect client.get("{path}?limit={limit}").status() == 400 }
+    expect client.get("{path}?limit=200").status() == 200
+  })
+}
+
+test "an owner who is her own technician still needs a confirmation, and closes as the owner" {
+  with_server(() => {
+    ann = admit("ann")
+    expect scene.log_in("admin").put("/technicians/ann", "").status() == 204
+    var mill = register(ann)
+    window = mill.open("ann", "move").text_at("id")
+    _ = mill.report(holding("100"))
+    var visit = Visit { mill, technician: ann, window }
+
+    visit.edit_feed("100", "80")
+    expect visit.approve("80").status() == 204
+    asked = visit.ask(scene.jog)
+    expect asked.text_at("status") == "refused" and asked.text_at("reason") == "not_confirmed"
+    expect visit.close().text_at("closed.reason") == "closed_by_owner"
+    expect visit.mill.report(holding("80")).json_at("restoration") == "null"
   })
 }
 
@@ -79,6 +125,24 @@ test "a dismissed technician's windows close, and they can no longer see them" {
     expect visit.shown().text_at("closed.reason") == "technician_dismissed"
     expect visit.technician.get("/windows/{visit.window}").status() == 404
     expect visit.technician.get("/windows").status() == 403
+  })
+}
+
+test "a technician who is appointed again sees their old window, and has no rights in it" {
+  with_server(() => {
+    var visit = scene.visit("move")
+    visit.edit_feed("100", "80")
+    (admin, path) = (scene.log_in("admin"), "/windows/{visit.window}")
+    expect admin.delete("/technicians/tom").status() == 204
+    expect visit.technician.get(path).status() == 404
+
+    expect admin.put("/technicians/tom", "").status() == 204
+    shown = visit.technician.get(path)
+    expect shown.text_at("closed.reason") == "technician_dismissed"
+    expect shown.json_at("rights") == "[]" and visit.mill.shown().json_at("conditions") != "null"
+    asked = visit.ask(scene.read_alarms)
+    expect asked.text_at("status") == "refused" and asked.text_at("reason") == "window_closed"
+    expect conflict(visit.mill.open("tom", "move")) == "not_restored"
   })
 }
 
