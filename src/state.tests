@@ -41,84 +41,99 @@ fn is_allowed(before: State, user_id: Str, make_edit: fn(edit State)) -> Bool {
   broken_rule(before, user_id, make_edit) is none
 }
 
+// What `broken_rule` should return for an edit that only keeps `rule` if `is_kept`.
+fn unless(is_kept: Bool, rule: Str) -> Text? {
+  if is_kept { none } else { rule }
+}
+
 test "a machine stays with the member who registered it" {
+  rule = "a machine stays with the member who registered it"
   lathe = Machine { owner: "bo", name: "Lathe" }
   var before = factory()
   admit_bo(edit before)
   expect is_allowed(before, "bo", state => state.machines.put("lathe", lathe))
-  expect not is_allowed(before, "ann", state => state.machines.put("lathe", lathe))
-  expect not is_allowed(before, "bo", state => state.machines.put("mill", lathe))
-  expect not is_allowed(before, "ann", state => state.machines.remove("mill"))
+  expect broken_rule(before, "ann", state => state.machines.put("lathe", lathe)) == rule
+  expect broken_rule(before, "bo", state => state.machines.put("mill", lathe)) == rule
+  expect broken_rule(before, "ann", state => state.machines.remove("mill")) == rule
 }
 
 fn admit_bo(edit state: State) { state.admissions.put("bo", Admission {}) }
 
 test "only an admin admits an owner, and nobody withdraws that" {
+  rule = "only an admin admits an owner, and nobody withdraws that"
   var admitted = factory()
   admit_bo(edit admitted)
   expect is_allowed(factory(), "admin", admit_bo)
-  expect not is_allowed(factory(), each("ann", "bo", "tom"), admit_bo)
-  expect not is_allowed(admitted, "admin", state => state.admissions.remove("bo"))
+  expect broken_rule(factory(), each("ann", "bo", "tom"), admit_bo) == rule
+  expect broken_rule(admitted, "admin", state => state.admissions.remove("bo")) == rule
 }
 
 test "only an admitted owner registers a machine, and whoever has one counts as that" {
+  rule = "only an admitted owner registers a machine"
   (owner, may_register) = each(("ann", true), ("bo", false), ("tom", false))
   lathe = Machine { owner, name: "Lathe" }
-  expect is_allowed(factory(), owner, state => state.machines.put("lathe", lathe)) == may_register
+  expect broken_rule(factory(), owner, state => state.machines.put("lathe", lathe))
+    == unless(may_register, rule)
 }
 
 test "only an admin says who is a technician" {
+  rule = "only an admin says who is a technician"
   expect is_allowed(factory(), "admin", state => state.technicians.remove("tom"))
-  expect not is_allowed(factory(), "ann", state => state.technicians.remove("tom"))
-  expect not is_allowed(factory(), "bo", state => state.technicians.put("bo", Technician {
+  expect broken_rule(factory(), "ann", state => state.technicians.remove("tom")) == rule
+  expect broken_rule(factory(), "bo", state => state.technicians.put("bo", Technician {
     name: "Bo",
-  }))
+  })) == rule
 }
 
 test "a dismissal doesn't wait for any window to close" {
-  expect not is_allowed(factory(), "admin", state => {
+  rule = "a dismissal doesn't wait for any window to close"
+  expect broken_rule(factory(), "admin", state => {
     state.technicians.remove("tom")
     state.windows.put("window", Window { terms, closing })
-  })
+  }) == rule
 }
 
 test "an appointment revives no window" {
+  rule = "an appointment revives no window"
   var before = factory()
   before.technicians.remove("tom")
   is_closed = each(true, false)
   if is_closed { before.windows.put("window", Window { terms, closing }) }
-  expect is_allowed(before, "admin", state => state.technicians.put("tom", Technician {
+  expect broken_rule(before, "admin", state => state.technicians.put("tom", Technician {
     name: "Tom",
-  })) == is_closed
+  })) == unless(is_closed, rule)
 }
 
 test "a window has the terms that the machine's owner gave it" {
+  rule = "a window has the terms that the machine's owner gave it"
   another = Window { terms, closing }
   expect is_allowed(factory(), "ann", state => state.windows.put("another", another))
-  expect not is_allowed(factory(), "tom", state => state.windows.put("another", another))
+  expect broken_rule(factory(), "tom", state => state.windows.put("another", another)) == rule
 
   wider = Window { terms: Terms { ..terms, level: :move } }
-  expect not is_allowed(factory(), "ann", state => state.windows.put("window", wider))
-  expect not is_allowed(factory(), "ann", state => state.windows.remove("window"))
+  expect broken_rule(factory(), "ann", state => state.windows.put("window", wider)) == rule
+  expect broken_rule(factory(), "ann", state => state.windows.remove("window")) == rule
 }
 
-test "a closed window stays closed, with the same restoration list" {
+test "a closed window stays closed, and its list gains nothing" {
+  rule = "a closed window stays closed"
   var closed = factory()
   closed.windows.put("window", Window { terms, closing })
   expect is_allowed(factory(), "ann", state => state = copy closed)
-  expect not is_allowed(closed, "ann", state => state.windows.put("window", Window { terms }))
+  expect broken_rule(closed, "ann", state => state.windows.put("window", Window { terms })) == rule
 
   var longer = Window { terms, closing }
   longer.ledger.record("feed", "10", "20")
-  expect not is_allowed(closed, "ann", state => state.windows.put("window", longer))
+  expect broken_rule(closed, "ann", state => state.windows.put("window", longer)) == only_shrinks
 }
 
 test "a list is only dealt with after it's issued" {
+  rule = "a list is only dealt with after it's issued"
   restored = Window { terms, closing, restored_at: noon }
   var closed = factory()
   closed.windows.put("window", Window { terms, closing })
   expect is_allowed(closed, "ann", state => state.windows.put("window", restored))
-  expect not is_allowed(factory(), "ann", state => state.windows.put("window", restored))
+  expect broken_rule(factory(), "ann", state => state.windows.put("window", restored)) == rule
 }
 
 const waiting = Command {
@@ -137,22 +152,23 @@ fn factory_with(command: Command) -> State {
 }
 
 test "a command is what the window's technician asked for" {
+  rule = "a command is what the window's technician asked for"
   expect is_allowed(factory(), "tom", state => state.commands.put("command", waiting))
-  expect not is_allowed(factory(), "ann", state => state.commands.put("command", waiting))
+  expect broken_rule(factory(), "ann", state => state.commands.put("command", waiting)) == rule
 
   other = Command { ..waiting, action: :read(Read { item: "programs" }) }
-  expect not is_allowed(factory_with(waiting), "tom", state => state.commands.put("command", other))
-  expect not is_allowed(factory_with(waiting), "tom", state => state.commands.remove("command"))
+  expect broken_rule(factory_with(waiting), "tom", state => state.commands.put("command", other))
+    == rule
+  expect broken_rule(factory_with(waiting), "tom", state => state.commands.remove("command"))
+    == rule
 }
 
 test "a command that has stopped waiting never waits again" {
+  rule = "a command that has stopped waiting never waits again"
   canceled = Command { ..waiting, status: :canceled(:doors_open) }
   expect is_allowed(factory_with(waiting), "tom", state => state.commands.put("command", canceled))
-  expect not is_allowed(
-    factory_with(canceled),
-    "tom",
-    state => state.commands.put("command", waiting),
-  )
+  expect broken_rule(factory_with(canceled), "tom", state => state.commands.put("command", waiting))
+    == rule
 }
 
 // The mill reported at noon that it's in setup mode, with an operator.
@@ -185,14 +201,15 @@ fn send(edit state: State) {
 }
 
 test "a command is only sent as its machine's new report is saved" {
+  rule = "a command is only sent as its machine's new report is saved"
   var before = attended_with(waiting)
   before.machines.insert("lathe", before.machine("mill"))
   expect is_allowed(before, "key", send)
-  expect not is_allowed(before, "key", mark_sent)
-  expect not is_allowed(before, "key", state => {
+  expect broken_rule(before, "key", mark_sent) == rule
+  expect broken_rule(before, "key", state => {
     report_again(edit state, "lathe")
     mark_sent(edit state)
-  })
+  }) == rule
 }
 
 test "a command is only sent while it's allowed" {
@@ -237,8 +254,9 @@ fn send_change(edit state: State) {
 }
 
 test "no setting is changed without its original on record" {
+  rule = "no setting is changed without its original on record"
   before = attended_with(set_feed)
-  expect not is_allowed(before, "key", send_change)
+  expect broken_rule(before, "key", send_change) == rule
   expect is_allowed(before, "key", state => {
     change_feed(edit state, "10")
     send_change(edit state)
@@ -246,6 +264,7 @@ test "no setting is changed without its original on record" {
 }
 
 test "a change that's sent is under way until its start_by" {
+  rule = "a change that's sent is under way until its start_by"
   var before = attended_with(set_feed)
   change_feed(edit before, "10")
   wrong: SentChange? = each(
@@ -255,20 +274,21 @@ test "a change that's sent is under way until its start_by" {
   )
 
   expect is_allowed(before, "key", send_change)
-  expect not is_allowed(before, "key", state => {
+  expect broken_rule(before, "key", state => {
     send(edit state)
     note_change(edit state, wrong)
-  })
+  }) == rule
 }
 
 test "only an accepted report ends a change under way early" {
+  rule = "only an accepted report ends a change under way early"
   var before = attended_with(waiting), forgetful = before.machine("mill")
   note_change(edit before, sent_change)
   forgetful.interlock.forget()
-  expect not is_allowed(before, "key", state => note_change(edit state, none))
-  expect not is_allowed(before, "ann", state => state.machines.put("mill", forgetful))
+  expect broken_rule(before, "key", state => note_change(edit state, none)) == rule
+  expect broken_rule(before, "ann", state => state.machines.put("mill", forgetful)) == rule
   untracked = Machine { ..before.machine("mill"), is_tracked: false }
-  expect not is_allowed(before, "key", state => state.machines.put("mill", untracked))
+  expect broken_rule(before, "key", state => state.machines.put("mill", untracked)) == rule
   expect is_allowed(before, "key", state => {
     report_again(edit state, "mill")
     note_change(edit state, none)
@@ -276,6 +296,7 @@ test "only an accepted report ends a change under way early" {
 }
 
 test "an owner marks no list while one of its changes is under way" {
+  rule = "an owner marks no list while one of its changes is under way"
   var before = factory()
   before.windows.put("window", Window { terms, closing })
   (user_id, window, start_by, may_mark) = each(
@@ -287,10 +308,12 @@ test "an owner marks no list while one of its changes is under way" {
 
   note_change(edit before, SentChange { window, start_by })
   restored = Window { terms, closing, restored_at: noon }
-  expect is_allowed(before, user_id, state => state.windows.put("window", restored)) == may_mark
+  expect broken_rule(before, user_id, state => state.windows.put("window", restored))
+    == unless(may_mark, rule)
 }
 
 test "a setting is only changed on a report from its own window" {
+  rule = "a setting is only changed on a report from its own window"
   var before = attended_with(set_feed)
   change_feed(edit before, "10")
 
@@ -301,16 +324,17 @@ test "a setting is only changed on a report from its own window" {
     terms: Terms { ..terms, opened_at },
   })
 
-  expect is_allowed(before, "key", send_change) == is_in_window
+  expect broken_rule(before, "key", send_change) == unless(is_in_window, rule)
 }
 
 test "an original is kept until the owner approves the change" {
+  rule = "an original is kept until the owner approves the change"
   var before = attended_with(waiting)
   change_feed(edit before, "10")
   expect is_allowed(before, "ann", approve_feed)
-  expect not is_allowed(before, "tom", approve_feed)
-  expect not is_allowed(before, "ann", state => change_feed(edit state, "15"))
-  expect not is_allowed(before, "ann", state => state.windows.put("window", Window { terms }))
+  expect broken_rule(before, "tom", approve_feed) == rule
+  expect broken_rule(before, "ann", state => change_feed(edit state, "15")) == rule
+  expect broken_rule(before, "ann", state => state.windows.put("window", Window { terms })) == rule
 }
 
 // The window has closed with the feed rate on its list, and the mill's report is fresh.
@@ -371,12 +395,13 @@ test "only the owner takes a setting off a closed window's list, and nobody puts
 }
 
 test "a list that has been marked as dealt with never changes" {
+  rule = "a list that has been marked as dealt with never changes"
   marked = with_list(noon - 1s)
-  expect not is_allowed(marked, "ann", approve_feed)
-  expect not is_allowed(marked, "key", see_feed_put_back)
+  expect broken_rule(marked, "ann", approve_feed) == rule
+  expect broken_rule(marked, "key", see_feed_put_back) == rule
 
   window = with_list(each(none, some(noon))).window("window")
-  expect not is_allowed(marked, "key", state => state.windows.put("window", window))
+  expect broken_rule(marked, "key", state => state.windows.put("window", window)) == rule
 }
 
 test "a change is only approved while a fresh report shows its value" {
@@ -405,10 +430,11 @@ test "nothing is approved on a list that an earlier release's reports passed by"
 }
 
 test "only an accepted report brings an old list up to date" {
+  rule = "only an accepted report brings an old list up to date"
   var before = with_list()
   tracked = before.window("window")
   before.windows.put("window", Window { ..tracked, is_tracked: false })
-  expect not is_allowed(before, "key", state => state.windows.put("window", tracked))
+  expect broken_rule(before, "key", state => state.windows.put("window", tracked)) == rule
   expect is_allowed(before, "key", state => {
     report_again(edit state, "mill")
     state.windows.put("window", tracked)
@@ -416,20 +442,21 @@ test "only an accepted report brings an old list up to date" {
 }
 
 test "a prompt is never used again after a drop" {
+  rule = "a prompt is never used again after a drop"
   unconfirmed = attended_with(waiting)
   var confirmed = copy unconfirmed, mill = unconfirmed.machine("mill")
   mill.interlock.confirm("olga", mill.interlock.prompt, noon)
   confirmed.machines.put("mill", mill)
-  expect not is_allowed(
+  expect broken_rule(
     confirmed,
     "key",
     state => state.machines.put("mill", unconfirmed.machine("mill")),
-  )
-  expect not is_allowed(
+  ) == rule
+  expect broken_rule(
     confirmed,
     "key",
     state => state.machines.put("mill", factory().machine("mill")),
-  )
+  ) == rule
 
   mill.interlock.drop_movement()
   expect is_allowed(confirmed, "key", state => state.machines.put("mill", mill))
@@ -449,16 +476,17 @@ fn drop_movement(edit state: State) {
 
 // The operator may have answered the old prompt, with the answer still on its way.
 test "a new window needs a new confirmation, to a new prompt" {
+  rule = "a new window needs a new confirmation"
   var before = attended_with(waiting)
   before.windows.put("window", Window { terms, closing })
   if each(true, false) { confirm(edit before) }
 
-  expect not is_allowed(before, "ann", state => state.windows.put("next", Window { terms }))
-  expect not is_allowed(before, "ann", state => {
+  expect broken_rule(before, "ann", state => state.windows.put("next", Window { terms })) == rule
+  expect broken_rule(before, "ann", state => {
     state.windows.put("next", Window { terms })
     drop_movement(edit state)
     confirm(edit state)
-  })
+  }) == rule
 
   expect is_allowed(before, "ann", state => {
     state.windows.put("next", Window { terms })
@@ -467,13 +495,14 @@ test "a new window needs a new confirmation, to a new prompt" {
 }
 
 test "no move waits through a drop" {
+  rule = "no move waits through a drop"
   var before = attended_with(jog)
   confirm(edit before)
-  expect not is_allowed(before, "key", drop_movement)
-  expect not is_allowed(before, "key", state => {
+  expect broken_rule(before, "key", drop_movement) == rule
+  expect broken_rule(before, "key", state => {
     drop_movement(edit state)
     confirm(edit state)
-  })
+  }) == rule
 
   expect is_allowed(attended_with(waiting), "key", drop_movement)
   expect is_allowed(before, "key", state => {
@@ -483,8 +512,9 @@ test "no move waits through a drop" {
 }
 
 test "a confirmation releases no move that was already waiting" {
+  rule = "a confirmation releases no move that was already waiting"
   expect is_allowed(attended_with(waiting), "key", confirm)
-  expect not is_allowed(attended_with(jog), "key", confirm)
+  expect broken_rule(attended_with(jog), "key", confirm) == rule
 }
 
 test "no window opens while a restoration list is outstanding" {
@@ -492,12 +522,13 @@ test "no window opens while a restoration list is outstanding" {
   change_feed(edit before, "10")
   restored_at = each(none, some(noon))
   before.windows.put("window", Window { ..before.window("window"), closing, restored_at })
-  opens = is_allowed(before, "ann", state => {
+  broken = broken_rule(before, "ann", state => {
     state.windows.put("next", Window { terms })
     drop_movement(edit state)
   })
 
-  expect opens == (restored_at is not none)
+  rule = "no window opens while a restoration list is outstanding"
+  expect broken == unless(restored_at is not none, rule)
 }
 
 fn put_scope(edit state: State, take scope: Scope) {
@@ -516,31 +547,34 @@ fn feed_only(value: Value) -> Scope {
 fn x_up_to(max: u8) -> Scope { Scope { axes: Map.of_pairs([("X", Reach { min: 0, max })]) } }
 
 test "only the owner replaces an open window's scope" {
+  rule = "only the owner replaces an open window's scope"
   var before = factory()
   put_scope(edit before, Scope {})
   expect is_allowed(before, "ann", state => put_scope(edit state, feed_only("20")))
-  expect not is_allowed(before, each("tom", "key"), state => put_scope(edit state, feed_only("20")))
-  expect not is_allowed(before, "ann", state => {
+  expect broken_rule(before, each("tom", "key"), state => put_scope(edit state, feed_only("20")))
+    == rule
+  expect broken_rule(before, "ann", state => {
     state.windows.put("window", Window { terms })
     drop_movement(edit state)
-  })
+  }) == rule
 
   before.windows.put("window", Window { ..before.window("window"), closing })
-  expect not is_allowed(before, "ann", state => put_scope(edit state, feed_only("20")))
+  expect broken_rule(before, "ann", state => put_scope(edit state, feed_only("20"))) == rule
 }
 
 test "new axes or limits need a new confirmation, to a new prompt" {
+  rule = "new axes or limits need a new confirmation"
   var before = attended_with(waiting)
   if each(true, false) { put_scope(edit before, x_up_to(5)) }
   if each(true, false) { confirm(edit before) }
   scope = each(x_up_to(4), x_up_to(6), Scope {})
 
-  expect not is_allowed(before, "ann", state => put_scope(edit state, scope))
-  expect not is_allowed(before, "ann", state => {
+  expect broken_rule(before, "ann", state => put_scope(edit state, scope)) == rule
+  expect broken_rule(before, "ann", state => {
     put_scope(edit state, scope)
     drop_movement(edit state)
     confirm(edit state)
-  })
+  }) == rule
 
   expect is_allowed(before, "ann", state => {
     put_scope(edit state, scope)
@@ -549,24 +583,26 @@ test "new axes or limits need a new confirmation, to a new prompt" {
 }
 
 test "no change is sent that its scope refuses" {
+  rule = "no command is sent that its scope refuses"
   var before = attended_with(set_feed)
   change_feed(edit before, "10")
   (scope, is_in_scope) = each((feed_only("20"), true), (feed_only("21"), false), (Scope {}, false))
   put_scope(edit before, scope)
-  expect is_allowed(before, "key", send_change) == is_in_scope
-  expect not is_allowed(before, "ann", state => {
+  expect broken_rule(before, "key", send_change) == unless(is_in_scope, rule)
+  expect broken_rule(before, "ann", state => {
     put_scope(edit state, feed_only("22"))
     send_change(edit state)
-  })
+  }) == rule
 }
 
 test "no move is sent that its scope refuses" {
+  rule = "no command is sent that its scope refuses"
   var before = attended_with(jog)
   before.windows.put("window", Window { terms: Terms { ..terms, level: :move } })
   confirm(edit before)
   (scope, is_in_scope) = each((x_up_to(1), true), (x_up_to(0), false), (Scope {}, false))
   put_scope(edit before, scope)
-  expect is_allowed(before, "key", send) == is_in_scope
+  expect broken_rule(before, "key", send) == unless(is_in_scope, rule)
 }
 
 // A server's clock that reads `time`.
