@@ -275,9 +275,7 @@ pub State is saved_state.Stored {
     confirmed_anew = windows.all_changes(before.windows, (_, was, now) => {
       window = now else return true
       if was is not none or window.closing is not none { return true }
-      earlier = before.machines.get(window.terms.machine)?.interlock else return false
-      later = machines.get(window.terms.machine)?.interlock else return false
-      not later.is_confirmed and later.prompt > earlier.prompt
+      awaits_new_confirmation(before, after, window.terms.machine)
     })
 
     kept_confirmed_anew = tx.keeps_rule("a new window needs a new confirmation", confirmed_anew)
@@ -307,7 +305,7 @@ pub State is saved_state.Stored {
     by_owner = windows.all_changes(before.windows, (_, was, now) => {
       now is some(window) and match was {
         some(earlier) => window.terms == earlier.terms
-        none => machines.get(window.terms.machine)?.owner == tx.user_id
+        none => after.is_owner_of(window, tx.user_id)
       }
     })
 
@@ -321,7 +319,7 @@ pub State is saved_state.Stored {
       window.scope == earlier.scope
         or (window.scope is not none
           and earlier.is_open(tx.now)
-          and machines.get(window.terms.machine)?.owner == tx.user_id)
+          and after.is_owner_of(window, tx.user_id))
     })
 
     kept_scoped_by_owner =
@@ -331,9 +329,7 @@ pub State is saved_state.Stored {
     same_axes = windows.all_changes(before.windows, (_, was, now) => {
       window = now else return true
       if was is none or was?.scope?.value.axes == window.scope?.value.axes { return true }
-      earlier = before.machines.get(window.terms.machine)?.interlock else return false
-      later = machines.get(window.terms.machine)?.interlock else return false
-      not later.is_confirmed and later.prompt > earlier.prompt
+      awaits_new_confirmation(before, after, window.terms.machine)
     })
 
     kept_same_axes = tx.keeps_rule("new axes or limits need a new confirmation", same_axes)
@@ -360,7 +356,7 @@ pub State is saved_state.Stored {
     only_shrinks = windows.all_changes(before.windows, (_, was, now) => {
       earlier = was else return true
       window = now else return false
-      by_its_owner = machines.get(window.terms.machine)?.owner == tx.user_id
+      by_its_owner = after.is_owner_of(window, tx.user_id)
       earlier.closing is none
         or keeps_edits(earlier.ledger, window.ledger, may_approve: by_its_owner)
     })
@@ -391,7 +387,7 @@ pub State is saved_state.Stored {
     marked_in_time = windows.all_changes(before.windows, (id, was, now) => {
       window = now else return true
       window.restored_at == was?.restored_at
-        or machines.get(window.terms.machine)?.owner != tx.user_id
+        or not after.is_owner_of(window, tx.user_id)
         or not after.has_change_under_way(id, tx.now)
     })
 
@@ -415,9 +411,7 @@ pub State is saved_state.Stored {
     kept_is_final = tx.keeps_rule("a command that has stopped waiting never waits again", is_final)
     proved require kept_is_final
 
-    sent_if_allowed = commands.all_changes(before.commands, (_, was, now) => {
-      command = now else return true
-      if command.status is not :sent(_) or was?.status == command.status { return true }
+    sent_if_allowed = all_just_sent(before, after, command => {
       window = windows.get(command.window) else return false
       machine = machines.get(window.terms.machine) else return false
       window.refusal(machine.interlock, command.action.level(), tx.now) is none
@@ -428,9 +422,7 @@ pub State is saved_state.Stored {
     proved require kept_sent_if_allowed
 
     // The window's travel has the move once it's sent, so this goes by the window as it was.
-    sent_in_scope = commands.all_changes(before.commands, (_, was, now) => {
-      command = now else return true
-      if command.status is not :sent(_) or was?.status == command.status { return true }
+    sent_in_scope = all_just_sent(before, after, command => {
       window = before.windows.get(command.window) else return false
       window.refusal_by_scope(command.action) is none
         and windows.get(command.window)?.scope == window.scope
@@ -444,9 +436,7 @@ pub State is saved_state.Stored {
       proved require travel.stays_counted(before, after)
     }
 
-    sent_if_appointed = commands.all_changes(before.commands, (_, was, now) => {
-      command = now else return true
-      if command.status is not :sent(_) or was?.status == command.status { return true }
+    sent_if_appointed = all_just_sent(before, after, command => {
       windows.get(command.window) is some(window) and technicians.has(window.terms.technician)
     })
 
@@ -454,21 +444,16 @@ pub State is saved_state.Stored {
       tx.keeps_rule("no command is sent for a dismissed technician", sent_if_appointed)
     proved require kept_sent_if_appointed
 
-    with_new_report = commands.all_changes(before.commands, (_, was, now) => {
-      command = now else return true
-      if command.status is not :sent(_) or was?.status == command.status { return true }
-      machine_id = windows.get(command.window)?.terms.machine else return false
-      report = machines.get(machine_id)?.interlock.report else return false
-      before.machines.get(machine_id)?.interlock.report != report
+    with_new_report = all_just_sent(before, after, command => {
+      windows.get(command.window) is some(window)
+        and saves_new_report(before, after, window.terms.machine)
     })
 
     kept_with_new_report =
       tx.keeps_rule("a command is only sent as its machine's new report is saved", with_new_report)
     proved require kept_with_new_report
 
-    is_recorded = commands.all_changes(before.commands, (_, was, now) => {
-      command = now else return true
-      if command.status is not :sent(_) or was?.status == command.status { return true }
+    is_recorded = all_just_sent(before, after, command => {
       :set(wanted) = command.action else return true
       window = windows.get(command.window) else return false
       window.ledger.changes.get(wanted.setting) is some(change) and not change.is_approved
@@ -479,9 +464,7 @@ pub State is saved_state.Stored {
     proved require kept_is_recorded
 
     // An earlier report may show what the last window left behind, and has since been restored.
-    seen_in_window = commands.all_changes(before.commands, (_, was, now) => {
-      command = now else return true
-      if command.status is not :sent(_) or was?.status == command.status { return true }
+    seen_in_window = all_just_sent(before, after, command => {
       if command.action is not :set(_) { return true }
       terms = windows.get(command.window)?.terms else return false
       report = machines.get(terms.machine)?.interlock.report else return false
@@ -492,9 +475,7 @@ pub State is saved_state.Stored {
       tx.keeps_rule("a setting is only changed on a report from its own window", seen_in_window)
     proved require kept_seen_in_window
 
-    is_under_way = commands.all_changes(before.commands, (_, was, now) => {
-      command = now else return true
-      if command.status is not :sent(_) or was?.status == command.status { return true }
+    is_under_way = all_just_sent(before, after, command => {
       if command.action is not :set(_) { return true }
       terms = windows.get(command.window)?.terms else return false
       machine = machines.get(terms.machine) else return false
@@ -522,7 +503,7 @@ pub State is saved_state.Stored {
     same_originals = windows.all_changes(before.windows, (_, was, now) => {
       earlier = was else return true
       window = now else return false
-      by_its_owner = machines.get(window.terms.machine)?.owner == tx.user_id
+      by_its_owner = after.is_owner_of(window, tx.user_id)
       keeps_originals(earlier.ledger, window.ledger, may_approve: by_its_owner)
     })
 
@@ -549,8 +530,7 @@ pub State is saved_state.Stored {
       earlier = was else return true
       window = now else return true
       if not earlier.has_missed_reports() or window.has_missed_reports() { return true }
-      report = machines.get(window.terms.machine)?.interlock.report else return false
-      before.machines.get(window.terms.machine)?.interlock.report != report
+      saves_new_report(before, after, window.terms.machine)
     })
 
     kept_tracked_by_report =
@@ -558,33 +538,61 @@ pub State is saved_state.Stored {
     proved require kept_tracked_by_report
 
     // The rules above go by `tx.now`, which stands still for up to a minute after the clock is set
-    // back. This is only guarded, since a proof can't compare two readings of the clock.
+    // back. These are only guarded, since a proof can't compare two readings of the clock.
     clock = Clock.now()
-    by_the_clock = machines.all_changes(before.machines, (id, was, now) => {
+    saved_in_time = machines.all_changes(before.machines, (id, was, now) => {
       later = now?.interlock else return true
       is_new = later.report != was?.interlock.report
         or (later.is_confirmed and was?.interlock.is_confirmed != true)
 
       not is_new or not after.has_report_ahead(id, clock)
     })
-      and commands.all_changes(before.commands, (_, was, now) => {
-        command = now else return true
-        if command.status is not :waiting | :sent(_) or was?.status == command.status {
-          return true
-        }
 
-        windows.get(command.window) is some(window)
-          and not after.has_report_ahead(window.terms.machine, clock)
-      })
-      and windows.all_changes(before.windows, (_, was, now) => {
-        earlier = was else return true
-        window = now else return true
-        not after.has_report_ahead(window.terms.machine, clock)
-          or approves_only_shown(earlier.ledger, window.ledger, is_fresh: false)
-      })
+    tx.guard_rule("no report that's ahead of the clock is saved or confirmed", saved_in_time)
 
-    tx.guard_rule("nothing rests on a report that's ahead of the server's clock", by_the_clock)
+    asked_in_time = commands.all_changes(before.commands, (_, was, now) => {
+      command = now else return true
+      if command.status is not :waiting | :sent(_) or was?.status == command.status { return true }
+      windows.get(command.window) is some(window)
+        and not after.has_report_ahead(window.terms.machine, clock)
+    })
+
+    tx.guard_rule("no command waits or leaves on a report that's ahead of the clock", asked_in_time)
+
+    approved_in_time = windows.all_changes(before.windows, (_, was, now) => {
+      earlier = was else return true
+      window = now else return true
+      not after.has_report_ahead(window.terms.machine, clock)
+        or approves_only_shown(earlier.ledger, window.ledger, is_fresh: false)
+    })
+
+    tx.guard_rule("nothing is approved on a report that's ahead of the clock", approved_in_time)
   }
+}
+
+// Whether `rule` holds of each command that this change sends.
+inline fn all_just_sent(before: State, after: State, rule: fn(Command) -> Bool) -> Bool {
+  after.commands.all_changes(before.commands, (_, was, now) => {
+    command = now else return true
+    if command.status is not :sent(_) or was?.status == command.status { return true }
+    rule(command)
+  })
+}
+
+// Whether this change leaves the machine unconfirmed, with every earlier prompt void.
+fn awaits_new_confirmation(before: State, after: State, machine_id: Str) -> Bool {
+  earlier = before.machines.get(machine_id)?.interlock else return false
+  later = after.machines.get(machine_id)?.interlock else return false
+  not later.is_confirmed and later.prompt > earlier.prompt
+}
+
+fn saves_new_report(before: State, after: State, machine_id: Str) -> Bool {
+  report = after.machines.get(machine_id)?.interlock.report else return false
+  before.machines.get(machine_id)?.interlock.report != report
+}
+
+fn State.is_owner_of(self, window: Window, member: Str) -> Bool {
+  @machines.get(window.terms.machine)?.owner == member
 }
 
 fn keeps_originals(before: Ledger, after: Ledger, may_approve: Bool) -> Bool {
