@@ -140,11 +140,11 @@ These are proved for every input, within the limits that follow the list:
 
 The limits of those proofs:
 - They cover calls that don't panic, and take the store library's word for its tables.
-- The rules about what may be saved, which are in src/state.stet, are proved of every route and timer. The other proofs stop at the functions that the routes call. They don't show that a route passes the real caller, time and body, or sends what it gets back.
+- The rules about what may be saved, which are in src/rules/, are proved of every route and timer. The other proofs stop at the functions that the routes call. They don't show that a route passes the real caller, time and body, or sends what it gets back.
 - Those about privacy cover today's GET routes, and not timing or a list's cursor.
 - Data from an earlier release is only partly covered. The proof about travel starts from a store with no scope, in which only sent commands have outcomes. The proof that a confirmation releases no waiting move starts from an empty store. After an upgrade, an approval or the owner's mark may be refused until the machine's next accepted report, as NOTES.md says.
 
-Checked at run time: each change is also tested against the rules in src/state.stet before it's saved, except for the sums of travel, which are only proved. One of those rules isn't proved: that no report is saved, no command waits or leaves, and nothing is confirmed or approved on a report that's ahead of the server's clock. Unique indexes keep a machine to one open window and a window to one waiting command.
+Checked at run time: each change is also tested against the rules in src/rules/ before it's saved, except for the sums of travel, which are only proved. Three of those rules aren't proved: that no report is saved, no command waits or leaves, and nothing is confirmed or approved on a report that's ahead of the server's clock. Unique indexes keep a machine to one open window and a window to one waiting command.
 
 Only tested:
 - That each route checks its caller, so that only a machine's own key reports and confirms, and that no other reply or write reaches another customer's or technician's records. Those tests find new routes by themselves.

@@ -81,7 +81,7 @@ pub fn receive_report(
         and state.machines.row(id)?.is_tracked == (old state).machines.row(id)?.is_tracked)
   }
 
-  // The rules in state.stet are about a command's status, and this ties the answer to that.
+  // The rules in rules/ are about a command's status, and this ties the answer to that.
   claim if result.order is some(order) {
     (old state).commands.row(order.id) is some(asked)
       and asked.status is :waiting
