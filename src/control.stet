@@ -354,7 +354,7 @@ fn send_waiting_command(
   }
 
   (id, command) = try state.waiting_command(window_id)
-  if state.refusal(window_id, command.action, now) is some(reason) {
+  if state.refusal_of_action(window_id, command.action, now) is some(reason) {
     state.commands.put(id, Command { ..command, status: :canceled(reason) })
     return none
   }
@@ -746,7 +746,7 @@ pub fn request_command(
   }
 
   catch_up(edit state, state.window(window_id).terms.machine, now)
-  status: Status = if state.refusal(window_id, action, now) is some(reason) {
+  status: Status = if state.refusal_of_action(window_id, action, now) is some(reason) {
     :refused(reason)
   } else if state.waiting_command(window_id) is not none {
     :refused(:another_command_waiting)
@@ -788,6 +788,6 @@ fn cancel_if_refused(edit state: State, window_id: Str, now: Moment) {
   }
 
   (id, command) = state.waiting_command(window_id) else return
-  reason = state.refusal(window_id, command.action, now) else return
+  reason = state.refusal_of_action(window_id, command.action, now) else return
   state.commands.put(id, Command { ..command, status: :canceled(reason) })
 }

@@ -5,7 +5,9 @@ import ./command { Name, Value }
 const max_settings = 500
 
 // `original` is what the machine held before the first edit since any approval, and `value` is what
-// it was last told to hold. `is_applied` is whether its last accepted report shows that it does.
+// it was last told to hold. `is_applied` is whether it held that in the last report with which the
+// change was compared. Each accepted report is compared while the window is open or its list is
+// outstanding, so `is_applied` stays as it is once the list is marked or empty.
 pub data Change {
   original: Value,
   value: Value,

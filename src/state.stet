@@ -148,9 +148,9 @@ pub fn State.waiting_command(self, window_id: Str) -> (Text, Command)? {
 }
 
 // Returns none if the window's technician may have this done now.
-pub fn State.refusal(self, window_id: Str, action: Action, now: Moment) -> Refusal? {
+pub fn State.refusal_of_action(self, window_id: Str, action: Action, now: Moment) -> Refusal? {
   window = @window(window_id)
-  window.refusal_of(@machine(window.terms.machine).interlock, action, now)
+  window.refusal_of_action(@machine(window.terms.machine).interlock, action, now)
 }
 
 // Whether the machine may yet make one of the window's changes without having said so.

@@ -48,8 +48,10 @@ pub fn window(state: State, id: Str, now: Moment) -> WindowView {
     opened_at: terms.opened_at,
     ends_at: terms.ends_at,
     closed: shown.closing,
-    rights: Level.all.filter(level => shown.refusal(machine.interlock, level, now) is none),
-    limited_by: shown.refusal(machine.interlock, terms.level, now),
+    rights: Level.all.filter(
+      level => shown.refusal_of_level(machine.interlock, level, now) is none
+    ),
+    limited_by: shown.refusal_of_level(machine.interlock, terms.level, now),
     scope: shown.scope?.value,
     travel: if shown.scope is none { none } else { shown.travel },
   }

@@ -68,15 +68,20 @@ pub fn Window.takes_approvals(self, now: Moment) -> Bool {
 // Whether the ledger may not have seen the machine's last accepted report, because of an upgrade.
 pub fn Window.has_missed_reports(self) -> Bool { @closing is not none and not @is_tracked }
 
-// Returns none if the technician may work at this level now.
-pub fn Window.refusal(self, interlock: Interlock, level: Level, now: Moment) -> Refusal? {
+// Returns none if the technician has this level's right now, whatever the scope names.
+pub fn Window.refusal_of_level(self, interlock: Interlock, level: Level, now: Moment) -> Refusal? {
   claim (result is none) == (@grants(level, now) and interlock.allows(level, now))
 
   @refusal_by_terms(level, now) else interlock.refusal(level, now)
 }
 
-// Returns none if the technician may have this done now.
-pub fn Window.refusal_of(self, interlock: Interlock, action: Action, now: Moment) -> Refusal? {
+// Returns none if the technician may have this done now: they have its right, and it's in scope.
+pub fn Window.refusal_of_action(
+  self,
+  interlock: Interlock,
+  action: Action,
+  now: Moment,
+) -> Refusal? {
   claim (result is none)
     == (@grants(action.level(), now) and @permits(action) and interlock.allows(action.level(), now))
 
@@ -85,7 +90,9 @@ pub fn Window.refusal_of(self, interlock: Interlock, action: Action, now: Moment
     == (@grants(action.level(), now) and not @permits(action))
 
   level = action.level()
-  @refusal_by_terms(level, now) else @refusal_by_scope(action) else @refusal(interlock, level, now)
+  @refusal_by_terms(level, now)
+    else @refusal_by_scope(action)
+    else @refusal_of_level(interlock, level, now)
 }
 
 pub fn Window.refusal_by_scope(self, action: Action) -> Refusal? {
@@ -117,7 +124,7 @@ pub fn Window.count_success(edit self, action: Action) {
   if edit @travel.get(move.axis) is some(travel) { travel.note_success(move.micrometers) }
 }
 
-// The owner's half of the rule for `refusal`.
+// The owner's half of the rule for `refusal_of_level`.
 pub spec fn Window.grants(self, level: Level, now: Moment) -> Bool {
   @closing is none and @terms.covers(now) and match level {
     :read => true

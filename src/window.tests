@@ -24,15 +24,16 @@ fn attended() -> Interlock {
 
 test "a window allows its level and those below" {
   window = window_until(noon + 1h, :settings)
-  expect window.refusal(attended(), each(Level.read, :settings), noon) is none
-  expect window.refusal(attended(), :move, noon) == :beyond_window
-  expect window_until(noon + 1h, :read).refusal(attended(), :settings, noon) == :beyond_window
+  expect window.refusal_of_level(attended(), each(Level.read, :settings), noon) is none
+  expect window.refusal_of_level(attended(), :move, noon) == :beyond_window
+  expect window_until(noon + 1h, :read).refusal_of_level(attended(), :settings, noon)
+    == :beyond_window
 }
 
 test "a window allows nothing from its end, even before it's saved as closed" {
   window = window_until(noon + 1s, :move)
-  expect window.refusal(attended(), :read, noon + 999ms) is none
-  expect window.refusal(attended(), each(Level.all), noon + 1s) == :window_closed
+  expect window.refusal_of_level(attended(), :read, noon + 999ms) is none
+  expect window.refusal_of_level(attended(), each(Level.all), noon + 1s) == :window_closed
 }
 
 test "a window allows nothing while it's over a minute ahead of the clock" {

@@ -25,7 +25,7 @@ fn sending_rules(before: State, after: State, edit tx: Tx) {
   sent_if_allowed = all_just_sent(before, after, command => {
     window = after.windows.get(command.window) else return false
     machine = after.machines.get(window.terms.machine) else return false
-    window.refusal(machine.interlock, command.action.level(), tx.now) is none
+    window.refusal_of_level(machine.interlock, command.action.level(), tx.now) is none
   })
 
   kept_sent_if_allowed = tx.keeps_rule("a command is only sent while it's allowed", sent_if_allowed)
