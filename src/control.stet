@@ -78,7 +78,8 @@ pub fn receive_report(
   claim every id: Text {
     (id == machine_id and has_new_report(old state, state, id, report))
       or (state.machines.row(id)?.sent_change == (old state).machines.row(id)?.sent_change
-        and state.machines.row(id)?.is_tracked == (old state).machines.row(id)?.is_tracked)
+        and state.machines.row(id)?.has_reported_since_first_release
+          == (old state).machines.row(id)?.has_reported_since_first_release)
   }
 
   // The rules in rules/ are about a command's status, and this ties the answer to that.
@@ -149,7 +150,7 @@ pub fn receive_report(
 
   // Once a report is accepted, no change is under way but the one in its answer.
   claim state.machines.row(machine_id) is some(machine)
-    and (result.receipt is not :accepted or machine.is_tracked)
+    and (result.receipt is not :accepted or machine.has_reported_since_first_release)
     and if result.order is some(order) and order.action is :set(_) {
       machine.sent_change is some(sent)
         and sent.window == state.commands.row(order.id)?.window
@@ -168,12 +169,12 @@ pub fn receive_report(
     }
   }
 
-  // The same goes for an outstanding list, even one from before an upgrade.
+  // The same goes for an outstanding list, even one from before late approvals.
   claim if result.receipt is :accepted { list_agrees_with(state, machine_id, settings) }
 
   receipt = save_report(edit state, machine_id, report, now)
   if receipt is not :accepted { return Answer { receipt } }
-  note_sent_change(edit state, machine_id, none)
+  note_accepted_report(edit state, machine_id)
   observe_outstanding_list(edit state, machine_id, settings)
   spec observed = state
   prove keeps_lists(old state, state, machine_id)
@@ -211,7 +212,7 @@ pub fn receive_report(
   }
 
   prove state.machines.row(machine_id) is some(machine)
-    and machine.is_tracked
+    and machine.has_reported_since_first_release
     and machine.sent_change is none
   id = sent_id else return Answer { receipt }
   prove is_allowed(state, id, now)
@@ -227,19 +228,28 @@ pub fn receive_report(
   Answer { receipt, order: Order { id, action, start_by } }
 }
 
-fn note_sent_change(edit state: State, machine_id: Str, take sent_change: SentChange?) {
+// An accepted report ends any change that was under way, even one that the first release sent.
+fn note_accepted_report(edit state: State, machine_id: Str) {
   claim stays_counted(old state, state)
   claim state.machines.row(machine_id) is some(machine)
-    and machine.is_tracked
-    and machine.sent_change == old sent_change
+    and machine.has_reported_since_first_release
+    and machine.sent_change is none
 
   claim every id: Text, at: Moment { is_allowed(state, id, at) == is_allowed(old state, id, at) }
 
   state.machines.put(machine_id, Machine {
     ..state.machine(machine_id),
-    sent_change,
-    is_tracked: true,
+    sent_change: none,
+    has_reported_since_first_release: true,
   })
+}
+
+fn note_sent_change(edit state: State, machine_id: Str, take sent: SentChange) {
+  claim stays_counted(old state, state)
+  claim state.machines.row(machine_id)?.sent_change == old sent
+  claim every id: Text, at: Moment { is_allowed(state, id, at) == is_allowed(old state, id, at) }
+
+  state.machines.put(machine_id, Machine { ..state.machine(machine_id), sent_change: sent })
 }
 
 fn save_report(edit state: State, machine_id: Str, report: Report, now: Moment) -> Receipt {
@@ -255,7 +265,8 @@ fn save_report(edit state: State, machine_id: Str, report: Report, now: Moment) 
 
   claim every id: Text {
     state.machines.row(id)?.sent_change == (old state).machines.row(id)?.sent_change
-      and state.machines.row(id)?.is_tracked == (old state).machines.row(id)?.is_tracked
+      and state.machines.row(id)?.has_reported_since_first_release
+        == (old state).machines.row(id)?.has_reported_since_first_release
   }
 
   // It cancels nothing that's in scope, and allowed throughout.
@@ -305,12 +316,16 @@ fn observe_settings(edit state: State, window_id: Str, settings: Map<Name, Value
     and state.windows.row(window_id) is some(after)
     and after.ledger.agrees_with(settings)
     and after.ledger.has_edits_of(before.ledger)
-    and identical(after, Window { ..before, ledger: after.ledger, is_tracked: true })
+    and identical(after, Window {
+      ..before,
+      ledger: after.ledger,
+      is_upgraded_for_late_approvals: true,
+    })
     and every name: Name { after.ledger.owed(name) == before.ledger.owed(name) }
 
   change_window(edit state, window_id, window => {
     window.ledger.observe(settings)
-    window.is_tracked = true
+    window.is_upgraded_for_late_approvals = true
   })
 }
 
@@ -423,10 +438,10 @@ pub fn approve_change(edit state: State, window_id: Str, setting: Name, value: V
   claim succeeds
     == ((old state).windows.row(window_id) is some(window)
       and (window.grants(:read, now) or window.owes_settings())
-      and (window.closing is none or window.is_tracked)
+      and (window.closing is none or window.is_upgraded_for_late_approvals)
       and (old state).machines.row(window.terms.machine) is some(machine)
       and machine.interlock.allows(:read, now)
-      and machine.is_tracked
+      and machine.has_reported_since_first_release
       and window.ledger.changes.get(setting) is some(change)
       and change.value == value
       and change.is_applied)
@@ -434,8 +449,8 @@ pub fn approve_change(edit state: State, window_id: Str, setting: Name, value: V
   saved = state.window(window_id)
   if not saved.takes_approvals(now) { fail already_closed() }
   machine = state.machine(saved.terms.machine)
-  is_fresh = machine.is_tracked
-    and not saved.has_missed_reports()
+  is_fresh = machine.has_reported_since_first_release
+    and not saved.awaits_late_approval_upgrade()
     and machine.interlock.refusal(:read, now) is none
   change_window(
     edit state,
@@ -643,7 +658,7 @@ pub fn close_window(edit state: State, id: Str, reason: Ending, now: Moment) {
     Closing { at: min(now, window.terms.ends_at), reason: :expired }
   }
 
-  window.is_tracked = true
+  window.is_upgraded_for_late_approvals = true
   state.windows.put(id, window)
   cancel_if_refused(edit state, id, now)
 }
@@ -660,7 +675,7 @@ pub fn mark_restored_as_owner(edit state: State, id: Str, now: Moment) {
   claim if succeeds { state.windows.row(id)?.restored_at is not none }
   claim if (old state).windows.row(id) is some(window)
       and (old state).machines.row(window.terms.machine) is some(machine)
-      and machine.is_tracked {
+      and machine.has_reported_since_first_release {
     is_under_way = machine.sent_change is some(sent) and sent.window == id and now < sent.start_by
     succeeds == (window.closing is not none and not is_under_way)
   }

@@ -66,7 +66,7 @@ fn send_change(edit state: State) {
   report_feed(edit state, 1, "100")
 }
 
-fn as_first_release_saved(edit state: State) {
+fn as_saved_by_first_release(edit state: State) {
   Machine { owner, name, interlock, .. } = state.machine("mill")
   state.machines.put("mill", Machine { owner, name, interlock })
 }
@@ -75,7 +75,7 @@ test "a change that the first release sent is under way for as long as it could 
   var state = factory()
   send_change(edit state)
   close_window(edit state, "window", :closed_by_owner, noon + 1s)
-  as_first_release_saved(edit state)
+  as_saved_by_first_release(edit state)
   if each(false, true) { forget_report(edit state, "mill", noon + 1s) }
 
   expect mark_restored_as_owner(edit state, "window", noon + 11_999ms) fails error.Error {
@@ -92,7 +92,7 @@ test "what the first release saw in place holds up no mark, but needs a new repo
   var state = factory()
   send_change(edit state)
   report_feed(edit state, 2, "80")
-  as_first_release_saved(edit state)
+  as_saved_by_first_release(edit state)
   expect not state.has_change_under_way("window", noon + 2s)
 
   expect approve_change(edit state, "window", "feed", "80", noon + 2s) fails error.Error {
@@ -117,17 +117,20 @@ test "a window whose time has run out takes approvals for its list, before it's 
   }
 }
 
-fn as_last_release_saved(edit state: State) {
-  state.windows.put("window", Window { ..state.window("window"), is_tracked: false })
+fn as_saved_before_late_approvals(edit state: State) {
+  state.windows.put("window", Window {
+    ..state.window("window"),
+    is_upgraded_for_late_approvals: false,
+  })
 }
 
-// The last release may have accepted a report since the closing, with the original value put back.
-test "a list that's outstanding at the upgrade needs a new report, however fresh the last one is" {
+// That release may have accepted a report since the closing, with the original value put back.
+test "a list from before late approvals needs a new report, however fresh the last one is" {
   var state = factory()
   send_change(edit state)
   report_feed(edit state, 2, "80")
   close_window(edit state, "window", :closed_by_technician, noon + 2s)
-  as_last_release_saved(edit state)
+  as_saved_before_late_approvals(edit state)
 
   expect approve_change(edit state, "window", "feed", "80", noon + 2s) fails error.Error {
     status: 409,
@@ -138,11 +141,11 @@ test "a list that's outstanding at the upgrade needs a new report, however fresh
   approve_change(edit state, "window", "feed", "80", noon + 3s)
 }
 
-test "a window that's open at the upgrade needs no new report for an approval" {
+test "a window that was open before late approvals needs no new report for an approval" {
   var state = factory()
   send_change(edit state)
   report_feed(edit state, 2, "80")
-  as_last_release_saved(edit state)
+  as_saved_before_late_approvals(edit state)
   if each(false, true) {
     close_window(edit state, "window", :closed_by_technician, noon + 2s)
   }

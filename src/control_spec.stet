@@ -36,8 +36,11 @@ spec fn keeps_lists(before: State, after: State, machine_id: Str) -> Bool {
       and if before.windows.row(id) is some(was) and was.closing is not none {
         after.windows.row(id) is some(now)
           and if was.terms.machine == machine_id and was.owes_settings() {
-            now.ledger.has_edits_of(was.ledger)
-              and identical(now, Window { ..was, ledger: now.ledger, is_tracked: now.is_tracked })
+            now.ledger.has_edits_of(was.ledger) and identical(now, Window {
+              ..was,
+              ledger: now.ledger,
+              is_upgraded_for_late_approvals: now.is_upgraded_for_late_approvals,
+            })
           } else {
             identical(now, was)
           }
@@ -52,7 +55,7 @@ spec fn list_agrees_with(state: State, machine_id: Str, settings: Map<Name, Valu
         and window.terms.machine == machine_id
         and window.closing is not none
         and window.owes_settings() {
-      window.ledger.agrees_with(settings) and window.is_tracked
+      window.ledger.agrees_with(settings) and window.is_upgraded_for_late_approvals
     }
   }
 }

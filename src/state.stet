@@ -27,15 +27,18 @@ pub data SentChange { window: Text, start_by: Moment }
 // `owner` is a member's id. `sent_change` outlasts the report, since a machine whose report is
 // disputed or forgotten may still make the change.
 //
-// The first release noted neither a sent change nor a setting that a report left out. `is_tracked`
-// is whether a report has been accepted since then.
+// The first release noted neither a sent change nor a setting that a report left out. So
+// `sent_change` and a ledger's `is_applied` can only be relied on once a later release has accepted
+// a report, which sets `has_reported_since_first_release`.
 pub data Machine {
   owner: Text,
   name: MachineName,
   interlock: Interlock = Interlock.new(),
   sent_change: SentChange? = none,
-  is_tracked: Bool = false,
+  has_reported_since_first_release: Bool = false,
 }
+
+pub Machine is store.Row { has_reported_since_first_release as "is_tracked" }
 
 pub data MachineIndexes { owner: store.Index<Text>, goes_stale: store.Due }
 
@@ -156,12 +159,16 @@ pub fn State.refusal_of_action(self, window_id: Str, action: Action, now: Moment
 // Whether the machine may yet make one of the window's changes without having said so.
 pub fn State.has_change_under_way(self, window_id: Str, now: Moment) -> Bool {
   machine = @machine(@window(window_id).terms.machine)
-  if not machine.is_tracked { return @has_recent_unseen_change(window_id, now) }
+  if not machine.has_reported_since_first_release {
+    return @has_first_release_change_under_way(window_id, now)
+  }
+
   machine.sent_change is some(sent) and sent.window == window_id and now < sent.start_by
 }
 
-// Whether no report has shown some change whose `start_by` could still be ahead.
-fn State.has_recent_unseen_change(self, window_id: Str, now: Moment) -> Bool {
+// The first release saved no `sent_change`. So any change that it sent counts as under way until a
+// report has shown it, or the latest `start_by` that it could have had is reached.
+fn State.has_first_release_change_under_way(self, window_id: Str, now: Moment) -> Bool {
   window = @window(window_id)
   @commands.all_with_key(it => it.window, window_id).values().any(command => {
     command.status is :sent(at)

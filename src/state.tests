@@ -23,7 +23,12 @@ const closing = Closing { at: noon, reason: :closed_by_owner }
 fn factory() -> State {
   var state = State {}
   state.technicians.insert("tom", Technician { name: "Tom" })
-  state.machines.insert("mill", Machine { owner: "ann", name: "Mill", is_tracked: true })
+  state.machines.insert("mill", Machine {
+    owner: "ann",
+    name: "Mill",
+    has_reported_since_first_release: true,
+  })
+
   state.windows.insert("window", Window { terms })
   state
 }
@@ -126,7 +131,7 @@ fn with_list(restored_at: Moment? = none) -> State {
     ..state.window("window"),
     closing,
     restored_at,
-    is_tracked: true,
+    is_upgraded_for_late_approvals: true,
   })
 
   state

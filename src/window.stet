@@ -1,5 +1,6 @@
 // A window, and the one decision about what its technician may do.
 import json { Json }
+import server/store
 import ./command { Action, Command, Name }
 import ./interlock { Interlock }
 import ./ledger { Ledger }
@@ -27,8 +28,9 @@ pub Closing is Json
 // `restored_at` is when the owner or the machine said that the restoration list was dealt with.
 // `travel` has each of the scope's axes, and counts every move since the window opened.
 //
-// Earlier releases compared no report with a closed window's ledger. `is_tracked` is whether this
-// release closed the window, or has compared one with its ledger.
+// The releases before late approvals compared no report with a closed window's ledger.
+// `is_upgraded_for_late_approvals` is whether a later one closed the window, or has compared a
+// report with its ledger.
 pub data Window {
   terms: Terms,
   closing: Closing? = none,
@@ -36,8 +38,10 @@ pub data Window {
   restored_at: Moment? = none,
   scope: SharedScope? = none,
   travel: Map<Name, Travel> = Map(),
-  is_tracked: Bool = false,
+  is_upgraded_for_late_approvals: Bool = false,
 }
+
+pub Window is store.Row { is_upgraded_for_late_approvals as "is_tracked" }
 
 pub fn Window.awaits_restoration(self) -> Bool {
   claim result
@@ -65,8 +69,10 @@ pub fn Window.takes_approvals(self, now: Moment) -> Bool {
   @is_open(now) or (@restored_at is none and not @ledger.originals().is_empty())
 }
 
-// Whether the ledger may not have seen the machine's last accepted report, because of an upgrade.
-pub fn Window.has_missed_reports(self) -> Bool { @closing is not none and not @is_tracked }
+// It closed before late approvals, so its ledger may not have seen the last accepted report.
+pub fn Window.awaits_late_approval_upgrade(self) -> Bool {
+  @closing is not none and not @is_upgraded_for_late_approvals
+}
 
 // Returns none if the technician has this level's right now, whatever the scope names.
 pub fn Window.refusal_of_level(self, interlock: Interlock, level: Level, now: Moment) -> Refusal? {

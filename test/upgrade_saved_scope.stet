@@ -1,4 +1,4 @@
-// Starts the built server on data that the last release wrote before scopes were trimmed as they're
+// Starts the built server on data that a release wrote before scopes were trimmed as they're
 // read. Ann had opened a window for Tom with the scope below, and closed it.
 import exec
 import io

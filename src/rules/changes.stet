@@ -29,7 +29,7 @@ fn sent_change_rules(before: State, after: State, edit tx: Tx) {
     terms = after.windows.get(command.window)?.terms else return false
     machine = after.machines.get(terms.machine) else return false
     report = machine.interlock.report else return false
-    machine.is_tracked
+    machine.has_reported_since_first_release
       and machine.sent_change is some(sent)
       and sent.window == command.window
       and sent.start_by == min(report.stale_at(), terms.ends_at)
@@ -42,7 +42,9 @@ fn sent_change_rules(before: State, after: State, edit tx: Tx) {
   ends_at_report = after.machines.all_changes(before.machines, (_, was, now) => {
     has_reported = now?.interlock.report is some(report) and was?.interlock.report != report
     if has_reported { return true }
-    now?.sent_change == was?.sent_change and (was is none or now?.is_tracked == was?.is_tracked)
+    now?.sent_change == was?.sent_change
+      and (was is none
+        or now?.has_reported_since_first_release == was?.has_reported_since_first_release)
   })
 
   kept_ends_at_report =
@@ -66,8 +68,8 @@ fn approval_rules(before: State, after: State, edit tx: Tx) {
     earlier = was else return true
     window = now else return true
     is_fresh = after.machines.get(window.terms.machine) is some(machine)
-      and machine.is_tracked
-      and not earlier.has_missed_reports()
+      and machine.has_reported_since_first_release
+      and not earlier.awaits_late_approval_upgrade()
       and machine.interlock.refusal(:read, tx.now) is none
 
     approves_only_shown(earlier.ledger, window.ledger, is_fresh)
@@ -77,16 +79,19 @@ fn approval_rules(before: State, after: State, edit tx: Tx) {
     tx.keeps_rule("a change is only approved while a fresh report shows its value", seen_now)
   proved require kept_seen_now
 
-  tracked_by_report = after.windows.all_changes(before.windows, (_, was, now) => {
+  upgraded_by_report = after.windows.all_changes(before.windows, (_, was, now) => {
     earlier = was else return true
     window = now else return true
-    if not earlier.has_missed_reports() or window.has_missed_reports() { return true }
+    if not earlier.awaits_late_approval_upgrade() or window.awaits_late_approval_upgrade() {
+      return true
+    }
+
     saves_new_report(before, after, window.terms.machine)
   })
 
-  kept_tracked_by_report =
-    tx.keeps_rule("only an accepted report brings an old list up to date", tracked_by_report)
-  proved require kept_tracked_by_report
+  kept_upgraded_by_report =
+    tx.keeps_rule("only an accepted report brings an old list up to date", upgraded_by_report)
+  proved require kept_upgraded_by_report
 }
 
 fn keeps_originals(before: Ledger, after: Ledger, may_approve: Bool) -> Bool {

@@ -49,8 +49,8 @@ test "only an accepted report ends a change under way early" {
   forgetful.interlock.forget()
   expect broken_rule(before, "key", state => note_change(edit state, none)) == rule
   expect broken_rule(before, "ann", state => state.machines.put("mill", forgetful)) == rule
-  untracked = Machine { ..before.machine("mill"), is_tracked: false }
-  expect broken_rule(before, "key", state => state.machines.put("mill", untracked)) == rule
+  unreported = Machine { ..before.machine("mill"), has_reported_since_first_release: false }
+  expect broken_rule(before, "key", state => state.machines.put("mill", unreported)) == rule
   expect is_allowed(before, "key", state => {
     report_again(edit state, "mill")
     note_change(edit state, none)
@@ -72,10 +72,10 @@ test "a change is only approved while a fresh report shows its value" {
   change_feed(edit before, "10")
   var approved = copy before, mill = before.machine("mill"), window = before.window("window")
   approve_feed(edit approved)
-  match each("missing", "disputed", "untracked", "another value") {
+  match each("missing", "disputed", "first release", "another value") {
     "missing" => mill.interlock.forget()
     "disputed" => mill.interlock.dispute()
-    "untracked" => mill.is_tracked = false
+    "first release" => mill.has_reported_since_first_release = false
     else => window.ledger.observe(Map.of_pairs([("feed", "15")]))
   }
 
@@ -85,9 +85,13 @@ test "a change is only approved while a fresh report shows its value" {
     == "a change is only approved while a fresh report shows its value"
 }
 
-test "nothing is approved on a list that an earlier release's reports passed by" {
+test "nothing is approved on a list from before late approvals" {
   var before = with_list()
-  before.windows.put("window", Window { ..before.window("window"), is_tracked: false })
+  before.windows.put("window", Window {
+    ..before.window("window"),
+    is_upgraded_for_late_approvals: false,
+  })
+
   expect broken_rule(before, "ann", approve_feed)
     == "a change is only approved while a fresh report shows its value"
 }
@@ -95,11 +99,11 @@ test "nothing is approved on a list that an earlier release's reports passed by"
 test "only an accepted report brings an old list up to date" {
   rule = "only an accepted report brings an old list up to date"
   var before = with_list()
-  tracked = before.window("window")
-  before.windows.put("window", Window { ..tracked, is_tracked: false })
-  expect broken_rule(before, "key", state => state.windows.put("window", tracked)) == rule
+  upgraded = before.window("window")
+  before.windows.put("window", Window { ..upgraded, is_upgraded_for_late_approvals: false })
+  expect broken_rule(before, "key", state => state.windows.put("window", upgraded)) == rule
   expect is_allowed(before, "key", state => {
     report_again(edit state, "mill")
-    state.windows.put("window", tracked)
+    state.windows.put("window", upgraded)
   })
 }
