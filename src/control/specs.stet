@@ -1,4 +1,4 @@
-// The terms that control.stet's claims use. None of this runs.
+// The terms that this module's claims use. None of this runs.
 part of control
 
 // No command has changed, except by being canceled while it waited.
