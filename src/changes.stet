@@ -3,6 +3,7 @@ import json { Json }
 import server/http { Request, Response, SignedIn }
 import server/verbs { Verbs }
 import ./access
+import ./clock
 import ./command { Name, Value }
 import ./control
 import ./state { database, State }
@@ -40,8 +41,7 @@ data Approval is Json { setting: Name, value: Value }
 fn approve(caller: SignedIn<Text>, request: Request, id: Str, approval: Approval) -> Response {
   database.write(request, caller, (state, tx) => {
     access.require_owner_of(state, tx.user_id, id)
-    control.heed_clock(edit state, state.window(id).terms.machine, tx.now, Clock.now())
-    control.approve_change(edit state, id, approval.setting, approval.value, tx.now)
+    control.approve_change(edit state, id, approval.setting, approval.value, clock.times(tx))
     http.empty(204)
   })
 }

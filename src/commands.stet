@@ -4,6 +4,7 @@ import json { Json }
 import server/http { Created, Reply, Request, Response, SignedIn }
 import server/verbs { Verbs }
 import ./access
+import ./clock
 import ./command { Action, Command, Outcome }
 import ./control
 import ./paging { Listing, Wanted }
@@ -60,9 +61,8 @@ fn request_command(caller: SignedIn<Text>, request: Request, id: Str, action: Ac
       fail error.conflict("the window has had too many commands", code: "too_many_commands")
     }
 
-    control.heed_clock(edit state, state.window(id).terms.machine, tx.now, Clock.now())
     command_id = tx.new_id()
-    command = control.request_command(edit state, id, command_id, action, tx.now)
+    command = control.request_command(edit state, id, command_id, action, clock.times(tx))
     memory.require_for_new_work()
     Created(view(command_id, command)).respond()
   })

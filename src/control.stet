@@ -5,6 +5,7 @@ part control/windows, control/scopes, control/reports, control/movement, control
 part control/lists, control/dismissals, control/lapses, control/specs
 
 import error
+import ./clock { Times }
 import ./command { Action, Command, Name, Order, Outcome, Status, Value }
 import ./interlock { BadConfirmation, Interlock, Receipt, Report }
 import ./rights { Level }

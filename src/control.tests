@@ -20,7 +20,7 @@ fn factory() -> State {
   }
 
   open_window(edit state, "window", terms, noon)
-  _ = receive_report(
+  _ = receive_report_at(
     edit state,
     "mill",
     Report { sequence: 0, observed_at: noon, conditions: safe },
@@ -35,12 +35,17 @@ test "a window may change 500 settings, and then only those" {
   var state = factory()
   for n in 1..=502 {
     (now, setting) = (noon + 1s * n, if n == 502 { "p1" } else { "p{n}" })
-    asked =
-      request_command(edit state, "window", "c{n}", :set(SetSetting { setting, value: "1" }), now)
+    asked = request_command_at(
+      edit state,
+      "window",
+      "c{n}",
+      :set(SetSetting { setting, value: "1" }),
+      now,
+    )
     expect asked.status == if n == 501 { :refused(:too_many_settings) } else { :waiting }
 
     report = Report { sequence: n, observed_at: now, conditions: safe }
-    _ = receive_report(edit state, "mill", report, Map.of_pairs([(setting, "0")]), now)
+    _ = receive_report_at(edit state, "mill", report, Map.of_pairs([(setting, "0")]), now)
   }
 
   expect state.window("window").ledger.originals().size == 500
@@ -49,12 +54,18 @@ test "a window may change 500 settings, and then only those" {
 // The mill's next report, which is from `n` seconds after noon.
 fn report_feed(edit state: State, n: Int, feed: Value) {
   report = Report { sequence: n, observed_at: noon + 1s * n, conditions: safe }
-  _ = receive_report(edit state, "mill", report, Map.of_pairs([("feed", feed)]), report.observed_at)
+  _ = receive_report_at(
+    edit state,
+    "mill",
+    report,
+    Map.of_pairs([("feed", feed)]),
+    report.observed_at,
+  )
 }
 
 // A change of the feed rate to 80 leaves a second after noon.
 fn send_change(edit state: State) {
-  _ = request_command(
+  _ = request_command_at(
     edit state,
     "window",
     "c",
@@ -93,23 +104,23 @@ test "what the first release saw in place holds up no mark, but needs a new repo
   as_saved_by_first_release(edit state)
   expect not state.has_change_under_way("window", noon + 2s)
 
-  expect approve_change(edit state, "window", "feed", "80", noon + 2s) fails error.Error {
+  expect approve_change_at(edit state, "window", "feed", "80", noon + 2s) fails error.Error {
     status: 409,
     ..,
   }
 
   report_feed(edit state, 3, "80")
-  approve_change(edit state, "window", "feed", "80", noon + 3s)
+  approve_change_at(edit state, "window", "feed", "80", noon + 3s)
 }
 
 test "a window whose time has run out takes approvals for its list, before it's saved as closed" {
   var state = factory()
   send_change(edit state)
   report_feed(edit state, 3_599, "80")
-  approve_change(edit state, "window", "feed", "80", noon + 1h)
+  approve_change_at(edit state, "window", "feed", "80", noon + 1h)
   expect state.window("window").ledger.originals().is_empty()
 
-  expect approve_change(edit state, "window", "feed", "80", noon + 1h) fails error.Error {
+  expect approve_change_at(edit state, "window", "feed", "80", noon + 1h) fails error.Error {
     status: 409,
     ..,
   }
@@ -130,13 +141,13 @@ test "a list from before late approvals needs a new report, however fresh the la
   close_window(edit state, "window", :closed_by_technician, noon + 2s)
   as_saved_before_late_approvals(edit state)
 
-  expect approve_change(edit state, "window", "feed", "80", noon + 2s) fails error.Error {
+  expect approve_change_at(edit state, "window", "feed", "80", noon + 2s) fails error.Error {
     status: 409,
     ..,
   }
 
   report_feed(edit state, 3, "80")
-  approve_change(edit state, "window", "feed", "80", noon + 3s)
+  approve_change_at(edit state, "window", "feed", "80", noon + 3s)
 }
 
 test "a window that was open before late approvals needs no new report for an approval" {
@@ -148,6 +159,6 @@ test "a window that was open before late approvals needs no new report for an ap
     close_window(edit state, "window", :closed_by_technician, noon + 2s)
   }
 
-  approve_change(edit state, "window", "feed", "80", noon + 2s)
+  approve_change_at(edit state, "window", "feed", "80", noon + 2s)
   expect state.window("window").ledger.originals().is_empty()
 }

@@ -5,12 +5,13 @@ import json { Json }
 import server/http { Response, SignedIn }
 import server/verbs { Verbs }
 import ./access
+import ./clock
 import ./command { Name, Order, Outcome, Value }
 import ./control
 import ./interlock { BadConfirmation, Badge, Conditions, Doors, Mode, Receipt, Report, Sequence }
 import ./rights { Refusal }
 import ./room
-import ./state { database }
+import ./state { database, State }
 import ./views { RestorationList, WindowView }
 
 pub fn add_routes(edit router: http.Router<Text>) {
@@ -55,62 +56,56 @@ ReportAnswer is Json { writes_null = true }
 // undo that.
 fn report(caller: SignedIn<Text>, body: http.Later<NewReport>) -> Response {
   new = body.read() catch unreadable {
-    // This is a change of its own, so that the 400 doesn't undo it.
-    database.change(caller, (state, tx) => {
-      tx.allow_when_full()
-      control.dispute_report(edit state, access.calling_machine(tx, caller), tx.now)
-    })
-
+    dispute_last_report(caller)
     fail unreadable
   }
 
   memory = room.measure()
   database.change(caller, (state, tx) => {
-    // On a full disk, reports would soon use up the reserve that closing a window needs.
-    if memory.is_nearly_gone { tx.allow_when_full() }
-    machine_id = access.calling_machine(tx, caller)
-    (received, clock) = (new.to_report(), Clock.now())
-    control.heed_clock(edit state, machine_id, tx.now, clock)
-
-    // To be accepted, it has to be fresh by both times.
-    now = if received.is_fresh(clock) { tx.now } else { clock }
-    answer = control.receive_report(edit state, machine_id, received, new.settings, now)
-    window = state.current_window(machine_id).map(((id, _)) => views.window(state, id, clock))
-    needs_confirmation = window?.limited_by == Refusal.not_confirmed
-    prompt = if needs_confirmation {
-      some(state.machine(machine_id).interlock.prompt)
-    } else {
-      none
-    }
-
-    restoration = if state.unrestored_window(machine_id) is some(id) {
-      views.restoration_list(state, id)
-    } else {
-      none
-    }
-
-    http.json_of(200, ReportAnswer {
-      receipt: answer.receipt,
-      window,
-      prompt,
-      command: answer.order,
-      restoration,
-    })
+    memory.make_room_for_report(edit tx)
+    (machine_id, times) = (access.calling_machine(tx, caller), clock.times(tx))
+    answer = control.receive_report(edit state, machine_id, new.to_report(), new.settings, times)
+    http.json_of(200, report_answer(state, machine_id, answer, times.clock))
   })
+}
+
+// This is a change of its own, so that the unreadable report's 400 doesn't undo it.
+fn dispute_last_report(caller: SignedIn<Text>) {
+  database.change(caller, (state, tx) => {
+    tx.allow_when_full()
+    control.dispute_report(edit state, access.calling_machine(tx, caller), tx.now)
+  })
+}
+
+fn report_answer(
+  state: State,
+  machine_id: Str,
+  take answer: control.Answer,
+  now: Moment,
+) -> ReportAnswer {
+  window = state.current_window(machine_id).map(((id, _)) => views.window(state, id, now))
+  needs_confirmation = window?.limited_by == Refusal.not_confirmed
+  prompt = if needs_confirmation { some(state.machine(machine_id).interlock.prompt) } else { none }
+  restoration = if state.unrestored_window(machine_id) is some(id) {
+    views.restoration_list(state, id)
+  } else {
+    none
+  }
+
+  ReportAnswer { receipt: answer.receipt, window, prompt, command: answer.order, restoration }
 }
 
 data Confirmation is Json { operator: Badge, prompt: Int }
 
 fn confirm(caller: SignedIn<Text>, answer: Confirmation) -> Response {
   database.change(caller, (state, tx) => {
-    machine_id = access.calling_machine(tx, caller)
-    control.heed_clock(edit state, machine_id, tx.now, Clock.now())
+    (machine_id, times) = (access.calling_machine(tx, caller), clock.times(tx))
     control.confirm_movement(
       edit state,
       machine_id,
       answer.operator,
       answer.prompt,
-      tx.now,
+      times,
     ) catch e {
       fail error.conflict("the confirmation doesn't count", code: code_for(e))
     }

@@ -4,16 +4,15 @@
 import cores
 import settings
 import system
-import tasks
 import server/auth
 import server/config
 import server/http
 import server/jobs
 import server/members
-import server/rules
 import server/saved_state
 import ./accounts
 import ./changes
+import ./clock
 import ./commands
 import ./control
 import ./device
@@ -58,19 +57,7 @@ fn add_timers(edit router: http.Router<Text>) {
     )
   })
 
-  router.background(watch_clock)
-}
-
-// Once the clock has been set back, what's ahead of it would count again as it caught up.
-fn watch_clock() {
-  while tasks.sleep(1s) is :woke {
-    for id in database.state().machines_ahead_of(Clock.now()) {
-      database.change(rules.no_caller(), (state, tx) => {
-        tx.allow_when_full()
-        control.catch_up(edit state, id, Clock.now())
-      })
-    }
-  }
+  router.background(clock.watch)
 }
 
 fn sign_in(request: http.SignInRequest) -> auth.SignIn<Text> {

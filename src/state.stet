@@ -9,7 +9,7 @@ import ./interlock { Interlock, max_report_life }
 import ./ledger { Ledger }
 import ./rights { Refusal }
 import ./travel
-import ./window { max_opening_lead, Window }
+import ./window { Window }
 
 pub const admin_role = 1
 
@@ -176,17 +176,6 @@ fn State.has_first_release_change_under_way(self, window_id: Str, now: Moment) -
       and command.action is :set(wanted)
       and window.ledger.changes.get(wanted.setting)?.is_applied == false
   })
-}
-
-// The machines whose report or open window is too far ahead of the clock.
-pub fn State.machines_ahead_of(self, clock: Moment) -> Set<Text> {
-  var ids =
-    Set.of(@machines.all_by(it => it.goes_stale.index).after(clock + max_report_life).keys())
-  for row in @windows.all_by(it => it.opened).after(clock + max_opening_lead) {
-    ids.add(row.value().terms.machine)
-  }
-
-  ids
 }
 
 pub State is saved_state.Stored {

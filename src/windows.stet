@@ -139,6 +139,6 @@ fn close(caller: SignedIn<Text>, request: Request, id: Str) -> Response {
       if party.is_owner { :closed_by_owner } else { :closed_by_technician },
       tx.now,
     )
-    http.json_of(200, views.window(state, id, tx.now))
+    http.json_of(200, views.window(state, id, Clock.now()))
   })
 }

@@ -7,6 +7,17 @@ pub fn request_command(
   window_id: Str,
   id: Str,
   action: Action,
+  times: Times,
+) -> Command {
+  heed_clock(edit state, state.window(window_id).terms.machine, times)
+  request_command_at(edit state, window_id, id, action, times.store)
+}
+
+fn request_command_at(
+  edit state: State,
+  window_id: Str,
+  id: Str,
+  action: Action,
   now: Moment,
 ) -> Command {
   claim state.commands.row(id) == result and result.window == window_id and result.action == action

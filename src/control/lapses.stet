@@ -18,9 +18,8 @@ pub fn catch_up(edit state: State, machine_id: Str, now: Moment) {
   }
 }
 
-// A change's time, `now`, stands still for up to a minute after the server's `clock` is set back.
-// So one that relies on a report begins with this, and then only allows what both times do.
-pub fn heed_clock(edit state: State, machine_id: Str, now: Moment, clock: Moment) {
+// Each change that relies on a report begins with this, for the reason that clock.stet gives.
+fn heed_clock(edit state: State, machine_id: Str, times: Times) {
   claim only_cancels(old state, state), keeps_ledgers(old state, state)
   claim cancels_dropped_moves(old state, state), stays_counted(old state, state)
   claim same_limits(old state, state), same_requests(old state, state)
@@ -33,10 +32,11 @@ pub fn heed_clock(edit state: State, machine_id: Str, now: Moment, clock: Moment
 
   // It forgets no report that's fresh by the clock.
   claim every id: Text {
-    if (old state).machines.row(id)?.interlock.report is some(report) and report.counts_at(clock) {
+    if (old state).machines.row(id)?.interlock.report is some(report)
+        and report.counts_at(times.clock) {
       state.machines.row(id)?.interlock.report == report
     }
   }
 
-  if clock < now { catch_up(edit state, machine_id, clock) }
+  if times.clock < times.store { catch_up(edit state, machine_id, times.clock) }
 }

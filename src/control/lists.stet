@@ -1,7 +1,18 @@
 // Approving changes, and marking a restoration list as dealt with.
 part of control
 
-pub fn approve_change(edit state: State, window_id: Str, setting: Name, value: Value, now: Moment) {
+pub fn approve_change(
+  edit state: State,
+  window_id: Str,
+  setting: Name,
+  value: Value,
+  times: Times,
+) {
+  heed_clock(edit state, state.window(window_id).terms.machine, times)
+  approve_change_at(edit state, window_id, setting, value, times.store)
+}
+
+fn approve_change_at(edit state: State, window_id: Str, setting: Name, value: Value, now: Moment) {
   claim stays_counted(old state, state)
 
   // An approval only lets go of the setting that it names, if that's known to hold the named value.

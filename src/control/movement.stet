@@ -1,8 +1,19 @@
 // Confirming movement rights, and dropping them.
 part of control
 
-// Movement rights are only ever confirmed for an open window that grants them.
 pub fn confirm_movement(
+  edit state: State,
+  machine_id: Str,
+  operator: Str,
+  prompt: Int,
+  times: Times,
+) {
+  heed_clock(edit state, machine_id, times)
+  confirm_movement_at(edit state, machine_id, operator, prompt, times.store)
+}
+
+// Movement rights are only ever confirmed for an open window that grants them.
+fn confirm_movement_at(
   edit state: State,
   machine_id: Str,
   operator: Str,

@@ -4,9 +4,20 @@ part of control
 // `order` is the command that the machine is to carry out.
 pub data Answer { receipt: Receipt, order: Order? = none }
 
+pub fn receive_report(
+  edit state: State,
+  machine_id: Str,
+  report: Report,
+  settings: Map<Name, Value>,
+  times: Times,
+) -> Answer {
+  heed_clock(edit state, machine_id, times)
+  receive_report_at(edit state, machine_id, report, settings, times.for_report(report))
+}
+
 // A command only leaves in the answer to an accepted report, so it's judged by the newest
 // conditions that there are.
-pub fn receive_report(
+fn receive_report_at(
   edit state: State,
   machine_id: Str,
   report: Report,

@@ -1,9 +1,9 @@
-// The store's rules about a report that's ahead of the server's clock.
+// The store's rules about a report that's ahead of the server's clock. ../clock.stet says why
+// the others, which go by `tx.now`, aren't enough.
 part of state
 
+// These are only guarded, since a proof can't compare two readings of the clock.
 fn clock_rules(before: State, after: State, edit tx: Tx) {
-  // The other rules go by `tx.now`, which stands still for up to a minute after the clock is set
-  // back. These are only guarded, since a proof can't compare two readings of the clock.
   clock = Clock.now()
   saved_in_time = after.machines.all_changes(before.machines, (id, was, now) => {
     later = now?.interlock else return true
