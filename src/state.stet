@@ -126,6 +126,15 @@ pub fn State.current_window(self, machine_id: Str) -> (Text, Window)? {
       and window.closing is none
   }
 
+  // There's no other.
+  claim every id: Text {
+    if @windows.row(id) is some(window)
+        and window.terms.machine == machine_id
+        and window.closing is none {
+      result?.0 == id
+    }
+  }
+
   @windows.find(it => it.current, machine_id)
 }
 

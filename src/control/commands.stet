@@ -46,20 +46,44 @@ fn request_command_at(
   command
 }
 
-// A setting's original, or a move's travel, is saved in the same change that sends the command.
+// Sends the window's waiting command in the answer to `report`, or cancels it. A setting's
+// original, or a move's travel, is saved in the same change.
 fn send_waiting_command(
   edit state: State,
   window_id: Str,
+  report: Report,
   settings: Map<Name, Value>,
-  observed_at: Moment,
   now: Moment,
-) -> Text? {
+) -> Order? {
   claim keeps_ledgers(old state, state), same_windows(old state, state)
   claim same_requests(old state, state), stays_counted(old state, state)
-  claim keeps_closed_windows(old state, state)
+  claim keeps_closed_windows(old state, state), cancels_dropped_moves(old state, state)
+  claim same_interlocks(old state, state), keeps_settled_commands(old state, state)
+  claim every id: Text, at: Moment { is_allowed(state, id, at) == is_allowed(old state, id, at) }
+
+  claim every id: Text {
+    (result?.id == id)
+      == ((old state).commands.row(id)?.window == window_id
+        and is_ready(old state, id, settings, report.observed_at, now))
+  }
+
+  claim if result is some(order) {
+    state.commands.row(order.id) is some(sent)
+      and sent.window == window_id
+      and sent.action == order.action
+      and sent.status is :sent(_)
+      and state.windows.row(window_id) is some(window)
+      and order.start_by == min(report.stale_at(), window.terms.ends_at)
+  }
+
+  claim every other: Text {
+    result?.id == other
+      or state.commands.row(other) == (old state).commands.row(other)
+      or state.commands.row(other)?.status is some(:canceled(_))
+  }
 
   // A setting that had nothing owed now owes the value that the report gave.
-  claim if result is some(sent) and state.commands.row(sent)?.action is some(:set(set)) {
+  claim if result is some(order) and order.action is :set(set) {
     (old state).windows.row(window_id) is some(before)
       and state.windows.row(window_id) is some(after)
       and settings.has(set.setting)
@@ -67,22 +91,24 @@ fn send_waiting_command(
         == (before.ledger.owed(set.setting) else settings.get(set.setting))
   }
 
+  // That change is now under way, and nothing else about any machine is different.
   claim every id: Text {
-    (result == id)
-      == ((old state).commands.row(id)?.window == window_id
-        and is_ready(old state, id, settings, observed_at, now))
+    if result is some(order)
+        and order.action is :set(_)
+        and state.windows.row(window_id)?.terms.machine == id {
+      (old state).machines.row(id) is some(before)
+        and state.machines.row(id) == Machine {
+          ..before,
+          sent_change: SentChange { window: window_id, start_by: order.start_by },
+        }
+    } else {
+      state.machines.row(id) == (old state).machines.row(id)
+    }
   }
 
   claim if (old state).windows.row(window_id) is some(before)
       and before.ledger.agrees_with(settings) {
     state.windows.row(window_id) is some(after) and after.ledger.agrees_with(settings)
-  }
-
-  claim if result is some(sent) { state.commands.row(sent)?.window == window_id }
-  claim every other: Text {
-    result == other
-      or state.commands.row(other) == (old state).commands.row(other)
-      or state.commands.row(other)?.status is some(:canceled(_))
   }
 
   (id, command) = try state.waiting_command(window_id)
@@ -91,9 +117,10 @@ fn send_waiting_command(
     return none
   }
 
+  terms = state.window(window_id).terms
   if command.action is :set(wanted) {
     // The last window's changes may have been restored since then.
-    if observed_at < state.window(window_id).terms.opened_at {
+    if report.observed_at < terms.opened_at {
       state.commands.put(id, Command { ..command, status: :canceled(:no_fresh_report) })
       return none
     }
@@ -113,7 +140,12 @@ fn send_waiting_command(
   }
 
   state.commands.put(id, Command { ..command, status: :sent(now) })
-  id
+  start_by = min(report.stale_at(), terms.ends_at)
+  if command.action is :set(_) {
+    note_sent_change(edit state, terms.machine, SentChange { window: window_id, start_by })
+  }
+
+  Order { id, action: command.action, start_by }
 }
 
 fn note_sent_change(edit state: State, machine_id: Str, take sent: SentChange) {

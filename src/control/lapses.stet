@@ -23,12 +23,8 @@ fn heed_clock(edit state: State, machine_id: Str, times: Times) {
   claim only_cancels(old state, state), keeps_ledgers(old state, state)
   claim cancels_dropped_moves(old state, state), stays_counted(old state, state)
   claim same_limits(old state, state), same_requests(old state, state)
-  claim keeps_closed_windows(old state, state)
-  claim every id: Text {
-    state.windows.row(id)?.terms == (old state).windows.row(id)?.terms
-      and identical(state.windows.row(id)?.ledger, (old state).windows.row(id)?.ledger)
-      and state.machines.row(id)?.owner == (old state).machines.row(id)?.owner
-  }
+  claim keeps_closed_windows(old state, state), same_terms_and_ledgers(old state, state)
+  claim same_owners(old state, state)
 
   // It forgets no report that's fresh by the clock.
   claim every id: Text {

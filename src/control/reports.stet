@@ -29,14 +29,12 @@ fn receive_report_at(
   claim same_requests(old state, state), keeps_lists(old state, state, machine_id)
   claim if result.receipt is not :accepted { keeps_closed_windows(old state, state) }
   claim if result.receipt is :accepted { has_new_report(old state, state, machine_id, report) }
-  claim stays_counted(old state, state)
+  claim stays_counted(old state, state), keeps_settled_commands(old state, state)
 
   // A change stays under way on any other machine, and on this one unless its report is new.
   claim every id: Text {
     (id == machine_id and has_new_report(old state, state, id, report))
-      or (state.machines.row(id)?.sent_change == (old state).machines.row(id)?.sent_change
-        and state.machines.row(id)?.has_reported_since_first_release
-          == (old state).machines.row(id)?.has_reported_since_first_release)
+      or same_sent_change(old state, state, id)
   }
 
   // The rules in rules/ are about a command's status, and this ties the answer to that.
@@ -67,9 +65,7 @@ fn receive_report_at(
   // it.
   claim every id: Text {
     if result.receipt is :accepted
-        and window_of(old state, id)?.terms.machine == machine_id
-        and is_ready(old state, id, settings, report.observed_at, now)
-        and is_allowed(state, id, now) {
+        and is_due(old state, state, machine_id, id, settings, report.observed_at, now) {
       result.order?.id == id
     }
   }
@@ -117,14 +113,7 @@ fn receive_report_at(
     }
 
   // Nor is any of the open window's changes marked as in place unless this report has its value.
-  claim every id: Text {
-    if result.receipt is :accepted
-        and state.windows.row(id) is some(window)
-        and window.terms.machine == machine_id
-        and window.closing is none {
-      window.ledger.agrees_with(settings)
-    }
-  }
+  claim if result.receipt is :accepted { open_window_agrees_with(state, machine_id, settings) }
 
   // The same goes for an outstanding list, even one from before late approvals.
   claim if result.receipt is :accepted { list_agrees_with(state, machine_id, settings) }
@@ -133,56 +122,9 @@ fn receive_report_at(
   if receipt is not :accepted { return Answer { receipt } }
   note_accepted_report(edit state, machine_id)
   observe_outstanding_list(edit state, machine_id, settings)
-  spec observed = state
-  prove keeps_lists(old state, state, machine_id)
-  (window_id, window) = state.current_window(machine_id) else return Answer { receipt }
+  (window_id, _) = state.current_window(machine_id) else return Answer { receipt }
   observe_settings(edit state, window_id, settings)
-  prove every ready: Text {
-    if window_of(old state, ready)?.terms.machine == machine_id
-        and is_ready(old state, ready, settings, report.observed_at, now)
-        and is_allowed(state, ready, now) {
-      state.commands.row(ready)?.window == window_id
-        and is_ready(state, ready, settings, report.observed_at, now)
-    }
-  }
-
-  sent_id = send_waiting_command(edit state, window_id, settings, report.observed_at, now)
-  prove keeps_closed_windows(observed, state)
-  prove keeps_lists(old state, state, machine_id)
-  prove list_agrees_with(state, machine_id, settings)
-  prove cancels_dropped_moves(old state, state)
-  prove every ready: Text {
-    if window_of(old state, ready)?.terms.machine == machine_id
-        and is_ready(old state, ready, settings, report.observed_at, now)
-        and is_allowed(state, ready, now) {
-      sent_id == ready
-    }
-  }
-
-  prove state.windows.row(window_id) is some(open) and open.ledger.agrees_with(settings)
-  prove every other: Text {
-    if state.windows.row(other) is some(open)
-        and open.terms.machine == machine_id
-        and open.closing is none {
-      other == window_id
-    }
-  }
-
-  prove state.machines.row(machine_id) is some(machine)
-    and machine.has_reported_since_first_release
-    and machine.sent_change is none
-  id = sent_id else return Answer { receipt }
-  prove is_allowed(state, id, now)
-  prove state.commands.row(id)?.window == window_id
-  prove state.machines.row(machine_id)?.interlock.report == report
-  prove window_of(state, id)?.terms == window.terms
-  start_by = min(report.stale_at(), window.terms.ends_at)
-  action = state.command(id).action
-  if action is :set(_) {
-    note_sent_change(edit state, machine_id, SentChange { window: window_id, start_by })
-  }
-
-  Answer { receipt, order: Order { id, action, start_by } }
+  Answer { receipt, order: send_waiting_command(edit state, window_id, report, settings, now) }
 }
 
 fn save_report(edit state: State, machine_id: Str, report: Report, now: Moment) -> Receipt {
@@ -191,22 +133,12 @@ fn save_report(edit state: State, machine_id: Str, report: Report, now: Moment) 
   claim has_no_lapsed_window(state, machine_id, now), same_limits(old state, state)
   claim same_requests(old state, state), keeps_closed_windows(old state, state)
   claim if result is :accepted { has_new_report(old state, state, machine_id, report) }
-  claim every id: Text {
-    state.windows.row(id)?.terms == (old state).windows.row(id)?.terms
-      and identical(state.windows.row(id)?.ledger, (old state).windows.row(id)?.ledger)
-  }
-
-  claim every id: Text {
-    state.machines.row(id)?.sent_change == (old state).machines.row(id)?.sent_change
-      and state.machines.row(id)?.has_reported_since_first_release
-        == (old state).machines.row(id)?.has_reported_since_first_release
-  }
+  claim same_terms_and_ledgers(old state, state)
+  claim every id: Text { same_sent_change(old state, state, id) }
 
   // It cancels nothing that's in scope, and allowed throughout.
   claim every id: Text {
-    if is_in_scope(old state, id)
-        and is_allowed(old state, id, now)
-        and is_allowed(state, id, now) {
+    if stays_allowed(old state, state, id, now) {
       state.commands.row(id) == (old state).commands.row(id)
     }
   }
@@ -215,9 +147,7 @@ fn save_report(edit state: State, machine_id: Str, report: Report, now: Moment) 
 
   // This is the last claim's first half, without which its proof needs the longer search.
   prove every id: Text {
-    if is_in_scope(old state, id)
-        and is_allowed(old state, id, now)
-        and is_allowed(state, id, now) {
+    if stays_allowed(old state, state, id, now) {
       state.commands.row(id) == (old state).commands.row(id) and is_in_scope(state, id)
     }
   }
@@ -227,11 +157,12 @@ fn save_report(edit state: State, machine_id: Str, report: Report, now: Moment) 
 
 // An accepted report ends any change that was under way, even one that the first release sent.
 fn note_accepted_report(edit state: State, machine_id: Str) {
-  claim stays_counted(old state, state)
+  claim stays_counted(old state, state), same_interlocks(old state, state)
   claim state.machines.row(machine_id) is some(machine)
     and machine.has_reported_since_first_release
     and machine.sent_change is none
 
+  claim every id: Text { id == machine_id or same_sent_change(old state, state, id) }
   claim every id: Text, at: Moment { is_allowed(state, id, at) == is_allowed(old state, id, at) }
 
   state.machines.put(machine_id, Machine {
@@ -257,10 +188,12 @@ fn observe_outstanding_list(edit state: State, machine_id: Str, settings: Map<Na
 }
 
 fn observe_settings(edit state: State, window_id: Str, settings: Map<Name, Value>) {
-  claim keeps_ledgers(old state, state),
-    same_windows(old state, state),
-    same_limits(old state, state)
-  claim stays_counted(old state, state)
+  claim keeps_ledgers(old state, state), same_windows(old state, state)
+  claim same_limits(old state, state), stays_counted(old state, state)
+  claim if (old state).windows.row(window_id)?.closing is none {
+    keeps_closed_windows(old state, state)
+  }
+
   claim (old state).windows.row(window_id) is some(before)
     and state.windows.row(window_id) is some(after)
     and after.ledger.agrees_with(settings)

@@ -11,6 +11,15 @@ pub spec fn only_cancels(before: State, after: State) -> Bool {
   }
 }
 
+// A command that had stopped waiting is as it was.
+spec fn keeps_settled_commands(before: State, after: State) -> Bool {
+  every id: Text {
+    if before.commands.row(id) is some(was) and was.status is not :waiting {
+      after.commands.row(id) == was
+    }
+  }
+}
+
 // No command has been added, removed or made into another.
 spec fn same_requests(before: State, after: State) -> Bool {
   every id: Text {
@@ -48,7 +57,18 @@ spec fn keeps_lists(before: State, after: State, machine_id: Str) -> Bool {
   }
 }
 
-// The machine's outstanding list, if it has one, has been compared with these settings.
+// The machine's open window, if it has one, has been compared with these settings.
+spec fn open_window_agrees_with(state: State, machine_id: Str, settings: Map<Name, Value>) -> Bool {
+  every id: Text {
+    if state.windows.row(id) is some(window)
+        and window.terms.machine == machine_id
+        and window.closing is none {
+      window.ledger.agrees_with(settings)
+    }
+  }
+}
+
+// The same for its outstanding list.
 spec fn list_agrees_with(state: State, machine_id: Str, settings: Map<Name, Value>) -> Bool {
   every id: Text {
     if state.windows.row(id) is some(window)
@@ -95,6 +115,33 @@ spec fn same_windows(before: State, after: State) -> Bool {
       and after.windows.row(id)?.closing == before.windows.row(id)?.closing
       and identical(after.windows.row(id)?.scope, before.windows.row(id)?.scope)
   }
+}
+
+// Each window has the terms and the ledger that it had.
+spec fn same_terms_and_ledgers(before: State, after: State) -> Bool {
+  every id: Text {
+    after.windows.row(id)?.terms == before.windows.row(id)?.terms
+      and identical(after.windows.row(id)?.ledger, before.windows.row(id)?.ledger)
+  }
+}
+
+spec fn same_interlocks(before: State, after: State) -> Bool {
+  every id: Text {
+    after.machines.row(id)?.interlock == before.machines.row(id)?.interlock
+  }
+}
+
+spec fn same_owners(before: State, after: State) -> Bool {
+  every id: Text {
+    after.machines.row(id)?.owner == before.machines.row(id)?.owner
+  }
+}
+
+// What's known of the machine's change under way is as it was.
+spec fn same_sent_change(before: State, after: State, machine_id: Str) -> Bool {
+  (was, now) = (before.machines.row(machine_id), after.machines.row(machine_id))
+  now?.sent_change == was?.sent_change
+    and now?.has_reported_since_first_release == was?.has_reported_since_first_release
 }
 
 // Each window has the scope and the travel that it had.
@@ -158,6 +205,13 @@ spec fn is_in_scope(state: State, command_id: Str) -> Bool {
   state.windows.row(command.window) is some(window) and window.permits(command.action)
 }
 
+// The command was in scope and allowed, and is still allowed.
+spec fn stays_allowed(before: State, after: State, command_id: Str, now: Moment) -> Bool {
+  is_in_scope(before, command_id)
+    and is_allowed(before, command_id, now)
+    and is_allowed(after, command_id, now)
+}
+
 // The command waits, is allowed and is in scope. If it changes a setting, that's one of `settings`,
 // which were observed during its window.
 spec fn is_ready(
@@ -179,4 +233,20 @@ spec fn is_ready(
     and is_reported
     and is_allowed(state, command_id, now)
     and is_in_scope(state, command_id)
+}
+
+// The command has to leave with the machine's report: it was ready before that, and is still
+// allowed after it.
+spec fn is_due(
+  before: State,
+  after: State,
+  machine_id: Str,
+  command_id: Str,
+  settings: Map<Name, Value>,
+  observed_at: Moment,
+  now: Moment,
+) -> Bool {
+  window_of(before, command_id)?.terms.machine == machine_id
+    and is_ready(before, command_id, settings, observed_at, now)
+    and is_allowed(after, command_id, now)
 }
