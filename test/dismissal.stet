@@ -1,42 +1,31 @@
 // Any owner may open windows for a technician. However many there are, the admin has to be able to
 // dismiss them. These are more than one change could close in the server's memory.
 import exec
-import json { Json }
 import tasks
 import web
-import ./built { admitted, Created, Registered, signed_in, start }
+import ./built {
+  admitted, dismiss_tom, expect_dismissed, open_window, People, register, sign_up_people, start,
+  terms,
+}
 
 const accounts = 25
 const machines_each = 1_000
 
-data Closing is Json { reason: Text }
-data Window is Json { closed: Closing? }
-
-fn open_window(owner: web.Client) -> Text {
-  machine = owner.post_json<Registered>("/machines", `{"name":"Mill"}`)
-  terms = `{"technician":"tom","level":"read","minutes":1440}`
-  owner.post_json<Created>("/machines/{machine.id}/windows", terms).id
+fn open_on_new_machine(owner: web.Client) -> Text {
+  open_window(owner, register(owner), terms("read", minutes: 1440))
 }
 
 fn main() {
-  var server = start([exec.Variable { name: "STET_MEMORY", value: "64M" }])
-
-  admin = signed_in("/login", "admin")
-  (ann, _) = (admitted(admin, "ann"), signed_in("/join", "tom"))
-  _ = admin.request("/technicians/tom", web.Request { method: "PUT" })
-  first = open_window(ann)
+  var server = start(memory: "64M")
+  People { admin, ann, .. } = sign_up_people()
+  first = open_on_new_machine(ann)
   for n in 0..accounts {
     owner = admitted(admin, "owner{n}")
-    _ = tasks.map_index(machines_each, max_tasks: 8, _ => open_window(owner))
+    _ = tasks.map_index(machines_each, max_tasks: 8, _ => open_on_new_machine(owner))
   }
 
-  last = open_window(ann)
-  _ = admin.request("/technicians/tom", web.Request { method: "DELETE" })
-  for id in [first, last] {
-    if ann.get_json<Window>("/windows/{id}").closed?.reason != "technician_dismissed" {
-      panic("a window has outlasted the dismissal")
-    }
-  }
-
+  last = open_on_new_machine(ann)
+  dismiss_tom(admin)
+  for id in [first, last] { expect_dismissed(ann, id) }
   _ = exec.stop(server, :term, 10s)
 }

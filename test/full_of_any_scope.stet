@@ -1,15 +1,12 @@
 // Restarts the built server when it's full of scopes of each shape. A list or a map that's just
 // past a power of two takes the most spare room as it's read.
 import json
+import ./built { many }
 import ./crowded { fill_and_restart, listing, Trial }
 
 // A scope with this many settings, which all have one choice, and this many axes.
 fn shaped(settings: Size, choice: Str, axes: Size = 0) -> Text {
   "\{\"settings\":{many(settings, choice)},\"axes\":{many(axes, `{"min":0,"max":0}`)}}"
-}
-
-fn many(count: Size, value: Str) -> Text {
-  "\{{List.filled_by(count, n => "\"{n}\":{value}").join(",")}}"
 }
 
 fn values(count: Size, value: Text) -> Text {

@@ -1,28 +1,22 @@
 // Fills each quota in NOTES.md on the built server. The last that fits has to be accepted and the
 // next refused, even among requests that overlap, and a full quota mustn't stop anything else.
 import exec
-import json
 import tasks
 import web
-import ./built { admitted, client, Created, Registered, signed_in, start }
+import ./built {
+  admit, close_window, Created, is_refused, new_mill, open_window, People, read_alarms, register,
+  send, sign_up_people, start, terms, with_new_key,
+}
 
 const most_machines = 1_000
 const most_windows = 10_000
 const most_commands = 10_000
 
-const mill = `{"name":"Mill"}`
-const terms = `{"technician":"tom","level":"read","minutes":60}`
-const read_alarms = `{"type":"read","item":"alarms"}`
-
 // Returns false if it's refused with `code`.
 fn is_created(caller: web.Client, path: Url, body: Str, code: Str) -> Bool {
-  request = web.Request { method: "POST", body: :bytes("application/json", copy body.bytes) }
-  :response(response) = caller.send(path, request) else panic("there's no answer")
+  response = send(caller, "POST", path, body)
   if response.status == 201 { return true }
-  if response.status != 409 or json.parse(response.body).at("error").text() != code {
-    panic("it's refused for another reason")
-  }
-
+  if not is_refused(response, 409, code) { panic("it's refused for another reason") }
   false
 }
 
@@ -32,43 +26,33 @@ fn overfill(caller: web.Client, path: Url, body: Str, code: Str, room: Int) {
   if created.count(it => it) != room { panic("the quota isn't exact") }
 }
 
-fn open_window(owner: web.Client, machine: Str) -> Text {
-  owner.post_json<Created>("/machines/{machine}/windows", terms).id
-}
-
-fn close_window(owner: web.Client, window: Str) {
-  _ = owner.post("/windows/{window}/close", :json(`{}`))
-}
-
 fn main() {
   var server = start()
-  admin = signed_in("/login", "admin")
-  (ann, tom) = (admitted(admin, "ann"), admitted(admin, "tom"))
-  _ = admin.request("/technicians/tom", web.Request { method: "PUT" })
-  first = ann.post_json<Registered>("/machines", mill)
-  second = ann.post_json<Registered>("/machines", mill)
+  People { admin, ann, tom } = sign_up_people()
+  admit(admin, "tom")
+  (first, second, reading) = (register(ann), register(ann), terms("read"))
 
-  overfill(ann, "/machines", mill, "too_many_machines", most_machines - 2)
-  _ = tom.post_json<Registered>("/machines", mill)
-  replaced = ann.post_json<Registered>("/machines/{second.id}/key", `{}`)
-  for key in [first.key, replaced.key] {
-    _ = client(key).request("/device/confirmation", web.Request { method: "DELETE" })
+  overfill(ann, "/machines", new_mill, "too_many_machines", most_machines - 2)
+  _ = register(tom)
+  replaced = with_new_key(ann, second.id)
+  for device in [copy first.device, copy replaced.device] {
+    _ = device.request("/device/confirmation", web.Request { method: "DELETE" })
   }
 
   // The machine has never reported, so these are all saved as refused, which counts.
-  window = open_window(ann, first.id)
+  window = open_window(ann, first, reading)
   overfill(tom, "/windows/{window}/commands", read_alarms, "too_many_commands", most_commands)
   close_window(ann, window)
 
-  for _ in 1..most_windows { close_window(ann, open_window(ann, first.id)) }
-  overfill(ann, "/machines/{first.id}/windows", terms, "too_many_windows", 0)
-  _ = tom.post_json<Created>("/windows/{open_window(ann, second.id)}/commands", read_alarms)
+  for _ in 1..most_windows { close_window(ann, open_window(ann, first, reading)) }
+  overfill(ann, "/machines/{first.id}/windows", reading, "too_many_windows", 0)
+  _ = tom.post_json<Created>("/windows/{open_window(ann, second, reading)}/commands", read_alarms)
 
   // The counts come from the saved rows.
   _ = exec.stop(server, :kill, 0s)
   server = start()
-  overfill(ann, "/machines", mill, "too_many_machines", 0)
-  overfill(ann, "/machines/{first.id}/windows", terms, "too_many_windows", 0)
+  overfill(ann, "/machines", new_mill, "too_many_machines", 0)
+  overfill(ann, "/machines/{first.id}/windows", reading, "too_many_windows", 0)
   overfill(tom, "/windows/{window}/commands", read_alarms, "too_many_commands", 0)
   _ = exec.stop(server, :term, 10s)
 }
