@@ -32,13 +32,17 @@ fn Visit.expect_list(edit self) {
   }
 }
 
-// Opens and closes windows until one gets 507, or there are `most`.
-fn fill(bob: web.Client, scope: Str, most: Int) {
-  var mill = register(bob)
-  for n in 1..=most {
-    close_window(bob, try_to_open_window(bob, mill, terms("settings", scope)) else return)
-    if n % 10_000 == 0 { mill = register(bob) }
+// Opens and closes windows until one gets 507, or there are as many as the trial says. Returns how
+// many it opened.
+fn fill(bob: web.Client, trial: Trial) -> Int {
+  var mill = register(bob), count = 0
+  while count != trial.windows {
+    close_window(bob, trial.open_window(bob, mill) else break)
+    count += 1
+    if count % 10_000 == 0 { mill = register(bob) }
   }
+
+  count
 }
 
 // Tom's reads are sent to one of Bob's machines. Returns that visit, and their ids.
@@ -60,27 +64,34 @@ fn top_up(mill: Mill, ids: [Text]) {
   if not ids.is_empty() { panic("there's still room") }
 }
 
-// Bob's windows have `scope`, and once they're refused he sends up to `late_outputs`. Ann's
-// machines report again after `silence`.
+// Bob opens windows with `scope` until one is refused, or as many as `windows` says. He then sends
+// up to `late_outputs`. Ann's machines report again after `silence`.
 pub data Trial {
   scope: Text,
-  most: Int = 1 << 30,
+  windows: Int? = none,
   late_outputs: Size = 0,
   memory: Text = "128M",
   memory_at_first: Text? = none,
   silence: Duration = 13s,
 }
 
+// Returns none if the service is full, which a trial with a set number of windows must never be.
+fn Trial.open_window(self, bob: web.Client, mill: Mill) -> Text? {
+  window = try_to_open_window(bob, mill, terms("settings", @scope))
+  if window is none and @windows is not none { panic("the trial's windows don't fit") }
+  window
+}
+
 // After Bob's windows and a restart, Ann has to be able to close hers, and her machines to get
-// their lists.
-pub fn fill_and_restart(folder: Str, trial: Trial) {
+// their lists. Returns how many he opened.
+pub fn fill_and_restart(folder: Str, trial: Trial) -> Int {
   var server = start(trial.memory_at_first else trial.memory, folder)
   People { admin, ann, tom } = sign_up_people()
   bob = admitted(admin, "bob")
   var lathe = edited(ann, tom, "null"), mill = edited(ann, tom, listing(9_000))
   close_window(ann, lathe.window)
   (talker, reads) = send_reads(bob, tom, trial.late_outputs)
-  fill(bob, trial.scope, trial.most)
+  count = fill(bob, trial)
 
   // There's still room for a machine, and once that's gone too, for its first report.
   var drill = register(ann)
@@ -98,25 +109,28 @@ pub fn fill_and_restart(folder: Str, trial: Trial) {
   }
 
   _ = exec.stop(server, :term, 10s)
+  count
 }
 
 // Bob leaves a window open for Tom on each of his machines, and Ann has one with no scope.
-// Dismissing Tom has to close them all at the first try.
-pub fn fill_and_dismiss(folder: Str, trial: Trial) {
+// Dismissing Tom has to close them all at the first try. Returns how many Bob opened.
+pub fn fill_and_dismiss(folder: Str, trial: Trial) -> Int {
   var server = start(trial.memory, folder)
   People { admin, ann, tom } = sign_up_people()
   bob = admitted(admin, "bob")
   anns = edited(ann, tom, "null").window
   (talker, reads) = send_reads(bob, tom, trial.late_outputs)
-  var bobs: List<Text> = [talker.window]
-  for _ in 0..min(trial.most, 999) {
-    bobs.push(try_to_open_window(bob, register(bob), terms("settings", trial.scope)) else break)
+  var bobs = List<Text>()
+  for _ in 0..(trial.windows else 999) {
+    bobs.push(trial.open_window(bob, register(bob)) else break)
   }
 
   top_up(talker.mill, reads)
   dismiss_tom(admin)
   expect_dismissed(ann, anns)
+  expect_dismissed(bob, talker.window)
   for window in bobs { expect_dismissed(bob, window) }
   appoint_tom(admin)
   _ = exec.stop(server, :term, 10s)
+  bobs.size
 }

@@ -2,9 +2,9 @@
 import ./crowded { fill_and_dismiss, listing, Trial }
 
 fn main() {
-  fill_and_dismiss("nearly_full", Trial { scope: listing(9_000), most: 180 })
-  fill_and_dismiss("full", Trial { scope: listing(9_000) })
-  fill_and_dismiss("most_machines", Trial { scope: listing(1_000) })
-  fill_and_dismiss("little_memory", Trial { scope: listing(9_000), memory: "64M" })
-  fill_and_dismiss("outputs", Trial { scope: listing(9_000), late_outputs: 6_000 })
+  most = fill_and_dismiss("full", Trial { scope: listing(9_000) })
+  _ = fill_and_dismiss("nearly_full", Trial { scope: listing(9_000), windows: most * 9 / 10 })
+  _ = fill_and_dismiss("most_machines", Trial { scope: listing(1_000) })
+  _ = fill_and_dismiss("little_memory", Trial { scope: listing(9_000), memory: "64M" })
+  _ = fill_and_dismiss("outputs", Trial { scope: listing(9_000), late_outputs: 6_000 })
 }

@@ -23,9 +23,13 @@ fn main() {
     shaped(65, `{}`, axes: 17),
     shaped(100, json.object().put("min", longest).put("max", longest).finish()),
   ] {
-    fill_and_restart("shape{n}", Trial { scope, memory: "64M", silence: 0s })
+    _ = fill_and_restart("shape{n}", Trial { scope, memory: "64M", silence: 0s })
   }
 
   // This is as full as an earlier release could leave it.
-  fill_and_restart("fuller", Trial { scope: listing(9_000), memory_at_first: "160M", silence: 0s })
+  _ = fill_and_restart("fuller", Trial {
+    scope: listing(9_000),
+    memory_at_first: "160M",
+    silence: 0s,
+  })
 }

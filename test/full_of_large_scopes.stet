@@ -2,6 +2,6 @@
 import ./crowded { fill_and_restart, listing, Trial }
 
 fn main() {
-  fill_and_restart("nearly_full", Trial { scope: listing(9_000), most: 190 })
-  fill_and_restart("full", Trial { scope: listing(9_000) })
+  most = fill_and_restart("full", Trial { scope: listing(9_000) })
+  _ = fill_and_restart("nearly_full", Trial { scope: listing(9_000), windows: most * 9 / 10 })
 }

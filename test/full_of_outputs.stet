@@ -2,5 +2,5 @@
 import ./crowded { fill_and_restart, listing, Trial }
 
 fn main() {
-  fill_and_restart("full", Trial { scope: listing(1_000), late_outputs: 6_000 })
+  _ = fill_and_restart("full", Trial { scope: listing(1_000), late_outputs: 6_000 })
 }

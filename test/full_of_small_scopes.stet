@@ -1,4 +1,4 @@
 // Restarts the built server when it's full of scopes of 100 values.
 import ./crowded { fill_and_restart, listing, Trial }
 
-fn main() { fill_and_restart("full", Trial { scope: listing(100) }) }
+fn main() { _ = fill_and_restart("full", Trial { scope: listing(100) }) }
